@@ -1,0 +1,141 @@
+// Splits a page into blocks as CommonMark does, and keeps those that can hold a link. Code blocks
+// are dropped here, so no later step sees what's in them.
+import ./line { Fence, Line, blanks }
+
+pub type Kind = prose | heading
+
+// The bytes from `start` to `end` of a Document's text.
+pub data Block { kind: Kind, start: Int, end: Int }
+
+// `text` is the page with a space in place of each block quote's `>`. That makes a quoted paragraph
+// one unbroken range, in which every byte still has the offset that it has in the page.
+pub data Document { text: List<u8>, blocks: List<Block> = [] }
+
+// A block that holds other blocks.
+type Container = quote | item(indent: Int)
+
+// The innermost block, if the next line may continue it.
+type Open = nothing | paragraph(Paragraph) | fenced(Fence)
+type Paragraph { start: Int, end: Int }
+
+type Parser {
+  document: Document,
+  containers: List<Container> = [],  // the outermost is first
+  open: Open = :nothing,
+  is_item_empty: Bool = false,  // whether the line before ended with a list item's marker
+}
+
+// The page's lines have to end in LF alone.
+pub fn parse(page: [u8]) -> Document {
+  var parser = Parser { document: Document { text: page } }, start = 0
+  for text in page.split('\n') {
+    parser.read_line(Line(text, start))
+    start += text.size + 1
+  }
+
+  parser.close(0)
+  parser.document
+}
+
+fn Parser.read_line(edit self, take line: Line) {
+  var depth = @continue_containers(edit line)
+  @is_item_empty = false
+  if depth == @containers.size and @continue_verbatim(line) { return }
+
+  while not line.is_blank() and not line.is_indented() {
+    if @start_leaf(line, depth) { return }
+    container = @accept_container(edit line, depth) else break
+    @close(depth)
+    @containers.push(container)
+    @is_item_empty = container is :item(_) and line.is_blank()
+    depth += 1
+  }
+
+  @read_text(line, depth)
+}
+
+// Claims the markers of the containers that this line continues, and returns how many there are.
+fn Parser.continue_containers(edit self, edit line: Line) -> Int {
+  for depth in 0..@containers.size {
+    continues = match @containers[depth] {
+      :quote => @accept_quote(edit line)
+      :item(_) if line.is_blank() => not (@is_item_empty and depth == @containers.size - 1)
+      :item(indent) => line.accept_indent(indent)
+    }
+
+    if not continues { return depth }
+  }
+
+  @containers.size
+}
+
+fn Parser.accept_quote(edit self, edit line: Line) -> Bool {
+  marker = line.start()
+  if not line.accept_quote() { return false }
+  @document.text[marker] = ' '
+  true
+}
+
+fn Parser.accept_container(edit self, edit line: Line, depth: Int) -> Container? {
+  if @accept_quote(edit line) { return :quote }
+  :item(try line.accept_item(interrupts_paragraph: @paragraph_at(depth) is not none))
+}
+
+// Returns the open paragraph, if a line that continues `depth` containers is directly in it.
+fn Parser.paragraph_at(self, depth: Int) -> Paragraph? {
+  if depth == @containers.size and @open is :paragraph(paragraph) { paragraph } else { none }
+}
+
+// Returns whether the line belongs to an open block in which no other block can start.
+fn Parser.continue_verbatim(edit self, line: Line) -> Bool {
+  :fenced(fence) = @open else return false
+  if line.closes(fence) { @open = :nothing }
+  true
+}
+
+// Returns whether the line was used up by a block that holds no other blocks.
+fn Parser.start_leaf(edit self, line: Line, depth: Int) -> Bool {
+  if line.is_underline() and @paragraph_at(depth) is some(paragraph) {
+    @add(:heading, paragraph.start, paragraph.end)
+    @open = :nothing
+  } else if line.heading_title() is some((start, end)) {
+    @close(depth)
+    @add(:heading, start, end)
+  } else if line.opening_fence() is some(fence) {
+    @close(depth)
+    @open = :fenced(fence)
+  } else if line.is_rule() {
+    @close(depth)
+  } else {
+    return false
+  }
+
+  true
+}
+
+// Reads a line that starts no block by a marker.
+fn Parser.read_text(edit self, line: Line, depth: Int) {
+  // A paragraph goes on even if the line leaves out its containers' markers.
+  if not line.is_blank() and @open is :paragraph(paragraph) {
+    @open = :paragraph(Paragraph { ..paragraph, end: line.end })
+    return
+  }
+
+  @close(depth)
+  is_code = line.is_indented()
+  if not line.is_blank() and not is_code {
+    @open = :paragraph(Paragraph { start: line.start(), end: line.end })
+  }
+}
+
+// Ends the open block, and all but the outermost `depth` containers.
+fn Parser.close(edit self, depth: Int) {
+  if @open is :paragraph(paragraph) { @add(:prose, paragraph.start, paragraph.end) }
+  @open = :nothing
+  @containers.truncate(depth)
+}
+
+fn Parser.add(edit self, kind: Kind, start: Int, end: Int) {
+  size = @document.text[start..end].trim_end_chars(blanks).size
+  @document.blocks.push(Block { kind, start, end: start + size })
+}

@@ -1,0 +1,59 @@
+// Returns each block's kind and text, as in "heading(Title) prose(words)".
+fn outline(page: Str) -> Text {
+  document = parse(page)
+  document.blocks
+    .map(block => "{block.kind.name}({document.text[block.start..block.end].utf8_lossy()})")
+    .join(" ")
+}
+
+test "blank lines and rules separate paragraphs" {
+  expect outline("") == ""
+  expect outline("a\nb\n\nc\n* * *\nd") == "prose(a\nb) prose(c) prose(d)"
+}
+
+test "a heading has one to six signs and a gap" {
+  expect outline("# a\n###### b ##  \n#\n## c#") == "heading(a) heading(b) heading() heading(c#)"
+  expect outline("#a\n####### b") == "prose(#a\n####### b)"
+}
+
+test "an underline makes a heading of the paragraph directly above it" {
+  expect outline("a\nb\n===\nc\n-") == "heading(a\nb) heading(c)"
+  expect outline("> a\n---") == "prose(a)"
+  expect outline("> a\n===") == "prose(a\n===)"
+}
+
+test "a fence is closed only by one of its own sign that's at least as long" {
+  expect outline("````\n```\n~~~~\n# a\n```` x\n    ````\n`````\nb") == "prose(b)"
+  expect outline("a\n~~~ `x`\nb") == "prose(a)"
+  expect outline("``` `x`\nb") == "prose(``` `x`\nb)"
+}
+
+test "a fence ends with its container" {
+  expect outline("> ```\n> a\nb") == "prose(b)"
+  expect outline("- ```\n  a\n\n  b\nc") == "prose(c)"
+}
+
+test "indented code can't interrupt a paragraph" {
+  expect outline("    a\n\n\tb\nc\n    d") == "prose(c\n    d)"
+  expect outline("# a\n    b") == "heading(a)"
+}
+
+test "indentation is counted from the content of a list item" {
+  expect outline("- a\n\n    b\n\n      c") == "prose(a) prose(b)"
+  expect outline("10. a\n    - b\n\n      c\n\n          d") == "prose(a) prose(b) prose(c)"
+  expect outline("-     a\n\n  b") == "prose(b)"
+  expect outline("-\n\n    a") == ""
+}
+
+test "a container can claim part of a tab" {
+  expect outline("- a\n\n\tb\n\n\t\tc") == "prose(a) prose(b)"
+  expect outline(">\t\ta\n\n>\tb") == "prose(b)"
+}
+
+test "only a first item with content interrupts a paragraph" {
+  expect outline("a\n1984. b\n*\n1. c\n2. d") == "prose(a\n1984. b\n*) prose(c) prose(d)"
+}
+
+test "a quoted paragraph keeps its offsets" {
+  expect outline("> > a\n> > b\nc") == "prose(a\n    b\nc)"
+}
