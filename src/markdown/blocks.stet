@@ -1,6 +1,7 @@
 // Splits a page into blocks as CommonMark does, and keeps those that can hold a link. Code blocks
 // are dropped here, so no later step sees what's in them.
 import ./line { Fence, Line, blanks }
+import ./syntax { Definition }
 
 pub type Kind = prose | heading
 
@@ -9,7 +10,11 @@ pub data Block { kind: Kind, start: Int, end: Int }
 
 // `text` is the page with a space in place of each block quote's `>`. That makes a quoted paragraph
 // one unbroken range, in which every byte still has the offset that it has in the page.
-pub data Document { text: List<u8>, blocks: List<Block> = [] }
+pub data Document {
+  text: List<u8>,
+  blocks: List<Block> = [],
+  definitions: Map<Text, Definition> = Map(),  // by their labels' keys
+}
 
 // A block that holds other blocks.
 type Container = quote | item(indent: Int)
@@ -96,9 +101,17 @@ fn Parser.continue_verbatim(edit self, line: Line) -> Bool {
 // Returns whether the line was used up by a block that holds no other blocks.
 fn Parser.start_leaf(edit self, line: Line, depth: Int) -> Bool {
   if line.is_underline() and @paragraph_at(depth) is some(paragraph) {
-    @add(:heading, paragraph.start, paragraph.end)
+    start = @read_definitions(paragraph)
     @open = :nothing
-  } else if line.heading_title() is some((start, end)) {
+
+    // If there were only definitions, there's nothing to underline.
+    if start < paragraph.end {
+      @add(:heading, start, paragraph.end)
+      return true
+    }
+  }
+
+  if line.heading_title() is some((start, end)) {
     @close(depth)
     @add(:heading, start, end)
   } else if line.opening_fence() is some(fence) {
@@ -130,9 +143,25 @@ fn Parser.read_text(edit self, line: Line, depth: Int) {
 
 // Ends the open block, and all but the outermost `depth` containers.
 fn Parser.close(edit self, depth: Int) {
-  if @open is :paragraph(paragraph) { @add(:prose, paragraph.start, paragraph.end) }
+  if @open is :paragraph(paragraph) {
+    start = @read_definitions(paragraph)
+    if start < paragraph.end { @add(:prose, start, paragraph.end) }
+  }
+
   @open = :nothing
   @containers.truncate(depth)
+}
+
+// Records the definitions that a paragraph begins with, and returns where the rest of it starts.
+fn Parser.read_definitions(edit self, paragraph: Paragraph) -> Int {
+  var at = paragraph.start
+  while syntax.read_definition(@document.text[..paragraph.end], at) is some((definition, end)) {
+    key = syntax.label_key(definition.label)
+    if not @document.definitions.has(key) { @document.definitions[key] = definition }
+    at = end
+  }
+
+  at
 }
 
 fn Parser.add(edit self, kind: Kind, start: Int, end: Int) {

@@ -57,3 +57,20 @@ test "only a first item with content interrupts a paragraph" {
 test "a quoted paragraph keeps its offsets" {
   expect outline("> > a\n> > b\nc") == "prose(a\n    b\nc)"
 }
+
+fn definitions(page: Str) -> Text {
+  parse(page).definitions.map((key, definition) => "{key}={definition.url}").join(" ")
+}
+
+test "definitions come at the start of a paragraph, and the first for a label wins" {
+  page = "[a]: 1\n[B]: 2\ntext\n[c]: 3\n\n> [A]: 4\n> [d]:\n> 5"
+  expect definitions(page) == "a=1 b=2 d=5"
+  expect outline(page) == "prose(text\n[c]: 3)"
+}
+
+test "a code block defines nothing" { expect definitions("```\n[a]: 1\n```\n\n    [b]: 2") == "" }
+
+test "a definition is no part of a heading" {
+  expect outline("[a]: 1\nb\n===") == "heading(b)"
+  expect outline("[a]: 1\n===") == "prose(===)"
+}
