@@ -1,9 +1,10 @@
 // Splits a page into blocks as CommonMark does, and keeps those that can hold a link. Code blocks
 // are dropped here, so no later step sees what's in them.
 import ./line { Fence, Line, blanks }
+import ./raw_html { BlockEnd }
 import ./syntax { Definition }
 
-pub type Kind = prose | heading
+pub type Kind = prose | heading | html
 
 // The bytes from `start` to `end` of a Document's text.
 pub data Block { kind: Kind, start: Int, end: Int }
@@ -20,7 +21,7 @@ pub data Document {
 type Container = quote | item(indent: Int)
 
 // The innermost block, if the next line may continue it.
-type Open = nothing | paragraph(Paragraph) | fenced(Fence)
+type Open = nothing | paragraph(Paragraph) | fenced(Fence) | html(Block, BlockEnd)
 type Paragraph { start: Int, end: Int }
 
 type Parser {
@@ -93,9 +94,19 @@ fn Parser.paragraph_at(self, depth: Int) -> Paragraph? {
 
 // Returns whether the line belongs to an open block in which no other block can start.
 fn Parser.continue_verbatim(edit self, line: Line) -> Bool {
-  :fenced(fence) = @open else return false
-  if line.closes(fence) { @open = :nothing }
+  match @open {
+    :fenced(fence) => if line.closes(fence) { @open = :nothing }
+    :html(block, ending) => @read_html(line, block.start, ending)
+    :nothing | :paragraph(_) => return false
+  }
+
   true
+}
+
+// Adds a line to the block of HTML that begins at `start`.
+fn Parser.read_html(edit self, line: Line, start: Int, ending: BlockEnd) {
+  @open = :html(Block { kind: :html, start, end: line.end }, ending)
+  if ending.is_in(line.rest) { @close(@containers.size) }
 }
 
 // Returns whether the line was used up by a block that holds no other blocks.
@@ -117,6 +128,9 @@ fn Parser.start_leaf(edit self, line: Line, depth: Int) -> Bool {
   } else if line.opening_fence() is some(fence) {
     @close(depth)
     @open = :fenced(fence)
+  } else if raw_html.starts_block(line.rest, @open is :paragraph(_)) is some(ending) {
+    @close(depth)
+    @read_html(line, line.start(), ending)
   } else if line.is_rule() {
     @close(depth)
   } else {
@@ -143,9 +157,13 @@ fn Parser.read_text(edit self, line: Line, depth: Int) {
 
 // Ends the open block, and all but the outermost `depth` containers.
 fn Parser.close(edit self, depth: Int) {
-  if @open is :paragraph(paragraph) {
-    start = @read_definitions(paragraph)
-    if start < paragraph.end { @add(:prose, start, paragraph.end) }
+  match @open {
+    :paragraph(paragraph) => {
+      start = @read_definitions(paragraph)
+      if start < paragraph.end { @add(:prose, start, paragraph.end) }
+    }
+    :html(block, _) => @document.blocks.push(block)
+    :nothing | :fenced(_) => {}
   }
 
   @open = :nothing

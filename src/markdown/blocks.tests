@@ -74,3 +74,19 @@ test "a definition is no part of a heading" {
   expect outline("[a]: 1\nb\n===") == "heading(b)"
   expect outline("[a]: 1\n===") == "prose(===)"
 }
+
+test "a block of HTML ends at a blank line" {
+  expect outline("a\n<DIV>\n# b\n\n# c") == "prose(a) html(<DIV>\n# b\n) heading(c)"
+  expect outline("> <div>\n> a\nb") == "html(<div>\n  a) prose(b)"
+}
+
+test "a comment or a pre element goes on past blank lines" {
+  expect outline("<!--\n\n# a\n--> b\nc") == "html(<!--\n\n# a\n--> b) prose(c)"
+  expect outline("<pre>\n\na</PRE>\nb") == "html(<pre>\n\na</PRE>) prose(b)"
+}
+
+test "any other tag starts a block only if it stands alone, outside a paragraph" {
+  expect outline("<img src=a>\nb") == "html(<img src=a>\nb)"
+  expect outline("<img src=a> b") == "prose(<img src=a> b)"
+  expect outline("a\n<img src=b>") == "prose(a\n<img src=b>)"
+}
