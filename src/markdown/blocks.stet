@@ -1,8 +1,10 @@
-// Splits a page into blocks as CommonMark does, and keeps those that can hold a link. Code blocks
+// Splits a page into blocks as GitHub does, and keeps those that can hold a link. Code blocks
 // are dropped here, so no later step sees what's in them.
-import ./line { Fence, Line, blanks }
+import ./front_matter
+import ./line { Fence, Line, code_indent }
 import ./raw_html { BlockEnd }
-import ./syntax { Definition }
+import ./syntax { Definition, spaces }
+import ./tables
 
 pub type Kind = prose | heading | html
 
@@ -18,11 +20,17 @@ pub data Document {
 }
 
 // A block that holds other blocks.
-type Container = quote | item(indent: Int)
+type Container = quote | item(indent: Int) | footnote
 
 // The innermost block, if the next line may continue it.
-type Open = nothing | paragraph(Paragraph) | fenced(Fence) | html(Block, BlockEnd)
-type Paragraph { start: Int, end: Int }
+type Open =
+  | nothing
+  | paragraph(Paragraph)
+  | fenced(Fence)
+  | html(Block, BlockEnd)
+  | table(columns: Int)
+
+type Paragraph { start: Int, last_line: Int, end: Int }
 
 type Parser {
   document: Document,
@@ -33,8 +41,8 @@ type Parser {
 
 // The page's lines have to end in LF alone.
 pub fn parse(page: [u8]) -> Document {
-  var parser = Parser { document: Document { text: page } }, start = 0
-  for text in page.split('\n') {
+  var parser = Parser { document: Document { text: page } }, start = front_matter.size(page)
+  for text in page[start..].split('\n') {
     parser.read_line(Line(text, start))
     start += text.size + 1
   }
@@ -67,6 +75,7 @@ fn Parser.continue_containers(edit self, edit line: Line) -> Int {
       :quote => @accept_quote(edit line)
       :item(_) if line.is_blank() => not (@is_item_empty and depth == @containers.size - 1)
       :item(indent) => line.accept_indent(indent)
+      :footnote => line.is_blank() or line.accept_indent(code_indent)
     }
 
     if not continues { return depth }
@@ -84,6 +93,7 @@ fn Parser.accept_quote(edit self, edit line: Line) -> Bool {
 
 fn Parser.accept_container(edit self, edit line: Line, depth: Int) -> Container? {
   if @accept_quote(edit line) { return :quote }
+  if line.accept_footnote() { return :footnote }
   :item(try line.accept_item(interrupts_paragraph: @paragraph_at(depth) is not none))
 }
 
@@ -97,7 +107,7 @@ fn Parser.continue_verbatim(edit self, line: Line) -> Bool {
   match @open {
     :fenced(fence) => if line.closes(fence) { @open = :nothing }
     :html(block, ending) => @read_html(line, block.start, ending)
-    :nothing | :paragraph(_) => return false
+    :nothing | :paragraph(_) | :table(_) => return false
   }
 
   true
@@ -144,15 +154,37 @@ fn Parser.start_leaf(edit self, line: Line, depth: Int) -> Bool {
 fn Parser.read_text(edit self, line: Line, depth: Int) {
   // A paragraph goes on even if the line leaves out its containers' markers.
   if not line.is_blank() and @open is :paragraph(paragraph) {
-    @open = :paragraph(Paragraph { ..paragraph, end: line.end })
-    return
+    if not @start_table(line, depth) {
+      @open = :paragraph(Paragraph { ..paragraph, last_line: line.start(), end: line.end })
+    }
+  } else if line.is_blank() or line.is_indented() {
+    @close(depth)  // An indented line is code.
+  } else if depth == @containers.size and @open is :table(columns) {
+    @add_row(line.start(), line.end, columns)
+  } else {
+    @close(depth)
+    @open = :paragraph(Paragraph { start: line.start(), last_line: line.start(), end: line.end })
   }
+}
 
+// Returns whether this line makes a table's header of the open paragraph's last line.
+fn Parser.start_table(edit self, line: Line, depth: Int) -> Bool {
+  if line.is_indented() { return false }
+  paragraph = @paragraph_at(depth) else return false
+  columns = tables.column_count(line.rest) else return false
+  header_start = paragraph.last_line
+  if tables.cells(@document.text[header_start..paragraph.end]).size != columns { return false }
+  @open = :paragraph(Paragraph { ..paragraph, end: header_start })
   @close(depth)
-  is_code = line.is_indented()
-  if not line.is_blank() and not is_code {
-    @open = :paragraph(Paragraph { start: line.start(), end: line.end })
-  }
+  @add_row(header_start, paragraph.end, columns)
+  @open = :table(columns)
+  true
+}
+
+// Cells beyond the header's aren't shown, so they hold no links.
+fn Parser.add_row(edit self, start: Int, end: Int, columns: Int) {
+  cells = tables.cells(@document.text[start..end])
+  for (from, to) in cells.first_items(columns) { @add(:prose, start + from, start + to) }
 }
 
 // Ends the open block, and all but the outermost `depth` containers.
@@ -163,7 +195,7 @@ fn Parser.close(edit self, depth: Int) {
       if start < paragraph.end { @add(:prose, start, paragraph.end) }
     }
     :html(block, _) => @document.blocks.push(block)
-    :nothing | :fenced(_) => {}
+    :nothing | :fenced(_) | :table(_) => {}
   }
 
   @open = :nothing
@@ -183,6 +215,6 @@ fn Parser.read_definitions(edit self, paragraph: Paragraph) -> Int {
 }
 
 fn Parser.add(edit self, kind: Kind, start: Int, end: Int) {
-  size = @document.text[start..end].trim_end_chars(blanks).size
+  size = @document.text[start..end].trim_end_chars(spaces).size
   @document.blocks.push(Block { kind, start, end: start + size })
 }

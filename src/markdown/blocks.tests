@@ -90,3 +90,18 @@ test "any other tag starts a block only if it stands alone, outside a paragraph"
   expect outline("<img src=a> b") == "prose(<img src=a> b)"
   expect outline("a\n<img src=b>") == "prose(a\n<img src=b>)"
 }
+
+test "each cell of a table is a block" {
+  expect outline("a\n|b|c|\n|-|-|\n|d|e|f|\ng\n\nh|i")
+    == "prose(a) prose(b) prose(c) prose(d) prose(e) prose(g) prose(h|i)"
+  expect outline("> a|b\n> -|-\nc|d") == "prose(a) prose(b) prose(c|d)"
+  expect outline("a|b|c\n-|-") == "prose(a|b|c\n-|-)"
+}
+
+test "a footnote holds blocks, and defines no link" {
+  page = "[^1]: a\n[^2]: b\n\n    c\n\n        d"
+  expect outline(page) == "prose(a) prose(b) prose(c)"
+  expect definitions(page) == ""
+}
+
+test "front matter isn't a heading" { expect outline("---\ntitle: a\n---\n# b") == "heading(b)" }

@@ -1,11 +1,12 @@
 // Reads the markers and the indentation at the start of one line of Markdown.
 
 const tab_width = 4
-const code_indent = 4  // A line that's indented this far can't start any block but code.
+pub const code_indent = 4  // A line that's indented this far can't start any block but code.
 const max_heading_level = 6
 const max_list_digits = 9
 
 pub const blanks = ascii_set(" \t")
+const after_footnote_name = ascii_set("] \t")
 const digits = ascii_set("0123456789")
 
 // The part of a line that the blocks around it haven't claimed yet. A block may claim only part of
@@ -74,6 +75,16 @@ pub fn Line.accept_item(edit self, interrupts_paragraph: Bool) -> Int? {
   padding = if @is_blank() or @indent() > code_indent { 1 } else { @indent() }
   _ = @accept_indent(padding)
   marker_width + padding
+}
+
+// Claims the `[^name]:` that starts a footnote, and all the blanks after it.
+pub fn Line.accept_footnote(edit self) -> Bool {
+  named = @rest.strip_prefix("[^") else return false
+  name_size = named.find_in_or_end(after_footnote_name)
+  if name_size == 0 or not named[name_size..].starts_with("]:") { return false }
+  @skip_marker("[^".size + name_size + "]:".size)
+  @margin = @column
+  true
 }
 
 fn starts_with_gap(text: [u8]) -> Bool { text.is_empty() or blanks.has(text[0]) }

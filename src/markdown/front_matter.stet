@@ -1,0 +1,35 @@
+// Finds the YAML settings between two `---` lines at the top of a page, which readers don't see as
+// Markdown. Read as Markdown, they would end in an underlined heading.
+
+// Returns how many bytes they take up, which is 0 if there are none.
+pub fn size(page: [u8]) -> Int {
+  var end = 0, has_setting = false
+  for line in page.split('\n') {
+    is_first = end == 0
+    end += line.size + 1
+    text = line.trim_end()
+    if is_first {
+      if text != "---".bytes { return 0 }
+    } else if text == "---".bytes or text == "...".bytes {
+      return if has_setting { min(end, page.size) } else { 0 }
+    } else if not has_setting and not text.is_empty() and not text.starts_with("#") {
+      // A page may also begin with a horizontal rule, and then prose follows.
+      if not is_setting(text) { return 0 }
+      has_setting = true
+    }
+  }
+
+  0
+}
+
+fn is_setting(line: [u8]) -> Bool {
+  (key, some(value)) = line.cut(':') else return false
+  not key.has('[') and value.first() is none | some(' ' | '\t')
+}
+
+test "front matter begins with a setting, and has to be closed" {
+  expect size("---\n# comment\ntitle: a\n---\nb") == 27
+  expect size("---\ntags:\n- a\n...") == 17
+  expect size(each("", "---\ntitle: a", "\n---\na: b\n---", "---\n# Title\n---")) == 0
+  expect size(each("---\nSee [a](b): c\n---", "---\n[a]: b\n---", "---\nprose\n---")) == 0
+}
