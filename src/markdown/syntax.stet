@@ -126,3 +126,10 @@ pub fn read_definition(text: [u8], start: Int) -> (Definition, Int)? {
 }
 
 fn ends_line(text: [u8], at: Int) -> Bool { text.get(text.skip(at, blanks)) is none | some('\n') }
+
+const scheme_bytes = ascii_set_where(c => c.is_letter() or c.is_digit() or c is '+' | '-' | '.')
+
+// Whether a URL starts with something like `https:` or `mailto:`.
+pub fn has_scheme(url: [u8]) -> Bool {
+  url.first() is some(first) and first.is_letter() and url.get(url.skip(0, scheme_bytes)) == ':'
+}

@@ -1,0 +1,178 @@
+// Finds the links in one block. The block is read once from left to right, and a code span or a tag
+// is stepped over whole, so the brackets in it are never seen.
+import ./line { run_size }
+import ./raw_html { Aside }
+import ./syntax { Definition }
+
+// The bytes from `start` to `end` of the page.
+pub data Span { start: Int, end: Int, kind: Kind }
+
+pub type Kind =
+  | code
+  | autolink
+  | html
+  | link(Target, text_end: Int)
+  | image(Target)
+  | undefined_reference(label: Text)  // `[text][label]` or `[label][]`, with no definition
+
+pub type Target = url(Text) | defined(Definition)
+
+// A `[` or a `![`.
+type Opener { bracket: Int, is_image: Bool }
+
+fn Opener.start(self) -> Int {
+  if @is_image { @bracket - 1 } else { @bracket }
+}
+
+type Scanner {
+  text: [u8],
+  definitions: read Map<Text, Definition>,
+  spans: List<Span> = [],
+  openers: List<Opener> = [],         // those that haven't been closed yet
+  last_link: Int = 0,                 // Links can't nest, so a `[` before this offset opens none.
+  plain_pair: (Opener, Int)? = none,  // the latest pair that made no link, and where it ended
+
+  // What's known to have no closer in the rest of the block. Without these, a block full of such
+  // openers would be searched to its end for each one.
+  unclosed_runs: Set<Int> = Set(),
+  unclosed_asides: List<Aside> = [],
+}
+
+// Returns the spans from `start` to the end of `text`, in order of their starts.
+pub fn scan(text: [u8], start: Int, definitions: Map<Text, Definition>) -> List<Span> {
+  var scanner = Scanner { text, definitions }, at = start
+  while at < text.size {
+    at = match text[at] {
+      '\\' if syntax.is_escape(text, at) => at + 2
+      '`' => scanner.read_code(at)
+      '<' => scanner.read_angle_brackets(at) else at + 1
+      '!' if text.get(at + 1) == '[' => scanner.open(at + 1, is_image: true)
+      '[' => scanner.open(at, is_image: false)
+      ']' => scanner.close(at)
+      else => at + 1
+    }
+  }
+
+  scanner.spans.sort_by_int(span => span.start)
+  take scanner.spans
+}
+
+// Records a span, and returns its end.
+fn Scanner.add(edit self, start: Int, end: Int, take kind: Kind) -> Int {
+  @spans.push(Span { start, end, kind })
+  end
+}
+
+// A code span ends at the next run of exactly as many backticks. If there's none, they're just
+// text.
+fn Scanner.read_code(edit self, start: Int) -> Int {
+  size = run_size(@text, start, '`')
+  var at = start + size
+  while not @unclosed_runs.has(size) and @text[at..].find('`') is some(gap) {
+    closer_size = run_size(@text, at + gap, '`')
+    at += gap + closer_size
+    if closer_size == size { return @add(start, at, :code) }
+  }
+
+  @unclosed_runs.add(size)
+  start + size
+}
+
+fn Scanner.read_angle_brackets(edit self, start: Int) -> Int? {
+  rest = @text[start..]
+  if autolink_size(rest) is some(size) { return @add(start, start + size, :autolink) }
+  size = try (raw_html.tag_size(rest) else @aside_size(rest))
+  @add(start, start + size, :html)
+}
+
+const after_address = ascii_set_where(c => c <= ' ' or c is '<' | '>')
+
+// Reads `<https://example.com>` or `<ann@example.com>`. Neither can be a local link.
+fn autolink_size(text: [u8]) -> Int? {
+  end = 1 + try text[1..].find_in(after_address)
+  address = text[1..end]
+  if text[end] == '>' and (syntax.has_scheme(address) or is_email(address)) {
+    end + 1
+  } else {
+    none
+  }
+}
+
+const never_in_mailbox = ascii_set(`"(),:;[\]`)
+
+fn is_email(address: [u8]) -> Bool {
+  (mailbox, some(host)) = address.cut('@') else return false
+  not mailbox.is_empty()
+    and mailbox.find_in(never_in_mailbox) is none
+    and not host.is_empty()
+    and host.all(c => c.is_letter() or c.is_digit() or c is '-' | '.')
+}
+
+fn Scanner.aside_size(edit self, text: [u8]) -> Int? {
+  aside = try raw_html.aside_at(text)
+  if @unclosed_asides.has(aside) { return none }
+  if text[2..].find_bytes(aside.terminator) is some(gap) { return 2 + gap + aside.terminator.size }
+  @unclosed_asides.push(aside)
+  none
+}
+
+fn Scanner.open(edit self, bracket: Int, is_image: Bool) -> Int {
+  @openers.push(Opener { bracket, is_image })
+  bracket + 1
+}
+
+fn Scanner.close(edit self, at: Int) -> Int {
+  opener = @openers.pop() else return at + 1
+  if not opener.is_image and opener.bracket < @last_link { return at + 1 }
+  (target, end) = @read_target(opener, at) else return @close_plain_pair(opener, at)
+
+  if not opener.is_image {
+    @last_link = opener.bracket
+    return @add(opener.start(), end, :link(target, at))
+  }
+
+  // An image's description is shown as plain text, so nothing in it is a link.
+  while @spans.last() is some(span) and span.start > opener.bracket { _ = @spans.pop() }
+  @add(opener.start(), end, :image(target))
+}
+
+// Reads the rest of `[text](url)`, `[text][label]`, `[label][]` or `[label]`, from its first `]`.
+fn Scanner.read_target(self, opener: Opener, at: Int) -> (Target, Int)? {
+  if syntax.read_inline_target(@text, at + 1) is some((url, end)) { return (:url(url), end) }
+  (second, end) = syntax.read_label(@text, at + 1) else ("", at + 1)
+  label = if second.is_empty() { try @label_between(opener.bracket, at + 1) } else { second }
+  (:defined(try @definitions.get(syntax.label_key(label))), end)
+}
+
+fn Scanner.label_between(self, start: Int, end: Int) -> Text? {
+  (label, label_end) = try syntax.read_label(@text[..end], start)
+  if label_end == end and not label.is_empty() { label } else { none }
+}
+
+// Handles brackets that make no link. One such pair is ordinary prose, but two in a row are a
+// reference that has lost its definition.
+fn Scanner.close_plain_pair(edit self, opener: Opener, at: Int) -> Int {
+  end = at + 1
+  if @text[opener.bracket + 1] == '^' { return end }  // It's a footnote's mark.
+
+  if @plain_pair is some((first, first_end)) and first_end == opener.bracket {
+    is_collapsed = at == opener.bracket + 1
+    label = if is_collapsed {
+      @label_between(first.bracket, opener.bracket)
+    } else {
+      @label_between(opener.bracket, end)
+    }
+
+    if label is some(text) { return @add(first.start(), end, :undefined_reference(text)) }
+  } else if not @is_subscript(opener) {
+    @plain_pair = (opener, end)
+  }
+
+  end
+}
+
+// Whether the bracket is attached to what's before it, as both are in `matrix[i][j]`.
+fn Scanner.is_subscript(self, opener: Opener) -> Bool {
+  before = @text.get(opener.bracket - 1) else return false
+  before.is_letter() or before.is_digit() or before is ']' | ')'
+}

@@ -1,0 +1,57 @@
+// Returns the URL of each link in a block where only `ref` is defined. A `?` marks an undefined
+// label.
+fn links(block: Str) -> Text {
+  var definitions = Map<Text, Definition>()
+  definitions["ref"] = Definition { start: 0, label: "ref", url: "R" }
+  scan(block, 0, definitions)
+    .filter_map(span => match span.kind {
+      :link(:url(url), _) | :image(:url(url)) => some(url)
+      :link(:defined(definition), _) | :image(:defined(definition)) => some(definition.url)
+      :undefined_reference(label) => some("?{label}")
+      :code | :autolink | :html => none
+    })
+    .join(" ")
+}
+
+test "inline links and images" {
+  expect links("[a](1) ![b](2 'title') [c [d]\ne](3)") == "1 2 3"
+  expect links(`[a] (1) \[b](2) [c\](3) ]`) == ""
+  expect links(`\\[a](1)`) == "1"
+}
+
+test "a link may hold an image but not a link, and an image holds neither" {
+  expect links("[![a](1)](2)") == "2 1"
+  expect links("[a [b](1)](2) [c](3)") == "1 3"
+  expect links("![a [b](1) ![c](2)](3)") == "3"
+}
+
+test "full, collapsed and shortcut references" {
+  expect links("[a][REF], [Ref][], [ref], ![ref], [ref](1), [ref](not a link)") == "R R R R 1 R"
+}
+
+test "a reference without a definition is noticed" {
+  expect links("[a][b], [c  d][], ![e][f], [ref][g], [![h][i]](1)") == "?b ?c d ?f ?g 1 ?i"
+}
+
+test "other brackets are prose" {
+  expect links("[a] [b], [ ] [x], [][], m[i][j][k], f()[0][1], [a][^1], [^1][^2]") == ""
+  expect links("[a][b][ref]") == "R"
+}
+
+test "nothing in a code span is a link" {
+  expect links("`[a](1)` `` ` [ref] `` `b\n[c][d]`") == ""
+  expect links("[a`](1)` [b][c`]`") == ""
+  expect links("[`a]`](1)") == "1"
+  expect links("`a\\`[b](1)`") == "1"
+}
+
+test "backticks that open no span hide nothing" {
+  expect links("`` [a](1) ` [b](2)") == "1 2"
+  expect links("\\` [a](1) `") == "1"
+  expect links("<a b='`'> [a](1) `") == "1"
+  expect links("<http://a/`> [a](1) `") == "1"
+}
+
+test "nothing in a comment or a tag is a Markdown link" {
+  expect links("<!-- [a](1) --> <b title='[c](2)'> <!--> [d](3) <!-- [e](4)") == "3 4"
+}
