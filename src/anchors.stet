@@ -1,0 +1,72 @@
+// Makes the anchor that GitHub gives each heading.
+import unicode
+
+// Lowers the case, turns each space into a hyphen, and drops punctuation and symbols.
+pub fn slug(title: Str) -> Text {
+  var kept = ""
+  for char in unicode.lower(title).chars {
+    if char is ' ' | '-' { kept.push('-') } else if is_word_char(char) { kept.push_char(char) }
+  }
+
+  kept
+}
+
+fn is_word_char(char: Char) -> Bool {
+  category = unicode.category(char)
+  category is :uppercase_letter | :lowercase_letter | :titlecase_letter | :modifier_letter
+      | :other_letter
+    or category is :nonspacing_mark | :spacing_mark | :enclosing_mark
+    or category is :decimal_number | :letter_number | :connector_punctuation
+}
+
+// Returns an anchor for each of a page's slugs. One that's taken gets the first free number, as in
+// setup, setup-1 and setup-2.
+pub fn number_repeats(slugs: [Text]) -> List<Text> {
+  // Each heading gets an anchor, and no two get the same one.
+  claim result.size == slugs.size
+  claim every i in 0..result.size {
+    every j in 0..i { result[i] != result[j] }
+  }
+
+  // A heading is numbered only if an earlier one has its plain anchor.
+  claim every i in 0..result.size {
+    result[i] == slugs[i] or any j in 0..i { result[j] == slugs[i] }
+  }
+
+  var anchors = List<Text>(), taken = Set<Text>(), repeats = Map<Text, Int>()
+  for at, slug in slugs {
+    invariant anchors.size == at
+    invariant every name: Text { taken.has(name) == anchors.has(name) }
+    invariant every i in 0..at {
+      anchors[i] == slugs[i] or any j in 0..i { anchors[j] == slugs[i] }
+    }
+
+    var anchor = copy slug
+    while taken.has(anchor) {
+      invariant anchor == slug or taken.has(slug)
+
+      edit number = repeats.get_or_insert(slug, 0)
+      number += 1
+      anchor = "{slug}-{number}"
+    }
+
+    taken.add(anchor)
+    anchors.push(anchor)
+  }
+
+  anchors
+}
+
+test "a slug keeps letters, digits, hyphens and underscores" {
+  expect slug("What's new in v2.0?") == "whats-new-in-v20"
+  expect slug("C++ & snake_case -- notes") == "c--snake_case----notes"
+  expect slug("Über Café 日本語 हिन्दी") == "über-café-日本語-हिन्दी"
+  expect slug("🚀 Launch") == "-launch"
+}
+
+test "repeated headings are numbered from 1, past any number that's taken" {
+  expect number_repeats(["a", "b", "a", "a", "b"]) == ["a", "b", "a-1", "a-2", "b-1"]
+  expect number_repeats(["a", "a-1", "a"]) == ["a", "a-1", "a-2"]
+  expect number_repeats(["a", "a", "a-1"]) == ["a", "a-1", "a-1-1"]
+  expect number_repeats(["", ""]) == ["", "-1"]
+}
