@@ -1,0 +1,140 @@
+// Returns each link as "LINE:COLUMN URL". A `?` marks an undefined label.
+fn links(source: Str) -> List<Text> {
+  parse(source).links.map(link => match link.target {
+    :url(url) => "{link.line}:{link.column} {url}"
+    :undefined_label(label) => "{link.line}:{link.column} ?{label}"
+  })
+}
+
+fn anchors_of(source: Str) -> Text { parse(source).anchors.keys().join(" ") }
+
+test "a link is placed at its first character" {
+  expect links("é日\t[a](1)\n> - b\n>   c ![d](2) [e][f]") == ["1:4 1", "3:7 2", "3:15 ?f"]
+}
+
+test "any line ending will do, and a byte-order mark takes no column" {
+  expect links("\u{feff}[a](1)\r\n[b](2)\r[c](3)") == ["1:1 1", "2:1 2", "3:1 3"]
+  expect anchors_of("\u{feff}# a\r\nb\r\n---\r\n") == "a b"
+}
+
+test "a reference is placed at its definition, once, and only if it's used" {
+  expect links("[a] [b][a] [c](1)\n\n [a]: 2\n[unused]: 3") == ["1:12 1", "3:2 2"]
+}
+
+test "HTML has links too, except in comments" {
+  expect links("a <a href='1&amp;'>b</a>\n\n<p>\n <img src=2> <!-- <img src=3> -->\n[c](4)")
+    == ["1:3 1&", "4:2 2"]
+}
+
+test "all kinds of heading are numbered together, and HTML can name other places" {
+  expect anchors_of("# A\n\n<h2 id=b><i>A</i></h2>\n\n> *a*\n> ---\n\n<a name='C'></a>")
+    == "a a-1 a-2 b C"
+  expect anchors_of("```\n# a\n```\n\n    # b\n\n`<a id=c>`") == ""
+}
+
+// The generated pages below mix real links with code, inside any nest of containers.
+table Nest | first: Str | later: Str {
+  quote    | "> "       | "> "
+  bullet   | "- "       | "  "
+  numbered | "10.  "    | "     "
+  footnote | "[^n]: "   | "    "
+}
+
+// Each is something that would be reported, if it weren't in code.
+table Bait   | text: Str {
+  inline     | "[a](bait)"
+  image      | "![a](bait)"
+  reference  | "[a][ref]"
+  undefined  | "[a][bait]"
+  definition | "[real]: bait"
+  tag        | "<a href=bait>"
+}
+
+type Part =
+  | backtick_fence
+  | tilde_fence
+  | indented
+  | span
+  | double_span
+  | split_span
+  | cell
+  | heading
+
+// Each `@` marks where a real link goes.
+fn Part.lines(self, bait: Str) -> List<Text> {
+  match self {
+    :backtick_fence => ["@", "````md", "```", bait, "", "~~~~", bait, "````", "@"]
+    :tilde_fence => ["~~~ {bait}", "    ~~~", bait, "~~~", "@"]
+    :indented => ["@", "", "    {bait}", "", "      {bait}", "@"]
+    :span => ["@ `{bait}` @ `{bait}\\` @"]
+    :double_span => ["@ `` ` {bait} ``` `` \\` @"]
+    :split_span => ["@ `", "a {bait}", "b` @"]
+    :cell => ["| ` | @ |", "| - | - |", "| `{bait}` | @ ` |"]
+    :heading => ["## `{bait}` @"]
+  }
+}
+
+test "every link outside code is found in its place, and none inside it" (
+  sections: List<(List<Nest>, Part, Bait)>,
+) {
+  var lines = List<Text>()
+  for (nests, part, bait) in sections {
+    for at, line in part.lines(bait.text) {
+      lines.push(nests.map(nest => if at == 0 { nest.first } else { nest.later }).join("") + line)
+    }
+
+    lines += ["", "[real][]", ""]  // This ends all of the containers.
+  }
+
+  var source = "", expected = List<Text>()
+  for at, line in lines {
+    var written = ""
+    for char in line.chars {
+      if char == '@' { expected.push("{at + 1}:{written.size + 1} link") }
+      written.add(if char == '@' { "[a](link)" } else { "{char}" })
+    }
+
+    source.add("{written}\n")
+  }
+
+  if not sections.is_empty() { expected.push("{lines.size + 1}:1 defined") }
+  expect links("{source}[real]: defined\n[ref]: bait") == expected
+}
+
+table Token | text: Str {
+  open      | "["
+  close     | "]"
+  bang      | "!"
+  left      | "("
+  right     | ")"
+  colon     | ":"
+  caret     | "^"
+  tick      | "`"
+  fence     | "```"
+  escape    | "\\"
+  less      | "<"
+  more      | ">"
+  quote     | "\""
+  entity    | "&amp;"
+  newline   | "\n"
+  space     | " "
+  tab       | "\t"
+  hash      | "# "
+  dash      | "-"
+  star      | "*"
+  under     | "_"
+  pipe      | "|"
+  word      | "a"
+  accent    | "é"
+  link      | "](a)"
+  tag       | "<a href=a>"
+  comment   | "<!--"
+}
+
+test "in any jumble of syntax, each link is placed at a bracket" (tokens: List<Token>) {
+  source = tokens.map(token => token.text).join("")
+  lines = source.split('\n').list()
+  for link in parse(source).links {
+    expect lines[link.line - 1].char_list()[link.column - 1] is '[' | '!' | '<'
+  }
+}
