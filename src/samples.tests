@@ -1,0 +1,23 @@
+// Builds sites for other modules' tests.
+import ./page
+import ./route { Route }
+import ./site { Site }
+
+pub fn place(path: Str) -> Route { Route.of_steps(path.split('/').map(step => "{step}")) }
+
+// Takes each file's path and contents.
+pub fn site_of(files: [(Str, Str)]) -> Site {
+  var sample = Site {}
+  for (path, contents) in files {
+    file = place(path)
+    for depth in 0..file.names.size {
+      sample.entries[Route { ups: file.ups, names: file.names[..depth] }] = :folder
+    }
+
+    sample.entries[file] = if site.is_page_name(path) { :page(page.parse(contents)) } else { :file }
+  }
+
+  sample.own = sample.entries.keys()
+    .filter(each_place => each_place.ups == 0 and not each_place.names.is_empty())
+  sample
+}

@@ -1,0 +1,40 @@
+import ./samples { place, site_of }
+
+// Checks a URL in guide/setup.md.
+fn problem_with(url: Str) -> Problem? {
+  var site = site_of([
+    ("README.md", "# Welcome"),
+    ("guide/setup.md", "# Install\n# Install"),
+    ("guide/my logo.png", ""),
+  ])
+  site.entries[place("locked")] = :unreadable_folder("denied")
+  site.entries[place("latin.md")] = :unreadable_page("not UTF-8")
+  site.problem(place("guide/setup.md"), local_url.parse(url) else panic("not local"))
+}
+
+test "a link to a file or a folder works if it exists" {
+  expect problem_with(each("setup.md", "my%20logo.png", "../README.md", "/guide/", ".", "")) is none
+  expect problem_with(each("README.md", "setup", "Setup.md", "setup.md/", "setup.md/a"))
+    == :missing_file
+}
+
+test "a fragment has to be exactly one of the page's anchors" {
+  expect problem_with(each("#install", "#install-1", "../README.md#welcome", "#", "#Top")) is none
+  expect problem_with(each("#install-2", "#Install", "#welcome", "/README.md#install"))
+    == :missing_anchor
+}
+
+test "a folder has the anchors of its index page" {
+  expect problem_with("../#welcome") is none
+  expect problem_with(each("../#install", "./#install")) == :missing_anchor
+}
+
+test "other files' fragments aren't checked" {
+  expect problem_with("my%20logo.png#anything") is none
+}
+
+test "a link into something unreadable is neither passed nor called broken" {
+  expect problem_with(each("/locked/", "/latin.md")) is none
+  expect problem_with("/locked/a/b.md") == :unreadable("denied")
+  expect problem_with("/latin.md#a") == :unreadable("not UTF-8")
+}
