@@ -17,7 +17,6 @@ pub fn site_of(files: [(Str, Str)]) -> Site {
     sample.entries[file] = if site.is_page_name(path) { :page(page.parse(contents)) } else { :file }
   }
 
-  sample.own = sample.entries.keys()
-    .filter(each_place => each_place.ups == 0 and not each_place.names.is_empty())
+  sample.own = sample.entries.keys().filter(known => known.ups == 0)
   sample
 }

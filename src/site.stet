@@ -9,6 +9,7 @@ pub type Entry =
   | file  // anything else that exists
   | unreadable_page(reason: Text)
   | unreadable_folder(reason: Text)
+  | unreachable(reason: Text)  // a symbolic link that can't be followed
 
 // `own` lists the places that are being checked. `entries` has those, and also what's in each other
 // folder that one of their links passes through.
@@ -54,6 +55,7 @@ pub fn Site.problem(self, holder: Route, url: LocalUrl) -> Problem? {
 
   place = url.place(holder)
   entry = @entries.get(place) else return @why_absent(place)
+  if entry is :unreachable(reason) { return :unreadable(reason) }
   is_folder = entry is :folder | :unreadable_folder(_)
   if url.path is some(path) and path.is_folder and not is_folder { return :missing_file }
   if is_top_of_page(url.fragment) { return none }
@@ -62,7 +64,8 @@ pub fn Site.problem(self, holder: Route, url: LocalUrl) -> Problem? {
     :page(page) => if page.anchors.has(url.fragment) { none } else { :missing_anchor }
     :folder => :missing_anchor
     :file => none  // Its fragments, such as #L10 or #page=2, are up to whatever shows it.
-    :unreadable_page(reason) | :unreadable_folder(reason) => :unreadable(reason)
+    :unreadable_page(reason) | :unreadable_folder(reason) | :unreachable(reason) =>
+      :unreadable(reason)
   }
 }
 
@@ -71,7 +74,7 @@ fn Site.why_absent(self, place: Route) -> Problem {
   var folder = Route { ups: place.ups }
   for name in place.names {
     entry = @entries.get(folder) else break
-    if entry is :unreadable_folder(reason) { return :unreadable(reason) }
+    if entry is :unreadable_folder(reason) | :unreachable(reason) { return :unreadable(reason) }
     folder.names.push(name)
   }
 

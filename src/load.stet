@@ -1,0 +1,102 @@
+// Reads a folder into a Site. This is the only module that touches the disk.
+import io
+import ./local_url
+import ./page
+import ./route { Route }
+import ./site { Entry, Site }
+
+type Loader { top: Path, site: Site = Site {}, listed: Set<Route> = Set() }
+
+// Whatever can't be read is recorded in the Site, and the rest is still loaded.
+pub fn load(top: Path) -> Site {
+  var loader = Loader { top }
+  loader.walk()
+  for holder in copy loader.site.own { loader.follow_links(holder) }
+  loader.site.own.sort_by(place => place.names[..])
+  take loader.site
+}
+
+// These hold tools' files and other people's pages.
+fn is_skipped(folder_name: Str) -> Bool {
+  folder_name.starts_with(".") or folder_name == "node_modules"
+}
+
+// Loads the places that are to be checked. It enters no symbolic link, so it can't go round in
+// circles.
+fn Loader.walk(edit self) {
+  var pending: List<Route> = [Route {}]
+  while pending.pop() is some(folder) {
+    @site.own.push(folder)
+    for listed in @list(folder) {
+      place = folder.child(listed.name)
+      if listed.stat.kind == :folder and not is_skipped(listed.name) {
+        pending.push(place)
+      } else if @site.entries.has(place) {
+        @site.own.push(place)
+      }
+    }
+  }
+}
+
+// Loads what a page's links lead to, where the walk didn't go. Names are looked up in listings, so
+// their case has to match even on a disk that ignores it.
+fn Loader.follow_links(edit self, holder: Route) {
+  :page(page) = @site.entries[holder] else return
+  urls = page.links.filter_map(link => if link.target is :url(url) {
+    local_url.parse(url)
+  } else {
+    none
+  })
+
+  for url in urls {
+    target = url.place(holder)
+    var place = Route { ups: target.ups }
+    _ = @list(place)
+    for name in target.names {
+      place.names.push(name)
+      if @site.entries.get(place) is not some(:folder) { break }
+      if place != target or not site.is_top_of_page(url.fragment) { _ = @list(place) }
+    }
+  }
+}
+
+// Adds an entry for a folder and for all that's directly in it, and returns its listing. Returns
+// nothing if that's been done before.
+fn Loader.list(edit self, folder: Route) -> List<io.Entry> {
+  if @listed.has(folder) { return [] }
+  @listed.add(folder)
+  listing = io.list(@path_of(folder)) catch e {
+    @site.entries[folder] = :unreadable_folder("{e.reason}")
+    return []
+  }
+
+  @site.entries[folder] = :folder
+  for listed in listing {
+    place = folder.child(listed.name)
+    if read_entry(@path_of(place), listed) is some(entry) { @site.entries[place] = entry }
+  }
+
+  listing
+}
+
+// Symbolic links are followed wherever they lead, as they would be for a reader.
+fn Loader.path_of(self, place: Route) -> Path {
+  var path = copy @top
+  for _ in 0..place.ups { path = "{path}/.." }
+  for name in place.names { path = "{path}/{name}" }
+  path.any_links()
+}
+
+// Returns none for a symbolic link that leads nowhere.
+fn read_entry(path: Path, listed: io.Entry) -> Entry? {
+  stat = if listed.stat.kind == :link {
+    try (io.stat(path) catch e { return :unreachable("{e.reason}") })
+  } else {
+    listed.stat
+  }
+
+  if stat.kind == :folder { return :folder }
+  if stat.kind != :file or not site.is_page_name(listed.name) { return :file }
+  source = io.read_text(path) catch e { return :unreadable_page("{e.reason}") }
+  :page(page.parse(source))
+}
