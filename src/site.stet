@@ -15,7 +15,7 @@ pub type Entry =
 // folder that one of their links passes through.
 pub data Site { entries: Map<Route, Entry> = Map(), own: List<Route> = [] }
 
-pub type Problem = missing_file | missing_anchor | unreadable(reason: Text)
+pub type Problem = missing_file | missing_anchor | undefined_label | unreadable(reason: Text)
 
 // Splits "guide.md" into "guide" and "md". The extension is in lower case, and may be empty.
 pub fn split_name(name: Str) -> (Str, Text) {
