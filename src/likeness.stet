@@ -1,0 +1,117 @@
+// Judges how likely it is that one name was meant for another. A cost of 0 is the likeliest.
+import unicode
+
+pub const same = 0
+pub const respelled = 1  // Only the case or the punctuation differs.
+pub const one_typo = 2
+const extended = 3  // It has all of the wanted words, and each other word adds 1.
+const max_counted_words = 3
+const several_typos = extended + max_counted_words  // Each typo adds 1.
+const max_typos = 3
+const reworded = several_typos + max_typos + 1  // Most words are shared, and each other adds 1.
+
+const letters_per_typo = 3
+
+// A file's name, an anchor or a label, prepared for comparing.
+pub type Name { pub readonly text: Text, words: List<List<Char>>, letters: List<Char> }
+
+pub fn Name.new(text: Str) -> Name {
+  folded = unicode.nfc(unicode.fold_full(text))
+  words = unicode
+    .split_where(folded, char => not unicode.is_letter(char) and not unicode.is_digit(char))
+    .filter(word => not word.is_empty())
+    .map(word => word.char_list())
+  Name { text, letters: words.flatten(), words }
+}
+
+// Returns none if the two are too different for a suggestion.
+pub fn cost(wanted: Name, found: Name) -> Int? {
+  if wanted.text == found.text { return same }
+  if wanted.letters.is_empty() or found.letters.is_empty() { return none }
+  if wanted.letters == found.letters { return respelled }
+
+  limit = min(max_typos, max(wanted.letters.size, found.letters.size) / letters_per_typo)
+  typos = count_typos(wanted.letters, found.letters, limit)
+  if typos == 1 { return one_typo }
+
+  // "Install" has more likely become "Install the tools" than "Uninstall".
+  kept = shared_words(wanted, found)
+  inherited = shared_words(found, wanted)
+  if kept.words == wanted.words.size and wanted.letters.size >= letters_per_typo {
+    return extended + min(found.words.size - inherited.words, max_counted_words)
+  }
+
+  if typos is some(count) { return several_typos + count }
+
+  other_words = wanted.words.size - kept.words + found.words.size - inherited.words
+  has_most_letters =
+    2 * (kept.letters + inherited.letters) > wanted.letters.size + found.letters.size
+  has_most_words = kept.words + inherited.words > other_words or inherited.words == found.words.size
+  if has_most_letters and has_most_words { reworded + other_words } else { none }
+}
+
+// Returns how many insertions, deletions, replacements and swaps of neighbors turn one into the
+// other, or none if it takes more than `limit`.
+fn count_typos(first: [Char], second: [Char], limit: Int) -> Int? {
+  if (first.size - second.size).abs() > limit { return none }
+  matched = first.common_prefix(second).size
+  a = first[matched..]
+  b = second[matched..]
+  if a.is_empty() or b.is_empty() { return a.size + b.size }
+  if limit == 0 { return none }
+
+  var fewest: Int? = none
+  is_swap = a.get(1) == b[0] and b.get(1) == a[0]
+  for (from_a, from_b) in [(1, 1), (1, 0), (0, 1), (2, 2)] {
+    if from_a == 2 and not is_swap { continue }
+    if count_typos(a[from_a..], b[from_b..], limit - 1) is some(rest) {
+      fewest = min(rest + 1, fewest else limit)
+    }
+  }
+
+  fewest
+}
+
+type Shared { words: Int = 0, letters: Int = 0 }
+
+// Measures the words of `name` that `other` has in some form.
+fn shared_words(name: Name, other: Name) -> Shared {
+  var shared = Shared {}
+  for word in name.words {
+    if other.words.any(other_word => have_one_stem(word, other_word)) {
+      shared.words += 1
+      shared.letters += word.size
+    }
+  }
+
+  shared
+}
+
+// True of "test" and "testing", and of "installing" and "installation".
+fn have_one_stem(a: [Char], b: [Char]) -> Bool {
+  stem = a.common_prefix(b).size
+  ending = min(a.size, b.size) - stem
+  a == b or (stem >= 4 and ending == 0) or (stem >= 5 and ending <= 3)
+}
+
+pub data Guess<T> { value: T, cost: Int }
+
+// Keeps all of the guesses that have the lowest cost.
+pub fn likeliest<T: Copy + Equal>(guesses: [Guess<T>]) -> List<Guess<T>> {
+  // A guess is kept exactly when no other is likelier.
+  claim every guess in guesses {
+    result.has(guess) == every other in guesses { guess.cost <= other.cost }
+  }
+
+  claim every guess in result { guesses.has(guess) }
+
+  // So of two that are equally likely, neither is kept without the other.
+  claim every kept in result {
+    every guess in guesses {
+      if guess.cost == kept.cost { result.has(guess) }
+    }
+  }
+
+  lowest = guesses.min_by(guess => guess.cost)?.cost else return []
+  guesses.filter(guess => guess.cost == lowest)
+}

@@ -1,0 +1,64 @@
+fn cost_of(wanted: Str, found: Str) -> Int? { cost(Name(wanted), Name(found)) }
+
+test "names are ranked from the same to the reworded" {
+  costs = [
+    "install-tools",
+    "Install_Tools",
+    "instal-tools",
+    "installing-tools",
+    "install-the-tools",
+    "uninstall-tools",
+    "install",
+  ].map(found => cost_of("install-tools", found) else panic("{found} isn't alike"))
+  expect costs.is_sorted() and Set.of(costs).size == costs.size
+}
+
+test "words may be reordered, and accents composed either way" {
+  expect cost_of("setup-guide", "guide-setup") == extended
+  expect cost_of("caf\u{e9}", "cafe\u{301}") == respelled
+}
+
+test "unrelated names aren't alike" {
+  (wanted, found) = each(
+    ("setup", "billing"),
+    ("a", "b"),
+    ("a", "write-a-page"),
+    ("🚀", "🎉"),
+    ("getting-started", "getting-help"),
+    ("how-to-deploy", "how-to-cook"),
+    ("vacation-policy", "expense-policy"),
+  )
+  expect cost_of(wanted, found) is none
+}
+
+type Letter = a | b | c
+
+// The textbook table for edit distance with swaps.
+fn model_typos(a: [Char], b: [Char]) -> Int {
+  var costs = List.filled_by(a.size + 1, i => List.filled_by(b.size + 1, j => i + j))
+  for i in 1..=a.size {
+    for j in 1..=b.size {
+      replaced = costs[i - 1][j - 1] + if a[i - 1] == b[j - 1] { 0 } else { 1 }
+      costs[i][j] = min(replaced, 1 + min(costs[i - 1][j], costs[i][j - 1]))
+      if i > 1 and j > 1 and a[i - 1] == b[j - 2] and a[i - 2] == b[j - 1] {
+        costs[i][j] = min(costs[i][j], costs[i - 2][j - 2] + 1)
+      }
+    }
+  }
+
+  costs[a.size][b.size]
+}
+
+test "typos are counted as in the textbook" (first: List<Letter>, second: List<Letter>) {
+  a = first.map(letter => letter.name).join("").char_list()
+  b = second.map(letter => letter.name).join("").char_list()
+  typos = model_typos(a, b)
+  for limit in 0..=max_typos {
+    expect count_typos(a, b, limit) == if typos <= limit { some(typos) } else { none }
+  }
+}
+
+test "a tie keeps both guesses" {
+  guesses = [Guess { value: 1, cost: 2 }, Guess { value: 2, cost: 3 }, Guess { value: 3, cost: 2 }]
+  expect likeliest(guesses).map(guess => guess.value) == [1, 3]
+}
