@@ -6,6 +6,7 @@ import system
 import ./check
 import ./load
 import ./report
+import ./suggest { Suggester }
 
 // Checks the local links and heading anchors in a folder of Markdown. Exits with 1 if a link is
 // broken, and with 2 if something couldn't be read.
@@ -25,7 +26,11 @@ fn main() -> u8 {
   site = load.load(options.folder.path())
   failures = check.failures(site)
 
-  for failure in failures { Console.print(report.failure_line(top, failure)) }
+  var suggester = Suggester(site)
+  for failure in failures {
+    Console.print(report.failure_line(top, failure, suggester.replacements(failure)))
+  }
+
   for line in report.unchecked_lines(top, site) { log(line) }
   log(report.summary(site, failures))
   check.outcome(site, failures).exit_code

@@ -106,3 +106,14 @@ test "a reader that goes away ends the tool with 141" with scenarios {
     expect process.wait_for_exit(1m) == 141
   })
 }
+
+test "a replacement that stands out is named, and a tie is listed" with scenarios {
+  with_files([("a.md", "# Cart\n# Card\n[a](#carts) [b](#car) [c][hom]\n\n[home]: a.md")], () => {
+    expect run_command(".").stdout == """
+      a.md:3:1: no such anchor: #carts (likely: #cart)
+      a.md:3:13: no such anchor: #car (equally likely: #card, #cart)
+      a.md:3:23: undefined reference: [hom] (likely: [home])
+
+      """
+  })
+}

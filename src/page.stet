@@ -4,12 +4,12 @@ import ./anchors
 import ./markdown/blocks { Block, Document }
 import ./markdown/inlines { Span }
 import ./markdown/plain_text
-import ./markdown/syntax { Definition, as_text }
+import ./markdown/syntax { as_text }
 
 pub data Page {
   links: List<Link>,  // in the order that they're written
   anchors: Set<Text>,
-  definitions: List<Definition>,
+  definitions: Map<Text, Text>,  // the URL of each label, as the label is spelled there
 }
 
 // Lines and columns start at 1, and a column is one character. The URL of a reference link is in
@@ -32,7 +32,7 @@ pub fn parse(source: Str) -> Page {
   Page {
     links: locate(text, findings.targets),
     anchors: Set.of(anchors.number_repeats(findings.slugs) + findings.html_ids),
-    definitions: document.definitions.values(),
+    definitions: Map.of(document.definitions.values(), defined => (defined.label, defined.url)),
   }
 }
 

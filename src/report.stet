@@ -4,6 +4,7 @@ import ./check { Failure }
 import ./page { Target }
 import ./route { Route }
 import ./site { Site }
+import ./suggest { Replacement }
 
 // Returns a path that works from where the command was run, so that an editor can open it.
 fn path_text(top: Str, place: Route) -> Text {
@@ -18,7 +19,22 @@ fn target_text(target: Target) -> Text {
   }
 }
 
-pub fn failure_line(top: Str, failure: Failure) -> Text {
+fn replacement_text(replacement: Replacement) -> Text {
+  match replacement {
+    :url(url) => url
+    :label(label) => "[{label}]"
+  }
+}
+
+fn advice(replacements: [Replacement]) -> Text {
+  match replacements {
+    [] => ""
+    [only] => " (likely: {replacement_text(only)})"
+    else => " (equally likely: {replacements.map(replacement_text).join(", ")})"
+  }
+}
+
+pub fn failure_line(top: Str, failure: Failure, replacements: [Replacement]) -> Text {
   link = failure.link
   complaint = match failure.problem {
     :missing_file => "no such file"
@@ -28,7 +44,9 @@ pub fn failure_line(top: Str, failure: Failure) -> Text {
   }
 
   position = "{path_text(top, failure.holder)}:{link.line}:{link.column}"
-  printf.replace_control_chars("{position}: {complaint}: {target_text(link.target)}")
+  printf.replace_control_chars(
+    "{position}: {complaint}: {target_text(link.target)}{advice(replacements)}"
+  )
 }
 
 pub fn unchecked_lines(top: Str, site: Site) -> List<Text> {

@@ -1,0 +1,130 @@
+// Finds where a broken link was probably meant to go.
+import ./check { Failure }
+import ./likeness { Guess, Name, likeliest }
+import ./local_url { LocalUrl, UrlPath }
+import ./route { Route }
+import ./site { Site }
+
+// What to write in place of a link's URL, or of its label.
+pub type Replacement = url(Text) | label(Text)
+
+// An anchor that more pages than this have, such as #overview, says nothing about where a link led.
+const max_pages_for_a_clue = 3
+
+// The names of a site, prepared once for all of its broken links.
+pub type Suggester {
+  site: read Site,
+  pages_by_anchor: Map<Text, List<Route>> = Map(),
+  anchors_by_page: Map<Route, List<Name>> = Map(),  // filled as they're needed
+  labels_by_page: Map<Route, List<Name>> = Map(),   // the same
+}
+
+pub fn Suggester.new(site: Site) -> Suggester {
+  var suggester = Suggester { site }
+  for place in site.own {
+    :page(page) = site.entries[place] else continue
+    for anchor in page.anchors {
+      suggester.pages_by_anchor.get_or_insert(anchor, []).push(place)
+    }
+  }
+
+  suggester
+}
+
+// Whether the text of a URL, written in the page at `holder`, is a local link that works.
+fn resolves(site: Site, holder: Route, url: Str) -> Bool {
+  local_url.parse(url) is some(parsed) and site.problem(holder, parsed) is none
+}
+
+// Whether a label is defined in the page at `holder`, by a URL that isn't a broken local one.
+fn is_usable_label(site: Site, holder: Route, label: Str) -> Bool {
+  :page(page) = site.entries[holder] else return false
+  url = page.definitions.get(label) else return false
+  local_url.parse(url) is none or resolves(site, holder, url)
+}
+
+fn works(site: Site, holder: Route, replacement: Replacement) -> Bool {
+  match replacement {
+    :url(url) => resolves(site, holder, url)
+    :label(label) => is_usable_label(site, holder, label)
+  }
+}
+
+// Returns the likeliest replacements in alphabetical order. If there are several, they're equally
+// likely.
+pub fn Suggester.replacements(edit self, failure: Failure) -> List<Replacement> {
+  claim every replacement in result { works(@site, failure.holder, replacement) }
+
+  found = match failure.link.target {
+    :url(url) =>
+      @urls(failure, url).map(guess => guess.text()).sorted().map(text => Replacement.url(text))
+    :undefined_label(label) =>
+      @labels(failure.holder, label).sorted().map(text => Replacement.label(text))
+  }
+
+  // This reads back the very text that will be printed.
+  if not found.all(replacement => works(@site, failure.holder, replacement)) {
+    panic("a suggested replacement doesn't resolve")
+  }
+
+  found
+}
+
+fn Suggester.urls(edit self, failure: Failure, written: Str) -> List<LocalUrl> {
+  url = local_url.parse(written) else panic("a link that isn't local was called broken")
+  match failure.problem {
+    :missing_anchor => @for_missing_anchor(failure.holder, url)
+    :missing_file | :undefined_label | :unreadable(_) => []
+  }
+}
+
+// Either the heading was reworded, or else its section moved to another page.
+fn Suggester.for_missing_anchor(edit self, holder: Route, url: LocalUrl) -> List<LocalUrl> {
+  reworded = @closest_anchors(url.place(holder), url.fragment)
+  if not reworded.is_empty() {
+    return reworded.map(guess => LocalUrl { ..url, fragment: guess.value })
+  }
+
+  @pages_with(url.fragment).map(place => redirect(url, holder, place))
+}
+
+fn Suggester.closest_anchors(edit self, place: Route, fragment: Str) -> List<Guess<Text>> {
+  some(:page(page)) = @site.shown_at(place) else return []
+  if page.anchors.has(fragment) { return [Guess { value: fragment, cost: likeness.same }] }
+  if not @anchors_by_page.has(place) {
+    @anchors_by_page[place] = page.anchors.map(anchor => Name(anchor))
+  }
+
+  closest(fragment, @anchors_by_page[place])
+}
+
+fn Suggester.pages_with(self, anchor: Str) -> [Route] {
+  pages = @pages_by_anchor.get(anchor) else return []
+  if pages.size <= max_pages_for_a_clue { pages } else { [] }
+}
+
+fn Suggester.labels(edit self, holder: Route, label: Str) -> List<Text> {
+  :page(page) = @site.entries[holder] else panic("a link isn't in a page")
+  if not @labels_by_page.has(holder) {
+    usable = page.definitions.keys().filter(defined => is_usable_label(@site, holder, defined))
+    @labels_by_page[holder] = usable.map(defined => Name(defined))
+  }
+
+  closest(label, @labels_by_page[holder]).map(guess => guess.value)
+}
+
+fn closest(text: Str, names: [Name]) -> List<Guess<Text>> {
+  wanted = Name(text)
+  likeliest(names.filter_map(name => Guess {
+    cost: try likeness.cost(wanted, name),
+    value: name.text,
+  }))
+}
+
+// Points a URL at another place. It still starts with a slash if it did before.
+fn redirect(url: LocalUrl, holder: Route, place: Route) -> LocalUrl {
+  if place == holder and not url.fragment.is_empty() { return LocalUrl { ..url, path: none } }
+  is_from_top = url.path is some(path) and path.is_from_top and place.ups == 0
+  way = if is_from_top { place } else { route.between(holder.folders(), place) }
+  LocalUrl { ..url, path: UrlPath { route: way, is_from_top } }
+}
