@@ -1,9 +1,11 @@
 // Finds where a broken link was probably meant to go.
+import ./anchors
 import ./check { Failure }
+import ./file_search { FileSearch }
 import ./likeness { Guess, Name, likeliest }
 import ./local_url { LocalUrl, UrlPath }
 import ./route { Route }
-import ./site { Site }
+import ./site { Site, is_page_name, is_top_of_page, split_name }
 
 // What to write in place of a link's URL, or of its label.
 pub type Replacement = url(Text) | label(Text)
@@ -14,13 +16,14 @@ const max_pages_for_a_clue = 3
 // The names of a site, prepared once for all of its broken links.
 pub type Suggester {
   site: read Site,
+  files: FileSearch,
   pages_by_anchor: Map<Text, List<Route>> = Map(),
   anchors_by_page: Map<Route, List<Name>> = Map(),  // filled as they're needed
   labels_by_page: Map<Route, List<Name>> = Map(),   // the same
 }
 
 pub fn Suggester.new(site: Site) -> Suggester {
-  var suggester = Suggester { site }
+  var suggester = Suggester { site, files: FileSearch(site) }
   for place in site.own {
     :page(page) = site.entries[place] else continue
     for anchor in page.anchors {
@@ -74,7 +77,8 @@ fn Suggester.urls(edit self, failure: Failure, written: Str) -> List<LocalUrl> {
   url = local_url.parse(written) else panic("a link that isn't local was called broken")
   match failure.problem {
     :missing_anchor => @for_missing_anchor(failure.holder, url)
-    :missing_file | :undefined_label | :unreadable(_) => []
+    :missing_file => @for_missing_file(failure.holder, url)
+    :undefined_label | :unreadable(_) => []
   }
 }
 
@@ -88,6 +92,42 @@ fn Suggester.for_missing_anchor(edit self, holder: Route, url: LocalUrl) -> List
   @pages_with(url.fragment).map(place => redirect(url, holder, place))
 }
 
+// Files are judged by their names, then by having the link's anchor, and then by their folders.
+fn Suggester.for_missing_file(edit self, holder: Route, url: LocalUrl) -> List<LocalUrl> {
+  wanted = url.place(holder)
+  var guesses = List<Guess<(Route, Text)>>()
+  for place in @places_like(wanted, url.fragment) {
+    for guess in @fragments_for(place, url.fragment) {
+      guesses.push(Guess { value: (place, guess.value), cost: guess.cost })
+    }
+  }
+
+  by_folder = likeliest(guesses)
+    .map(guess => Guess { ..guess, cost: file_search.folder_cost(wanted, guess.value.0) })
+  likeliest(by_folder)
+    .map(guess => redirect(LocalUrl { ..url, fragment: guess.value.1 }, holder, guess.value.0))
+}
+
+// A page with a wholly new name may still have the link's anchor, or its old name as a heading.
+fn Suggester.places_like(self, wanted: Route, fragment: Str) -> List<Route> {
+  by_name = @files.closest(wanted)
+  if not by_name.is_empty() { return by_name }
+  (stem, extension) = split_name(wanted.name())
+  if not extension.is_empty() and not is_page_name(wanted.name()) { return [] }
+  by_anchor = @pages_with(fragment)
+  if by_anchor.is_empty() { @pages_with(anchors.slug(stem)) } else { by_anchor }
+}
+
+// Returns the best fragments for a link that's pointed at `place`. The last resort is to have none.
+fn Suggester.fragments_for(edit self, place: Route, fragment: Str) -> List<Guess<Text>> {
+  if is_top_of_page(fragment) or @site.shown_at(place) is some(:file) {
+    return [Guess { value: fragment, cost: likeness.same }]
+  }
+
+  closest_ones = @closest_anchors(place, fragment)
+  if closest_ones.is_empty() { [Guess { value: "", cost: Int.max_value() }] } else { closest_ones }
+}
+
 fn Suggester.closest_anchors(edit self, place: Route, fragment: Str) -> List<Guess<Text>> {
   some(:page(page)) = @site.shown_at(place) else return []
   if page.anchors.has(fragment) { return [Guess { value: fragment, cost: likeness.same }] }
@@ -99,6 +139,7 @@ fn Suggester.closest_anchors(edit self, place: Route, fragment: Str) -> List<Gue
 }
 
 fn Suggester.pages_with(self, anchor: Str) -> [Route] {
+  if is_top_of_page(anchor) { return [] }
   pages = @pages_by_anchor.get(anchor) else return []
   if pages.size <= max_pages_for_a_clue { pages } else { [] }
 }

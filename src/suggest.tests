@@ -1,3 +1,4 @@
+import ./page
 import ./samples { site_of }
 
 // Returns the replacements for the one broken link among these files.
@@ -45,4 +46,120 @@ test "a heading that many pages have is no clue" {
 test "a label is suggested only if its definition isn't broken" {
   expect suggested([("a.md", "[x][gide]\n\n[Guide]: a.md\n[hide]: https://a\n[side]: gone.md")])
     == "[Guide] [hide]"
+}
+
+// Returns the replacements for a link in guide/page.md. The other files are empty.
+fn suggested_file(url: Str, paths: [Str]) -> Text {
+  source = "[x]({url})"
+  suggested([("guide/page.md", source[..])] + paths.map(path => (path, "")))
+}
+
+test "a file that was renamed or moved is reached from the page that holds the link" {
+  expect suggested_file("setpu.md", ["guide/setup.md", "guide/faq.md"]) == "setup.md"
+  expect suggested_file("setup.md", ["ops/setup.md", "guide/setups.md"]) == "../ops/setup.md"
+  expect suggested_file("/setup.md", ["ops/setup.md"]) == "/ops/setup.md"
+  expect suggested_file("logo.png?raw=1", ["img/Logo (1).png"]) == "../img/Logo%20%281%29.png?raw=1"
+  expect suggested_file("billing.md", ["setup.md"]) == ""
+}
+
+test "extensions and index pages" {
+  expect suggested_file(each("setup", "setup.html", "setup.md/"), ["guide/setup.md"]) == "setup.md"
+  expect suggested_file("setup", ["guide/setup.md", "guide/setup.png"]) == "setup.md"
+  expect suggested_file("logo.png", ["logo.svg", "logos.md"]) == "../logo.svg"
+  expect suggested_file("../ops/index.md", ["ops/README.md", "index.md"]) == "../ops/README.md"
+  expect suggested_file("../guides/", []) == "./"
+}
+
+test "the link's folders decide between files of one name" {
+  paths = ["team/faq.md", "old/ops/faq.md", "billing/faq.md"]
+  expect suggested_file("../teams/faq.md", paths) == "../team/faq.md"
+  expect suggested_file("../ops/faq.md", paths) == "../old/ops/faq.md"
+  expect suggested_file("../faq.md", paths) == "../billing/faq.md ../old/ops/faq.md ../team/faq.md"
+}
+
+test "outside the folder, only the missing file's neighbors are suggested" {
+  expect suggested_file("../../LICENCE", ["../LICENSE", "../src/LICENCE"]) == "../../LICENSE"
+  expect suggested_file("git.md", [".git"]) == ""
+}
+
+test "a moved page's anchor is kept, mended or dropped" {
+  link = ("a.md", "[x](setup.md#install)")
+  expect suggested([link, ("b/setup.md", "# Install"), ("c/setup.md", "")]) == "b/setup.md#install"
+  expect suggested([link, ("b/setup.md", "# Installing")]) == "b/setup.md#installing"
+  expect suggested([link, ("b/setup.md", "# Other")]) == "b/setup.md"
+}
+
+test "a page with a new name is known by its headings" {
+  expect suggested([("a.md", "[x](money.md#refunds)"), ("billing.md", "# Refunds")])
+    == "billing.md#refunds"
+  expect suggested([("a.md", "[x](onboarding.md)"), ("first-week.md", "# Onboarding")])
+    == "first-week.md"
+  expect suggested([("a.md", "[x](onboarding.png)"), ("first-week.md", "# Onboarding")]) == ""
+}
+
+// Few and similar names, so that generated links often come close to something.
+table Word | text: Str {
+  setup    | "setup"
+  typo     | "setpu"
+  longer   | "setup (é) #1?"
+  scheme   | "setup:"
+  index    | "README"
+  top      | "top"
+}
+
+table Ending | text: Str {
+  page       | ".md"
+  image      | ".png"
+  bare       | ""
+}
+
+type Folder = top | one | two | other | outside
+type File { folder: Folder, stem: Word, ending: Ending }
+
+fn File.path(self) -> Text {
+  folder = match @folder {
+    :top => ""
+    :one => "a b/"
+    :two => "a b/setups/"
+    :other => "c/"
+    :outside => "../"
+  }
+
+  "{folder}{@stem.text}{@ending.text}"
+}
+
+type GeneratedPage { file: File, headings: List<Word>, links: List<(File, Word?, Bool)> }
+
+fn GeneratedPage.source(self) -> Text {
+  urls = @links.map(((file, fragment, is_from_top)) => {
+    path = file.path().percent_encode().replace("%2F", "/")
+    "{if is_from_top { "/" } else { "" }}{path}#{(fragment?.text else "").percent_encode()}"
+  })
+
+  @headings.map(word => "# {word.text}\n").join("") + urls.map(url => "[x]({url})\n").join("")
+}
+
+test "pasting any suggestion mends its link, and the order of files never matters" (
+  pages: List<GeneratedPage>,
+) {
+  sources = Map.of(pages.first_items(8), page => (page.file.path(), page.source()))
+  files = sources.map((path, source) => (path, source))
+  sample = site_of(files.map(((path, source)) => (path[..], source[..])))
+  reversed = site_of(files.reversed().map(((path, source)) => (path[..], source[..])))
+  var suggester = Suggester(sample), other_suggester = Suggester(reversed)
+  for failure in check.failures(sample) {
+    replacements = suggester.replacements(failure)
+    expect replacements == other_suggester.replacements(failure)
+    expect Set.of(replacements).size == replacements.size
+
+    for replacement in replacements {
+      :url(url) = replacement else panic("there are no labels")
+      holder = failure.holder.text()
+      mended = "{sources[holder]}\n[x]({url})"
+      var pasted = copy sample
+      pasted.entries[failure.holder] = :page(page.parse(mended))
+      expect check.failures(pasted).size == check.failures(sample).size
+      expect page.parse(mended).links.last()?.target == :url(url)
+    }
+  }
 }

@@ -1,0 +1,73 @@
+// Finds the files and folders whose names are like that of a missing one.
+import ./likeness { Guess, Name, likeliest }
+import ./route { Route }
+import ./site { Site, is_page_name, split_name }
+
+type Candidate {
+  place: Route,
+  stem: Name,
+  extension: Text,
+  is_own: Bool,  // whether it's in the folder that's checked
+}
+
+pub type FileSearch { candidates: List<Candidate> }
+
+pub fn FileSearch.new(site: Site) -> FileSearch {
+  own = Set.of(site.own)
+  candidates = site.entries.filter_map((place, entry) => {
+    if place.names.is_empty() or entry is :unreachable(_) { return none }
+    (stem, extension) = name_parts(place.name())
+    Candidate { place, stem, extension, is_own: own.has(place) }
+  })
+
+  FileSearch { candidates }
+}
+
+// Returns the stem and the extension, with one spelling for those that mean the same.
+fn name_parts(name: Str) -> (Name, Text) {
+  (stem, extension) = split_name(name)
+  if not is_page_name(name) { return (Name(stem), extension) }
+  (Name(if stem.equals_no_case_ascii("readme") { "index" } else { stem }), "md")
+}
+
+// Returns the places whose names are most like that of `wanted`, whatever folders they're in.
+pub fn FileSearch.closest(self, wanted: Route) -> List<Route> {
+  (stem, extension) = name_parts(wanted.name())
+  guesses = @candidates.filter_map(candidate => {
+    cost = try name_cost(stem, extension, candidate)
+    if is_in_reach(wanted, candidate) { Guess { value: candidate.place, cost } } else { none }
+  })
+
+  likeliest(guesses).map(guess => guess.value)
+}
+
+// Outside the folder, only the wanted file's neighbors count. What else is known there depends on
+// other links, and may be a second way to reach a file inside.
+fn is_in_reach(wanted: Route, candidate: Candidate) -> Bool {
+  is_hidden = candidate.place.name().starts_with(".") and not wanted.name().starts_with(".")
+  not is_hidden and (candidate.is_own or are_neighbors(wanted, candidate.place))
+}
+
+fn are_neighbors(a: Route, b: Route) -> Bool { a.ups == b.ups and a.folders() == b.folders() }
+
+// A wrong extension counts as one typo, and leaves no room for another. Leaving off `.md` costs
+// nothing.
+fn name_cost(stem: Name, extension: Str, candidate: Candidate) -> Int? {
+  cost = try likeness.cost(stem, candidate.stem)
+  if extension == candidate.extension or (extension.is_empty() and candidate.extension == "md") {
+    return cost
+  }
+
+  if cost <= likeness.respelled { likeness.one_typo } else { none }
+}
+
+// Says how far a place's folders are from those that a link named. Only the named ones count, so
+// two files that moved to different depths are equally likely.
+pub fn folder_cost(wanted: Route, found: Route) -> Int {
+  if are_neighbors(wanted, found) { return 0 }
+  1 + wanted.folders().sum(folder => {
+    if found.folders().has(folder) { return 0 }
+    is_renamed = found.folders().any(other => likeness.cost(Name(folder), Name(other)) is not none)
+    if is_renamed { 1 } else { 2 }
+  })
+}
