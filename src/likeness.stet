@@ -11,9 +11,17 @@ const max_typos = 3
 const reworded = several_typos + max_typos + 1  // Most words are shared, and each other adds 1.
 
 const letters_per_typo = 3
+const min_stem = 4
+const pairs_per_typo = 3  // A swap breaks its own pair of letters, and one on each side.
 
 // A file's name, an anchor or a label, prepared for comparing.
-pub type Name { pub readonly text: Text, words: List<List<Char>>, letters: List<Char> }
+pub type Name {
+  pub readonly text: Text,
+  words: List<List<Char>>,
+  letters: List<Char>,
+  pair_bits: u64,  // a bit for each two letters in a row
+  stem_bits: u64,  // a bit for the start of each word
+}
 
 pub fn Name.new(text: Str) -> Name {
   folded = unicode.nfc(unicode.fold_full(text))
@@ -21,11 +29,32 @@ pub fn Name.new(text: Str) -> Name {
     .split_where(folded, char => not unicode.is_letter(char) and not unicode.is_digit(char))
     .filter(word => not word.is_empty())
     .map(word => word.char_list())
-  Name { text, letters: words.flatten(), words }
+  letters = words.flatten()
+  var pair_bits: u64 = 0, stem_bits: u64 = 0
+  for at in 1..letters.size { pair_bits |= bit_for(letters[at - 1..at + 1]) }
+  for word in words { stem_bits |= bit_for(word.first_items(min_stem)) }
+  Name { text, words, letters, pair_bits, stem_bits }
+}
+
+// Hashes some letters to one of 64 bits.
+fn bit_for(letters: [Char]) -> u64 {
+  var hash: u64 = 0
+  for letter in letters { hash = (hash +% u64(Int(letter))) *% 0x9e37_79b9_7f4a_7c15 }
+  1 << (hash >> 58)
 }
 
 // Returns none if the two are too different for a suggestion.
 pub fn cost(wanted: Name, found: Name) -> Int? {
+  // Each broken link is compared with every file, so most have to be ruled out quickly.
+  has_other_pairs = max(
+    (wanted.pair_bits & ~found.pair_bits).count_ones(),
+    (found.pair_bits & ~wanted.pair_bits).count_ones(),
+  ) > max_typos * pairs_per_typo
+  if has_other_pairs and (wanted.stem_bits & found.stem_bits) == 0 { return none }
+  full_cost(wanted, found)
+}
+
+fn full_cost(wanted: Name, found: Name) -> Int? {
   if wanted.text == found.text { return same }
   if wanted.letters.is_empty() or found.letters.is_empty() { return none }
   if wanted.letters == found.letters { return respelled }
@@ -91,7 +120,7 @@ fn shared_words(name: Name, other: Name) -> Shared {
 fn have_one_stem(a: [Char], b: [Char]) -> Bool {
   stem = a.common_prefix(b).size
   ending = min(a.size, b.size) - stem
-  a == b or (stem >= 4 and ending == 0) or (stem >= 5 and ending <= 3)
+  a == b or (stem >= min_stem and ending == 0) or (stem > min_stem and ending <= 3)
 }
 
 pub data Guess<T> { value: T, cost: Int }

@@ -62,3 +62,15 @@ test "a tie keeps both guesses" {
   guesses = [Guess { value: 1, cost: 2 }, Guess { value: 2, cost: 3 }, Guess { value: 3, cost: 2 }]
   expect likeliest(guesses).map(guess => guess.value) == [1, 3]
 }
+
+test "the quick test rules out nothing that's alike" (typos: List<(u8, u8, Bool)>, is_split: Bool) {
+  original = if is_split { "abcde-fghij-klmno-pqrst" } else { "abcdefghijklmnopqrst" }
+  var changed = copy original.bytes
+  for (position, letter, is_swap) in typos.first_items(6) {
+    at = Int(position) % (changed.size - 1)
+    if is_swap { changed.swap(at, at + 1) } else { changed[at] = 'a' + letter % 26 }
+  }
+
+  (wanted, found) = (Name(original), Name(changed.utf8_lossy()))
+  expect cost(wanted, found) == full_cost(wanted, found)
+}
