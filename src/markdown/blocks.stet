@@ -35,6 +35,7 @@ type Paragraph { start: Int, last_line: Int, end: Int }
 type Parser {
   document: Document,
   containers: List<Container> = [],  // the outermost is first
+  quote_depths: List<Int> = [],      // the positions of the quotes among them
   open: Open = :nothing,
   is_item_empty: Bool = false,  // whether the line before ended with a list item's marker
 }
@@ -61,6 +62,7 @@ fn Parser.read_line(edit self, take line: Line) {
     container = @accept_container(edit line, depth) else break
     @close(depth)
     @containers.push(container)
+    if container is :quote { @quote_depths.push(depth) }
     @is_item_empty = container is :item(_) and line.is_blank()
     depth += 1
   }
@@ -71,17 +73,24 @@ fn Parser.read_line(edit self, take line: Line) {
 // Claims the markers of the containers that this line continues, and returns how many there are.
 fn Parser.continue_containers(edit self, edit line: Line) -> Int {
   for depth in 0..@containers.size {
+    if line.is_blank() { return @depth_of_blank_line(depth) }
     continues = match @containers[depth] {
       :quote => @accept_quote(edit line)
-      :item(_) if line.is_blank() => not (@is_item_empty and depth == @containers.size - 1)
       :item(indent) => line.accept_indent(indent)
-      :footnote => line.is_blank() or line.accept_indent(code_indent)
+      :footnote => line.accept_indent(code_indent)
     }
 
     if not continues { return depth }
   }
 
   @containers.size
+}
+
+// What's left of a line is blank after `depth` containers. That continues all of the others as far
+// as the next quote, except an item that's still empty.
+fn Parser.depth_of_blank_line(self, depth: Int) -> Int {
+  next_quote = @quote_depths.get(@quote_depths.partition_point(quote => quote < depth))
+  next_quote else (if @is_item_empty { @containers.size - 1 } else { @containers.size })
 }
 
 fn Parser.accept_quote(edit self, edit line: Line) -> Bool {
@@ -200,6 +209,7 @@ fn Parser.close(edit self, depth: Int) {
 
   @open = :nothing
   @containers.truncate(depth)
+  @quote_depths.truncate(@quote_depths.partition_point(quote => quote < depth))
 }
 
 // Records the definitions that a paragraph begins with, and returns where the rest of it starts.

@@ -14,12 +14,13 @@ const digits = ascii_set("0123456789")
 pub type Line {
   pub readonly rest: [u8],  // It never starts with a blank.
   pub readonly end: Int,    // the offset in the page at which the line ends
+  rule_size: Int,           // how much of its end could be a horizontal rule
   column: Int = 0,          // the column at which `rest` starts
   margin: Int = 0,          // the columns that have been claimed
 }
 
 pub fn Line.new(text: [u8], start: Int) -> Line {
-  var line = Line { rest: text, end: start + text.size }
+  var line = Line { rest: text, end: start + text.size, rule_size: rule_size(text) }
   line.skip_marker(0)
   line
 }
@@ -118,10 +119,15 @@ pub fn Line.is_underline(self) -> Bool {
 
 // Whether this is a horizontal rule, such as `***` or `- - -`.
 pub fn Line.is_rule(self) -> Bool {
-  sign = @rest.last_where(byte => not blanks.has(byte)) else return false
-  sign is '*' | '-' | '_'
-    and @rest.all(byte => byte == sign or blanks.has(byte))
-    and @rest.count(byte => byte == sign) >= 3
+  @rest.size <= @rule_size and @rest.count(byte => not blanks.has(byte)) >= 3
+}
+
+// This is measured once for each line, since a rule is looked for again after each list marker.
+fn rule_size(text: [u8]) -> Int {
+  sign = text.last_where(byte => not blanks.has(byte)) else return 0
+  if sign is not '*' | '-' | '_' { return 0 }
+  other = text.find_last_where(byte => byte != sign and not blanks.has(byte)) else return text.size
+  text.size - other - 1
 }
 
 // Returns the offsets in the page at which the title of a `#` heading starts and ends.

@@ -111,10 +111,20 @@ fn last_char(text: [u8]) -> Char? {
 // Uses up the signs that open and close emphasis, by CommonMark's rules.
 fn pair_runs(edit pieces: [Piece]) {
   var openers = List<Int>()
+
+  // For each sort of closer, the position below which no opener suits it, so none is tried twice.
+  var floors = Map<(u8, Bool, Int), Int>()
   for at in 0..pieces.size {
-    while pieces[at].run.left > 0
-        and openers.find_last_where(opener => pieces[at].run.closes(pieces[opener].run))
-          is some(depth) {
+    run = pieces[at].run
+    edit floor = floors.get_or_insert((run.sign, run.can_open, run.size % 3), 0)
+    while run.can_close and pieces[at].run.left > 0 {
+      lowest = openers.partition_point(opener => opener < floor)
+      found = openers[lowest..].find_last_where(opener => run.closes(pieces[opener].run)) else {
+        floor = at
+        break
+      }
+
+      depth = lowest + found
       opener = openers[depth]
       used = min(pieces[opener].run.left, pieces[at].run.left)
       pieces[opener].run.left -= used
@@ -122,7 +132,7 @@ fn pair_runs(edit pieces: [Piece]) {
       openers.truncate(if pieces[opener].run.left > 0 { depth + 1 } else { depth })
     }
 
-    if pieces[at].run.can_open and pieces[at].run.left > 0 { openers.push(at) }
+    if run.can_open and pieces[at].run.left > 0 { openers.push(at) }
   }
 }
 
@@ -130,5 +140,5 @@ fn Run.closes(self, opener: Run) -> Bool {
   // This is CommonMark's "rule of three", which lets `*a**b**c*` nest.
   is_ambiguous = opener.can_close or @can_open
   would_split = (opener.size + @size) % 3 == 0 and @size % 3 != 0
-  @can_close and @sign == opener.sign and not (is_ambiguous and would_split)
+  @sign == opener.sign and not (is_ambiguous and would_split)
 }

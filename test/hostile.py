@@ -1,0 +1,28 @@
+#!/usr/bin/env python3
+# Runs the built program, $PROGRAM, on pages that would take a careless parser quadratic time. Each
+# ends with one broken link, which has to be found. It runs in an empty folder.
+import os
+import subprocess
+
+N = 200_000
+PAGES = {
+    "nested brackets": "[" * N + "]" * N,
+    "nested images": "![" * N + "](a.md)" * N,
+    "unclosed destinations": "[a](" * N,
+    "unclosed angle brackets": "[a](<" * N,
+    "unclosed comments": "a" + "<!--" * N,
+    "unclosed code spans": "\\``" * N,
+    "nested quotes": ">" * N + "a",
+    "nested lists": "- " * N + "a -" + "\n" * N,
+    "unpaired emphasis": "# " + "*a " * N + "b_ " * N,
+    "repeated headings": "# a\n" * N + f"[a](#a-{N - 1})",
+    "one long line of links": "[a](a.md)" * N,
+}
+
+for name, source in PAGES.items():
+    with open("a.md", "w") as file:
+        file.write(source + "\n\n[a](zebra.md)")
+    run = subprocess.run([os.environ["PROGRAM"], "."], capture_output=True, text=True, timeout=20)
+    line = source.count("\n") + 3
+    assert run.returncode == 1, (name, run.stderr)
+    assert run.stdout == f"a.md:{line}:1: no such file: zebra.md\n", (name, run.stdout[:1000])
