@@ -2,7 +2,8 @@
 
 ## Open questions about the spec
 - **Whose Markdown?** The spec names no dialect, and sites differ in the anchors that they make. The
-  checker reads pages as GitHub does, so `{#id}` after a heading is just more of its text.
+  checker reads pages as GitHub does, and also accepts the id in `# Title {#id}`, which GitHub
+  doesn't.
 - **Where does `/guide.md` start?** At the folder that's checked. If your pages count from the top of
   a repository, check that folder.
 - **Is a link that leaves the folder local?** It's taken to be, so `../README.md` is followed, and is

@@ -19,6 +19,13 @@ fn is_word_char(char: Char) -> Bool {
     or category is :decimal_number | :letter_number | :connector_punctuation
 }
 
+// Returns the id in a title such as `Setup {#install}`, which many site generators take as its
+// anchor.
+pub fn explicit_id(title: Str) -> Str? {
+  id = try (try title.cut_last_text("\{#").1).strip_suffix("}")
+  if id.is_empty() or id.has(' ') { none } else { id }
+}
+
 // Returns an anchor for each of a page's slugs. One that's taken gets the first free number, as in
 // setup, setup-1 and setup-2.
 pub fn number_repeats(slugs: [Text]) -> List<Text> {

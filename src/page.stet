@@ -20,7 +20,7 @@ pub type Target = url(Text) | undefined_label(Text)
 type Findings {
   targets: Map<Int, Target> = Map(),  // by their offsets
   slugs: List<Text> = [],
-  html_ids: List<Text> = [],
+  explicit_ids: List<Text> = [],
 }
 
 pub fn parse(source: Str) -> Page {
@@ -31,7 +31,7 @@ pub fn parse(source: Str) -> Page {
 
   Page {
     links: locate(text, findings.targets),
-    anchors: Set.of(anchors.number_repeats(findings.slugs) + findings.html_ids),
+    anchors: Set.of(anchors.number_repeats(findings.slugs) + findings.explicit_ids),
     definitions: Map.of(document.definitions.values(), defined => (defined.label, defined.url)),
   }
 }
@@ -44,6 +44,7 @@ fn Findings.read_block(edit self, document: Document, block: Block) {
   for span in spans { @read_span(text, span) }
   if block.kind == :heading {
     @slugs.push(anchors.slug(plain_text.of_block(text, block.start, spans)))
+    if anchors.explicit_id(as_text(text[block.start..])) is some(id) { @explicit_ids.push(id) }
   }
 }
 
@@ -84,8 +85,8 @@ fn is_heading(element: Str) -> Bool { element is "h1" | "h2" | "h3" | "h4" | "h5
 fn Findings.read_tag(edit self, tag: html.Tag, at: Int) {
   is_link = tag.name == "a"
   if tag.get(if is_link { "href" } else { "src" }) is some(url) { @targets[at] = :url(url.trim()) }
-  if tag.get("id") is some(id) { @html_ids.push(id) }
-  if is_link and tag.get("name") is some(name) { @html_ids.push(name) }
+  if tag.get("id") is some(id) { @explicit_ids.push(id) }
+  if is_link and tag.get("name") is some(name) { @explicit_ids.push(name) }
 }
 
 // Turns offsets into lines and columns, in one pass over the page.

@@ -32,6 +32,10 @@ test "all kinds of heading are numbered together, and HTML can name other places
   expect anchors_of("```\n# a\n```\n\n    # b\n\n`<a id=c>`") == ""
 }
 
+test "a heading that ends in an id has that anchor as well as GitHub's" {
+  expect anchors_of("# Setup \{#Install}\n# `\{#a}`\n# \{#b} c") == "setup-install a b-c Install"
+}
+
 // The generated pages below mix real links with code, inside any nest of containers.
 table Nest | first: Str | later: Str {
   quote    | "> "       | "> "
