@@ -17,3 +17,34 @@
 5. A suggested replacement works if I paste it into the page that holds the link.
 6. If two targets are equally likely, I'm shown both, and neither is preferred.
 7. Checking never changes my files.
+
+## Other rules
+Pages
+- A page is a file that ends in `.md` or `.markdown`, in any case. It has to be UTF-8.
+- Hidden folders, `node_modules` and symbolic links to folders aren't searched for pages, though links
+  into them are followed. To check one, name it on the command line.
+- A page that's a symbolic link is checked where the link stands.
+- YAML front matter is ignored. Code means Markdown's code: an `<a>` inside `<pre>` is still a link.
+
+Links
+- A column counts characters, a tab as one, and points at the link's `[`, `![` or `<`.
+- A reference link with a broken URL is reported once, at its definition, since that's the line to
+  mend. A definition that nothing uses isn't checked.
+- `[text][label]` and `[label][]` are broken if the label isn't defined. A lone `[label]` is prose, and
+  so is `matrix[i][j]`.
+- Names and anchors have to match in case, on any disk. `setup` doesn't lead to `setup.md`.
+- A link to a folder works if the folder exists. Its anchors are those of its README.md or index.md.
+- An HTML heading has an anchor too, and so does any `id`, or the `name` of an `<a>`.
+- `#` and `#top` always work. A `?query` is ignored, and so is a fragment on a file that isn't a page.
+- A link into something unreadable is listed as "can't be checked", and the exit code is 2.
+
+Suggestions
+- From the likeliest down, a name may be the same, differ in case or punctuation, have one typo, have
+  more words, have two or three typos, or share most of its words. Anything else isn't suggested.
+- Between files whose names are equally alike, one that has the link's anchor wins, and then one in
+  the folders that the link named. All that still tie are listed, in alphabetical order.
+- If no name is alike, pages that have the link's anchor are suggested, or else pages that have the
+  missing page's name as a heading. An anchor that more than three pages have doesn't count.
+- If the suggested page has nothing like the link's anchor, the suggestion leaves the anchor off.
+- Outside the checked folder, only files beside the missing one are suggested.
+- A label is suggested only if its definition isn't a broken local link.
