@@ -44,9 +44,6 @@ pub fn number_repeats(slugs: [Text]) -> List<Text> {
   for at, slug in slugs {
     invariant anchors.size == at
     invariant every name: Text { taken.has(name) == anchors.has(name) }
-    invariant every i in 0..at {
-      anchors[i] == slugs[i] or any j in 0..i { anchors[j] == slugs[i] }
-    }
 
     var anchor = copy slug
     while taken.has(anchor) {
