@@ -1,13 +1,7 @@
 # Notes
 
 ## Open questions about the spec
-- **Whose Markdown?** The spec names no dialect, and sites differ in the anchors that they make. The
-  checker reads pages as GitHub does, and also accepts the id in `# Title {#id}`, which GitHub
-  doesn't.
-- **Where does `/guide.md` start?** At the folder that's checked. If your pages count from the top of
-  a repository, check that folder.
-- **Is a link that leaves the folder local?** It's taken to be, so `../README.md` is followed, and is
-  broken only if it leads nowhere.
+None.
 
 ## Rules that must always hold
 1. Every broken link is reported, at its file, line and column, and a link that works never is.
@@ -20,6 +14,7 @@
 
 ## Other rules
 Pages
+- Pages are read as GitHub reads them. The id in `# Title {#id}` is an anchor too, though not on GitHub.
 - A page is a file that ends in `.md` or `.markdown`, in any case. It has to be UTF-8.
 - Hidden folders, `node_modules` and symbolic links to folders aren't searched for pages, though links
   into them are followed. To check one, name it on the command line.
@@ -27,6 +22,7 @@ Pages
 - YAML front matter is ignored. Code means Markdown's code: an `<a>` inside `<pre>` is still a link.
 
 Links
+- `/guide.md` starts at the folder that's checked.
 - A column counts characters, a tab as one, and points at the link's `[`, `![` or `<`.
 - A reference link with a broken URL is reported once, at its definition, since that's the line to
   mend. A definition that nothing uses isn't checked.

@@ -19,6 +19,10 @@ It checks inline links, reference links, images, and HTML's `<a href>` and `src`
 numbered, as in `#setup`, `#setup-1` and `#setup-2`. Links with a scheme or a host are left alone.
 NOTES.md has the finer rules.
 
+Links that leave the folder, such as `../README.md`, are followed. So a report can reveal files outside
+the folder: which ones exist, the names of those beside them, and the headings of pages. Bear that in
+mind before you show a report to the author of a page that you don't trust.
+
 ## How far to trust it
 
 Proved:
