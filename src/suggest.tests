@@ -48,6 +48,12 @@ test "a label is suggested only if its definition isn't broken" {
     == "[Guide] [hide]"
 }
 
+test "a number isn't another form of one that begins like it" {
+  expect suggested([("a.md", "[x](#DEP0111)\n# DEP0110: Old flags")]) == ""
+  expect suggested([("a.md", "[x](INC20431.md)"), ("INC20455-dns.md", "")]) == ""
+  expect suggested([("a.md", "[x][rfc7231]\n\n[rfc7230 errata]: a.md")]) == ""
+}
+
 // Returns the replacements for a link in guide/page.md. The other files are empty.
 fn suggested_file(url: Str, paths: [Str]) -> Text {
   source = "[x]({url})"
