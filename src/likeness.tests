@@ -33,6 +33,29 @@ test "unrelated names aren't alike" {
 
 type Letter = a | b | c
 
+table Symbol | text: Str {
+  letter     | "a"
+  zero       | "0"
+  one        | "1"
+  arabic_two | "٢"
+}
+
+fn spell(symbols: [Symbol]) -> Text { symbols.map(symbol => symbol.text).join("") }
+
+test "a number leads to a longer name only if that name has the very same number" (
+  start: List<Symbol>,
+  ending: List<Symbol>,
+  other_ending: List<Symbol>,
+) {
+  number = "dep{spell(start.first_items(6))}{spell(ending.first_items(3))}"
+  other = "DEP{spell(start.first_items(6))}{spell(other_ending.first_items(3))}"
+  if number.char_list().all(unicode.is_letter) { return }
+
+  // The added word is too long to pass for typos.
+  is_alike = cost_of(number, each("{other}: Overview", "Overview of {other}")) is not none
+  expect is_alike == (number == other.lower_ascii())
+}
+
 // The textbook table for edit distance with swaps.
 fn model_typos(a: [Char], b: [Char]) -> Int {
   var costs = List.filled_by(a.size + 1, i => List.filled_by(b.size + 1, j => i + j))
