@@ -37,6 +37,8 @@ Links
 Suggestions
 - From the likeliest down, a name may be the same, differ in case or punctuation, have one typo, have
   more words, have two or three typos, or share most of its words. Anything else isn't suggested.
+- A word with a digit in it is a number. A number in the broken name is never another form of a word
+  that begins like it, so `#DEP0111` gets nothing from "DEP0110: Old flags". It may still have a typo.
 - Between files whose names are equally alike, one that has the link's anchor wins, and then one in
   the folders that the link named. All that still tie are listed, in alphabetical order.
 - If no name is alike, pages that have the link's anchor are suggested, or else pages that have the

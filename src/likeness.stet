@@ -64,8 +64,8 @@ fn full_cost(wanted: Name, found: Name) -> Int? {
   if typos == 1 { return one_typo }
 
   // "Install" has more likely become "Install the tools" than "Uninstall".
-  kept = shared_words(wanted, found)
-  inherited = shared_words(found, wanted)
+  kept = measure_words(wanted, word => found.words.any(other => has_form(word, other)))
+  inherited = measure_words(found, other => wanted.words.any(word => has_form(word, other)))
   if kept.words == wanted.words.size and wanted.letters.size >= letters_per_typo {
     return extended + min(found.words.size - inherited.words, max_counted_words)
   }
@@ -103,11 +103,10 @@ fn count_typos(first: [Char], second: [Char], limit: Int) -> Int? {
 
 type Shared { words: Int = 0, letters: Int = 0 }
 
-// Measures the words of `name` that `other` has in some form.
-fn shared_words(name: Name, other: Name) -> Shared {
+fn measure_words(name: Name, is_shared: fn([Char]) -> Bool) -> Shared {
   var shared = Shared {}
   for word in name.words {
-    if other.words.any(other_word => have_one_stem(word, other_word)) {
+    if is_shared(word) {
       shared.words += 1
       shared.letters += word.size
     }
@@ -116,11 +115,18 @@ fn shared_words(name: Name, other: Name) -> Shared {
   shared
 }
 
+fn is_number(word: [Char]) -> Bool { word.any(unicode.is_digit) }
+
+// Whether `other` is some form of a word of the broken name. A number has only one form.
+fn has_form(word: [Char], other: [Char]) -> Bool {
+  word == other or (have_one_stem(word, other) and not is_number(word))
+}
+
 // True of "test" and "testing", and of "installing" and "installation".
 fn have_one_stem(a: [Char], b: [Char]) -> Bool {
   stem = a.common_prefix(b).size
   ending = min(a.size, b.size) - stem
-  a == b or (stem >= min_stem and ending == 0) or (stem > min_stem and ending <= 3)
+  (stem >= min_stem and ending == 0) or (stem > min_stem and ending <= 3)
 }
 
 pub data Guess<T> { value: T, cost: Int }

@@ -31,6 +31,12 @@ test "unrelated names aren't alike" {
   expect cost_of(wanted, found) is none
 }
 
+test "a number may still be mistyped, and a plain word may gain digits" {
+  expect cost_of("DEP0111", "DEP0110") == one_typo
+  expect cost_of("python", "python3-setup") == extended + 1
+  expect cost_of("python3", "python-setup") is none
+}
+
 type Letter = a | b | c
 
 table Symbol | text: Str {
