@@ -117,3 +117,109 @@ test "a replacement that stands out is named, and a tie is listed" with scenario
       """
   })
 }
+
+// Checks what's printed for the folder docs, which has broken links.
+fn expect_report(files: [(Str, [u8])], lines: [Str]) {
+  with_files(files, () => {
+    result = run_command("docs")
+    expect result.exit_code == 1
+    expect result.stdout == "{lines.join("\n")}\n"
+  })
+}
+
+test "a heading that kept my words beats one that only has a look-alike" with scenarios {
+  expect_report(
+    [
+      ("docs/index.md", "[a](setup.md#install)\n[b](setup.md#interns)\n"),
+      (
+        "docs/setup.md",
+        "## Install the command line tools\n\n## Instance types\n\n## Interns and new graduates\n\n## Internal tools\n\n",
+      ),
+    ],
+    [
+      "docs/index.md:1:1: no such anchor: setup.md#install (likely: setup.md#install-the-command-line-tools)",
+      "docs/index.md:2:1: no such anchor: setup.md#interns (likely: setup.md#interns-and-new-graduates)",
+    ],
+  )
+}
+
+test "a heading that kept my number is suggested, and its neighbors never are" with scenarios {
+  expect_report(
+    [
+      (
+        "docs/a.md",
+        "[a](#DEP0111)\n[b](#DEP0113)\n\n## DEP0110: Old flags\n\n## DEP0111: Use of process binding\n\n## DEP0112: Private calls\n\n",
+      ),
+    ],
+    [
+      "docs/a.md:1:1: no such anchor: #DEP0111 (likely: #dep0111-use-of-process-binding)",
+      "docs/a.md:2:1: no such anchor: #DEP0113",
+    ],
+  )
+}
+
+test "a file that kept my numbers beats its neighbors" with scenarios {
+  expect_report(
+    [
+      ("docs/index.md", "[a](log/INC20431.md)\n[b](log/2026-03-09.md)\n"),
+      ("docs/log/INC20431-database-outage.md", "Text.\n"),
+      ("docs/log/INC20455-dns.md", "Text.\n"),
+      ("docs/log/2026-03-09-retro.md", "Text.\n"),
+      ("docs/log/2026-03-02.md", "Text.\n"),
+    ],
+    [
+      "docs/index.md:1:1: no such file: log/INC20431.md (likely: log/INC20431-database-outage.md)",
+      "docs/index.md:2:1: no such file: log/2026-03-09.md (likely: log/2026-03-09-retro.md)",
+    ],
+  )
+}
+
+test "a heading that kept my number beats those that are one typo away" with scenarios {
+  expect_report(
+    [("docs/a.md", "[a](#tier-2)\n\n## Tier 1\n\n## Tier 2 support\n\n## Tier 3\n\n## Tiers\n\n")],
+    ["docs/a.md:1:1: no such anchor: #tier-2 (likely: #tier-2-support)"],
+  )
+}
+
+test "headings that kept my words tie with each other, and not with a look-alike" with scenarios {
+  expect_report(
+    [
+      (
+        "docs/a.md",
+        "[a](#contracts)\n\n## Contracts with people\n\n## Access control\n\n## Contracts with firms\n\n",
+      ),
+    ],
+    [
+      "docs/a.md:1:1: no such anchor: #contracts (equally likely: #contracts-with-firms, #contracts-with-people)",
+    ],
+  )
+}
+
+test "a label that kept my number beats its neighbor" with scenarios {
+  expect_report(
+    [
+      ("docs/a.md", "See [the plan][rfc 7231].\n\n[rfc 7230]: one.md\n[rfc 7231 errata]: two.md\n"),
+      ("docs/one.md", "Text.\n"),
+      ("docs/two.md", "Text.\n"),
+    ],
+    ["docs/a.md:1:5: undefined reference: [rfc 7231] (likely: [rfc 7231 errata])"],
+  )
+}
+
+test "another form that adds no words still wins, and a renumbered page is still found"
+    with scenarios {
+  expect_report(
+    [
+      (
+        "docs/a.md",
+        "[a](#install)\n[b](#team)\n[c](0007-use-postgres.md)\n\n## Installation\n\n## Install on Mac\n\n## Teams\n\n## Team leads and managers\n\n",
+      ),
+      ("docs/0008-use-postgres.md", "Text.\n"),
+    ],
+    [
+      "docs/a.md:1:1: no such anchor: #install (likely: #installation)",
+      "docs/a.md:2:1: no such anchor: #team (likely: #teams)",
+      "docs/a.md:3:1: no such file: 0007-use-postgres.md (likely: 0008-use-postgres.md)",
+    ],
+  )
+}

@@ -103,6 +103,40 @@ test "a page with a new name is known by its headings" {
   expect suggested([("a.md", "[x](onboarding.png)"), ("first-week.md", "# Onboarding")]) == ""
 }
 
+test "a number that I wrote twice has to be there twice" {
+  expect suggested_file("2026-03-03.md", ["guide/2026-03-02.md", "guide/2026-03-03-retro.md"])
+    == "2026-03-03-retro.md"
+}
+
+test "a look-alike that adds a word loses, however close it is" {
+  expect suggested([("a.md", "[x](#faqs)\n# FAQ 1\n# FAQs for managers")]) == "#faqs-for-managers"
+  expect suggested([("a.md", "[x](#install)\n# Installing instances\n# Install on Mac")])
+    == "#install-on-mac"
+  expect suggested([("a.md", "[x](#test-tests)\n# Testing tools\n# Test the tests daily")])
+    == "#test-the-tests-daily"
+}
+
+test "a name that only splits or joins my words still wins" {
+  expect suggested([("a.md", "[x](#tier-2)\n# Tier2\n# Tier 2 support")]) == "#tier2"
+  expect suggested([("a.md", "[x](#tier2)\n# Tier 2\n# Tier2 support")]) == "#tier-2"
+  expect suggested([("a.md", "[x](#quickstart)\n# Quick start\n# Quickstart on Mac")])
+    == "#quick-start"
+  expect suggested([("a.md", "[x](#set-up-guide)\n# Setup guides\n# Set up guide for Mac")])
+    == "#setup-guides"
+}
+
+test "another extension loses none of my words, but is more than punctuation" {
+  expect suggested_file("fig-2.png", ["fig-1.png", "fig-2.svg"]) == "../fig-2.svg"
+  expect suggested_file("fig-2.png", ["fig2.svg", "fig-2-old.png"]) == "../fig-2-old.png"
+}
+
+test "a name that can't be suggested beats nothing" {
+  other = each("tier-2-chart.png", ".tier-2-old.md", "../tier-2-support.md")
+  expect suggested_file("tier-2.md", ["tier-1.md", other]) == "../tier-1.md"
+  expect suggested([("a.md", "[x][rfc 2]\n\n[rfc 1]: a.md\n[rfc 2 errata]: gone.md")]) == "[rfc 1]"
+  expect suggested([("a.md", "[x](#tier-2)\n# Tier 1"), ("b.md", "# Tier 2 support")]) == "#tier-1"
+}
+
 // Few and similar names, so that generated links often come close to something.
 table Word | text: Str {
   setup    | "setup"
