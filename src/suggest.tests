@@ -203,3 +203,113 @@ test "pasting any suggestion mends its link, and the order of files never matter
     }
   }
 }
+
+// A word of a broken name, and one that could be taken for it.
+table Topic | word: Str | look_alike: Str | is_number: Bool {
+  install   | "install" | "instance"      | false
+  teams     | "teams"   | "team"          | false
+  tier      | "tier"    | "tiers"         | false
+  two       | "2"       | "3"             | true
+  day       | "09"      | "02"            | true
+  code      | "dep0111" | "dep0110"       | true
+}
+
+type Fate = kept | look_alike | dropped
+type AddedWords = Int where 0 <= it <= 5
+type Renaming { fates: List<Fate>, added: AddedWords, adds_in_front: Bool }
+
+// A name that's built from the broken one, so that its kind is known without comparing the two.
+type Rival { name: Text, keeps_my_words: Bool, must_yield: Bool }
+
+fn Renaming.apply(self, topics: [Topic]) -> Rival {
+  var words = List<Str>(), lacks_number = false, look_alikes = 0, dropped = 0
+  for at, topic in topics {
+    fate = @fates.get(at) else :kept
+    if topic.is_number and fate != :kept { lacks_number = true }
+    match fate {
+      :kept => words.push(topic.word)
+      :look_alike => {
+        words.push(topic.look_alike)
+        look_alikes += 1
+      }
+      :dropped => dropped += 1
+    }
+  }
+
+  for word in ["a", "for", "new", "staff", "overview"][..@added] {
+    words.insert(if @adds_in_front { 0 } else { words.size }, word)
+  }
+
+  Rival {
+    name: words.join("-"),
+    keeps_my_words: look_alikes + dropped == 0,
+    must_yield: lacks_number or (look_alikes > 0 and @added > dropped),
+  }
+}
+
+// Returns a broken name and its rivals. Only a number may be repeated, as in a date.
+fn contest(drawn: [Topic], renamings: [Renaming]) -> (Text, List<Rival>) {
+  var topics = List<Topic>()
+  for topic in drawn.first_items(3) {
+    if topic.is_number { topics.push(topic) } else { topics.push_unique(topic) }
+  }
+
+  broken = topics.map(topic => topic.word).join("-")
+  var rivals = List<Rival>()
+  for renaming in renamings.first_items(8) {
+    rival = renaming.apply(topics)
+    if not rival.name.is_empty() and rival.name != broken { rivals.push_unique(rival) }
+  }
+
+  (broken, rivals)
+}
+
+// The ways that names come to compete for a link.
+type Arena = anchors | labels | files
+
+// Returns those of the names that are suggested for the broken one.
+fn Arena.winners(self, broken: Str, names: [Text]) -> Set<Text> {
+  var source = "[x]{@link_to(broken)}\n\n", others = List<(Text, Text)>()
+  for name in names {
+    match self {
+      :anchors => source.add("# {name}\n")
+      :labels => source.add("[{name}]: https://example.com\n")
+      :files => others.push(("{name}.md", ""))
+    }
+  }
+
+  advice = suggested([("zzz.md", source[..])] + others.map(((path, text)) => (path[..], text[..])))
+  Set.of(names.filter(name => advice.split(' ').has(@replacement(name))))
+}
+
+fn Arena.link_to(self, broken: Str) -> Text {
+  match self {
+    :anchors => "(#{broken})"
+    :labels => "[{broken}]"
+    :files => "({broken}.md)"
+  }
+}
+
+fn Arena.replacement(self, name: Str) -> Text {
+  match self {
+    :anchors => "#{name}"
+    :labels => "[{name}]"
+    :files => "{name}.md"
+  }
+}
+
+test "a name that kept my words beats both kinds of look-alike, and otherwise the closest wins" (
+  first: Topic,
+  rest: List<Topic>,
+  renamings: List<Renaming>,
+) {
+  (broken, rivals) = contest([first] + rest, renamings)
+  cost_of = Map.of(rivals, rival => (rival.name, likeness.cost(Name(broken), Name(rival.name))))
+  alike = rivals.filter(rival => cost_of[rival.name] is not none)
+  is_kept = alike.any(rival => rival.keeps_my_words)
+  running = alike.filter(rival => not (is_kept and rival.must_yield)).map(rival => rival.name)
+  lowest = running.filter_map(name => cost_of[name]).min()
+
+  expect each(Arena.all).winners(broken, rivals.map(rival => rival.name))
+    == Set.of(running.filter(name => cost_of[name] == lowest))
+}
