@@ -11,6 +11,10 @@ None.
 5. A suggested replacement works if I paste it into the page that holds the link.
 6. If two targets are equally likely, I'm shown both, and neither is preferred.
 7. Checking never changes my files.
+8. A name that can be suggested and has all of my words, spelled the same apart from case, never loses
+   to or ties with either of these, however many words it adds:
+   - one that lacks a number of mine, unless it differs only in case or punctuation;
+   - one that adds words too, but has only a look-alike for one of mine.
 
 ## Other rules
 Pages
@@ -35,10 +39,13 @@ Links
 - A link into something unreadable is listed as "can't be checked", and the exit code is 2.
 
 Suggestions
-- From the likeliest down, a name may be the same, differ in case or punctuation, have one typo, have
+- Once rule 8 has had its say, and from the likeliest down, a name may be the same, differ in case or punctuation, have one typo, have
   more words, have two or three typos, or share most of its words. Anything else isn't suggested.
 - A word with a digit in it is a number. A number in the broken name is never another form of a word
   that begins like it, so `#DEP0111` gets nothing from "DEP0110: Old flags". It may still have a typo.
+- In rule 8, a word that I wrote twice has to be there twice, as in `2026-03-03`. A look-alike is another
+  form of a word, or one typo from it. A file's extension isn't one of its words, but another extension
+  is more than a change of punctuation.
 - Between files whose names are equally alike, one that has the link's anchor wins, and then one in
   the folders that the link named. All that still tie are listed, in alphabetical order.
 - If no name is alike, pages that have the link's anchor are suggested, or else pages that have the

@@ -35,7 +35,8 @@ pub fn FileSearch.closest(self, wanted: Route) -> List<Route> {
   (stem, extension) = name_parts(wanted.name())
   guesses = @candidates.filter_map(candidate => {
     cost = try name_cost(stem, extension, candidate)
-    if is_in_reach(wanted, candidate) { Guess { value: candidate.place, cost } } else { none }
+    if not is_in_reach(wanted, candidate) { return none }
+    Guess { value: candidate.place, cost, wording: likeness.wording(stem, candidate.stem, cost) }
   })
 
   likeliest(guesses).map(guess => guess.value)

@@ -17,7 +17,7 @@ const pairs_per_typo = 3  // A swap breaks its own pair of letters, and one on e
 // A file's name, an anchor or a label, prepared for comparing.
 pub type Name {
   pub readonly text: Text,
-  words: List<List<Char>>,
+  words: List<List<Char>>,  // sorted
   letters: List<Char>,
   pair_bits: u64,  // a bit for each two letters in a row
   stem_bits: u64,  // a bit for the start of each word
@@ -33,7 +33,7 @@ pub fn Name.new(text: Str) -> Name {
   var pair_bits: u64 = 0, stem_bits: u64 = 0
   for at in 1..letters.size { pair_bits |= bit_for(letters[at - 1..at + 1]) }
   for word in words { stem_bits |= bit_for(word.first_items(min_stem)) }
-  Name { text, words, letters, pair_bits, stem_bits }
+  Name { text, words: words.sorted(), letters, pair_bits, stem_bits }
 }
 
 // Hashes some letters to one of 64 bits.
@@ -129,24 +129,77 @@ fn have_one_stem(a: [Char], b: [Char]) -> Bool {
   (stem >= min_stem and ending == 0) or (stem > min_stem and ending <= 3)
 }
 
-pub data Guess<T> { value: T, cost: Int }
+// What became of the broken name's words. It isn't part of the cost, because a look-alike falls
+// behind only when some other name kept the words.
+pub type Wording =
+  | kept        // It has every word, as often as the broken name does.
+  | changed     // It's judged by its cost alone.
+  | look_alike  // It lacks a number, or it adds words and has only a look-alike for one.
 
-// Keeps all of the guesses that have the lowest cost.
+// `cost` is the one that `found` would be suggested at.
+pub fn wording(wanted: Name, found: Name, cost: Int) -> Wording {
+  is_longer = adds_words(wanted, found, cost)
+  var is_kept = true, at = 0
+  for word in wanted.words {
+    while at < found.words.size and found.words[at] < word { at += 1 }
+    if at < found.words.size and found.words[at] == word {
+      at += 1
+      continue
+    }
+
+    if is_number(word) and cost > respelled { return :look_alike }
+    if is_longer and found.words.any(other => looks_like(word, other)) { return :look_alike }
+    is_kept = false
+  }
+
+  if is_kept { :kept } else { :changed }
+}
+
+// A name with no more words than the wanted one adds some too, if it was charged for them.
+fn adds_words(wanted: Name, found: Name, cost: Int) -> Bool {
+  if wanted.letters == found.letters { return false }
+  found.words.size > wanted.words.size or extended < cost <= extended + max_counted_words
+}
+
+fn looks_like(word: [Char], other: [Char]) -> Bool {
+  has_form(word, other) or count_typos(word, other, 1) is not none
+}
+
+pub data Guess<T> { value: T, cost: Int, wording: Wording }
+
+spec fn is_ruled_out<T>(guess: Guess<T>, guesses: [Guess<T>]) -> Bool {
+  guess.wording == :look_alike and any other in guesses { other.wording == :kept }
+}
+
+// Drops the look-alikes if any guess kept the wanted words, and keeps all of the rest that have the
+// lowest cost.
 pub fn likeliest<T: Copy + Equal>(guesses: [Guess<T>]) -> List<Guess<T>> {
-  // A guess is kept exactly when no other is likelier.
+  // A guess that isn't ruled out is picked exactly when no other such guess is likelier.
   claim every guess in guesses {
-    result.has(guess) == every other in guesses { guess.cost <= other.cost }
+    result.has(guess)
+      == (not is_ruled_out(guess, guesses)
+        and every other in guesses { is_ruled_out(other, guesses) or guess.cost <= other.cost })
   }
 
   claim every guess in result { guesses.has(guess) }
+  claim result.is_empty() == guesses.is_empty()
 
-  // So of two that are equally likely, neither is kept without the other.
-  claim every kept in result {
+  // So of two that are equally likely, neither is picked without the other.
+  claim every picked in result {
     every guess in guesses {
-      if guess.cost == kept.cost { result.has(guess) }
+      if guess.cost == picked.cost and not is_ruled_out(guess, guesses) { result.has(guess) }
     }
   }
 
-  lowest = guesses.min_by(guess => guess.cost)?.cost else return []
-  guesses.filter(guess => guess.cost == lowest)
+  // And a name that kept the words never loses to a look-alike or ties with one, at any cost.
+  claim every guess in guesses {
+    if guess.wording == :kept {
+      every picked in result { picked.wording != :look_alike }
+    }
+  }
+
+  is_kept = guesses.any(guess => guess.wording == :kept)
+  running = guesses.filter(guess => not (is_kept and guess.wording == :look_alike))
+  lowest = running.min_by(guess => guess.cost)?.cost else return []
+  running.filter(guess => guess.cost == lowest)
 }

@@ -88,7 +88,8 @@ test "typos are counted as in the textbook" (first: List<Letter>, second: List<L
 }
 
 test "a tie keeps both guesses" {
-  guesses = [Guess { value: 1, cost: 2 }, Guess { value: 2, cost: 3 }, Guess { value: 3, cost: 2 }]
+  guesses =
+    [(1, 2), (2, 3), (3, 2)].map(((value, cost)) => Guess { value, cost, wording: :changed })
   expect likeliest(guesses).map(guess => guess.value) == [1, 3]
 }
 

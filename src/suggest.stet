@@ -98,7 +98,7 @@ fn Suggester.for_missing_file(edit self, holder: Route, url: LocalUrl) -> List<L
   var guesses = List<Guess<(Route, Text)>>()
   for place in @places_like(wanted, url.fragment) {
     for guess in @fragments_for(place, url.fragment) {
-      guesses.push(Guess { value: (place, guess.value), cost: guess.cost })
+      guesses.push(Guess { value: (place, guess.value), cost: guess.cost, wording: :changed })
     }
   }
 
@@ -121,16 +121,21 @@ fn Suggester.places_like(self, wanted: Route, fragment: Str) -> List<Route> {
 // Returns the best fragments for a link that's pointed at `place`. The last resort is to have none.
 fn Suggester.fragments_for(edit self, place: Route, fragment: Str) -> List<Guess<Text>> {
   if is_top_of_page(fragment) or @site.shown_at(place) is some(:file) {
-    return [Guess { value: fragment, cost: likeness.same }]
+    return [unchanged(fragment)]
   }
 
   closest_ones = @closest_anchors(place, fragment)
-  if closest_ones.is_empty() { [Guess { value: "", cost: Int.max_value() }] } else { closest_ones }
+  if not closest_ones.is_empty() { return closest_ones }
+  [Guess { value: "", cost: Int.max_value(), wording: :changed }]
+}
+
+fn unchanged(fragment: Str) -> Guess<Text> {
+  Guess { value: fragment, cost: likeness.same, wording: :kept }
 }
 
 fn Suggester.closest_anchors(edit self, place: Route, fragment: Str) -> List<Guess<Text>> {
   some(:page(page)) = @site.shown_at(place) else return []
-  if page.anchors.has(fragment) { return [Guess { value: fragment, cost: likeness.same }] }
+  if page.anchors.has(fragment) { return [unchanged(fragment)] }
   if not @anchors_by_page.has(place) {
     @anchors_by_page[place] = page.anchors.map(anchor => Name(anchor))
   }
@@ -156,9 +161,9 @@ fn Suggester.labels(edit self, holder: Route, label: Str) -> List<Text> {
 
 fn closest(text: Str, names: [Name]) -> List<Guess<Text>> {
   wanted = Name(text)
-  likeliest(names.filter_map(name => Guess {
-    cost: try likeness.cost(wanted, name),
-    value: name.text,
+  likeliest(names.filter_map(name => {
+    cost = try likeness.cost(wanted, name)
+    Guess { value: name.text, cost, wording: likeness.wording(wanted, name, cost) }
   }))
 }
 
