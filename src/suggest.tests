@@ -137,6 +137,35 @@ test "a name that can't be suggested beats nothing" {
   expect suggested([("a.md", "[x](#tier-2)\n# Tier 1"), ("b.md", "# Tier 2 support")]) == "#tier-1"
 }
 
+test "a heading that kept my words decides between pages of one name" {
+  link = ("a.md", "[x](setup.md#tier-2)")
+  expect suggested([link, ("b/setup.md", "# Tier 1"), ("c/setup.md", "# Tier 2 support")])
+    == "c/setup.md#tier-2-support"
+
+  // It rules out the other page's look-alike even if it isn't the best in its own page.
+  expect suggested([link, ("b/setup.md", "# Tier 1"), ("c/setup.md", "# Tiers 2\n# Tier 2 help")])
+    == "c/setup.md#tiers-2"
+}
+
+test "a section that moved beats a look-alike that stayed, but not a reworded heading" {
+  moved = ("b.md", "# Tier 2")
+  expect suggested([("a.md", "[x](#tier-2)\n# Tier 1\n# Tier 3"), moved]) == "b.md#tier-2"
+  expect suggested([("a.md", "[x](#tier-2)\n# Tier 1\n# Tier 2 help"), moved]) == "#tier-2-help"
+  expect suggested([("a.md", "[x](#tier-2)\n# Tier 1\n# Tiers 2"), moved]) == "#tiers-2"
+}
+
+test "a folder that kept my words beats a look-alike" {
+  expect suggested_file("/2026-03-09/faq.md", ["2026-03-02/faq.md", "2026-03-09-retro/faq.md"])
+    == "/2026-03-09-retro/faq.md"
+  expect suggested_file("/v2/faq.md", ["v1/faq.md", "v2-preview/faq.md"]) == "/v2-preview/faq.md"
+  expect suggested_file("/log/day-2/faq.md", ["log/day-1/faq.md", "old-log/day-2-am/faq.md"])
+    == "/old-log/day-2-am/faq.md"
+  expect suggested_file("/teams/faq.md", ["a/team-leads/faq.md", "a/teams-and-leads/faq.md"])
+    == "/a/teams-and-leads/faq.md"
+  expect suggested_file("/teams/faq.md", ["a/team/faq.md", "teams-and-leads/faq.md"])
+    == "/a/team/faq.md /teams-and-leads/faq.md"
+}
+
 // Few and similar names, so that generated links often come close to something.
 table Word | text: Str {
   setup    | "setup"
