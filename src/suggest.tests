@@ -294,18 +294,28 @@ fn contest(drawn: [Topic], renamings: [Renaming]) -> (Text, List<Rival>) {
 }
 
 // The ways that names come to compete for a link.
-type Arena = anchors | labels | files
+type Arena =
+  | anchors
+  | labels
+  | files
+  | moved_pages    // Each is a heading in its own page, and the pages have one name.
+  | folders        // Each is a folder, with a file of the missing one's name.
+  | moved_section  // They're headings, and another page has the broken name as one.
 
 // Returns those of the names that are suggested for the broken one.
 fn Arena.winners(self, broken: Str, names: [Text]) -> Set<Text> {
   var source = "[x]{@link_to(broken)}\n\n", others = List<(Text, Text)>()
   for name in names {
     match self {
-      :anchors => source.add("# {name}\n")
+      :anchors | :moved_section => source.add("# {name}\n")
       :labels => source.add("[{name}]: https://example.com\n")
       :files => others.push(("{name}.md", ""))
+      :moved_pages => others.push(("{name}/page.md", "# {name}"))
+      :folders => others.push(("{name}/page.md", ""))
     }
   }
+
+  if self == :moved_section { others.push(("page.md", "# {broken}")) }
 
   advice = suggested([("zzz.md", source[..])] + others.map(((path, text)) => (path[..], text[..])))
   Set.of(names.filter(name => advice.split(' ').has(@replacement(name))))
@@ -313,17 +323,21 @@ fn Arena.winners(self, broken: Str, names: [Text]) -> Set<Text> {
 
 fn Arena.link_to(self, broken: Str) -> Text {
   match self {
-    :anchors => "(#{broken})"
+    :anchors | :moved_section => "(#{broken})"
     :labels => "[{broken}]"
     :files => "({broken}.md)"
+    :moved_pages => "(page.md#{broken})"
+    :folders => "({broken}/page.md)"
   }
 }
 
 fn Arena.replacement(self, name: Str) -> Text {
   match self {
-    :anchors => "#{name}"
+    :anchors | :moved_section => "#{name}"
     :labels => "[{name}]"
     :files => "{name}.md"
+    :moved_pages => "{name}/page.md#{name}"
+    :folders => "{name}/page.md"
   }
 }
 
@@ -339,6 +353,20 @@ test "a name that kept my words beats both kinds of look-alike, and otherwise th
   running = alike.filter(rival => not (is_kept and rival.must_yield)).map(rival => rival.name)
   lowest = running.filter_map(name => cost_of[name]).min()
 
-  expect each(Arena.all).winners(broken, rivals.map(rival => rival.name))
+  arena = each(Arena.anchors, :labels, :files, :moved_pages)
+  expect arena.winners(broken, rivals.map(rival => rival.name))
     == Set.of(running.filter(name => cost_of[name] == lowest))
+}
+
+test "wherever names compete, no look-alike is listed if one that kept my words could be" (
+  first: Topic,
+  rest: List<Topic>,
+  renamings: List<Renaming>,
+) {
+  (broken, rivals) = contest([first] + rest, renamings)
+  arena = each(Arena.all)
+  is_kept = arena == :moved_section
+    or rivals.any(rival => rival.keeps_my_words and arena.winners(broken, [rival.name]).size == 1)
+  winners = arena.winners(broken, rivals.map(rival => rival.name))
+  expect not (is_kept and rivals.any(rival => rival.must_yield and winners.has(rival.name)))
 }
