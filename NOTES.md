@@ -48,6 +48,10 @@ Suggestions
   is more than a change of punctuation.
 - Between files whose names are equally alike, one that has the link's anchor wins, and then one in
   the folders that the link named. All that still tie are listed, in alphabetical order.
+- Rule 8 holds at each of those steps: for the files' names, for the headings of all that tie, and for
+  their folders. A file's folders kept my words if each folder that I named has one that did.
+- A section that moved to another page, with its anchor unchanged, has all of my words. So it beats both
+  kinds in rule 8 in the page that I linked to, and loses to any other heading there that's alike.
 - If no name is alike, pages that have the link's anchor are suggested, or else pages that have the
   missing page's name as a heading. An anchor that more than three pages have doesn't count.
 - If the suggested page has nothing like the link's anchor, the suggestion leaves the anchor off.

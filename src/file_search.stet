@@ -1,5 +1,5 @@
 // Finds the files and folders whose names are like that of a missing one.
-import ./likeness { Guess, Name, likeliest }
+import ./likeness { Guess, Name, Wording, likeliest }
 import ./route { Route }
 import ./site { Site, is_page_name, split_name }
 
@@ -64,11 +64,39 @@ fn name_cost(stem: Name, extension: Str, candidate: Candidate) -> Int? {
 
 // Says how far a place's folders are from those that a link named. Only the named ones count, so
 // two files that moved to different depths are equally likely.
-pub fn folder_cost(wanted: Route, found: Route) -> Int {
-  if are_neighbors(wanted, found) { return 0 }
-  1 + wanted.folders().sum(folder => {
-    if found.folders().has(folder) { return 0 }
-    is_renamed = found.folders().any(other => likeness.cost(Name(folder), Name(other)) is not none)
-    if is_renamed { 1 } else { 2 }
+pub fn judge_folders(wanted: Route, found: Route) -> Guess<Route> {
+  var guess = Guess { value: found, cost: 0, wording: Wording.kept }
+  if are_neighbors(wanted, found) { return guess }
+
+  // The top folder has no name, so it has none of the wanted words.
+  others = if found.folders().is_empty() {
+    [Name("")]
+  } else {
+    found.folders().map(other => Name(other))
+  }
+
+  guess.cost = 1
+  for folder in wanted.folders() {
+    if found.folders().has(folder) { continue }
+    name = Name(folder)
+    is_renamed = others.any(other => likeness.cost(name, other) is not none)
+    guess.cost += if is_renamed { 1 } else { 2 }
+    wording = folder_wording(name, others)
+    if Int(wording) > Int(guess.wording) { guess.wording = wording }
+  }
+
+  guess
+}
+
+// Returns the best that became of a folder's words in any of the others.
+fn folder_wording(wanted: Name, others: [Name]) -> Wording {
+  wordings = others.filter_map(other => {
+    cost = likeness.cost(wanted, other)
+    wording = likeness.wording(wanted, other, cost else likeness.unlike)
+
+    // An unrelated folder doesn't make up for a look-alike.
+    if cost is none and wording == :changed { none } else { wording }
   })
+
+  wordings.min_by(wording => Int(wording)) else :changed
 }

@@ -9,6 +9,7 @@ const max_counted_words = 3
 const several_typos = extended + max_counted_words  // Each typo adds 1.
 const max_typos = 3
 const reworded = several_typos + max_typos + 1  // Most words are shared, and each other adds 1.
+pub const unlike = Int.max_value()              // for a guess that's a last resort
 
 const letters_per_typo = 3
 const min_stem = 4
@@ -129,8 +130,8 @@ fn have_one_stem(a: [Char], b: [Char]) -> Bool {
   (stem >= min_stem and ending == 0) or (stem > min_stem and ending <= 3)
 }
 
-// What became of the broken name's words. It isn't part of the cost, because a look-alike falls
-// behind only when some other name kept the words.
+// What became of the broken name's words, from best to worst. It isn't part of the cost, because a
+// look-alike falls behind only when some other name kept the words.
 pub type Wording =
   | kept        // It has every word, as often as the broken name does.
   | changed     // It's judged by its cost alone.
@@ -166,6 +167,10 @@ fn looks_like(word: [Char], other: [Char]) -> Bool {
 }
 
 pub data Guess<T> { value: T, cost: Int, wording: Wording }
+
+pub fn with_value<T, U>(guess: Guess<T>, take value: U) -> Guess<U> {
+  Guess { value, cost: guess.cost, wording: guess.wording }
+}
 
 spec fn is_ruled_out<T>(guess: Guess<T>, guesses: [Guess<T>]) -> Bool {
   guess.wording == :look_alike and any other in guesses { other.wording == :kept }

@@ -2,7 +2,7 @@
 import ./anchors
 import ./check { Failure }
 import ./file_search { FileSearch }
-import ./likeness { Guess, Name, likeliest }
+import ./likeness { Guess, Name, likeliest, with_value }
 import ./local_url { LocalUrl, UrlPath }
 import ./route { Route }
 import ./site { Site, is_page_name, is_top_of_page, split_name }
@@ -84,12 +84,15 @@ fn Suggester.urls(edit self, failure: Failure, written: Str) -> List<LocalUrl> {
 
 // Either the heading was reworded, or else its section moved to another page.
 fn Suggester.for_missing_anchor(edit self, holder: Route, url: LocalUrl) -> List<LocalUrl> {
-  reworded = @closest_anchors(url.place(holder), url.fragment)
-  if not reworded.is_empty() {
-    return reworded.map(guess => LocalUrl { ..url, fragment: guess.value })
-  }
+  reworded = @anchors_like(url.place(holder), url.fragment)
+    .map(guess => with_value(guess, LocalUrl { ..url, fragment: guess.value }))
+  moved = @pages_with(url.fragment).map(place => Guess {
+    value: redirect(url, holder, place),
+    cost: likeness.unlike,
+    wording: :kept,
+  })
 
-  @pages_with(url.fragment).map(place => redirect(url, holder, place))
+  likeliest(reworded + moved).map(guess => guess.value)
 }
 
 // Files are judged by their names, then by having the link's anchor, and then by their folders.
@@ -98,12 +101,12 @@ fn Suggester.for_missing_file(edit self, holder: Route, url: LocalUrl) -> List<L
   var guesses = List<Guess<(Route, Text)>>()
   for place in @places_like(wanted, url.fragment) {
     for guess in @fragments_for(place, url.fragment) {
-      guesses.push(Guess { value: (place, guess.value), cost: guess.cost, wording: :changed })
+      guesses.push(with_value(guess, (place, guess.value)))
     }
   }
 
   by_folder = likeliest(guesses)
-    .map(guess => Guess { ..guess, cost: file_search.folder_cost(wanted, guess.value.0) })
+    .map(guess => with_value(file_search.judge_folders(wanted, guess.value.0), guess.value))
   likeliest(by_folder)
     .map(guess => redirect(LocalUrl { ..url, fragment: guess.value.1 }, holder, guess.value.0))
 }
@@ -118,29 +121,31 @@ fn Suggester.places_like(self, wanted: Route, fragment: Str) -> List<Route> {
   if by_anchor.is_empty() { @pages_with(anchors.slug(stem)) } else { by_anchor }
 }
 
-// Returns the best fragments for a link that's pointed at `place`. The last resort is to have none.
+// Returns the possible fragments for a link that's pointed at `place`. The last resort is to have
+// none.
 fn Suggester.fragments_for(edit self, place: Route, fragment: Str) -> List<Guess<Text>> {
   if is_top_of_page(fragment) or @site.shown_at(place) is some(:file) {
     return [unchanged(fragment)]
   }
 
-  closest_ones = @closest_anchors(place, fragment)
-  if not closest_ones.is_empty() { return closest_ones }
-  [Guess { value: "", cost: Int.max_value(), wording: :changed }]
+  alike = @anchors_like(place, fragment)
+  if not alike.is_empty() { return alike }
+  [Guess { value: "", cost: likeness.unlike, wording: :changed }]
 }
 
 fn unchanged(fragment: Str) -> Guess<Text> {
   Guess { value: fragment, cost: likeness.same, wording: :kept }
 }
 
-fn Suggester.closest_anchors(edit self, place: Route, fragment: Str) -> List<Guess<Text>> {
+// Returns them all, since one that isn't the best in its page may still rule out another page's.
+fn Suggester.anchors_like(edit self, place: Route, fragment: Str) -> List<Guess<Text>> {
   some(:page(page)) = @site.shown_at(place) else return []
   if page.anchors.has(fragment) { return [unchanged(fragment)] }
   if not @anchors_by_page.has(place) {
     @anchors_by_page[place] = page.anchors.map(anchor => Name(anchor))
   }
 
-  closest(fragment, @anchors_by_page[place])
+  names_like(fragment, @anchors_by_page[place])
 }
 
 fn Suggester.pages_with(self, anchor: Str) -> [Route] {
@@ -156,15 +161,15 @@ fn Suggester.labels(edit self, holder: Route, label: Str) -> List<Text> {
     @labels_by_page[holder] = usable.map(defined => Name(defined))
   }
 
-  closest(label, @labels_by_page[holder]).map(guess => guess.value)
+  likeliest(names_like(label, @labels_by_page[holder])).map(guess => guess.value)
 }
 
-fn closest(text: Str, names: [Name]) -> List<Guess<Text>> {
+fn names_like(text: Str, names: [Name]) -> List<Guess<Text>> {
   wanted = Name(text)
-  likeliest(names.filter_map(name => {
+  names.filter_map(name => {
     cost = try likeness.cost(wanted, name)
     Guess { value: name.text, cost, wording: likeness.wording(wanted, name, cost) }
-  }))
+  })
 }
 
 // Points a URL at another place. It still starts with a slash if it did before.
