@@ -64,9 +64,8 @@ fn name_cost(stem: Name, extension: Str, candidate: Candidate) -> Int? {
 
 // Says how far a place's folders are from those that a link named. Only the named ones count, so
 // two files that moved to different depths are equally likely.
-pub fn judge_folders(wanted: Route, found: Route) -> Guess<Route> {
-  var guess = Guess { value: found, cost: 0, wording: Wording.kept }
-  if are_neighbors(wanted, found) { return guess }
+pub fn judge_folders(wanted: Route, found: Route) -> (Int, Wording) {
+  if are_neighbors(wanted, found) { return (0, :kept) }
 
   // The top folder has no name, so it has none of the wanted words.
   others = if found.folders().is_empty() {
@@ -75,28 +74,30 @@ pub fn judge_folders(wanted: Route, found: Route) -> Guess<Route> {
     found.folders().map(other => Name(other))
   }
 
-  guess.cost = 1
+  var total = 1, worst = Wording.kept
   for folder in wanted.folders() {
     if found.folders().has(folder) { continue }
-    name = Name(folder)
-    is_renamed = others.any(other => likeness.cost(name, other) is not none)
-    guess.cost += if is_renamed { 1 } else { 2 }
-    wording = folder_wording(name, others)
-    if Int(wording) > Int(guess.wording) { guess.wording = wording }
+    (cost, wording) = judge_folder(Name(folder), others)
+    total += cost
+    if Int(wording) > Int(worst) { worst = wording }
   }
 
-  guess
+  (total, worst)
 }
 
-// Returns the best that became of a folder's words in any of the others.
-fn folder_wording(wanted: Name, others: [Name]) -> Wording {
-  wordings = others.filter_map(other => {
+// A folder costs 1 if it may have been renamed to one of the others, and 2 if it's gone. Its
+// wording is the best that any of them has.
+fn judge_folder(wanted: Name, others: [Name]) -> (Int, Wording) {
+  var is_renamed = false, best: Wording? = none
+  for other in others {
     cost = likeness.cost(wanted, other)
     wording = likeness.wording(wanted, other, cost else likeness.unlike)
+    if cost is not none { is_renamed = true }
 
     // An unrelated folder doesn't make up for a look-alike.
-    if cost is none and wording == :changed { none } else { wording }
-  })
+    if cost is none and wording == :changed { continue }
+    if Int(wording) <= Int(best else wording) { best = wording }
+  }
 
-  wordings.min_by(wording => Int(wording)) else :changed
+  (if is_renamed { 1 } else { 2 }, best else :changed)
 }

@@ -204,7 +204,10 @@ pub fn likeliest<T: Copy + Equal>(guesses: [Guess<T>]) -> List<Guess<T>> {
   }
 
   is_kept = guesses.any(guess => guess.wording == :kept)
-  running = guesses.filter(guess => not (is_kept and guess.wording == :look_alike))
-  lowest = running.min_by(guess => guess.cost)?.cost else return []
-  running.filter(guess => guess.cost == lowest)
+  lowest = guesses.filter_map(guess => guess.running_cost(is_kept)).min() else return []
+  guesses.filter(guess => guess.running_cost(is_kept) == lowest)
+}
+
+fn Guess.running_cost(self, is_any_kept: Bool) -> Int? {
+  if is_any_kept and @wording == :look_alike { none } else { @cost }
 }

@@ -2,7 +2,7 @@
 import ./anchors
 import ./check { Failure }
 import ./file_search { FileSearch }
-import ./likeness { Guess, Name, likeliest, with_value }
+import ./likeness { Guess, Name, Wording, likeliest, with_value }
 import ./local_url { LocalUrl, UrlPath }
 import ./route { Route }
 import ./site { Site, is_page_name, is_top_of_page, split_name }
@@ -105,8 +105,11 @@ fn Suggester.for_missing_file(edit self, holder: Route, url: LocalUrl) -> List<L
     }
   }
 
-  by_folder = likeliest(guesses)
-    .map(guess => with_value(file_search.judge_folders(wanted, guess.value.0), guess.value))
+  by_folder = likeliest(guesses).map(guess => {
+    (cost, wording) = file_search.judge_folders(wanted, guess.value.0)
+    Guess { ..guess, cost, wording }
+  })
+
   likeliest(by_folder)
     .map(guess => redirect(LocalUrl { ..url, fragment: guess.value.1 }, holder, guess.value.0))
 }
@@ -137,7 +140,6 @@ fn unchanged(fragment: Str) -> Guess<Text> {
   Guess { value: fragment, cost: likeness.same, wording: :kept }
 }
 
-// Returns them all, since one that isn't the best in its page may still rule out another page's.
 fn Suggester.anchors_like(edit self, place: Route, fragment: Str) -> List<Guess<Text>> {
   some(:page(page)) = @site.shown_at(place) else return []
   if page.anchors.has(fragment) { return [unchanged(fragment)] }
@@ -164,11 +166,18 @@ fn Suggester.labels(edit self, holder: Route, label: Str) -> List<Text> {
   likeliest(names_like(label, @labels_by_page[holder])).map(guess => guess.value)
 }
 
+// Doesn't pick the likeliest yet, since a name that loses here may still rule out another page's.
+// But one that costs more than another of its wording can make no difference, and isn't worth
+// copying.
 fn names_like(text: Str, names: [Name]) -> List<Guess<Text>> {
   wanted = Name(text)
+  var lowest = Wording.all.map(_ => likeness.unlike)
   names.filter_map(name => {
     cost = try likeness.cost(wanted, name)
-    Guess { value: name.text, cost, wording: likeness.wording(wanted, name, cost) }
+    wording = likeness.wording(wanted, name, cost)
+    if cost > lowest[Int(wording)] { return none }
+    lowest[Int(wording)] = cost
+    Guess { value: name.text, cost, wording }
   })
 }
 
