@@ -1,7 +1,10 @@
 # Notes
 
 ## Open questions about the spec
-None.
+- **Should the order of numbers count?** It doesn't, so `2026-09-03-retro.md` has all the words of
+  `2026-03-09.md`, and is listed beside `2026-03-09-retro.md`. A plain `2026-09-03.md` beats both.
+- **Does a heading count as a page's name in rule 8?** It doesn't, so a link to `tier-2.md` is sent to
+  `tier-1.md` even if `support.md` has the heading "Tier 2".
 
 ## Rules that must always hold
 1. Every broken link is reported, at its file, line and column, and a link that works never is.
@@ -39,8 +42,9 @@ Links
 - A link into something unreadable is listed as "can't be checked", and the exit code is 2.
 
 Suggestions
-- Once rule 8 has had its say, and from the likeliest down, a name may be the same, differ in case or punctuation, have one typo, have
-  more words, have two or three typos, or share most of its words. Anything else isn't suggested.
+- From the likeliest down, a name may be the same, differ in case or punctuation, have one typo, have
+  more words, have two or three typos, or share most of its words. Anything else isn't suggested, and
+  more words aren't enough for a broken name of one or two characters. Rule 8 overrides this order.
 - A word with a digit in it is a number. A number in the broken name is never another form of a word
   that begins like it, so `#DEP0111` gets nothing from "DEP0110: Old flags". It may still have a typo.
 - In rule 8, a word that I wrote twice has to be there twice, as in `2026-03-03`. A look-alike is another

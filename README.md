@@ -15,6 +15,11 @@ Each failure is a line on standard output, which starts with its file, line and 
 is written to be pasted over the link's URL or label. The exit code is 0 if all is well, 1 if a link
 is broken, and 2 if something couldn't be read or the command line is wrong.
 
+A suggestion is a guess from names. It always resolves, but it may be a neighbor of a page that was
+deleted, such as `0008-use-postgres.md` for `0007-use-postgres.md`, so look before you paste it. A name
+that kept all of your words beats one that lacks one of your numbers, and one that adds words to a
+look-alike: `#tier-2` leads to "Tier 2 support" and not to "Tier 1".
+
 It checks inline links, reference links, images, and HTML's `<a href>` and `src`. Repeated headings are
 numbered, as in `#setup`, `#setup-1` and `#setup-2`. Links with a scheme or a host are left alone.
 NOTES.md has the finer rules.
@@ -32,7 +37,9 @@ Proved:
   that's chosen is 0 exactly when there are no failures and no page or folder was recorded as unreadable.
 - Numbering gives each of a page's headings a different anchor, and numbers one only if an earlier
   heading has taken its plain anchor.
-- The step that picks suggestions keeps all of those with the best score, so it never breaks a tie.
+- The step that picks suggestions never picks a name that was marked as a look-alike if it was given one
+  that was marked as keeping your words. Of the rest, it keeps all with the best score, so it never
+  breaks a tie.
 - The route that's worked out from a page's folder to a file leads to that file.
 - The program only reads files. Its limits in package.stet enforce that too.
 
@@ -44,5 +51,7 @@ Only tested:
   links with code inside nested lists, quotes and footnotes.
 - Turning a heading into its anchor, decoding URLs, reading the folder, and printing.
 - That a link that works isn't judged to be broken, and the anchors of a link to a folder.
-- The scores that say which target is likelier.
+- The scores that say which target is likelier, marking names as look-alikes or as keeping your words,
+  and handing the picking step every name that matters. Generated renamings compete as anchors, labels,
+  files, folders and moved sections.
 - Speed, on 5,000 pages and on pages that are built to be slow to parse.
