@@ -29,18 +29,61 @@ pub fn is_page_name(name: Str) -> Bool { split_name(name).1 is "md" | "markdown"
 
 // Browsers know these two fragments by themselves.
 pub fn is_top_of_page(fragment: Str) -> Bool {
+  claim result == (fragment.size == 0 or fragment.bytes is ['t' | 'T', 'o' | 'O', 'p' | 'P'])
+
   fragment.is_empty() or fragment.equals_no_case_ascii("top")
 }
 
 const index_names: List<Text> = ["README.md", "readme.md", "Readme.md", "index.md"]
 
+spec fn Site.entry_in(self, folder: Route, name: Str) -> Entry? { @entries.get(folder.child(name)) }
+
+// The entry whose anchors count for a link to `place`.
+pub spec fn Site.page_for(self, place: Route) -> Entry? {
+  entry = try @entries.get(place)
+  if entry is not :folder { return entry }
+  @entry_in(place, "README.md")
+    else @entry_in(place, "readme.md")
+    else @entry_in(place, "Readme.md")
+    else @entry_in(place, "index.md")
+    else entry
+}
+
 // Returns the entry that a reader sees at a place. For a folder, that's its index page if it has
 // one.
 pub fn Site.shown_at(self, place: Route) -> read Entry? {
+  claim identical(result, @page_for(place))
+
   entry = try @entries.get(place)
   if entry is not :folder { return entry }
   index = index_names.first_where(name => @entries.has(place.child(name))) else return entry
   @entries.get(place.child(index))
+}
+
+// Whether there's something at the place, which has to be a folder if the URL ends in a slash.
+pub spec fn Site.has_target(self, place: Route, url: LocalUrl) -> Bool {
+  entry = @entries.get(place) else return false
+  match entry {
+    :folder | :unreadable_folder(_) => true
+    :page(_) | :file | :unreadable_page(_) => not (url.path is some(path) and path.is_folder)
+    :unreachable(_) => false
+  }
+}
+
+pub spec fn Site.has_fragment(self, place: Route, fragment: Str) -> Bool {
+  is_top_of_page(fragment)
+    or @page_for(place) is some(:file)
+    or (@page_for(place) is some(:page(page)) and page.anchors.has(fragment))
+}
+
+spec fn is_unread(entry: Entry?) -> Bool {
+  entry is some(:unreadable_page(_) | :unreadable_folder(_) | :unreachable(_))
+}
+
+spec fn Site.is_below_unread(self, place: Route) -> Bool {
+  any folder, entry in @entries {
+    is_unread(entry) and folder.ups == place.ups and folder.names.is_prefix_of(place.names)
+  }
 }
 
 // Returns what's wrong with a URL in the page at `holder`, or none if it works.
@@ -52,6 +95,22 @@ pub fn Site.problem(self, holder: Route, url: LocalUrl) -> Problem? {
   claim if result is none and @entries.get(url.place(holder)) is some(:page(page)) {
     page.anchors.has(url.fragment) or is_top_of_page(url.fragment)
   }
+
+  // A link is passed exactly when its target and its anchor are there, in a page or in a folder.
+  spec target = url.place(holder)
+  claim (result is none) == (@has_target(target, url) and @has_fragment(target, url.fragment))
+
+  // The complaint is the right one.
+  claim if result is some(:missing_file) { not @has_target(target, url) }
+  claim (result is some(:missing_anchor))
+    == (@has_target(target, url)
+      and not @has_fragment(target, url.fragment)
+      and @page_for(target) is some(:page(_) | :folder))
+  claim if result is some(:unreadable(_)) {
+    is_unread(@page_for(target)) or @is_below_unread(target)
+  }
+
+  claim result is not some(:undefined_label)
 
   place = url.place(holder)
   entry = @entries.get(place) else return @why_absent(place)
@@ -71,8 +130,12 @@ pub fn Site.problem(self, holder: Route, url: LocalUrl) -> Problem? {
 
 // A place below a folder that can't be listed may well exist.
 fn Site.why_absent(self, place: Route) -> Problem {
+  claim result is :missing_file or (result is :unreadable(_) and @is_below_unread(place))
+
   var folder = Route { ups: place.ups }
-  for name in place.names {
+  for depth, name in place.names {
+    invariant folder.ups == place.ups and folder.names == place.names[..depth]
+
     entry = @entries.get(folder) else break
     if entry is :unreadable_folder(reason) | :unreachable(reason) { return :unreadable(reason) }
     folder.names.push(name)

@@ -9,6 +9,7 @@ fn problem_with(url: Str) -> Problem? {
   ])
   site.entries[place("locked")] = :unreadable_folder("denied")
   site.entries[place("latin.md")] = :unreadable_page("not UTF-8")
+  site.entries[place("circle")] = :unreachable("too many links")
   site.problem(place("guide/setup.md"), local_url.parse(url) else panic("not local"))
 }
 
@@ -36,5 +37,7 @@ test "other files' fragments aren't checked" {
 test "a link into something unreadable is neither passed nor called broken" {
   expect problem_with(each("/locked/", "/latin.md")) is none
   expect problem_with("/locked/a/b.md") == :unreadable("denied")
+  expect problem_with("/locked/#a") == :unreadable("denied")
+  expect problem_with(each("/circle", "/circle/a.md")) == :unreadable("too many links")
   expect problem_with("/latin.md#a") == :unreadable("not UTF-8")
 }
