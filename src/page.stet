@@ -6,16 +6,24 @@ import ./markdown/inlines { Span }
 import ./markdown/plain_text
 import ./markdown/syntax { as_text }
 
-pub data Page {
-  links: List<Link>,  // in the order that they're written
-  anchors: Set<Text>,
-  definitions: Map<Text, Text>,  // the URL of each label, as the label is spelled there
+pub type Page {
+  pub readonly links: List<Link>,
+  pub readonly anchors: Set<Text>,
+  pub readonly definitions: Map<Text, Text>,  // the URL of each label, as it's spelled there
 }
+  // The links are in the order that they're written, and no two have one position.
+  claim every j in 0..@links.size {
+    every i in 0..j { is_before(@links[i], @links[j]) }
+  }
 
 // Lines and columns start at 1, and a column is one character. The URL of a reference link is in
 // its definition, so that's where the link is placed, once however often it's used.
 pub data Link { line: Int, column: Int, target: Target }
 pub type Target = url(Text) | undefined_label(Text)
+
+pub spec fn is_before(a: Link, b: Link) -> Bool {
+  a.line < b.line or (a.line == b.line and a.column < b.column)
+}
 
 type Findings {
   targets: Map<Int, Target> = Map(),  // by their offsets
@@ -89,17 +97,75 @@ fn Findings.read_tag(edit self, tag: html.Tag, at: Int) {
   if is_link and tag.get("name") is some(name) { @explicit_ids.push(name) }
 }
 
+// The line and the column that follow some text. The later bytes of a character take no column.
+spec fn line_after(text: [u8]) -> Int { 1 + text.count(byte => byte == '\n') }
+
+spec fn column_after(text: [u8]) -> Int {
+  last = text.last() else return 1
+  if last == '\n' { return 1 }
+  column_after(text[..text.size - 1]) + if last is 0x80..=0xbf { 0 } else { 1 }
+}
+
+spec fn is_at(link: Link, text: [u8], offset: Int) -> Bool {
+  0 <= offset <= text.size
+    and link.line == line_after(text[..offset])
+    and link.column == column_after(text[..offset])
+}
+
+proof fn positions_rise(text: [u8], from: Int, to: Int) {
+  require 0 <= from < to <= text.size, text[from] is not 0x80..=0xbf
+  decreases to - from
+  claim line_after(text[..from]) < line_after(text[..to])
+    or (line_after(text[..from]) == line_after(text[..to])
+      and column_after(text[..from]) < column_after(text[..to]))
+
+  if from + 1 < to { positions_rise(text, from, to - 1) }
+}
+
 // Turns offsets into lines and columns, in one pass over the page.
 fn locate(text: Str, targets: Map<Int, Target>) -> List<Link> {
+  // Each target becomes one link, at the line and the column of its offset.
+  claim result.size == targets.size
+  claim every offset, target in targets {
+    any link in result { link.target == target and is_at(link, text, offset) }
+  }
+
+  claim every j in 0..result.size {
+    every i in 0..j { is_before(result[i], result[j]) }
+  }
+
+  offsets = targets.keys().sorted()
+  prove every j in 0..offsets.size {
+    every i in 0..j { offsets[i] < offsets[j] }
+  }
+
   var links = List<Link>(), line = 1, column = 1, at = 0
-  for offset in targets.keys().sorted() {
-    for char in text[at..offset].chars {
-      if char == '\n' {
+  for done, offset in offsets {
+    invariant links.size == done and at == if done == 0 { 0 } else { offsets[done - 1] }
+    invariant 0 <= at <= text.size
+    invariant line == line_after(text.bytes[..at]) and column == column_after(text.bytes[..at])
+    invariant every i in 0..done {
+      targets.get(offsets[i]) == links[i].target and is_at(links[i], text, offsets[i])
+    }
+
+    invariant every j in 0..done {
+      every i in 0..j { is_before(links[i], links[j]) }
+    }
+
+    for step, byte in text[at..offset].bytes {
+      invariant line == line_after(text.bytes[..at + step])
+      invariant column == column_after(text.bytes[..at + step])
+
+      if byte == '\n' {
         line += 1
         column = 1
-      } else {
+      } else if byte is not 0x80..=0xbf {
         column += 1
       }
+    }
+
+    proof {
+      if done > 0 { positions_rise(text, at, offset) }
     }
 
     at = offset
