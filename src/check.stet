@@ -1,6 +1,6 @@
 // Checks every link of a site, and decides how the run ends.
 import ./local_url
-import ./page { Link }
+import ./page { Link, is_before }
 import ./route { Route }
 import ./site { Problem, Site, is_page_name }
 
@@ -8,6 +8,10 @@ pub data Failure { holder: Route, link: Link, problem: Problem }
 
 // Returns none for a link that works, or that isn't local.
 fn problem_with(site: Site, holder: Route, link: Link) -> Problem? {
+  claim (result is none)
+    == (link.target is :url(text)
+      and if local_url.parse(text) is some(url) { site.problem(holder, url) is none })
+
   match link.target {
     :url(url) => site.problem(holder, try local_url.parse(url))
     :undefined_label(_) => :undefined_label
@@ -18,23 +22,64 @@ pub fn links_in(site: Site, place: Route) -> [Link] {
   if site.entries.get(place) is some(:page(page)) { page.links } else { [] }
 }
 
-pub fn failures(site: Site) -> List<Failure> {
-  // Each link with a problem is reported, and no other is.
-  claim every holder in site.own {
-    every link in links_in(site, holder) {
-      if problem_with(site, holder, link) is some(problem) {
-        result.has(Failure { holder, link, problem })
-      }
+// Whether this is a link of a page that's checked, and has the problem that's named.
+spec fn is_real(site: Site, failure: Failure) -> Bool {
+  site.own.has(failure.holder)
+    and links_in(site, failure.holder).has(failure.link)
+    and problem_with(site, failure.holder, failure.link) == failure.problem
+}
+
+spec fn has_all_of(site: Site, holder: Route, found: [Failure]) -> Bool {
+  every link in links_in(site, holder) {
+    if problem_with(site, holder, link) is some(problem) {
+      found.has(Failure { holder, link, problem })
     }
   }
+}
 
-  claim every failure in result {
-    problem_with(site, failure.holder, failure.link) == failure.problem
+spec fn are_in_order(found: [Failure]) -> Bool {
+  every j in 0..found.size {
+    every i in 0..j {
+      found[i].holder != found[j].holder or is_before(found[i].link, found[j].link)
+    }
+  }
+}
+
+pub fn failures(site: Site) -> List<Failure> {
+  // Each link with a problem is reported, and nothing else is.
+  claim every holder in site.own { has_all_of(site, holder, result) }
+  claim every failure in result { is_real(site, failure) }
+
+  // No position is reported twice, and a page's failures are in the order that they're written.
+  claim are_in_order(result)
+
+  var found = List<Failure>()
+  holders = site.own.keys()
+  for at, holder in holders {
+    invariant every earlier in holders[..at] { has_all_of(site, earlier, found) }
+    invariant every failure in found {
+      is_real(site, failure) and holders[..at].has(failure.holder)
+    }
+
+    invariant are_in_order(found)
+
+    found.append(failures_in(site, holder))
   }
 
-  site.own.flat_map(holder => links_in(site, holder).filter_map(link => {
+  found
+}
+
+fn failures_in(site: Site, holder: Route) -> List<Failure> {
+  claim has_all_of(site, holder, result)
+  claim every failure in result {
+    failure.holder == holder and if site.own.has(holder) { is_real(site, failure) }
+  }
+
+  claim are_in_order(result)
+
+  links_in(site, holder).filter_map(link => {
     problem_with(site, holder, link).map(problem => Failure { holder, link, problem })
-  }))
+  })
 }
 
 // Returns the reason, if this is a place that should have been checked and couldn't be.

@@ -13,11 +13,10 @@ type Candidate {
 pub type FileSearch { candidates: List<Candidate> }
 
 pub fn FileSearch.new(site: Site) -> FileSearch {
-  own = Set.of(site.own)
   candidates = site.entries.filter_map((place, entry) => {
     if place.names.is_empty() or entry is :unreachable(_) { return none }
     (stem, extension) = name_parts(place.name())
-    Candidate { place, stem, extension, is_own: own.has(place) }
+    Candidate { place, stem, extension, is_own: site.own.has(place) }
   })
 
   FileSearch { candidates }

@@ -10,9 +10,10 @@ type Loader { top: Path, site: Site = Site {}, listed: Set<Route> = Set() }
 // Whatever can't be read is recorded in the Site, and the rest is still loaded.
 pub fn load(top: Path) -> Site {
   var loader = Loader { top }
-  loader.walk()
-  for holder in copy loader.site.own { loader.follow_links(holder) }
-  loader.site.own.sort_by(place => place.names[..])
+  var own = loader.walk()
+  for holder in own { loader.follow_links(holder) }
+  own.sort_by(place => place.names[..])
+  loader.site.own = Set.of(own)
   take loader.site
 }
 
@@ -21,21 +22,23 @@ fn is_skipped(folder_name: Str) -> Bool {
   folder_name.starts_with(".") or folder_name == "node_modules"
 }
 
-// Loads the places that are to be checked. It enters no symbolic link, so it can't go round in
-// circles.
-fn Loader.walk(edit self) {
-  var pending: List<Route> = [Route {}]
+// Loads the places that are to be checked, and returns them. It enters no symbolic link, so it
+// can't go round in circles.
+fn Loader.walk(edit self) -> List<Route> {
+  var own = List<Route>(), pending: List<Route> = [Route {}]
   while pending.pop() is some(folder) {
-    @site.own.push(folder)
+    own.push(folder)
     for listed in @list(folder) {
       place = folder.child(listed.name)
       if listed.stat.kind == :folder and not is_skipped(listed.name) {
         pending.push(place)
       } else if @site.entries.has(place) {
-        @site.own.push(place)
+        own.push(place)
       }
     }
   }
+
+  own
 }
 
 // Loads what a page's links lead to, where the walk didn't go. Names are looked up in listings, so

@@ -17,6 +17,6 @@ pub fn site_of(files: [(Str, Str)]) -> Site {
     sample.entries[file] = if site.is_page_name(path) { :page(page.parse(contents)) } else { :file }
   }
 
-  sample.own = sample.entries.keys().filter(known => known.ups == 0)
+  sample.own = Set.of(sample.entries.keys().filter(known => known.ups == 0))
   sample
 }

@@ -11,9 +11,9 @@ pub type Entry =
   | unreadable_folder(reason: Text)
   | unreachable(reason: Text)  // a symbolic link that can't be followed
 
-// `own` lists the places that are being checked. `entries` has those, and also what's in each other
-// folder that one of their links passes through.
-pub data Site { entries: Map<Route, Entry> = Map(), own: List<Route> = [] }
+// `own` has the places that are being checked, in order. `entries` has those, and also what's in
+// each other folder that one of their links passes through.
+pub data Site { entries: Map<Route, Entry> = Map(), own: Set<Route> = Set() }
 
 pub type Problem = missing_file | missing_anchor | undefined_label | unreadable(reason: Text)
 
