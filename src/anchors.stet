@@ -26,6 +26,23 @@ pub fn explicit_id(title: Str) -> Str? {
   if id.is_empty() or id.has(' ') { none } else { id }
 }
 
+// The slug itself for 0, and then setup-1, setup-2 and so on.
+spec fn numbered(slug: [u8], number: Int) -> [u8] {
+  if number == 0 { slug } else { slug + "-" + signed_decimal(number) }
+}
+
+spec fn is_taken(earlier: [Text], slug: [u8], number: Int) -> Bool {
+  any anchor in earlier { anchor == numbered(slug, number) }
+}
+
+spec fn skips_no_number(anchor: [u8], slug: [u8], earlier: [Text]) -> Bool {
+  any number: Int {
+    number >= 0
+      and anchor == numbered(slug, number)
+      and every lower in 0..number { is_taken(earlier, slug, lower) }
+  }
+}
+
 // Returns an anchor for each of a page's slugs. One that's taken gets the first free number, as in
 // setup, setup-1 and setup-2.
 pub fn number_repeats(slugs: [Text]) -> List<Text> {
@@ -40,20 +57,31 @@ pub fn number_repeats(slugs: [Text]) -> List<Text> {
     result[i] == slugs[i] or any j in 0..i { result[j] == slugs[i] }
   }
 
+  // A repeat gets the lowest number, from 1, that no earlier heading has.
+  claim every i in 0..result.size { skips_no_number(result[i], slugs[i], result[..i]) }
+
   var anchors = List<Text>(), taken = Set<Text>(), repeats = Map<Text, Int>()
   for at, slug in slugs {
     invariant anchors.size == at
     invariant every name: Text { taken.has(name) == anchors.has(name) }
+    invariant every i in 0..at { skips_no_number(anchors[i], slugs[i], anchors[..i]) }
+    invariant every repeated, last in repeats {
+      last >= 0 and every number in 0..=last { is_taken(anchors, repeated, number) }
+    }
 
-    var anchor = copy slug
+    var anchor = copy slug, number = repeats.get(slug) else 0
     while taken.has(anchor) {
       invariant anchor == slug or taken.has(slug)
+      invariant number >= 0 and every lower in 0..number { is_taken(anchors, slug, lower) }
+      invariant anchor == numbered(slug, number)
+        or (taken.has(anchor) and is_taken(anchors, slug, number))
 
-      edit number = repeats.get_or_insert(slug, 0)
       number += 1
       anchor = "{slug}-{number}"
     }
 
+    prove skips_no_number(anchor, slug, anchors)
+    if number > 0 { repeats[slug] = number }
     taken.add(anchor)
     anchors.push(anchor)
   }
