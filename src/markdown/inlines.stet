@@ -1,5 +1,7 @@
 // Finds the links in one block. The block is read once from left to right, and a code span or a tag
 // is stepped over whole, so the brackets in it are never seen.
+part inlines_proof
+
 import ./line { run_size }
 import ./raw_html { Aside }
 import ./syntax { Definition }
@@ -26,6 +28,7 @@ fn Opener.start(self) -> Int {
 
 type Scanner {
   text: [u8],
+  start: ProofOnly<Int>,
   definitions: read Map<Text, Definition>,
   spans: List<Span> = [],
   openers: List<Opener> = [],         // those that haven't been closed yet
@@ -38,10 +41,91 @@ type Scanner {
   unclosed_asides: List<Aside> = [],
 }
 
+// Exactly `size` backticks start at `at`.
+spec fn is_run(text: [u8], at: Int, size: Int) -> Bool {
+  0 <= at < at + size <= text.size
+    and (every i in at..at + size { text[i] == '`' })
+    and (at + size == text.size or text[at + size] != '`')
+}
+
+spec fn is_closer(text: [u8], at: Int, size: Int) -> Bool {
+  is_run(text, at, size) and at > 0 and text[at - 1] != '`'
+}
+
+spec fn has_no_closer(text: [u8], from: Int, to: Int, size: Int) -> Bool {
+  every at in from..to { not is_closer(text, at, size) }
+}
+
+// CommonMark's code span: a run of backticks, as far as the next run of the same size.
+spec fn is_code_span(text: [u8], start: Int, end: Int, size: Int) -> Bool {
+  is_run(text, start, size)
+    and start + size <= end - size
+    and is_closer(text, end - size, size)
+    and has_no_closer(text, start + size, end - size, size)
+}
+
+spec fn has_only_true_code(text: [u8], spans: [Span]) -> Bool {
+  every span in spans {
+    if span.kind is :code {
+      any size: Int { is_code_span(text, span.start, span.end, size) }
+    }
+  }
+}
+
+pub spec fn is_outside_code(spans: [Span], at: Int) -> Bool {
+  every span in spans { not (span.kind is :code and span.start <= at < span.end) }
+}
+
+// A link is read from the start of its span, or from anywhere in a span of HTML.
+spec fn keeps_out_of_code(spans: [Span]) -> Bool {
+  every code in spans {
+    every span in spans {
+      if code.kind is :code and span.kind is not :code {
+        span.start >= code.end
+          or (span.start < code.start and if span.kind is :html { span.end <= code.start })
+      }
+    }
+  }
+}
+
+// A backtick opens nothing in earlier code, a tag, an autolink, an image or a link's destination.
+spec fn swallows(span: Span, at: Int) -> Bool {
+  span.start < at < span.end and match span.kind {
+    :code | :autolink | :html | :image(_) => true
+    :link(_, text_end) => text_end < at
+    :undefined_reference(_) => false
+  }
+}
+
+spec fn accounts_for(span: Span, start: Int, end: Int) -> Bool {
+  (span.kind is :code and span.start == start and span.end == end) or swallows(span, start)
+}
+
+// This leaves out a run that directly follows a backslash or an escaped backtick.
+spec fn misses_no_code(text: [u8], from: Int, to: Int, spans: [Span]) -> Bool {
+  every start in from..to {
+    every end: Int {
+      every size: Int {
+        if is_code_span(text, start, end, size)
+            and (start == from or text.get(start - 1) is not some('\\' | '`')) {
+          any span in spans { accounts_for(span, start, end) }
+        }
+      }
+    }
+  }
+}
+
 // Returns the spans from `start` to the end of `text`, in order of their starts.
-pub fn scan(text: [u8], start: Int, definitions: Map<Text, Definition>) -> List<Span> {
-  var scanner = Scanner { text, definitions }, at = start
+pub fn scan(text: [u8], start: Size, definitions: Map<Text, Definition>) -> List<Span> {
+  // Each code span is found, nothing else is taken for one, and no link starts inside one.
+  claim misses_no_code(text, start, text.size, result)
+  claim has_only_true_code(text, result)
+  claim keeps_out_of_code(result)
+
+  var scanner = Scanner { text, start: proof_only(start), definitions }, at: Int = start
   while at < text.size {
+    invariant scanner.text == text and scanner.start == start and scanner.is_sound(at)
+
     at = match text[at] {
       '\\' if syntax.is_escape(text, at) => at + 2
       '`' => scanner.read_code(at)
@@ -66,19 +150,34 @@ fn Scanner.add(edit self, start: Int, end: Int, take kind: Kind) -> Int {
 // A code span ends at the next run of exactly as many backticks. If there's none, they're just
 // text.
 fn Scanner.read_code(edit self, start: Int) -> Int {
+  proved require @is_sound(start) and @text.get(start) == '`'
+  claim @is_sound(result)
+
   size = run_size(@text, start, '`')
+  prove is_run(@text, start, size)
   var at = start + size
   while not @unclosed_runs.has(size) and @text[at..].find('`') is some(gap) {
+    invariant start + size <= at <= @text.size and @text.get(at) != '`'
+    invariant has_no_closer(@text, start + size, at, size)
+
     closer_size = run_size(@text, at + gap, '`')
+    prove is_closer(@text, at + gap, closer_size)
     at += gap + closer_size
-    if closer_size == size { return @add(start, at, :code) }
+    if closer_size == size {
+      prove is_code_span(@text, start, at, size)
+      return @add(start, at, :code)
+    }
   }
 
+  prove has_no_closer(@text, start + size, @text.size, size)
   @unclosed_runs.add(size)
   start + size
 }
 
 fn Scanner.read_angle_brackets(edit self, start: Int) -> Int? {
+  proved require @is_sound(start) and @text.get(start) == '<'
+  claim @is_sound(result else start + 1)
+
   rest = @text[start..]
   if autolink_size(rest) is some(size) { return @add(start, start + size, :autolink) }
   size = try (raw_html.tag_size(rest) else @aside_size(rest))
@@ -117,11 +216,23 @@ fn Scanner.aside_size(edit self, text: [u8]) -> Int? {
 }
 
 fn Scanner.open(edit self, bracket: Int, is_image: Bool) -> Int {
+  proved require @text.get(bracket) == '['
+    and if is_image {
+      @is_sound(bracket - 1) and @text.get(bracket - 1) == '!'
+    } else {
+      @is_sound(bracket)
+    }
+
+  claim @is_sound(result)
+
   @openers.push(Opener { bracket, is_image })
   bracket + 1
 }
 
 fn Scanner.close(edit self, at: Int) -> Int {
+  proved require @is_sound(at) and @text.get(at) == ']'
+  claim @is_sound(result)
+
   opener = @openers.pop() else return at + 1
   if not opener.is_image and opener.bracket < @last_link { return at + 1 }
   (target, end) = @read_target(opener, at) else return @close_plain_pair(opener, at)
@@ -132,12 +243,21 @@ fn Scanner.close(edit self, at: Int) -> Int {
   }
 
   // An image's description is shown as plain text, so nothing in it is a link.
-  while @spans.last() is some(span) and span.start > opener.bracket { _ = @spans.pop() }
+  spec before = @spans
+  while @spans.last() is some(span) and span.start > opener.bracket {
+    invariant @spans.is_prefix_of(before)
+    invariant every i in @spans.size..before.size { before[i].start > opener.bracket }
+
+    _ = @spans.pop()
+  }
+
   @add(opener.start(), end, :image(target))
 }
 
 // Reads the rest of `[text](url)`, `[text][label]`, `[label][]` or `[label]`, from its first `]`.
 fn Scanner.read_target(self, opener: Opener, at: Int) -> (Target, Int)? {
+  claim if result is some((_, end)) { end > at }
+
   if syntax.read_inline_target(@text, at + 1) is some((url, end)) { return (:url(url), end) }
   (second, end) = syntax.read_label(@text, at + 1) else ("", at + 1)
   label = if second.is_empty() { try @label_between(opener.bracket, at + 1) } else { second }
@@ -152,6 +272,9 @@ fn Scanner.label_between(self, start: Int, end: Int) -> Text? {
 // Handles brackets that make no link. One such pair is ordinary prose, but two in a row are a
 // reference that has lost its definition.
 fn Scanner.close_plain_pair(edit self, opener: Opener, at: Int) -> Int {
+  proved require @is_sound(at) and @text.get(at) == ']' and may_start_link(opener, at, @spans)
+  claim @is_sound(result)
+
   end = at + 1
   if @text[opener.bracket + 1] == '^' { return end }  // It's a footnote's mark.
 

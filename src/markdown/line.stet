@@ -92,6 +92,9 @@ fn starts_with_gap(text: [u8]) -> Bool { text.is_empty() or blanks.has(text[0]) 
 
 // Returns how many times in a row `byte` appears, from the offset `at`.
 pub fn run_size(text: [u8], at: Int, byte: u8) -> Int {
+  claim 0 <= at <= at + result <= text.size and text.get(at + result) != byte
+  claim every i in at..at + result { text[i] == byte }
+
   text[at..].find_where(other => other != byte) else text.size - at
 }
 
