@@ -1,5 +1,7 @@
 // Splits a page into blocks as GitHub does, and keeps those that can hold a link. Code blocks
 // are dropped here, so no later step sees what's in them.
+part blocks_proof
+
 import ./front_matter
 import ./line { Fence, Line, code_indent }
 import ./raw_html { BlockEnd }
@@ -17,6 +19,17 @@ pub data Document {
   text: List<u8>,
   blocks: List<Block> = [],
   definitions: Map<Text, Definition> = Map(),  // by their labels' keys
+  code_lines: ProofOnly<List<CodeLine>> = proof_only([]),
+}
+
+// A line of a code block or its fence, from where its containers' markers end.
+pub data CodeLine { start: Int, end: Int }
+
+pub spec fn Document.keeps_out_of_code(self) -> Bool {
+  every code in @code_lines {
+    (every block in @blocks { block.end <= code.start or code.end <= block.start })
+      and every _, definition in @definitions { not (code.start <= definition.start < code.end) }
+  }
 }
 
 // A block that holds other blocks.
@@ -42,8 +55,14 @@ type Parser {
 
 // The page's lines have to end in LF alone.
 pub fn parse(page: [u8]) -> Document {
+  // No block holds any of a line of code, and no definition starts in one. The claims that name
+  // `has_as_code` say which lines those are.
+  claim result.keeps_out_of_code()
+
   var parser = Parser { document: Document { text: page } }, start = front_matter.size(page)
   for text in page[start..].split('\n') {
+    invariant parser.is_sound(start)
+
     parser.read_line(Line(text, start))
     start += text.size + 1
   }
@@ -52,12 +71,46 @@ pub fn parse(page: [u8]) -> Document {
   parser.document
 }
 
+spec fn Parser.has_as_code(self, line: Line) -> Bool {
+  any code in @document.code_lines { code.start == line.start() and code.end == line.end }
+}
+
+// This is for the proof alone, and does nothing in a run.
+fn Parser.note_code(edit self, line: Line) {
+  @document.code_lines =
+    proof_only(@document.code_lines + [CodeLine { start: line.start(), end: line.end }])
+}
+
 fn Parser.read_line(edit self, take line: Line) {
+  proved require @is_sound(line.start())
+  claim @is_sound((old line).end)
+
+  // Outside lists and quotes, this is the whole rule for which lines are code.
+  claim if (old @containers).is_empty() {
+    match old @open {
+      :fenced(_) => @has_as_code(old line)
+      :html(_, _) => true
+      :paragraph(_) => if not (old line).is_indented() and (old line).opening_fence() is not none {
+        @has_as_code(old line)
+      }
+      :nothing | :table(_) => if (old line).is_indented()
+          or (old line).opening_fence() is not none {
+        @has_as_code(old line)
+      }
+    }
+  }
+
   var depth = @continue_containers(edit line)
   @is_item_empty = false
   if depth == @containers.size and @continue_verbatim(line) { return }
 
   while not line.is_blank() and not line.is_indented() {
+    invariant @is_sound(line.start()) and line.end == (old line).end
+    invariant if (old @containers).is_empty()
+        and ((old line).is_indented() or (old line).opening_fence() is not none) {
+      identical(line, old line) and @open == old @open
+    }
+
     if @start_leaf(line, depth) { return }
     container = @accept_container(edit line, depth) else break
     @close(depth)
@@ -72,6 +125,9 @@ fn Parser.read_line(edit self, take line: Line) {
 
 // Claims the markers of the containers that this line continues, and returns how many there are.
 fn Parser.continue_containers(edit self, edit line: Line) -> Int {
+  proved require @is_sound(line.start())
+  claim @is_sound(line.start()) and line.end == (old line).end
+
   for depth in 0..@containers.size {
     if line.is_blank() { return @depth_of_blank_line(depth) }
     continues = match @containers[depth] {
@@ -101,6 +157,8 @@ fn Parser.accept_quote(edit self, edit line: Line) -> Bool {
 }
 
 fn Parser.accept_container(edit self, edit line: Line, depth: Int) -> Container? {
+  claim (old line).start() <= line.start() and line.end == (old line).end
+
   if @accept_quote(edit line) { return :quote }
   if line.accept_footnote() { return :footnote }
   :item(try line.accept_item(interrupts_paragraph: @paragraph_at(depth) is not none))
@@ -113,8 +171,19 @@ fn Parser.paragraph_at(self, depth: Int) -> Paragraph? {
 
 // Returns whether the line belongs to an open block in which no other block can start.
 fn Parser.continue_verbatim(edit self, line: Line) -> Bool {
+  proved require @is_sound(line.start())
+  claim if result { @is_sound(line.end) } else { identical(self, old self) }
+
+  // Every line after an opening fence is code, as far as the one that closes it.
+  claim if old @open is :fenced(fence) {
+    result and @has_as_code(line) and @open == if line.closes(fence) { :nothing } else { old @open }
+  }
+
   match @open {
-    :fenced(fence) => if line.closes(fence) { @open = :nothing }
+    :fenced(fence) => {
+      @note_code(line)
+      if line.closes(fence) { @open = :nothing }
+    }
     :html(block, ending) => @read_html(line, block.start, ending)
     :nothing | :paragraph(_) | :table(_) => return false
   }
@@ -130,6 +199,14 @@ fn Parser.read_html(edit self, line: Line, start: Int, ending: BlockEnd) {
 
 // Returns whether the line was used up by a block that holds no other blocks.
 fn Parser.start_leaf(edit self, line: Line, depth: Int) -> Bool {
+  proved require @is_sound(line.start())
+  claim @is_sound(if result { line.end } else { line.start() })
+
+  // A fence opens a code block.
+  claim if line.opening_fence() is some(fence) {
+    result and @has_as_code(line) and @open == :fenced(fence)
+  }
+
   if line.is_underline() and @paragraph_at(depth) is some(paragraph) {
     start = @read_definitions(paragraph)
     @open = :nothing
@@ -146,6 +223,7 @@ fn Parser.start_leaf(edit self, line: Line, depth: Int) -> Bool {
     @add(:heading, start, end)
   } else if line.opening_fence() is some(fence) {
     @close(depth)
+    @note_code(line)
     @open = :fenced(fence)
   } else if raw_html.starts_block(line.rest, @open is :paragraph(_)) is some(ending) {
     @close(depth)
@@ -161,13 +239,20 @@ fn Parser.start_leaf(edit self, line: Line, depth: Int) -> Bool {
 
 // Reads a line that starts no block by a marker.
 fn Parser.read_text(edit self, line: Line, depth: Int) {
+  proved require @is_sound(line.start())
+  claim @is_sound(line.end)
+
+  // An indented line is code, unless it continues a paragraph.
+  claim if line.is_indented() and old @open is not :paragraph(_) { @has_as_code(line) }
+
   // A paragraph goes on even if the line leaves out its containers' markers.
   if not line.is_blank() and @open is :paragraph(paragraph) {
     if not @start_table(line, depth) {
       @open = :paragraph(Paragraph { ..paragraph, last_line: line.start(), end: line.end })
     }
   } else if line.is_blank() or line.is_indented() {
-    @close(depth)  // An indented line is code.
+    @close(depth)
+    @note_code(line)  // A blank line has no bytes, so it does no harm there.
   } else if depth == @containers.size and @open is :table(columns) {
     @add_row(line.start(), line.end, columns)
   } else {
@@ -178,6 +263,9 @@ fn Parser.read_text(edit self, line: Line, depth: Int) {
 
 // Returns whether this line makes a table's header of the open paragraph's last line.
 fn Parser.start_table(edit self, line: Line, depth: Int) -> Bool {
+  proved require @is_sound(line.start())
+  claim if result { @is_sound(line.end) } else { identical(self, old self) }
+
   if line.is_indented() { return false }
   paragraph = @paragraph_at(depth) else return false
   columns = tables.column_count(line.rest) else return false
@@ -192,12 +280,22 @@ fn Parser.start_table(edit self, line: Line, depth: Int) -> Bool {
 
 // Cells beyond the header's aren't shown, so they hold no links.
 fn Parser.add_row(edit self, start: Int, end: Int, columns: Int) {
+  proved require @is_past_code(start)
+  claim every at: Int {
+    if (old self).is_sound(at) and end <= at { @is_sound(at) }
+  }
+
   cells = tables.cells(@document.text[start..end])
   for (from, to) in cells.first_items(columns) { @add(:prose, start + from, start + to) }
 }
 
 // Ends the open block, and all but the outermost `depth` containers.
 fn Parser.close(edit self, depth: Int) {
+  claim @open is :nothing
+  claim every at: Int {
+    if (old self).is_sound(at) { @is_sound(at) }
+  }
+
   match @open {
     :paragraph(paragraph) => {
       start = @read_definitions(paragraph)
@@ -214,6 +312,12 @@ fn Parser.close(edit self, depth: Int) {
 
 // Records the definitions that a paragraph begins with, and returns where the rest of it starts.
 fn Parser.read_definitions(edit self, paragraph: Paragraph) -> Int {
+  claim result >= paragraph.start
+  claim every key, definition in @document.definitions {
+    (old @document.definitions).get(key) == definition
+      or paragraph.start <= definition.start < paragraph.end
+  }
+
   var at = paragraph.start
   while syntax.read_definition(@document.text[..paragraph.end], at) is some((definition, end)) {
     key = syntax.label_key(definition.label)

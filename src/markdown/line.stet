@@ -13,13 +13,26 @@ const digits = ascii_set("0123456789")
 // a tab, so indentation is counted in columns and not in bytes.
 pub type Line {
   pub readonly rest: [u8],  // It never starts with a blank.
-  pub readonly end: Int,    // the offset in the page at which the line ends
+  pub readonly end: Size,   // the offset in the page at which the line ends
   rule_size: Int,           // how much of its end could be a horizontal rule
-  column: Int = 0,          // the column at which `rest` starts
-  margin: Int = 0,          // the columns that have been claimed
+  column: Size = 0,         // the column at which `rest` starts
+  margin: Size = 0,         // the columns that have been claimed
+}
+
+// The column that some blanks reach from `column`. A tab goes on to the next multiple of four.
+spec fn column_after(gap: [u8], column: Int) -> Int {
+  claim result >= column
+
+  last = gap.last() else return column
+  before = column_after(gap[..gap.size - 1], column)
+  if last == '\t' { before + 4 - before % 4 } else { before + 1 }
 }
 
 pub fn Line.new(text: [u8], start: Int) -> Line {
+  spec gap = text.skip(0, blanks)
+  claim result.rest == text[gap..] and result.end == start + text.size
+  claim result.indent() == column_after(text[..gap], 0)
+
   var line = Line { rest: text, end: start + text.size, rule_size: rule_size(text) }
   line.skip_marker(0)
   line
@@ -37,7 +50,9 @@ fn Line.skip_marker(edit self, size: Int) {
   @column += size
   @margin = @column
   content = @rest.skip(size, blanks)
-  for byte in @rest[size..content] {
+  for at, byte in @rest[size..content] {
+    invariant @column == column_after(@rest[size..size + at], @margin)
+
     @column += if byte == '\t' { tab_width - @column % tab_width } else { 1 }
   }
 
@@ -100,7 +115,22 @@ pub fn run_size(text: [u8], at: Int, byte: u8) -> Int {
 
 pub data Fence { sign: u8, size: Int }
 
+spec fn starts_with_run(text: [u8], sign: u8, size: Int) -> Bool {
+  0 <= size <= text.size and text.get(size) != sign and every i in 0..size { text[i] == sign }
+}
+
 pub fn Line.opening_fence(self) -> Fence? {
+  // A fence is three or more tildes, or as many backticks if the line has no others.
+  claim (result is not none)
+    == (@rest.starts_with("~~~")
+      or (@rest.starts_with("```") and every i in 1..@rest.size {
+        if @rest[i] == '`' { @rest[i - 1] == '`' }
+      }))
+
+  claim if result is some(fence) {
+    starts_with_run(@rest, fence.sign, fence.size) and fence.size >= 3
+  }
+
   sign = try @rest.first()
   if sign is not '`' | '~' { return none }
   size = run_size(@rest, 0, sign)
@@ -109,6 +139,13 @@ pub fn Line.opening_fence(self) -> Fence? {
 }
 
 pub fn Line.closes(self, fence: Fence) -> Bool {
+  // It takes at least as many of the same sign, with only blanks after them.
+  claim result
+    == (@indent() < 4 and any size in fence.size..=@rest.size {
+      starts_with_run(@rest, fence.sign, size)
+        and every i in size..@rest.size { @rest[i] is ' ' | '\t' }
+    })
+
   size = run_size(@rest, 0, fence.sign)
   not @is_indented() and size >= fence.size and @is_blank_from(size)
 }

@@ -4,6 +4,8 @@ import ./line { blanks }
 
 // Returns the offsets at which each cell starts and ends. The row can't start with a blank.
 pub fn cells(row: [u8]) -> List<(Int, Int)> {
+  claim every (start, end) in result { 0 <= start and end <= row.size }
+
   end = row.trim_end_chars(blanks).size
   var found = List<(Int, Int)>(), start = if row.starts_with("|") { 1 } else { 0 }
   for at in start..end {
