@@ -56,7 +56,20 @@ fn Findings.read_block(edit self, document: Document, block: Block) {
   }
 }
 
+// Where in a span of HTML its links are is up to the tokenizer, and isn't proved.
+spec fn may_place_link(span: Span, offset: Int) -> Bool {
+  match span.kind {
+    :link(:defined(definition), _) | :image(:defined(definition)) => offset == definition.start
+    :link(:url(_), _) | :image(:url(_)) | :undefined_reference(_) => offset == span.start
+    :html => true
+    :code | :autolink => false
+  }
+}
+
 fn Findings.read_span(edit self, text: [u8], span: Span) {
+  // A code span adds no link, and other spans add theirs where `scan` has ruled out code.
+  claim every offset, _ in @targets { (old @targets).has(offset) or may_place_link(span, offset) }
+
   match span.kind {
     :link(target, _) | :image(target) => match target {
       :url(url) => @targets[span.start] = :url(url)

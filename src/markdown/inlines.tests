@@ -45,11 +45,21 @@ test "nothing in a code span is a link" {
   expect links("`a\\`[b](1)`") == "1"
 }
 
+// The claims on `scan` leave these out.
+test "a code span may directly follow an escape" {
+  expect links(each("\\\\`[a](1)`", "\\``[a](1)`", "\\```[a](1)``")) == ""
+}
+
 test "backticks that open no span hide nothing" {
   expect links("`` [a](1) ` [b](2)") == "1 2"
   expect links("\\` [a](1) `") == "1"
   expect links("<a b='`'> [a](1) `") == "1"
   expect links("<http://a/`> [a](1) `") == "1"
+  expect links("{each("<a`@b.c>", "<?`?>", "<![CDATA[>`]]>", "<!a`>")} [a](1) `") == "1"
+}
+
+test "angle brackets that are neither a tag nor an address don't stop a code span" {
+  expect links("{each("<a`>", "<a@`>", "<a,`@b.c>", "<!`>", "<?`>")} [a](1) `") == ""
 }
 
 test "nothing in a comment or a tag is a Markdown link" {
