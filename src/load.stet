@@ -45,13 +45,15 @@ fn Loader.walk(edit self) -> List<Route> {
 // their case has to match even on a disk that ignores it.
 fn Loader.follow_links(edit self, holder: Route) {
   :page(page) = @site.entries[holder] else return
-  urls = page.links.filter_map(link => if link.target is :url(url) {
-    local_url.parse(url)
-  } else {
-    none
-  })
+  var urls: List<Text> =
+    page.links.filter_map(link => if link.target is :url(url) { url } else { none })
 
-  for url in urls {
+  // Any definition may be suggested for an undefined label, so it has to be known whether it works.
+  if page.links.any(link => link.target is :undefined_label(_)) {
+    urls += page.definitions.values()
+  }
+
+  for url in urls.filter_map(text => local_url.parse(text)) {
     target = url.place(holder)
     var place = Route { ups: target.ups }
     _ = @list(place)

@@ -223,3 +223,15 @@ test "another form that adds no words still wins, and a renumbered page is still
     ],
   )
 }
+
+test "a label is suggested even if its definition leads where the walk didn't go" with scenarios {
+  url = each("../cards.md#top-up", ".old/cards.md")
+  expect_report(
+    [
+      ("docs/a.md", "[a][car]\n\n[card]: {url}\n[care]: ../gone.md\n[cart]: a.md"),
+      ("docs/.old/cards.md", ""),
+      ("cards.md", "# Top up"),
+    ],
+    ["docs/a.md:1:1: undefined reference: [car] (equally likely: [card], [cart])"],
+  )
+}
