@@ -45,6 +45,7 @@ Suggestions
 - From the likeliest down, a name may be the same, differ in case or punctuation, have one typo, have
   more words, have two or three typos, or share most of its words. Anything else isn't suggested, and
   more words aren't enough for a broken name of one or two characters. Rule 8 overrides this order.
+- A README page goes by its own name or by "index", whichever is more alike.
 - A word with a digit in it is a number. A number in the broken name is never another form of a word
   that begins like it, so `#DEP0111` gets nothing from "DEP0110: Old flags". It may still have a typo.
 - In rule 8, a word that I wrote twice has to be there twice, as in `2026-03-03`. A look-alike is another

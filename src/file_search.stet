@@ -3,10 +3,22 @@ import ./likeness { Guess, Name, Wording, likeliest }
 import ./route { Route }
 import ./site { Site, is_page_name, split_name }
 
+type FileName {
+  stem: Name,
+  alias: Name?,     // A README page also goes by "index".
+  extension: Text,  // It has one spelling for all pages.
+}
+
+fn FileName.new(name: Str) -> FileName {
+  (stem, extension) = split_name(name)
+  if not is_page_name(name) { return FileName { stem: Name(stem), alias: none, extension } }
+  alias = if stem.equals_no_case_ascii("readme") { some(Name("index")) } else { none }
+  FileName { stem: Name(stem), alias, extension: "md" }
+}
+
 type Candidate {
   place: Route,
-  stem: Name,
-  extension: Text,
+  name: FileName,
   is_own: Bool,  // whether it's in the folder that's checked
 }
 
@@ -15,30 +27,22 @@ pub type FileSearch { candidates: List<Candidate> }
 pub fn FileSearch.new(site: Site) -> FileSearch {
   candidates = site.entries.filter_map((place, entry) => {
     if place.names.is_empty() or entry is :unreachable(_) { return none }
-    (stem, extension) = name_parts(place.name())
-    Candidate { place, stem, extension, is_own: site.own.has(place) }
+    Candidate { place, name: FileName(place.name()), is_own: site.own.has(place) }
   })
 
   FileSearch { candidates }
 }
 
-// Returns the stem and the extension, with one spelling for those that mean the same.
-fn name_parts(name: Str) -> (Name, Text) {
-  (stem, extension) = split_name(name)
-  if not is_page_name(name) { return (Name(stem), extension) }
-  (Name(if stem.equals_no_case_ascii("readme") { "index" } else { stem }), "md")
-}
-
 // Returns the places whose names are most like that of `wanted`, whatever folders they're in.
 pub fn FileSearch.closest(self, wanted: Route) -> List<Route> {
-  (stem, extension) = name_parts(wanted.name())
-  guesses = @candidates.filter_map(candidate => {
-    cost = try name_cost(stem, extension, candidate)
-    if not is_in_reach(wanted, candidate) { return none }
-    Guess { value: candidate.place, cost, wording: likeness.wording(stem, candidate.stem, cost) }
-  })
-
+  name = FileName(wanted.name())
+  guesses = @candidates.filter_map(candidate => candidate.guess(wanted, name))
   likeliest(guesses).map(guess => guess.value)
+}
+
+fn Candidate.guess(self, wanted: Route, name: FileName) -> Guess<Route>? {
+  (cost, wording) = try judge_names(name, @name)
+  if is_in_reach(wanted, self) { Guess { value: @place, cost, wording } } else { none }
 }
 
 // Outside the folder, only the wanted file's neighbors count. What else is known there depends on
@@ -52,13 +56,28 @@ fn are_neighbors(a: Route, b: Route) -> Bool { a.ups == b.ups and a.folders() ==
 
 // A wrong extension counts as one typo, and leaves no room for another. Leaving off `.md` costs
 // nothing.
-fn name_cost(stem: Name, extension: Str, candidate: Candidate) -> Int? {
-  cost = try likeness.cost(stem, candidate.stem)
-  if extension == candidate.extension or (extension.is_empty() and candidate.extension == "md") {
-    return cost
+fn judge_names(wanted: FileName, found: FileName) -> (Int, Wording)? {
+  is_aliased = is_closer_by_alias(wanted, found)
+  stem = wanted.known_as(is_aliased)
+  other = found.known_as(is_aliased)
+  var cost = try likeness.cost(stem, other)
+  if wanted.extension != found.extension
+      and not (wanted.extension.is_empty() and found.extension == "md") {
+    if cost > likeness.respelled { return none }
+    cost = likeness.one_typo
   }
 
-  if cost <= likeness.respelled { likeness.one_typo } else { none }
+  (cost, likeness.wording(stem, other, cost))
+}
+
+fn FileName.known_as(self, is_aliased: Bool) -> read Name {
+  if is_aliased and @alias is some(alias) { alias } else { @stem }
+}
+
+fn is_closer_by_alias(wanted: FileName, found: FileName) -> Bool {
+  if wanted.alias is none and found.alias is none { return false }
+  by_alias = likeness.cost(wanted.known_as(true), found.known_as(true)) else return false
+  by_alias < (likeness.cost(wanted.stem, found.stem) else likeness.unlike)
 }
 
 // Says how far a place's folders are from those that a link named. Only the named ones count, so

@@ -76,6 +76,14 @@ test "extensions and index pages" {
   expect suggested_file("../guides/", []) == "./"
 }
 
+test "a README is found by its own name, as well as for being the index" {
+  expect suggested_file("READM.md", ["README.md", "READY.md"]) == "../README.md ../READY.md"
+  expect suggested_file(each("README", "README.html", "indx.md"), ["README.md", "READY.md"])
+    == "../README.md"
+  expect suggested_file("README.md", ["README-old.md"]) == "../README-old.md"
+  expect suggested_file("Readme.md", ["README.md", "index.md"]) == "../README.md ../index.md"
+}
+
 test "the link's folders decide between files of one name" {
   paths = ["team/faq.md", "old/ops/faq.md", "billing/faq.md"]
   expect suggested_file("../teams/faq.md", paths) == "../team/faq.md"
