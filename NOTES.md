@@ -61,4 +61,5 @@ Suggestions
   missing page's name as a heading. An anchor that more than three pages have doesn't count.
 - If the suggested page has nothing like the link's anchor, the suggestion leaves the anchor off.
 - Outside the checked folder, only files beside the missing one are suggested.
-- A label is suggested only if its definition isn't a broken local link.
+- A label is suggested only if its definition isn't a broken local link, and it has no control character
+  or direction mark. For a link in a table, a `|` in the label is written `\|`.

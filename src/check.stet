@@ -14,7 +14,7 @@ fn problem_with(site: Site, holder: Route, link: Link) -> Problem? {
 
   match link.target {
     :url(url) => site.problem(holder, try local_url.parse(url))
-    :undefined_label(_) => :undefined_label
+    :undefined_label(_, _) => :undefined_label
   }
 }
 

@@ -49,7 +49,7 @@ fn Loader.follow_links(edit self, holder: Route) {
     page.links.filter_map(link => if link.target is :url(url) { url } else { none })
 
   // Any definition may be suggested for an undefined label, so it has to be known whether it works.
-  if page.links.any(link => link.target is :undefined_label(_)) {
+  if page.links.any(link => link.target is :undefined_label(_, _)) {
     urls += page.definitions.values()
   }
 

@@ -235,3 +235,25 @@ test "a label is suggested even if its definition leads where the walk didn't go
     ["docs/a.md:1:1: undefined reference: [car] (equally likely: [card], [cart])"],
   )
 }
+
+test "a label isn't suggested if it can't be printed as it's spelled" with scenarios {
+  expect_report(
+    [("docs/a.md", "[a][helo]\n\n[he{each("\u{1}", "\u{202e}")}llo]: a.md")],
+    ["docs/a.md:1:1: undefined reference: [helo]"],
+  )
+}
+
+test "in a table, a label's pipe is escaped, and then it works" with scenarios {
+  expect_report(
+    [
+      (
+        "docs/a.md",
+        "[a][inout]\n\n|[a][inout]|[a][in\\|out] [in\\|out][]|\n|-|-|\n\n[in|out]: a.md",
+      ),
+    ],
+    [
+      "docs/a.md:1:1: undefined reference: [inout] (likely: [in|out])",
+      "docs/a.md:3:2: undefined reference: [inout] (likely: [in\\|out])",
+    ],
+  )
+}

@@ -19,7 +19,7 @@ pub type Page {
 // Lines and columns start at 1, and a column is one character. The URL of a reference link is in
 // its definition, so that's where the link is placed, once however often it's used.
 pub data Link { line: Int, column: Int, target: Target }
-pub type Target = url(Text) | undefined_label(Text)
+pub type Target = url(Text) | undefined_label(Text, in_table: Bool)
 
 pub spec fn is_before(a: Link, b: Link) -> Bool {
   a.line < b.line or (a.line == b.line and a.column < b.column)
@@ -48,8 +48,8 @@ fn Findings.read_block(edit self, document: Document, block: Block) {
   text = document.text[..block.end]
   if block.kind == :html { return @read_html(text, block.start) }
 
-  spans = inlines.scan(text, block.start, document.definitions)
-  for span in spans { @read_span(text, span) }
+  spans = inlines.scan(text, block.start, document.definitions, block.is_cell)
+  for span in spans { @read_span(text, span, block.is_cell) }
   if block.kind == :heading {
     @slugs.push(anchors.slug(plain_text.of_block(text, block.start, spans)))
     if anchors.explicit_id(as_text(text[block.start..])) is some(id) { @explicit_ids.push(id) }
@@ -66,7 +66,7 @@ spec fn may_place_link(span: Span, offset: Int) -> Bool {
   }
 }
 
-fn Findings.read_span(edit self, text: [u8], span: Span) {
+fn Findings.read_span(edit self, text: [u8], span: Span, in_table: Bool) {
   // A code span adds no link, and other spans add theirs where `scan` has ruled out code.
   claim every offset, _ in @targets { (old @targets).has(offset) or may_place_link(span, offset) }
 
@@ -75,7 +75,7 @@ fn Findings.read_span(edit self, text: [u8], span: Span) {
       :url(url) => @targets[span.start] = :url(url)
       :defined(definition) => @targets[definition.start] = :url(definition.url)
     }
-    :undefined_reference(label) => @targets[span.start] = :undefined_label(label)
+    :undefined_reference(label) => @targets[span.start] = :undefined_label(label, in_table)
     :html => @read_html(text[..span.end], span.start)
     :code | :autolink => {}
   }

@@ -2,7 +2,7 @@
 fn links(source: Str) -> List<Text> {
   parse(source).links.map(link => match link.target {
     :url(url) => "{link.line}:{link.column} {url}"
-    :undefined_label(label) => "{link.line}:{link.column} ?{label}"
+    :undefined_label(label, _) => "{link.line}:{link.column} ?{label}"
   })
 }
 

@@ -1,6 +1,7 @@
 // Words what the checker prints. `top` is the folder as the user named it.
 import printf
 import ./check { Failure }
+import ./markdown/tables
 import ./page { Target }
 import ./route { Route }
 import ./site { Site }
@@ -15,22 +16,23 @@ fn path_text(top: Str, place: Route) -> Text {
 fn target_text(target: Target) -> Text {
   match target {
     :url(url) => url
-    :undefined_label(label) => "[{label}]"
+    :undefined_label(label, _) => "[{label}]"
   }
 }
 
-fn replacement_text(replacement: Replacement) -> Text {
+fn replacement_text(target: Target, replacement: Replacement) -> Text {
   match replacement {
     :url(url) => url
+    :label(label) if target is :undefined_label(_, true) => "[{tables.escape(label)}]"
     :label(label) => "[{label}]"
   }
 }
 
-fn advice(replacements: [Replacement]) -> Text {
-  match replacements {
+fn advice(choices: [Text]) -> Text {
+  match choices {
     [] => ""
-    [only] => " (likely: {replacement_text(only)})"
-    else => " (equally likely: {replacements.map(replacement_text).join(", ")})"
+    [only] => " (likely: {only})"
+    else => " (equally likely: {choices.join(", ")})"
   }
 }
 
@@ -43,9 +45,10 @@ pub fn failure_line(top: Str, failure: Failure, replacements: [Replacement]) -> 
     :unreadable(reason) => "can't be checked ({reason})"
   }
 
+  choices = replacements.map(replacement => replacement_text(link.target, replacement))
   position = "{path_text(top, failure.holder)}:{link.line}:{link.column}"
   printf.replace_control_chars(
-    "{position}: {complaint}: {target_text(link.target)}{advice(replacements)}"
+    "{position}: {complaint}: {target_text(link.target)}{advice(choices)}"
   )
 }
 

@@ -39,10 +39,12 @@ fn resolves(site: Site, holder: Route, url: Str) -> Bool {
   local_url.parse(url) is some(parsed) and site.problem(holder, parsed) is none
 }
 
-// Whether a label is defined in the page at `holder`, by a URL that isn't a broken local one.
+// Whether a label is defined in the page at `holder`, by a URL that isn't a broken local one. It
+// also has to be printable as it's spelled.
 fn is_usable_label(site: Site, holder: Route, label: Str) -> Bool {
   :page(page) = site.entries[holder] else return false
   url = page.definitions.get(label) else return false
+  if label.chars.any(char => char.is_unsafe_to_print()) { return false }
   local_url.parse(url) is none or resolves(site, holder, url)
 }
 
@@ -61,7 +63,7 @@ pub fn Suggester.replacements(edit self, failure: Failure) -> List<Replacement> 
   found = match failure.link.target {
     :url(url) =>
       @urls(failure, url).map(guess => guess.text()).sorted().map(text => Replacement.url(text))
-    :undefined_label(label) =>
+    :undefined_label(label, _) =>
       @labels(failure.holder, label).sorted().map(text => Replacement.label(text))
   }
 

@@ -11,7 +11,7 @@ import ./tables
 pub type Kind = prose | heading | html
 
 // The bytes from `start` to `end` of a Document's text.
-pub data Block { kind: Kind, start: Int, end: Int }
+pub data Block { kind: Kind, start: Int, end: Int, is_cell: Bool = false }
 
 // `text` is the page with a space in place of each block quote's `>`. That makes a quoted paragraph
 // one unbroken range, in which every byte still has the offset that it has in the page.
@@ -286,7 +286,9 @@ fn Parser.add_row(edit self, start: Int, end: Int, columns: Int) {
   }
 
   cells = tables.cells(@document.text[start..end])
-  for (from, to) in cells.first_items(columns) { @add(:prose, start + from, start + to) }
+  for (from, to) in cells.first_items(columns) {
+    @add(:prose, start + from, start + to, is_cell: true)
+  }
 }
 
 // Ends the open block, and all but the outermost `depth` containers.
@@ -328,7 +330,7 @@ fn Parser.read_definitions(edit self, paragraph: Paragraph) -> Int {
   at
 }
 
-fn Parser.add(edit self, kind: Kind, start: Int, end: Int) {
+fn Parser.add(edit self, kind: Kind, start: Int, end: Int, is_cell: Bool = false) {
   size = @document.text[start..end].trim_end_chars(spaces).size
-  @document.blocks.push(Block { kind, start, end: start + size })
+  @document.blocks.push(Block { kind, start, end: start + size, is_cell })
 }

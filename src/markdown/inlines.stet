@@ -5,6 +5,7 @@ part inlines_proof
 import ./line { run_size }
 import ./raw_html { Aside }
 import ./syntax { Definition }
+import ./tables
 
 // The bytes from `start` to `end` of the page.
 pub data Span { start: Int, end: Int, kind: Kind }
@@ -30,6 +31,7 @@ type Scanner {
   text: [u8],
   start: ProofOnly<Int>,
   definitions: read Map<Text, Definition>,
+  is_cell: Bool,
   spans: List<Span> = [],
   openers: List<Opener> = [],         // those that haven't been closed yet
   last_link: Int = 0,                 // Links can't nest, so a `[` before this offset opens none.
@@ -116,13 +118,18 @@ spec fn misses_no_code(text: [u8], from: Int, to: Int, spans: [Span]) -> Bool {
 }
 
 // Returns the spans from `start` to the end of `text`, in order of their starts.
-pub fn scan(text: [u8], start: Size, definitions: Map<Text, Definition>) -> List<Span> {
+pub fn scan(
+  text: [u8],
+  start: Size,
+  definitions: Map<Text, Definition>,
+  is_cell: Bool = false,
+) -> List<Span> {
   // Each code span is found, nothing else is taken for one, and no link starts inside one.
   claim misses_no_code(text, start, text.size, result)
   claim has_only_true_code(text, result)
   claim keeps_out_of_code(result)
 
-  var scanner = Scanner { text, start: proof_only(start), definitions }, at: Int = start
+  var scanner = Scanner { text, start: proof_only(start), definitions, is_cell }, at: Int = start
   while at < text.size {
     invariant scanner.text == text and scanner.start == start and scanner.is_sound(at)
 
@@ -261,7 +268,8 @@ fn Scanner.read_target(self, opener: Opener, at: Int) -> (Target, Int)? {
   if syntax.read_inline_target(@text, at + 1) is some((url, end)) { return (:url(url), end) }
   (second, end) = syntax.read_label(@text, at + 1) else ("", at + 1)
   label = if second.is_empty() { try @label_between(opener.bracket, at + 1) } else { second }
-  (:defined(try @definitions.get(syntax.label_key(label))), end)
+  key = syntax.label_key(if @is_cell { tables.unescape(label) } else { label })
+  (:defined(try @definitions.get(key)), end)
 }
 
 fn Scanner.label_between(self, start: Int, end: Int) -> Text? {

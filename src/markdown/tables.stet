@@ -19,6 +19,10 @@ pub fn cells(row: [u8]) -> List<(Int, Int)> {
   found
 }
 
+// A `|` would end its cell, so it's written `\|` there, even in a label.
+pub fn escape(text: Str) -> Text { text.replace("|", `\|`) }
+pub fn unescape(text: Str) -> Text { text.replace(`\|`, "|") }
+
 const delimiter_bytes = ascii_set("|:- \t")
 
 // If this is the row under a table's header, such as `| --- | :-: |`, returns how many cells it
