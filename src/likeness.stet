@@ -1,4 +1,6 @@
 // Judges how likely it is that one name was meant for another. A cost of 0 is the likeliest.
+part likeness_proof
+
 import unicode
 
 pub const same = 0
@@ -23,6 +25,9 @@ pub type Name {
   pair_bits: u64,  // a bit for each two letters in a row
   stem_bits: u64,  // a bit for the start of each word
 }
+  claim @letters.is_empty() or not @words.is_empty()
+  claim @pair_bits == pair_bits_of(@letters)
+  claim every word in @words { (stem_bit(word) & ~@stem_bits) == 0 }
 
 pub fn Name.new(text: Str) -> Name {
   folded = unicode.nfc(unicode.fold_full(text))
@@ -32,13 +37,28 @@ pub fn Name.new(text: Str) -> Name {
     .map(word => word.char_list())
   letters = words.flatten()
   var pair_bits: u64 = 0, stem_bits: u64 = 0
-  for at in 1..letters.size { pair_bits |= bit_for(letters[at - 1..at + 1]) }
-  for word in words { stem_bits |= bit_for(word.first_items(min_stem)) }
+  for at in reverse 1..letters.size {
+    invariant letters.is_empty() or pair_bits == pair_bits_of(letters[at - 1..])
+
+    pair_bits |= pair_bit(letters[at - 1], letters[at])
+  }
+
+  for at, word in words {
+    invariant every done in words[..at] { (stem_bit(done) & ~stem_bits) == 0 }
+
+    stem_bits |= stem_bit(word)
+  }
+
   Name { text, words: words.sorted(), letters, pair_bits, stem_bits }
 }
 
+fn pair_bit(first: Char, second: Char) -> u64 { bit_for([first, second]) }
+fn stem_bit(word: [Char]) -> u64 { bit_for(word.first_items(min_stem)) }
+
 // Hashes some letters to one of 64 bits.
 fn bit_for(letters: [Char]) -> u64 {
+  claim result != 0 and (result & (result -% 1)) == 0
+
   var hash: u64 = 0
   for letter in letters { hash = (hash +% u64(Int(letter))) *% 0x9e37_79b9_7f4a_7c15 }
   1 << (hash >> 58)
@@ -46,19 +66,29 @@ fn bit_for(letters: [Char]) -> u64 {
 
 // Returns none if the two are too different for a suggestion.
 pub fn cost(wanted: Name, found: Name) -> Int? {
+  // The quick test never changes the answer.
+  claim result == full_cost(wanted, found)
+
   // Each broken link is compared with every file, so most have to be ruled out quickly.
   has_other_pairs = max(
     (wanted.pair_bits & ~found.pair_bits).count_ones(),
     (found.pair_bits & ~wanted.pair_bits).count_ones(),
   ) > max_typos * pairs_per_typo
+  proof near_letters_share_bits(wanted.letters, found.letters)
+  proof near_letters_share_bits(found.letters, wanted.letters)
   if has_other_pairs and (wanted.stem_bits & found.stem_bits) == 0 { return none }
   full_cost(wanted, found)
 }
 
 fn full_cost(wanted: Name, found: Name) -> Int? {
-  if wanted.text == found.text { return same }
+  claim if result is not none {
+    are_near(wanted.letters, found.letters, max_typos) or (wanted.stem_bits & found.stem_bits) != 0
+  }
+
+  has_same_letters = wanted.letters == found.letters
+  if has_same_letters and wanted.text == found.text { return same }
   if wanted.letters.is_empty() or found.letters.is_empty() { return none }
-  if wanted.letters == found.letters { return respelled }
+  if has_same_letters { return respelled }
 
   limit = min(max_typos, max(wanted.letters.size, found.letters.size) / letters_per_typo)
   typos = count_typos(wanted.letters, found.letters, limit)
@@ -83,18 +113,25 @@ fn full_cost(wanted: Name, found: Name) -> Int? {
 // Returns how many insertions, deletions, replacements and swaps of neighbors turn one into the
 // other, or none if it takes more than `limit`.
 fn count_typos(first: [Char], second: [Char], limit: Int) -> Int? {
+  claim if result is some(typos) { 0 <= typos <= limit and are_near(first, second, typos) }
+
   if (first.size - second.size).abs() > limit { return none }
   matched = first.common_prefix(second).size
   a = first[matched..]
   b = second[matched..]
+  proof near_with_prefix(first, second, matched, a.size + b.size)
   if a.is_empty() or b.is_empty() { return a.size + b.size }
   if limit == 0 { return none }
 
   var fewest: Int? = none
   is_swap = a.get(1) == b[0] and b.get(1) == a[0]
   for (from_a, from_b) in [(1, 1), (1, 0), (0, 1), (2, 2)] {
+    invariant if fewest is some(typos) { 0 <= typos <= limit and are_near(first, second, typos) }
+
     if from_a == 2 and not is_swap { continue }
     if count_typos(a[from_a..], b[from_b..], limit - 1) is some(rest) {
+      proof near_with_typo(a, b, from_a, from_b, rest)
+      proof near_with_prefix(first, second, matched, rest + 1)
       fewest = min(rest + 1, fewest else limit)
     }
   }
@@ -105,6 +142,8 @@ fn count_typos(first: [Char], second: [Char], limit: Int) -> Int? {
 type Shared { words: Int = 0, letters: Int = 0 }
 
 fn measure_words(name: Name, is_shared: fn([Char]) -> Bool) -> Shared {
+  claim (result.words == 0 and result.letters == 0) or any word in name.words { is_shared(word) }
+
   var shared = Shared {}
   for word in name.words {
     if is_shared(word) {
@@ -120,6 +159,8 @@ fn is_number(word: [Char]) -> Bool { word.any(unicode.is_digit) }
 
 // Whether `other` is some form of a word of the broken name. A number has only one form.
 fn has_form(word: [Char], other: [Char]) -> Bool {
+  claim if result { stem_bit(word) == stem_bit(other) }
+
   word == other or (have_one_stem(word, other) and not is_number(word))
 }
 
