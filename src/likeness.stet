@@ -20,36 +20,75 @@ const pairs_per_typo = 3  // A swap breaks its own pair of letters, and one on e
 // A file's name, an anchor or a label, prepared for comparing.
 pub type Name {
   pub readonly text: Text,
-  words: List<List<Char>>,  // sorted
+  words: List<List<Char>>,
   letters: List<Char>,
   pair_bits: u64,  // a bit for each two letters in a row
   stem_bits: u64,  // a bit for the start of each word
 }
-  claim @letters.is_empty() or not @words.is_empty()
+  claim @words.is_sorted()
+  claim @letters.is_empty() == @words.is_empty()
   claim @pair_bits == pair_bits_of(@letters)
   claim every word in @words { (stem_bit(word) & ~@stem_bits) == 0 }
 
 pub fn Name.new(text: Str) -> Name {
-  folded = unicode.nfc(unicode.fold_full(text))
-  words = unicode
-    .split_where(folded, char => not unicode.is_letter(char) and not unicode.is_digit(char))
-    .filter(word => not word.is_empty())
-    .map(word => word.char_list())
+  claim result.text == text
+
+  words = words_of(text)
   letters = words.flatten()
-  var pair_bits: u64 = 0, stem_bits: u64 = 0
+  prove words.is_empty() or letters.size >= words[0].size > 0
+  sorted = in_order(words)
+  Name {
+    text,
+    stem_bits: hash_stems(sorted),
+    pair_bits: hash_pairs(letters),
+    words: sorted,
+    letters,
+  }
+}
+
+fn words_of(text: Str) -> List<List<Char>> {
+  claim every word in result { not word.is_empty() }
+
+  folded = unicode.nfc(unicode.fold_full(text))
+  unicode
+    .split_where(folded, char => not unicode.is_letter(char) and not unicode.is_digit(char))
+    .filter_map(part => {
+      word = part.char_list()
+      if word.is_empty() { none } else { word }
+    })
+}
+
+fn in_order(words: [List<Char>]) -> List<List<Char>> {
+  claim result.is_sorted()
+  claim is_permutation(result, words)
+
+  words.sorted()
+}
+
+fn hash_pairs(letters: [Char]) -> u64 {
+  claim result == pair_bits_of(letters)
+
+  var bits: u64 = 0
   for at in reverse 1..letters.size {
-    invariant letters.is_empty() or pair_bits == pair_bits_of(letters[at - 1..])
+    invariant bits == pair_bits_of(letters[max(at - 1, 0)..])
 
-    pair_bits |= pair_bit(letters[at - 1], letters[at])
+    bits = pair_bit(letters[at - 1], letters[at]) | bits
   }
 
+  bits
+}
+
+fn hash_stems(words: [List<Char>]) -> u64 {
+  claim every word in words { (stem_bit(word) & ~result) == 0 }
+
+  var bits: u64 = 0
   for at, word in words {
-    invariant every done in words[..at] { (stem_bit(done) & ~stem_bits) == 0 }
+    invariant every done in words[..at] { (stem_bit(done) & ~bits) == 0 }
 
-    stem_bits |= stem_bit(word)
+    bits |= stem_bit(word)
   }
 
-  Name { text, words: words.sorted(), letters, pair_bits, stem_bits }
+  bits
 }
 
 fn pair_bit(first: Char, second: Char) -> u64 { bit_for([first, second]) }
@@ -81,6 +120,11 @@ pub fn cost(wanted: Name, found: Name) -> Int? {
 }
 
 fn full_cost(wanted: Name, found: Name) -> Int? {
+  // A name with all of the wanted words is alike however many it adds, unless they're very short.
+  claim if wanted.letters.size > 2 and every word in wanted.words { found.words.has(word) } {
+    result is not none
+  }
+
   claim if result is not none {
     are_near(wanted.letters, found.letters, max_typos) or (wanted.stem_bits & found.stem_bits) != 0
   }
@@ -97,6 +141,16 @@ fn full_cost(wanted: Name, found: Name) -> Int? {
   // "Install" has more likely become "Install the tools" than "Uninstall".
   kept = measure_words(wanted, word => found.words.any(other => has_form(word, other)))
   inherited = measure_words(found, other => wanted.words.any(word => has_form(word, other)))
+  prove every word in wanted.words {
+    every other in found.words {
+      if has_form(word, other) { (wanted.stem_bits & found.stem_bits) != 0 }
+    }
+  } by {
+    shared_bit(stem_bit(word), wanted.stem_bits, found.stem_bits)
+  }
+
+  prove kept.words + kept.letters + inherited.letters == 0
+    or (wanted.stem_bits & found.stem_bits) != 0
   if kept.words == wanted.words.size and wanted.letters.size >= letters_per_typo {
     return extended + min(found.words.size - inherited.words, max_counted_words)
   }
@@ -143,6 +197,7 @@ type Shared { words: Int = 0, letters: Int = 0 }
 
 fn measure_words(name: Name, is_shared: fn([Char]) -> Bool) -> Shared {
   claim (result.words == 0 and result.letters == 0) or any word in name.words { is_shared(word) }
+  claim if every word in name.words { is_shared(word) } { result.words == name.words.size }
 
   var shared = Shared {}
   for word in name.words {
@@ -178,23 +233,74 @@ pub type Wording =
   | changed     // It's judged by its cost alone.
   | look_alike  // It lacks a number, or it adds words and has only a look-alike for one.
 
+// Whether `found` has a word less often than `wanted` does.
+spec fn lacks(wanted: Name, found: Name, word: List<Char>) -> Bool {
+  found.words.count_of(word) < wanted.words.count_of(word)
+}
+
+pub spec fn has_all_words(wanted: Name, found: Name) -> Bool {
+  every word in wanted.words { not lacks(wanted, found, word) }
+}
+
+// Whether lacking this word would make `found` one of the two kinds of look-alike.
+spec fn is_telling(wanted: Name, found: Name, cost: Int, word: List<Char>) -> Bool {
+  (is_number(word) and cost > respelled)
+    or (adds_words(wanted, found, cost) and any other in found.words { looks_like(word, other) })
+}
+
 // `cost` is the one that `found` would be suggested at.
 pub fn wording(wanted: Name, found: Name, cost: Int) -> Wording {
+  // A name is marked as keeping the words, or as a look-alike, exactly when it is one.
+  claim (result == :kept) == has_all_words(wanted, found)
+  claim (result == :look_alike) == any word in wanted.words {
+    lacks(wanted, found, word) and is_telling(wanted, found, cost, word)
+  }
+
   is_longer = adds_words(wanted, found, cost)
   var is_kept = true, at = 0
-  for word in wanted.words {
-    while at < found.words.size and found.words[at] < word { at += 1 }
-    if at < found.words.size and found.words[at] == word {
-      at += 1
-      continue
+  for done, word in wanted.words {
+    invariant are_paired(wanted.words, done, found.words, at)
+    invariant every earlier in wanted.words[..done] {
+      if found.words.count_of(earlier) < wanted.words[..done].count_of(earlier) {
+        not is_kept and not is_telling(wanted, found, cost, earlier)
+      }
     }
 
+    invariant is_kept or not has_all_words(wanted, found)
+
+    if pair_word(wanted.words, done, found.words, edit at) { continue }
+    prove lacks(wanted, found, word)
     if is_number(word) and cost > respelled { return :look_alike }
     if is_longer and found.words.any(other => looks_like(word, other)) { return :look_alike }
     is_kept = false
   }
 
   if is_kept { :kept } else { :changed }
+}
+
+// Finds a partner for `words[next]` in the sorted `others`, from `at` on, and moves `at` past it.
+fn pair_word(words: [List<Char>], next: Int, others: [List<Char>], edit at: Int) -> Bool {
+  proved require words.is_sorted() and others.is_sorted()
+  proved require are_paired(words, next, others, at) and next < words.size
+  claim are_paired(words, next + 1, others, at)
+  claim result == (words[..next + 1].count_of(words[next]) <= others.count_of(words[next]))
+
+  word = words[next]
+  while at < others.size and others[at] < word {
+    invariant are_paired(words, next, others, at)
+
+    at += 1
+  }
+
+  if at == others.size or others[at] != word {
+    prove not others[at..].has(word)
+    prove others.count_of(word) == others[..at].count_of(word)
+    return false
+  }
+
+  prove others[..at].count_of(word) < others.count_of(word)
+  at += 1
+  true
 }
 
 // A name with no more words than the wanted one adds some too, if it was charged for them.

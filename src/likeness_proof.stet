@@ -80,3 +80,16 @@ proof fn near_letters_share_bits(a: [Char], b: [Char]) {
   prove missing_pairs(none, b, bits) == 0
   bits_follow_pairs(a, bits)
 }
+
+proof fn shared_bit(bit: u64, a: u64, b: u64) {
+  claim if bit != 0 and (bit & ~a) == 0 and (bit & ~b) == 0 { (a & b) != 0 }
+}
+
+// Of each word that's still to come, the first `used` of `others` have only the partners of the
+// first `done` of `words`.
+spec fn are_paired(words: [List<Char>], done: Int, others: [List<Char>], used: Int) -> Bool {
+  0 <= done <= words.size and 0 <= used <= others.size and every i in done..words.size {
+    others[..used].count_of(words[i])
+      == min(words[..done].count_of(words[i]), others.count_of(words[i]))
+  }
+}
