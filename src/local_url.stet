@@ -1,4 +1,6 @@
 // Reads and writes the URLs of local links.
+part local_url_proof
+
 import system
 import unicode
 import ./markdown/syntax
@@ -29,7 +31,7 @@ pub fn parse(url: Str) -> LocalUrl? {
 }
 
 fn parse_path(path: Str) -> UrlPath {
-  steps = path.split('/').map(step => system.decode_file_name(step.percent_decode_lenient()))
+  steps = path.split('/').map(decode_step)
   UrlPath {
     route: Route.of_steps(steps),
     is_from_top: path.starts_with("/"),
@@ -60,8 +62,7 @@ pub fn LocalUrl.text(self) -> Text {
 }
 
 fn UrlPath.text(self) -> Text {
-  steps =
-    Route { ..@route, names: @route.names.map(name => encode(system.raw_name_bytes(name))) }.text()
+  steps = Route { ..@route, names: @route.names.map(name => encode_step(name)) }.text()
   if steps.is_empty() {
     return if @is_from_top { "/" } else { "./" }
   }
@@ -69,10 +70,57 @@ fn UrlPath.text(self) -> Text {
   (if @is_from_top { "/" } else { "" }) + steps + if @is_folder { "/" } else { "" }
 }
 
+// Whether the text has no byte that means something in a URL's syntax, in Markdown's or in HTML's.
+spec fn is_inert(text: [u8]) -> Bool {
+  every byte in text {
+    byte is 'a'..='z' | 'A'..='Z' | '0'..='9' | '-' | '.' | '_' | '~' | '%' | 0x80..=0xff
+  }
+}
+
 // Percent-encodes a name, but leaves the letters of any script readable.
 fn encode(name: [u8]) -> Text {
+  claim result.bytes.percent_decoded_leniently(false) == name by { lenient_agrees(result) }
+  claim is_inert(result)
+
   text = name.utf8() else return name.percent_encode()
-  text.char_list()
-    .map(char => if unicode.is_letter(char) { "{char}" } else { "{char}".percent_encode() })
-    .join("")
+  var encoded = ""
+  for char in text.chars {
+    invariant encoded.bytes.percent_decoded(false) is some(done) and done + _rest == name
+    invariant is_inert(encoded)
+
+    piece = encode_char(char)
+    proof decodes_in_pieces(encoded, piece)
+    encoded.add(piece)
+  }
+
+  encoded
+}
+
+fn encode_char(char: Char) -> Text {
+  claim result.bytes.percent_decoded(false) is some(bytes) and bytes == "{char}"
+  claim is_inert(result)
+
+  if char > '\u{7f}' and unicode.is_letter(char) { "{char}" } else { "{char}".percent_encode() }
+}
+
+// Whether this is how the system spells some file's name, which needn't be UTF-8 on the disk.
+spec fn is_file_name(name: [u8]) -> Bool {
+  system.escaped_name(system.unescaped_name(name)) == name
+}
+
+spec fn decoded_step(step: [u8]) -> [u8] {
+  system.escaped_name(step.percent_decoded_leniently(false))
+}
+
+fn encode_step(step: Str) -> Text {
+  claim if is_file_name(step) { decoded_step(result) == step }
+  claim is_inert(result)
+
+  encode(system.raw_name_bytes(step))
+}
+
+fn decode_step(step: Str) -> Text {
+  claim result == decoded_step(step) and is_file_name(result)
+
+  system.decode_file_name(step.percent_decode_lenient())
 }
