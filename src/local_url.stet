@@ -4,7 +4,7 @@ part local_url_proof
 import system
 import unicode
 import ./markdown/syntax
-import ./route { Route }
+import ./route { Route, goes_up_first, is_name }
 
 pub data LocalUrl {
   path: UrlPath?,    // none for the page that holds the link
@@ -20,6 +20,14 @@ pub data UrlPath {
 
 // Returns none if the URL has a scheme or a host.
 pub fn parse(url: Str) -> LocalUrl? {
+  // A link is left unchecked only if it starts with `//`, or has a colon before any `/`, `?` or
+  // `#`.
+  claim result is not none or url.starts_with("//") or any at in 0..url.size {
+    url[at] == ':' and every i in 0..at { url[i] is not '/' | '?' | '#' }
+  }
+
+  claim if result is some(parsed) { parsed.can_be_written() }
+
   if syntax.has_scheme(url) or url.starts_with("//") { return none }
   (before_fragment, fragment) = url.cut('#')
   (path, query) = before_fragment.cut('?')
@@ -31,12 +39,23 @@ pub fn parse(url: Str) -> LocalUrl? {
 }
 
 fn parse_path(path: Str) -> UrlPath {
-  steps = path.split('/').map(decode_step)
+  claim has_file_names(result.route)
+  claim if goes_up_first(steps_of(path)) { result.route.is_spelled_by(steps_of(path)) }
+
   UrlPath {
-    route: Route.of_steps(steps),
+    route: Route.of_steps(split_steps(path)),
     is_from_top: path.starts_with("/"),
     is_folder: path.ends_with("/"),
   }
+}
+
+spec fn steps_of(path: [u8]) -> [[u8]] { path.parts('/').map(part => decoded_step(part)) }
+
+fn split_steps(path: Str) -> List<Text> {
+  claim every step in result { is_file_name(step) }
+  claim result == steps_of(path)
+
+  path.split('/').map(decode_step)
 }
 
 // Returns the place that the URL names, if it's in the page at `holder`.
@@ -53,21 +72,115 @@ pub fn LocalUrl.place(self, holder: Route) -> Route {
 
 const safe_in_query = ascii_set_where(c => c.is_letter() or c.is_digit() or "-._~=&%+/,".has(c))
 
+// True of any route that came from a URL, or from listing a folder.
+pub spec fn has_file_names(route: Route) -> Bool {
+  every name in route.names { is_name(name) and is_file_name(name) }
+}
+
+pub spec fn LocalUrl.can_be_written(self) -> Bool {
+  if @path is some(path) { has_file_names(path.route) }
+}
+
+// A path with no steps is written `/` or `./`, and so it reads back as a folder.
+pub spec fn UrlPath.reads_back_as(self, read: UrlPath) -> Bool {
+  read.route == @route
+    and read.is_from_top == @is_from_top
+    and read.is_folder == (@is_folder or @route.ups + @route.names.size == 0)
+}
+
+pub spec fn LocalUrl.reads_back_as(self, read: LocalUrl) -> Bool {
+  read.fragment == @fragment and match @path {
+    some(path) => read.path is some(other) and path.reads_back_as(other)
+    none => read.path is none
+  }
+}
+
 // Writes the URL so that it can be pasted as it is, into Markdown or HTML.
 pub fn LocalUrl.text(self) -> Text {
-  var url = if @path is some(path) { path.text() } else { "" }
-  if not @query.is_empty() { url.add("?{@query.percent_encode(keep: safe_in_query)}") }
-  if not @fragment.is_empty() { url.add("#{encode(@fragment)}") }
+  // It reads back as a local link, with the same path and the same anchor.
+  claim if @can_be_written() { parse(result) is some(read) and @reads_back_as(read) }
+
+  path = @path?.text() else ""
+  query = query_text(@query)
+  fragment = encode(@fragment)
+  url = if @fragment.is_empty() { path + query } else { path + query + "#" + fragment }
+  prove not url.has(':')
+  prove if @can_be_written() { not url.starts_with("//") }
+  prove url.cut('#').0 == path + query
+  prove if @fragment.is_empty() {
+    url.cut('#').1 is none
+  } else {
+    url.cut('#').1 is some(rest) and rest == fragment
+  }
+
+  prove (path + query).cut('?').0 == path
   url
 }
 
+fn query_text(query: Str) -> Text {
+  claim result.is_empty() or result[0] == '?'
+  claim not result.has(':') and not result.has('#')
+
+  if query.is_empty() { "" } else { "?{query.percent_encode(keep: safe_in_query)}" }
+}
+
 fn UrlPath.text(self) -> Text {
-  steps = Route { ..@route, names: @route.names.map(name => encode_step(name)) }.text()
+  claim is_only_a_path(result)
+  claim if has_file_names(@route) {
+    not result.is_empty() and not result.starts_with("//") and @reads_back_as(parse_path(result))
+  }
+
+  steps = @route.steps()
   if steps.is_empty() {
+    prove leads_along("/", @route) and leads_along("./", @route)
     return if @is_from_top { "/" } else { "./" }
   }
 
-  (if @is_from_top { "/" } else { "" }) + steps + if @is_folder { "/" } else { "" }
+  prove is_file_name("..") and decoded_step("") == ""
+  var text = join_steps(steps)
+  prove if has_file_names(@route) { leads_along(text, @route) }
+  if @is_from_top {
+    proof slash_changes_no_route(text, @route)
+    text = "/" + text
+  }
+
+  if @is_folder {
+    proof slash_changes_no_route(text, @route)
+    text = text + "/"
+  }
+
+  text
+}
+
+spec fn is_only_a_path(text: [u8]) -> Bool {
+  every byte in text { byte is not ':' | '?' | '#' }
+}
+
+fn join_steps(steps: [Text]) -> Text {
+  require not steps.is_empty()
+  claim is_only_a_path(result)
+  claim if every step in steps { is_file_name(step) and step != "" } {
+    steps_of(result) == steps and is_bare(result)
+  }
+
+  var text = encode_step(steps[0])
+  for at in 1..steps.size {
+    invariant is_only_a_path(text)
+    invariant if every step in steps { is_file_name(step) and step != "" } {
+      steps_of(text) == steps[..at] and is_bare(text)
+    }
+
+    step = encode_step(steps[at])
+    proof parts_join(text, '/', step)
+    text.push('/')
+    text.add(step)
+  }
+
+  text
+}
+
+spec fn is_bare(path: [u8]) -> Bool {
+  path.size > 0 and path[0] != '/' and path[path.size - 1] != '/'
 }
 
 // Whether the text has no byte that means something in a URL's syntax, in Markdown's or in HTML's.

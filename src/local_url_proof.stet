@@ -23,3 +23,17 @@ proof fn lenient_agrees(text: [u8]) {
   size = if text.first() == '%' { 3 } else { 1 }
   if size <= text.size { lenient_agrees(text[size..]) }
 }
+
+spec fn leads_along(path: [u8], route: Route) -> Bool {
+  goes_up_first(steps_of(path)) and route.is_spelled_by(steps_of(path))
+}
+
+proof fn slash_changes_no_route(path: [u8], route: Route) {
+  claim if leads_along(path, route) { leads_along("/" + path, route) }
+  claim if leads_along(path, route) { leads_along(path + "/", route) }
+
+  parts_join([], '/', path)
+  parts_join(path, '/', [])
+  prove steps_of("/" + path) == ["".bytes] + steps_of(path)
+  prove steps_of(path + "/") == steps_of(path) + ["".bytes]
+}

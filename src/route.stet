@@ -4,10 +4,28 @@
 // is its route from the top of the folder that's checked.
 pub data Route { ups: Size = 0, names: List<Text> = [] }
 
+pub spec fn is_name(step: [u8]) -> Bool { step != "" and step != "." and step != ".." }
+
+pub spec fn goes_up_first(steps: [[u8]]) -> Bool {
+  every j in 0..steps.size {
+    every i in 0..j { not (is_name(steps[i]) and steps[j] == "..") }
+  }
+}
+
+pub spec fn Route.is_spelled_by(self, steps: [[u8]]) -> Bool {
+  @ups == steps.count_of("..") and @names == steps.filter(step => is_name(step))
+}
+
 // Resolves `.` and `..` by the text alone, as a browser does.
 pub fn Route.of_steps(steps: [Text]) -> Route {
+  claim every name in result.names { is_name(name) and steps.has(name) }
+  claim if goes_up_first(steps) { result.is_spelled_by(steps) }
+
   var route = Route {}
-  for step in steps {
+  for at, step in steps {
+    invariant every name in route.names { is_name(name) and steps.has(name) }
+    invariant if goes_up_first(steps) { route.is_spelled_by(steps[..at]) }
+
     match step {
       "" | "." => {}
       ".." => if route.names.pop() is none { route.ups += 1 }
@@ -48,7 +66,19 @@ pub fn between(folder: [Text], place: Route) -> Route {
   Route { ups: folder.size - shared, names: place.names[shared..] }
 }
 
-pub fn Route.text(self) -> Text { (List.filled(@ups, "..") + @names).join("/") }
+pub fn Route.steps(self) -> List<Text> {
+  claim result.size == @ups + @names.size
+  claim every step in result { step == ".." or @names.has(step) }
+  claim if every name in @names { is_name(name) } {
+    goes_up_first(result) and @is_spelled_by(result)
+  }
+
+  ups: List<Text> = List.filled(@ups, "..")
+  prove ups.count_of("..") == @ups and ups.filter(step => is_name(step)).size == 0
+  ups + @names
+}
+
+pub fn Route.text(self) -> Text { @steps().join("/") }
 
 fn route(path: Str) -> Route { Route.of_steps(path.split('/').map(step => "{step}")) }
 
