@@ -1,7 +1,7 @@
 // Finds the files and folders whose names are like that of a missing one.
-import ./likeness { Guess, Name, Wording, likeliest }
+import ./likeness { Guess, Name, Wording, have_same_items, pick, winners }
 import ./route { Route }
-import ./site { Site, is_page_name, split_name }
+import ./site { Entry, Site, is_page_name, split_name }
 
 type FileName {
   stem: Name,
@@ -24,20 +24,50 @@ type Candidate {
 
 pub type FileSearch { candidates: List<Candidate> }
 
-pub fn FileSearch.new(site: Site) -> FileSearch {
-  candidates = site.entries.filter_map((place, entry) => {
-    if place.names.is_empty() or entry is :unreachable(_) { return none }
-    Candidate { place, name: FileName(place.name()), is_own: site.own.has(place) }
-  })
+pub spec fn FileSearch.is_for(self, site: Site) -> Bool { @candidates == candidates_in(site) }
 
-  FileSearch { candidates }
+spec fn candidates_in(site: Site) -> [Candidate] {
+  site.entries.keys().filter_map(place => Candidate.of(site, place))
+}
+
+pub fn FileSearch.new(site: Site) -> FileSearch {
+  claim result.is_for(site)
+
+  FileSearch { candidates: site.entries.keys().filter_map(place => Candidate.of(site, place)) }
+}
+
+fn Candidate.of(site: Site, place: Route) -> Candidate? {
+  // Whatever has a name and can be reached is searched.
+  claim (result is not none) == (site.can_reach(place) and not place.names.is_empty())
+  claim if result is some(candidate) {
+    candidate.place == place and candidate.is_own == site.own.has(place)
+  }
+
+  if place.names.is_empty() or site.entries[place] is :unreachable(_) { return none }
+  Candidate { place, name: FileName(place.name()), is_own: site.own.has(place) }
+}
+
+// The winners, when every place in the site is judged by its name.
+pub spec fn closest_in(site: Site, wanted: Route) -> [Route] {
+  claim every place in result { site.can_reach(place) }
+
+  winners(candidates_in(site).filter_map(candidate => candidate.guess_for(wanted)))
+}
+
+fn Candidate.guess_for(self, wanted: Route) -> Guess<Route>? {
+  @guess(wanted, FileName(wanted.name()))
 }
 
 // Returns the places whose names are most like that of `wanted`, whatever folders they're in.
 pub fn FileSearch.closest(self, wanted: Route) -> List<Route> {
+  claim every site: Site {
+    if @is_for(site) { have_same_items(result, closest_in(site, wanted)) }
+  }
+
   name = FileName(wanted.name())
   guesses = @candidates.filter_map(candidate => candidate.guess(wanted, name))
-  likeliest(guesses).map(guess => guess.value)
+  proof likeness.same_winners(guesses, @candidates.filter_map(each => each.guess_for(wanted)))
+  pick(guesses)
 }
 
 fn Candidate.guess(self, wanted: Route, name: FileName) -> Guess<Route>? {
@@ -48,6 +78,9 @@ fn Candidate.guess(self, wanted: Route, name: FileName) -> Guess<Route>? {
 // Outside the folder, only the wanted file's neighbors count. What else is known there depends on
 // other links, and may be a second way to reach a file inside.
 fn is_in_reach(wanted: Route, candidate: Candidate) -> Bool {
+  // Only a hidden name puts one of the folder's own files out of reach.
+  claim if candidate.is_own and not candidate.place.name().starts_with(".") { result }
+
   is_hidden = candidate.place.name().starts_with(".") and not wanted.name().starts_with(".")
   not is_hidden and (candidate.is_own or are_neighbors(wanted, candidate.place))
 }
@@ -57,6 +90,12 @@ fn are_neighbors(a: Route, b: Route) -> Bool { a.ups == b.ups and a.folders() ==
 // A wrong extension counts as one typo, and leaves no room for another. Leaving off `.md` costs
 // nothing.
 fn judge_names(wanted: FileName, found: FileName) -> (Int, Wording)? {
+  // Files of one kind are judged as any other names are.
+  claim if wanted.extension == found.extension and wanted.alias is none and found.alias is none {
+    result == likeness.cost(wanted.stem, found.stem)
+      .map(cost => (cost, likeness.wording(wanted.stem, found.stem, cost)))
+  }
+
   is_aliased = is_closer_by_alias(wanted, found)
   stem = wanted.known_as(is_aliased)
   other = found.known_as(is_aliased)

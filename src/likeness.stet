@@ -323,6 +323,68 @@ spec fn is_ruled_out<T>(guess: Guess<T>, guesses: [Guess<T>]) -> Bool {
   guess.wording == :look_alike and any other in guesses { other.wording == :kept }
 }
 
+spec fn is_unbeaten<T>(guess: Guess<T>, guesses: [Guess<T>]) -> Bool {
+  not is_ruled_out(guess, guesses)
+    and every other in guesses { is_ruled_out(other, guesses) or guess.cost <= other.cost }
+}
+
+// The values of the guesses that no other beats.
+pub spec fn winners<T>(guesses: [Guess<T>]) -> [T] {
+  opaque
+
+  claim every value in result {
+    any guess in guesses { guess.value == value and is_unbeaten(guess, guesses) }
+  }
+
+  claim every guess in guesses {
+    if is_unbeaten(guess, guesses) { result.has(guess.value) }
+  }
+
+  guesses.filter(guess => is_unbeaten(guess, guesses)).map(guess => guess.value)
+}
+
+pub spec fn have_same_items<T: Exact>(a: [T], b: [T]) -> Bool {
+  (every item in a { b.has(item) }) and every item in b { a.has(item) }
+}
+
+pub spec fn is_covered<T>(guess: Guess<T>, kept: [Guess<T>]) -> Bool {
+  kept.has(guess)
+    or any other in kept { other.wording == guess.wording and other.cost < guess.cost }
+}
+
+// Whether `kept` has all of the guesses, except some that cost more than another of their wording.
+pub spec fn stands_for<T>(kept: [Guess<T>], all: [Guess<T>]) -> Bool {
+  (every guess in kept { all.has(guess) }) and every guess in all { is_covered(guess, kept) }
+}
+
+// Leaving those out changes no winner.
+pub proof fn same_winners<T>(kept: [Guess<T>], all: [Guess<T>]) {
+  require stands_for(kept, all)
+  claim have_same_items(winners(kept), winners(all))
+
+  prove every guess in all { is_ruled_out(guess, kept) == is_ruled_out(guess, all) }
+  prove every guess in all {
+    is_unbeaten(guess, all) == (kept.has(guess) and is_unbeaten(guess, kept))
+  }
+
+  prove every guess in kept {
+    if is_unbeaten(guess, kept) { winners(all).has(guess.value) }
+  }
+
+  prove every guess in all {
+    if is_unbeaten(guess, all) { winners(kept).has(guess.value) }
+  }
+}
+
+pub fn pick<T: Copy + Equal>(guesses: [Guess<T>]) -> List<T> {
+  claim have_same_items(result, winners(guesses))
+
+  picked = likeliest(guesses)
+  prove every guess in guesses { picked.has(guess) == is_unbeaten(guess, guesses) }
+  prove every guess in picked { winners(guesses).has(guess.value) }
+  picked.map(guess => guess.value)
+}
+
 // Drops the look-alikes if any guess kept the wanted words, and keeps all of the rest that have the
 // lowest cost.
 pub fn likeliest<T: Copy + Equal>(guesses: [Guess<T>]) -> List<Guess<T>> {

@@ -60,6 +60,10 @@ pub fn Site.shown_at(self, place: Route) -> read Entry? {
   @entries.get(place.child(index))
 }
 
+pub spec fn Site.can_reach(self, place: Route) -> Bool {
+  @entries.get(place) is some(entry) and entry is not :unreachable(_)
+}
+
 // Whether there's something at the place, which has to be a folder if the URL ends in a slash.
 pub spec fn Site.has_target(self, place: Route, url: LocalUrl) -> Bool {
   entry = @entries.get(place) else return false

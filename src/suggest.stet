@@ -2,8 +2,9 @@
 import ./anchors
 import ./check { Failure }
 import ./file_search { FileSearch }
-import ./likeness { Guess, Name, Wording, likeliest, with_value }
+import ./likeness { Guess, likeliest, with_value }
 import ./local_url { LocalUrl, UrlPath }
+import ./name_search { NameSearch }
 import ./route { Route }
 import ./site { Site, is_page_name, is_top_of_page, split_name }
 
@@ -18,8 +19,8 @@ pub type Suggester {
   site: read Site,
   files: FileSearch,
   pages_by_anchor: Map<Text, List<Route>> = Map(),
-  anchors_by_page: Map<Route, List<Name>> = Map(),  // filled as they're needed
-  labels_by_page: Map<Route, List<Name>> = Map(),   // the same
+  anchors_by_page: Map<Route, NameSearch> = Map(),  // filled as they're needed
+  labels_by_page: Map<Route, NameSearch> = Map(),   // the same
 }
 
 pub fn Suggester.new(site: Site) -> Suggester {
@@ -145,11 +146,9 @@ fn unchanged(fragment: Str) -> Guess<Text> {
 fn Suggester.anchors_like(edit self, place: Route, fragment: Str) -> List<Guess<Text>> {
   some(:page(page)) = @site.shown_at(place) else return []
   if page.anchors.has(fragment) { return [unchanged(fragment)] }
-  if not @anchors_by_page.has(place) {
-    @anchors_by_page[place] = page.anchors.map(anchor => Name(anchor))
-  }
+  if not @anchors_by_page.has(place) { @anchors_by_page[place] = NameSearch(page.anchors.keys()) }
 
-  names_like(fragment, @anchors_by_page[place])
+  @anchors_by_page[place].alike(fragment)
 }
 
 fn Suggester.pages_with(self, anchor: Str) -> [Route] {
@@ -162,25 +161,10 @@ fn Suggester.labels(edit self, holder: Route, label: Str) -> List<Text> {
   :page(page) = @site.entries[holder] else panic("a link isn't in a page")
   if not @labels_by_page.has(holder) {
     usable = page.definitions.keys().filter(defined => is_usable_label(@site, holder, defined))
-    @labels_by_page[holder] = usable.map(defined => Name(defined))
+    @labels_by_page[holder] = NameSearch(usable)
   }
 
-  likeliest(names_like(label, @labels_by_page[holder])).map(guess => guess.value)
-}
-
-// Doesn't pick the likeliest yet, since a name that loses here may still rule out another page's.
-// But one that costs more than another of its wording can make no difference, and isn't worth
-// copying.
-fn names_like(text: Str, names: [Name]) -> List<Guess<Text>> {
-  wanted = Name(text)
-  var lowest = Wording.all.map(_ => likeness.unlike)
-  names.filter_map(name => {
-    cost = try likeness.cost(wanted, name)
-    wording = likeness.wording(wanted, name, cost)
-    if cost > lowest[Int(wording)] { return none }
-    lowest[Int(wording)] = cost
-    Guess { value: name.text, cost, wording }
-  })
+  likeliest(@labels_by_page[holder].alike(label)).map(guess => guess.value)
 }
 
 // Points a URL at another place. It still starts with a slash if it did before.

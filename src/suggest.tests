@@ -355,7 +355,10 @@ test "a name that kept my words beats both kinds of look-alike, and otherwise th
   renamings: List<Renaming>,
 ) {
   (broken, rivals) = contest([first] + rest, renamings)
-  cost_of = Map.of(rivals, rival => (rival.name, likeness.cost(Name(broken), Name(rival.name))))
+  cost_of = Map.of(
+    rivals,
+    rival => (rival.name, likeness.cost(likeness.Name(broken), likeness.Name(rival.name))),
+  )
   alike = rivals.filter(rival => cost_of[rival.name] is not none)
   is_kept = alike.any(rival => rival.keeps_my_words)
   running = alike.filter(rival => not (is_kept and rival.must_yield)).map(rival => rival.name)
