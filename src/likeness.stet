@@ -315,10 +315,6 @@ fn looks_like(word: [Char], other: [Char]) -> Bool {
 
 pub data Guess<T> { value: T, cost: Int, wording: Wording }
 
-pub fn with_value<T, U>(guess: Guess<T>, take value: U) -> Guess<U> {
-  Guess { value, cost: guess.cost, wording: guess.wording }
-}
-
 spec fn is_ruled_out<T>(guess: Guess<T>, guesses: [Guess<T>]) -> Bool {
   guess.wording == :look_alike and any other in guesses { other.wording == :kept }
 }

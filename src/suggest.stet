@@ -1,10 +1,12 @@
 // Finds where a broken link was probably meant to go.
+part suggest_proof, suggest_rules
+
 import ./anchors
 import ./check { Failure }
 import ./file_search { FileSearch }
-import ./likeness { Guess, likeliest, with_value }
+import ./likeness { Guess, have_same_items, pick, same_winners, stands_for, winners }
 import ./local_url { LocalUrl, UrlPath }
-import ./name_search { NameSearch }
+import ./name_search { NameSearch, all_alike }
 import ./route { Route }
 import ./site { Site, is_page_name, is_top_of_page, split_name }
 
@@ -14,25 +16,66 @@ pub type Replacement = url(Text) | label(Text)
 // An anchor that more pages than this have, such as #overview, says nothing about where a link led.
 const max_pages_for_a_clue = 3
 
+// Where a link could be sent. The fragment may be empty.
+data Destination { place: Route, fragment: Text }
+
 // The names of a site, prepared once for all of its broken links.
 pub type Suggester {
-  site: read Site,
+  pub readonly site: read Site,
   files: FileSearch,
-  pages_by_anchor: Map<Text, List<Route>> = Map(),
+  pages_by_anchor: Map<Text, List<Route>>,
   anchors_by_page: Map<Route, NameSearch> = Map(),  // filled as they're needed
   labels_by_page: Map<Route, NameSearch> = Map(),   // the same
 }
+  // Each of these has just what the site does.
+  claim @files.is_for(@site)
+  claim is_index(@pages_by_anchor, @site, @site.own.keys())
+  claim every place, search in @anchors_by_page {
+    @site.page_for(place) is some(:page(page)) and search.texts() == page.anchors.keys()
+  }
+  claim every holder, search in @labels_by_page { search.texts() == usable_labels(@site, holder) }
 
 pub fn Suggester.new(site: Site) -> Suggester {
-  var suggester = Suggester { site, files: FileSearch(site) }
-  for place in site.own {
-    :page(page) = site.entries[place] else continue
-    for anchor in page.anchors {
-      suggester.pages_by_anchor.get_or_insert(anchor, []).push(place)
-    }
+  claim identical(result.site, site)
+
+  Suggester { site, files: FileSearch(site), pages_by_anchor: index_anchors(site) }
+}
+
+spec fn listed(index: Map<Text, List<Route>>, anchor: Str) -> [Route] { index.get(anchor) else [] }
+
+spec fn is_index(index: Map<Text, List<Route>>, site: Site, places: [Route]) -> Bool {
+  every anchor: Text { listed(index, anchor) == pages_having(site, places, anchor) }
+}
+
+fn index_anchors(site: Site) -> Map<Text, List<Route>> {
+  claim is_index(result, site, site.own.keys())
+
+  var index = Map<Text, List<Route>>()
+  places = site.own.keys()
+  for at, place in places {
+    invariant is_index(index, site, places[..at])
+
+    if site.entries[place] is :page(page) { add_page(edit index, place, page.anchors) }
   }
 
-  suggester
+  index
+}
+
+fn add_page(edit index: Map<Text, List<Route>>, place: Route, added: Set<Text>) {
+  claim every anchor: Text {
+    listed(index, anchor)
+      == listed(old index, anchor) + if added.has(anchor) { [place] } else { [] }
+  }
+
+  for anchor in added {
+    invariant every other: Text {
+      listed(index, other)
+        == listed(old index, other)
+          + if added.has(other) and not _rest.has(other) { [place] } else { [] }
+    }
+
+    index.get_or_insert(anchor, []).push(place)
+  }
 }
 
 // Whether the text of a URL, written in the page at `holder`, is a local link that works.
@@ -78,93 +121,144 @@ pub fn Suggester.replacements(edit self, failure: Failure) -> List<Replacement> 
 
 fn Suggester.urls(edit self, failure: Failure, written: Str) -> List<LocalUrl> {
   url = local_url.parse(written) else panic("a link that isn't local was called broken")
+  wanted = url.place(failure.holder)
   match failure.problem {
-    :missing_anchor => @for_missing_anchor(failure.holder, url)
-    :missing_file => @for_missing_file(failure.holder, url)
+    :missing_anchor => @for_missing_anchor(wanted, url.fragment).map(to => {
+      mended = LocalUrl { ..url, fragment: to.fragment }
+      if to.place == wanted { mended } else { redirect(mended, failure.holder, to.place) }
+    })
+    :missing_file => @for_missing_file(wanted, url.fragment)
+      .map(to => redirect(LocalUrl { ..url, fragment: to.fragment }, failure.holder, to.place))
     :undefined_label | :unreadable(_) => []
   }
 }
 
 // Either the heading was reworded, or else its section moved to another page.
-fn Suggester.for_missing_anchor(edit self, holder: Route, url: LocalUrl) -> List<LocalUrl> {
-  reworded = @anchors_like(url.place(holder), url.fragment)
-    .map(guess => with_value(guess, LocalUrl { ..url, fragment: guess.value }))
-  moved = @pages_with(url.fragment).map(place => Guess {
-    value: redirect(url, holder, place),
-    cost: likeness.unlike,
-    wording: :kept,
-  })
+fn Suggester.for_missing_anchor(edit self, place: Route, fragment: Str) -> List<Destination> {
+  claim have_same_items(result, best_anchors(@site, place, fragment))
 
-  likeliest(reworded + moved).map(guess => guess.value)
+  reworded = @anchors_like(place, fragment)
+  guesses = reworded + @pages_with(fragment).map(other => moved(other, fragment))
+  proof same_winners(guesses, anchor_rivals(@site, place, fragment) + moved_rivals(@site, fragment))
+  pick(guesses)
 }
 
 // Files are judged by their names, then by having the link's anchor, and then by their folders.
-fn Suggester.for_missing_file(edit self, holder: Route, url: LocalUrl) -> List<LocalUrl> {
-  wanted = url.place(holder)
-  var guesses = List<Guess<(Route, Text)>>()
-  for place in @places_like(wanted, url.fragment) {
-    for guess in @fragments_for(place, url.fragment) {
-      guesses.push(with_value(guess, (place, guess.value)))
-    }
-  }
+fn Suggester.for_missing_file(edit self, wanted: Route, fragment: Str) -> List<Destination> {
+  claim have_same_items(result, best_files(@site, wanted, fragment))
 
-  by_folder = likeliest(guesses).map(guess => {
-    (cost, wording) = file_search.judge_folders(wanted, guess.value.0)
-    Guess { ..guess, cost, wording }
-  })
+  guesses = @fragments_in(@places_like(wanted, fragment), fragment)
+  spec rivals = rivals_in(@site, best_places(@site, wanted, fragment), fragment)
+  proof same_winners(guesses, rivals)
 
-  likeliest(by_folder)
-    .map(guess => redirect(LocalUrl { ..url, fragment: guess.value.1 }, holder, guess.value.0))
+  finalists = pick(guesses)
+  proof same_finalists(wanted, finalists, winners(rivals))
+  pick_by_folders(wanted, finalists)
+}
+
+fn pick_by_folders(wanted: Route, finalists: [Destination]) -> List<Destination> {
+  claim have_same_items(result, winners(folder_rivals(wanted, finalists)))
+
+  pick(finalists.filter_map(destination => by_folders(wanted, destination)))
 }
 
 // A page with a wholly new name may still have the link's anchor, or its old name as a heading.
 fn Suggester.places_like(self, wanted: Route, fragment: Str) -> List<Route> {
+  claim have_same_items(result, best_places(@site, wanted, fragment))
+
   by_name = @files.closest(wanted)
   if not by_name.is_empty() { return by_name }
-  (stem, extension) = split_name(wanted.name())
-  if not extension.is_empty() and not is_page_name(wanted.name()) { return [] }
+  title = title_anchor(wanted) else return []
   by_anchor = @pages_with(fragment)
-  if by_anchor.is_empty() { @pages_with(anchors.slug(stem)) } else { by_anchor }
+  if by_anchor.is_empty() { @pages_with(title) } else { by_anchor }
+}
+
+// Returns the anchor of a heading with the file's name, unless the file can't have been a page.
+fn title_anchor(wanted: Route) -> Text? {
+  (stem, extension) = split_name(wanted.name())
+  if extension.is_empty() or is_page_name(wanted.name()) { anchors.slug(stem) } else { none }
+}
+
+fn Suggester.fragments_in(edit self, places: [Route], fragment: Str) -> List<Guess<Destination>> {
+  claim stands_for(result, rivals_in(@site, places, fragment))
+
+  var guesses = List<Guess<Destination>>()
+  for at, place in places {
+    invariant stands_for(guesses, rivals_in(@site, places[..at], fragment))
+
+    guesses.append(@fragments_for(place, fragment))
+  }
+
+  guesses
 }
 
 // Returns the possible fragments for a link that's pointed at `place`. The last resort is to have
 // none.
-fn Suggester.fragments_for(edit self, place: Route, fragment: Str) -> List<Guess<Text>> {
+fn Suggester.fragments_for(edit self, place: Route, fragment: Str) -> List<Guess<Destination>> {
+  claim stands_for(result, fragment_rivals(@site, place, fragment))
+
   if is_top_of_page(fragment) or @site.shown_at(place) is some(:file) {
-    return [unchanged(fragment)]
+    return [unchanged(place, fragment)]
   }
 
   alike = @anchors_like(place, fragment)
-  if not alike.is_empty() { return alike }
-  [Guess { value: "", cost: likeness.unlike, wording: :changed }]
+  if alike.is_empty() { [without_fragment(place)] } else { alike }
 }
 
-fn unchanged(fragment: Str) -> Guess<Text> {
-  Guess { value: fragment, cost: likeness.same, wording: :kept }
-}
+fn Suggester.anchors_like(edit self, place: Route, fragment: Str) -> List<Guess<Destination>> {
+  claim stands_for(result, anchor_rivals(@site, place, fragment))
 
-fn Suggester.anchors_like(edit self, place: Route, fragment: Str) -> List<Guess<Text>> {
   some(:page(page)) = @site.shown_at(place) else return []
-  if page.anchors.has(fragment) { return [unchanged(fragment)] }
+  if page.anchors.has(fragment) { return [unchanged(place, fragment)] }
   if not @anchors_by_page.has(place) { @anchors_by_page[place] = NameSearch(page.anchors.keys()) }
-
-  @anchors_by_page[place].alike(fragment)
+  @anchors_by_page[place].alike(fragment).map(guess => at_place(place, guess))
 }
 
 fn Suggester.pages_with(self, anchor: Str) -> [Route] {
+  claim result == clues(@site, anchor)
+
   if is_top_of_page(anchor) { return [] }
   pages = @pages_by_anchor.get(anchor) else return []
   if pages.size <= max_pages_for_a_clue { pages } else { [] }
 }
 
 fn Suggester.labels(edit self, holder: Route, label: Str) -> List<Text> {
+  claim have_same_items(result, best_labels(@site, holder, label))
+
   :page(page) = @site.entries[holder] else panic("a link isn't in a page")
   if not @labels_by_page.has(holder) {
     usable = page.definitions.keys().filter(defined => is_usable_label(@site, holder, defined))
     @labels_by_page[holder] = NameSearch(usable)
   }
 
-  likeliest(@labels_by_page[holder].alike(label)).map(guess => guess.value)
+  guesses = @labels_by_page[holder].alike(label)
+  proof same_winners(guesses, all_alike(label, usable_labels(@site, holder)))
+  pick(guesses)
+}
+
+fn at_place(place: Route, anchor: Guess<Text>) -> Guess<Destination> {
+  value = Destination { place, fragment: anchor.value }
+  Guess { value, cost: anchor.cost, wording: anchor.wording }
+}
+
+fn unchanged(place: Route, fragment: Str) -> Guess<Destination> {
+  Guess { value: Destination { place, fragment }, cost: likeness.same, wording: :kept }
+}
+
+fn moved(place: Route, fragment: Str) -> Guess<Destination> {
+  Guess { value: Destination { place, fragment }, cost: likeness.unlike, wording: :kept }
+}
+
+fn without_fragment(place: Route) -> Guess<Destination> {
+  Guess { value: Destination { place, fragment: "" }, cost: likeness.unlike, wording: :changed }
+}
+
+// The result is optional so that a claim can call this without showing that it returns.
+fn by_folders(wanted: Route, destination: Destination) -> Guess<Destination>? {
+  claim result is some(guess) and guess.value == destination
+
+  (cost, wording) = file_search.judge_folders(wanted, destination.place)
+  Guess { value: destination, cost, wording }
 }
 
 // Points a URL at another place. It still starts with a slash if it did before.
