@@ -23,7 +23,7 @@ pub fn links_in(site: Site, place: Route) -> [Link] {
 }
 
 // Whether this is a link of a page that's checked, and has the problem that's named.
-spec fn is_real(site: Site, failure: Failure) -> Bool {
+pub spec fn is_real(site: Site, failure: Failure) -> Bool {
   site.own.has(failure.holder)
     and links_in(site, failure.holder).has(failure.link)
     and problem_with(site, failure.holder, failure.link) == failure.problem

@@ -15,6 +15,19 @@ pub type Entry =
 // each other folder that one of their links passes through.
 pub data Site { entries: Map<Route, Entry> = Map(), own: Set<Route> = Set() }
 
+// What any disk guarantees: its names are ones that a file can have, and only folders hold things.
+pub spec fn Site.is_like_a_disk(self) -> Bool {
+  every place, entry in @entries {
+    local_url.has_file_names(place)
+      and (entry is :folder | :unreadable_folder(_) or not @must_be_folder(place))
+  }
+}
+
+spec fn Site.must_be_folder(self, place: Route) -> Bool {
+  place.ups == 0
+    and (place.names.is_empty() or any inner in @own { inner.folders() == place.names })
+}
+
 pub type Problem = missing_file | missing_anchor | undefined_label | unreadable(reason: Text)
 
 // Splits "guide.md" into "guide" and "md". The extension is in lower case, and may be empty.

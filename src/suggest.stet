@@ -13,6 +13,12 @@ import ./site { Site, is_page_name, is_top_of_page, split_name }
 // What to write in place of a link's URL, or of its label.
 pub type Replacement = url(Text) | label(Text)
 
+fn Replacement.spelling(self) -> Str {
+  match self {
+    :url(text) | :label(text) => text
+  }
+}
+
 // An anchor that more pages than this have, such as #overview, says nothing about where a link led.
 const max_pages_for_a_clue = 3
 
@@ -86,7 +92,7 @@ fn resolves(site: Site, holder: Route, url: Str) -> Bool {
 // Whether a label is defined in the page at `holder`, by a URL that isn't a broken local one. It
 // also has to be printable as it's spelled.
 fn is_usable_label(site: Site, holder: Route, label: Str) -> Bool {
-  :page(page) = site.entries[holder] else return false
+  some(:page(page)) = site.entries.get(holder) else return false
   url = page.definitions.get(label) else return false
   if label.chars.any(char => char.is_unsafe_to_print()) { return false }
   local_url.parse(url) is none or resolves(site, holder, url)
@@ -104,31 +110,42 @@ fn works(site: Site, holder: Route, replacement: Replacement) -> Bool {
 pub fn Suggester.replacements(edit self, failure: Failure) -> List<Replacement> {
   claim every replacement in result { works(@site, failure.holder, replacement) }
 
-  found = match failure.link.target {
-    :url(url) =>
-      @urls(failure, url).map(guess => guess.text()).sorted().map(text => Replacement.url(text))
-    :undefined_label(label, _) =>
-      @labels(failure.holder, label).sorted().map(text => Replacement.label(text))
+  // All of the best are listed, and nothing else is. Only their spelling decides their order.
+  claim if @site.is_like_a_disk() and check.is_real(@site, failure) {
+    have_same_items(result, best_replacements(@site, failure))
   }
 
-  // This reads back the very text that will be printed.
-  if not found.all(replacement => works(@site, failure.holder, replacement)) {
-    panic("a suggested replacement doesn't resolve")
-  }
+  claim every i in 1..result.size { result[i - 1].spelling() <= result[i].spelling() }
 
+  found = @best(failure)
+
+  // This reads back the very text that will be printed. It's proved to drop nothing, unless the
+  // site holds what no disk could.
+  proof best_replacements_work(@site, failure)
   found
+    .filter(replacement => works(@site, failure.holder, replacement))
+    .sorted_by(replacement => replacement.spelling())
 }
 
-fn Suggester.urls(edit self, failure: Failure, written: Str) -> List<LocalUrl> {
-  url = local_url.parse(written) else panic("a link that isn't local was called broken")
-  wanted = url.place(failure.holder)
+fn Suggester.best(edit self, failure: Failure) -> List<Replacement> {
+  claim have_same_items(result, best_replacements(@site, failure))
+
+  match failure.link.target {
+    :url(written) => {
+      url = local_url.parse(written) else panic("a link that isn't local was called broken")
+      @destinations(failure, url).filter_map(to => url_to(failure, url, to))
+    }
+    :undefined_label(label, _) =>
+      @labels(failure.holder, label).map(text => Replacement.label(text))
+  }
+}
+
+fn Suggester.destinations(edit self, failure: Failure, url: LocalUrl) -> List<Destination> {
+  claim have_same_items(result, best_destinations(@site, failure, url))
+
   match failure.problem {
-    :missing_anchor => @for_missing_anchor(wanted, url.fragment).map(to => {
-      mended = LocalUrl { ..url, fragment: to.fragment }
-      if to.place == wanted { mended } else { redirect(mended, failure.holder, to.place) }
-    })
-    :missing_file => @for_missing_file(wanted, url.fragment)
-      .map(to => redirect(LocalUrl { ..url, fragment: to.fragment }, failure.holder, to.place))
+    :missing_anchor => @for_missing_anchor(url.place(failure.holder), url.fragment)
+    :missing_file => @for_missing_file(url.place(failure.holder), url.fragment)
     :undefined_label | :unreadable(_) => []
   }
 }
@@ -261,8 +278,28 @@ fn by_folders(wanted: Route, destination: Destination) -> Guess<Destination>? {
   Guess { value: destination, cost, wording }
 }
 
+// The result is optional for the same reason.
+fn url_to(failure: Failure, url: LocalUrl, to: Destination) -> Replacement? {
+  claim result is some(:url(_))
+
+  :url(mend(failure, url, to).text())
+}
+
+// If only the anchor was wrong, the path stays as it was written.
+fn mend(failure: Failure, url: LocalUrl, to: Destination) -> LocalUrl {
+  claim result.place(failure.holder) == to.place and result.fragment == to.fragment
+
+  mended = LocalUrl { ..url, fragment: to.fragment }
+  if failure.problem is :missing_anchor and to.place == url.place(failure.holder) { return mended }
+  redirect(mended, failure.holder, to.place)
+}
+
 // Points a URL at another place. It still starts with a slash if it did before.
 fn redirect(url: LocalUrl, holder: Route, place: Route) -> LocalUrl {
+  claim result.place(holder) == place and result.fragment == url.fragment
+  claim not (result.path is some(path) and path.is_folder)
+  claim if local_url.has_file_names(place) { result.can_be_written() }
+
   if place == holder and not url.fragment.is_empty() { return LocalUrl { ..url, path: none } }
   is_from_top = url.path is some(path) and path.is_from_top and place.ups == 0
   way = if is_from_top { place } else { route.between(holder.folders(), place) }

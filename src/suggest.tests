@@ -48,6 +48,15 @@ test "a label is suggested only if its definition isn't broken" {
     == "[Guide] [hide]"
 }
 
+test "a name that no URL can reach isn't suggested, and the others still are" {
+  var sample = site_of([("a.md", "[x](setup.md)"), ("b/setup.md", "")])
+  impossible = Route { names: ["..", "setup.md"] }
+  sample.entries[impossible] = :file
+  sample.own.add(impossible)
+  var suggester = Suggester(sample)
+  expect suggester.replacements(check.failures(sample)[0]) == [:url("b/setup.md")]
+}
+
 test "a number isn't another form of one that begins like it" {
   expect suggested([("a.md", "[x](#DEP0111)\n# DEP0110: Old flags")]) == ""
   expect suggested([("a.md", "[x](INC20431.md)"), ("INC20455-dns.md", "")]) == ""

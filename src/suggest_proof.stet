@@ -7,3 +7,48 @@ proof fn same_finalists(wanted: Route, a: [Destination], b: [Destination]) {
 
   same_winners(folder_rivals(wanted, a), folder_rivals(wanted, b))
 }
+
+// Each of the best replacements works by the way that it's made, and not because it's checked.
+pub proof fn best_replacements_work(site: Site, failure: Failure) {
+  claim if site.is_like_a_disk() and check.is_real(site, failure) {
+    every replacement in best_replacements(site, failure) {
+      if works(site, failure.holder, replacement) returns answer { answer }
+    }
+  }
+
+  if site.is_like_a_disk()
+      and check.is_real(site, failure)
+      and failure.link.target is :url(written)
+      and local_url.parse(written) is some(url) {
+    prove every to in best_destinations(site, failure, url) {
+      if url_to(failure, url, to) is some(replacement)
+          and works(site, failure.holder, replacement) returns answer {
+        answer
+      }
+    } by {
+      url_works(site, failure, url, to)
+    }
+  }
+}
+
+proof fn url_works(site: Site, failure: Failure, url: LocalUrl, to: Destination) {
+  require site.is_like_a_disk(), site.own.has(failure.holder), url.can_be_written()
+  require site.problem(failure.holder, url) == failure.problem, exists_in(site, to)
+  claim if url_to(failure, url, to) is some(replacement)
+      and works(site, failure.holder, replacement) returns answer {
+    answer
+  }
+
+  if url_to(failure, url, to) is not none {
+    mended = mend(failure, url, to)
+    prove mended.can_be_written() and site.has_target(to.place, mended)
+    text_resolves(site, failure.holder, mended)
+  }
+}
+
+proof fn text_resolves(site: Site, holder: Route, url: LocalUrl) {
+  require site.is_like_a_disk(), site.own.has(holder), url.can_be_written()
+  require site.has_target(url.place(holder), url),
+    site.has_fragment(url.place(holder), url.fragment)
+  claim if url.text() returns text and resolves(site, holder, text) returns answer { answer }
+}

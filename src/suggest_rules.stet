@@ -2,8 +2,38 @@
 // hold it to this.
 part of suggest
 
-// The labels to suggest for one that isn't defined in the page at `holder`.
-pub spec fn best_labels(site: Site, holder: Route, label: Str) -> [Text] {
+pub spec fn best_replacements(site: Site, failure: Failure) -> [Replacement] {
+  match failure.link.target {
+    :url(written) => best_urls(site, failure, written)
+    :undefined_label(label, _) =>
+      best_labels(site, failure.holder, label).map(text => Replacement.label(text))
+  }
+}
+
+spec fn best_urls(site: Site, failure: Failure, written: Str) -> [Replacement] {
+  url = local_url.parse(written) else return []
+  best_destinations(site, failure, url).filter_map(to => url_to(failure, url, to))
+}
+
+spec fn best_destinations(site: Site, failure: Failure, url: LocalUrl) -> [Destination] {
+  opaque
+
+  claim every to in result { exists_in(site, to) }
+
+  match failure.problem {
+    :missing_anchor => best_anchors(site, url.place(failure.holder), url.fragment)
+    :missing_file => best_files(site, url.place(failure.holder), url.fragment)
+    :undefined_label | :unreadable(_) => []
+  }
+}
+
+spec fn exists_in(site: Site, destination: Destination) -> Bool {
+  site.can_reach(destination.place) and site.has_fragment(destination.place, destination.fragment)
+}
+
+spec fn best_labels(site: Site, holder: Route, label: Str) -> [Text] {
+  claim every found in result { usable_labels(site, holder).has(found) }
+
   winners(all_alike(label, usable_labels(site, holder)))
 }
 
@@ -18,12 +48,16 @@ spec fn best_anchors(site: Site, place: Route, fragment: Str) -> [Destination] {
 }
 
 spec fn anchor_rivals(site: Site, place: Route, fragment: Str) -> [Guess<Destination>] {
+  claim every guess in result { exists_in(site, guess.value) }
+
   some(:page(page)) = site.page_for(place) else return []
   if page.anchors.has(fragment) { return [unchanged(place, fragment)] }
   all_alike(fragment, page.anchors.keys()).map(guess => at_place(place, guess))
 }
 
 spec fn moved_rivals(site: Site, fragment: Str) -> [Guess<Destination>] {
+  claim every guess in result { exists_in(site, guess.value) }
+
   clues(site, fragment).map(place => moved(place, fragment))
 }
 
@@ -38,12 +72,17 @@ spec fn pages_having(site: Site, places: [Route], anchor: Str) -> [Route] {
 
 // For a missing file, there's a round for names, one for anchors and one for folders.
 spec fn best_files(site: Site, wanted: Route, fragment: Str) -> [Destination] {
+  claim every to in result { exists_in(site, to) }
+
   by_anchor = winners(rivals_in(site, best_places(site, wanted, fragment), fragment))
   winners(folder_rivals(wanted, by_anchor))
 }
 
 spec fn best_places(site: Site, wanted: Route, fragment: Str) -> [Route] {
   opaque
+
+  claim every place in result { site.can_reach(place) }
+
   by_name = file_search.closest_in(site, wanted)
   if not by_name.is_empty() { return by_name }
   title = title_anchor(wanted) else return []
@@ -66,6 +105,11 @@ spec fn rivals_in(site: Site, places: [Route], fragment: Str) -> [Guess<Destinat
 
 spec fn fragment_rivals(site: Site, place: Route, fragment: Str) -> [Guess<Destination>] {
   opaque
+
+  claim if site.can_reach(place) {
+    every guess in result { exists_in(site, guess.value) }
+  }
+
   if is_top_of_page(fragment) or site.page_for(place) is some(:file) {
     return [unchanged(place, fragment)]
   }
