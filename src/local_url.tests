@@ -36,3 +36,10 @@ test "any name and anchor can be pasted into a link, and read back" (
   source = each("[a]({url.text()})", "[a]\n\n[a]: {url.text()}", "<a href=\"{url.text()}\">")
   expect page.parse(source).links is [link] and link.target is :url(pasted) and parse(pasted) == url
 }
+
+test "no character is written in a way that printing would change" {
+  for code in 0..=0x10ffff {
+    char = Char.of(u32(code)) else continue
+    if char.is_unsafe_to_print() { expect encode_char(char).starts_with("%") }
+  }
+}

@@ -3,10 +3,11 @@
 // Prints each broken link on standard output, and anything else on standard error.
 import cli
 import system
-import ./check
+import ./check { Failure }
 import ./load
 import ./report
-import ./suggest { Suggester }
+import ./site { Site }
+import ./suggest { Replacement, Suggester }
 
 // Checks the local links and heading anchors in a folder of Markdown. Exits with 1 if a link is
 // broken, and with 2 if something couldn't be read.
@@ -18,19 +19,55 @@ Options is cli.Cli { folder as "FOLDER" }
 
 fn log(message: Str) { Log.line("linkcheck: {system.unquoted_line(message)}") }
 
+// Whether the line reports the failure with all of its best replacements, and no others.
+spec fn reports(line: [u8], top: Str, site: Site, failure: Failure) -> Bool {
+  any listed: List<Replacement> {
+    suggest.are_the_best(listed, site, failure)
+      and report.failure_line(top, failure, listed) == line
+  }
+}
+
+fn print_failures(top: Str, site: Site, failures: [Failure]) {
+  proved require every failure in failures { check.is_real(site, failure) }
+
+  // Each failure gets one line, in order.
+  claim Console.print.calls.size == failures.size
+  claim before Console.print(line) {
+    failures.get(Console.print.calls.size) is some(failure)
+      and if site.is_like_a_disk() { reports(line, top, site, failure) }
+  }
+
+  var suggester = Suggester(site)
+  for at, failure in failures {
+    invariant identical(suggester.site, site) and Console.print.calls.size == at
+
+    Console.print(report.failure_line(top, failure, suggester.replacements(failure)))
+  }
+}
+
 fn main() -> u8 {
   claim never uses files except [files.read]
+  claim never uses Console except [print_failures, cli.read, cli.report]
+  claim print_failures.calls.size <= 1
+
+  // What's printed and the exit code both come from all of the failures of the site that was
+  // loaded.
+  claim after load.load(_) returned site {
+    any print_failures(_, shown, listed) returned _ {
+      identical(shown, site) and listed == check.failures(site)
+    }
+  }
+
+  claim every load.load(_) returned site {
+    result == check.outcome(site, check.failures(site)).exit_code
+  }
 
   options = cli.read<Options>("linkcheck") catch e { return cli.report(e) }
   top = options.folder.text()
   site = load.load(options.folder.path())
   failures = check.failures(site)
 
-  var suggester = Suggester(site)
-  for failure in failures {
-    Console.print(report.failure_line(top, failure, suggester.replacements(failure)))
-  }
-
+  print_failures(top, site, failures)
   for line in report.unchecked_lines(top, site) { log(line) }
   log(report.summary(site, failures))
   check.outcome(site, failures).exit_code

@@ -20,15 +20,29 @@ fn target_text(target: Target) -> Text {
   }
 }
 
-fn replacement_text(target: Target, replacement: Replacement) -> Text {
-  match replacement {
+fn choice_text(target: Target, replacement: Replacement) -> Text {
+  // A URL is printed just as it was checked.
+  claim if replacement is :url(url)
+      and not url.chars.remaining().any(char => char.is_unsafe_to_print()) {
+    result == url
+  }
+
+  printf.replace_control_chars(match replacement {
     :url(url) => url
     :label(label) if target is :undefined_label(_, true) => "[{tables.escape(label)}]"
     :label(label) => "[{label}]"
-  }
+  })
+}
+
+// One choice is called likely only if there's no other.
+spec fn advice_for(choices: [Text]) -> [u8] {
+  if choices.is_empty() { return [] }
+  (if choices.size == 1 { " (likely: " } else { " (equally likely: " }) + choices.join(", ") + ")"
 }
 
 fn advice(choices: [Text]) -> Text {
+  claim result == advice_for(choices)
+
   match choices {
     [] => ""
     [only] => " (likely: {only})"
@@ -36,7 +50,19 @@ fn advice(choices: [Text]) -> Text {
   }
 }
 
+fn position(top: Str, failure: Failure) -> Text {
+  claim result.ends_with(":{failure.link.line}:{failure.link.column}")
+
+  path = printf.replace_control_chars(path_text(top, failure.holder))
+  "{path}:{failure.link.line}:{failure.link.column}"
+}
+
 pub fn failure_line(top: Str, failure: Failure, replacements: [Replacement]) -> Text {
+  // The line starts with the link's position, and ends with every one of the replacements.
+  claim result.starts_with(position(top, failure))
+  spec ending = advice_for(replacements.map(each => choice_text(failure.link.target, each)))
+  claim appears_at(result, ending, result.size - ending.size)
+
   link = failure.link
   complaint = match failure.problem {
     :missing_file => "no such file"
@@ -45,11 +71,9 @@ pub fn failure_line(top: Str, failure: Failure, replacements: [Replacement]) -> 
     :unreadable(reason) => "can't be checked ({reason})"
   }
 
-  choices = replacements.map(replacement => replacement_text(link.target, replacement))
-  position = "{path_text(top, failure.holder)}:{link.line}:{link.column}"
-  printf.replace_control_chars(
-    "{position}: {complaint}: {target_text(link.target)}{advice(choices)}"
-  )
+  message = printf.replace_control_chars("{complaint}: {target_text(link.target)}")
+  choices = replacements.map(replacement => choice_text(link.target, replacement))
+  "{position(top, failure)}: {message}{advice(choices)}"
 }
 
 pub fn unchecked_lines(top: Str, site: Site) -> List<Text> {

@@ -112,32 +112,53 @@ pub fn Suggester.replacements(edit self, failure: Failure) -> List<Replacement> 
 
   // All of the best are listed, and nothing else is. Only their spelling decides their order.
   claim if @site.is_like_a_disk() and check.is_real(@site, failure) {
-    have_same_items(result, best_replacements(@site, failure))
+    are_the_best(result, @site, failure)
   }
 
   claim every i in 1..result.size { result[i - 1].spelling() <= result[i].spelling() }
 
   found = @best(failure)
-
-  // This reads back the very text that will be printed. It's proved to drop nothing, unless the
-  // site holds what no disk could.
   proof best_replacements_work(@site, failure)
-  found
-    .filter(replacement => works(@site, failure.holder, replacement))
-    .sorted_by(replacement => replacement.spelling())
+  kept = keep_working(@site, failure.holder, found)
+  prove if @site.is_like_a_disk() and check.is_real(@site, failure) { have_same_items(kept, found) }
+  alphabetical(kept)
+}
+
+// This reads back the very text that will be printed. It's proved to drop nothing, unless the site
+// holds what no disk could.
+fn keep_working(site: Site, holder: Route, found: [Replacement]) -> List<Replacement> {
+  claim every kept in result { found.has(kept) and works(site, holder, kept) }
+  claim every each in found {
+    works(site, holder, each) returns _ and result.has(each) == works(site, holder, each)
+  }
+
+  found.filter(replacement => works(site, holder, replacement))
+}
+
+fn alphabetical(found: [Replacement]) -> List<Replacement> {
+  claim have_same_items(result, found)
+  claim every i in 1..result.size { result[i - 1].spelling() <= result[i].spelling() }
+
+  found.sorted_by(replacement => replacement.spelling())
 }
 
 fn Suggester.best(edit self, failure: Failure) -> List<Replacement> {
   claim have_same_items(result, best_replacements(@site, failure))
 
   match failure.link.target {
-    :url(written) => {
-      url = local_url.parse(written) else panic("a link that isn't local was called broken")
-      @destinations(failure, url).filter_map(to => url_to(failure, url, to))
-    }
+    :url(written) => @urls(failure, written)
     :undefined_label(label, _) =>
       @labels(failure.holder, label).map(text => Replacement.label(text))
   }
+}
+
+fn Suggester.urls(edit self, failure: Failure, written: Str) -> List<Replacement> {
+  claim have_same_items(result, best_urls(@site, failure, written))
+
+  url = local_url.parse(written) else panic("a link that isn't local was called broken")
+  found = @destinations(failure, url)
+  proof same_urls(failure, url, found, best_destinations(@site, failure, url))
+  found.filter_map(to => url_to(failure, url, to))
 }
 
 fn Suggester.destinations(edit self, failure: Failure, url: LocalUrl) -> List<Destination> {

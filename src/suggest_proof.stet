@@ -52,3 +52,11 @@ proof fn text_resolves(site: Site, holder: Route, url: LocalUrl) {
     site.has_fragment(url.place(holder), url.fragment)
   claim if url.text() returns text and resolves(site, holder, text) returns answer { answer }
 }
+
+proof fn same_urls(failure: Failure, url: LocalUrl, a: [Destination], b: [Destination]) {
+  require have_same_items(a, b)
+  claim have_same_items(
+    a.filter_map(to => url_to(failure, url, to)),
+    b.filter_map(to => url_to(failure, url, to)),
+  )
+}

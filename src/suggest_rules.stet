@@ -2,7 +2,12 @@
 // hold it to this.
 part of suggest
 
+pub spec fn are_the_best(listed: [Replacement], site: Site, failure: Failure) -> Bool {
+  have_same_items(listed, best_replacements(site, failure))
+}
+
 pub spec fn best_replacements(site: Site, failure: Failure) -> [Replacement] {
+  opaque
   match failure.link.target {
     :url(written) => best_urls(site, failure, written)
     :undefined_label(label, _) =>
