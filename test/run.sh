@@ -39,3 +39,9 @@ diff expected out
 
 expect_exit 2 "$PROGRAM" missing
 expect_text err 'no such file or folder'
+
+# A page behind a symbolic link that can't be followed hasn't been checked.
+ln -s loop.md docs/loop.md
+expect_exit 2 "$PROGRAM" docs
+expect_text err "can't read docs/loop.md"
+diff expected out
