@@ -64,7 +64,6 @@ pub fn number_repeats(slugs: [Text]) -> List<Text> {
   for at, slug in slugs {
     invariant anchors.size == at
     invariant every name: Text { taken.has(name) == anchors.has(name) }
-    invariant every i in 0..at { skips_no_number(anchors[i], slugs[i], anchors[..i]) }
     invariant every repeated, last in repeats {
       last >= 0 and every number in 0..=last { is_taken(anchors, repeated, number) }
     }

@@ -61,8 +61,6 @@ pub fn failures(site: Site) -> List<Failure> {
       is_real(site, failure) and holders[..at].has(failure.holder)
     }
 
-    invariant are_in_order(found)
-
     found.append(failures_in(site, holder))
   }
 

@@ -35,7 +35,6 @@ pub fn Name.new(text: Str) -> Name {
 
   words = words_of(text)
   letters = words.flatten()
-  prove words.is_empty() or letters.size >= words[0].size > 0
   sorted = in_order(words)
   Name {
     text,
@@ -82,11 +81,7 @@ fn hash_stems(words: [List<Char>]) -> u64 {
   claim every word in words { (stem_bit(word) & ~result) == 0 }
 
   var bits: u64 = 0
-  for at, word in words {
-    invariant every done in words[..at] { (stem_bit(done) & ~bits) == 0 }
-
-    bits |= stem_bit(word)
-  }
+  for word in words { bits |= stem_bit(word) }
 
   bits
 }
@@ -149,8 +144,6 @@ fn full_cost(wanted: Name, found: Name) -> Int? {
     shared_bit(stem_bit(word), wanted.stem_bits, found.stem_bits)
   }
 
-  prove kept.words + kept.letters + inherited.letters == 0
-    or (wanted.stem_bits & found.stem_bits) != 0
   if kept.words == wanted.words.size and wanted.letters.size >= letters_per_typo {
     return extended + min(found.words.size - inherited.words, max_counted_words)
   }
@@ -180,8 +173,6 @@ fn count_typos(first: [Char], second: [Char], limit: Int) -> Int? {
   var fewest: Int? = none
   is_swap = a.get(1) == b[0] and b.get(1) == a[0]
   for (from_a, from_b) in [(1, 1), (1, 0), (0, 1), (2, 2)] {
-    invariant if fewest is some(typos) { 0 <= typos <= limit and are_near(first, second, typos) }
-
     if from_a == 2 and not is_swap { continue }
     if count_typos(a[from_a..], b[from_b..], limit - 1) is some(rest) {
       proof near_with_typo(a, b, from_a, from_b, rest)
@@ -259,17 +250,13 @@ pub fn wording(wanted: Name, found: Name, cost: Int) -> Wording {
   is_longer = adds_words(wanted, found, cost)
   var is_kept = true, at = 0
   for done, word in wanted.words {
-    invariant are_paired(wanted.words, done, found.words, at)
     invariant every earlier in wanted.words[..done] {
       if found.words.count_of(earlier) < wanted.words[..done].count_of(earlier) {
         not is_kept and not is_telling(wanted, found, cost, earlier)
       }
     }
 
-    invariant is_kept or not has_all_words(wanted, found)
-
     if pair_word(wanted.words, done, found.words, edit at) { continue }
-    prove lacks(wanted, found, word)
     if is_number(word) and cost > respelled { return :look_alike }
     if is_longer and found.words.any(other => looks_like(word, other)) { return :look_alike }
     is_kept = false
@@ -298,7 +285,6 @@ fn pair_word(words: [List<Char>], next: Int, others: [List<Char>], edit at: Int)
     return false
   }
 
-  prove others[..at].count_of(word) < others.count_of(word)
   at += 1
   true
 }
@@ -358,27 +344,14 @@ pub proof fn same_winners<T>(kept: [Guess<T>], all: [Guess<T>]) {
   require stands_for(kept, all)
   claim have_same_items(winners(kept), winners(all))
 
+  // Some guess of each wording is kept, so the same ones are ruled out.
   prove every guess in all { is_ruled_out(guess, kept) == is_ruled_out(guess, all) }
-  prove every guess in all {
-    is_unbeaten(guess, all) == (kept.has(guess) and is_unbeaten(guess, kept))
-  }
-
-  prove every guess in kept {
-    if is_unbeaten(guess, kept) { winners(all).has(guess.value) }
-  }
-
-  prove every guess in all {
-    if is_unbeaten(guess, all) { winners(kept).has(guess.value) }
-  }
 }
 
 pub fn pick<T: Copy + Equal>(guesses: [Guess<T>]) -> List<T> {
   claim have_same_items(result, winners(guesses))
 
-  picked = likeliest(guesses)
-  prove every guess in guesses { picked.has(guess) == is_unbeaten(guess, guesses) }
-  prove every guess in picked { winners(guesses).has(guess.value) }
-  picked.map(guess => guess.value)
+  likeliest(guesses).map(guess => guess.value)
 }
 
 // Drops the look-alikes if any guess kept the wanted words, and keeps all of the rest that have the

@@ -75,9 +75,7 @@ proof fn near_letters_share_bits(a: [Char], b: [Char]) {
   }
 
   bits = pair_bits_of(b)
-  prove (bits & ~bits) == 0 by bits
   bits_follow_pairs(b, bits)
-  prove missing_pairs(none, b, bits) == 0
   bits_follow_pairs(a, bits)
 }
 

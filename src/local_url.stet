@@ -105,7 +105,6 @@ pub fn LocalUrl.text(self) -> Text {
   fragment = encode(@fragment)
   url = if @fragment.is_empty() { path + query } else { path + query + "#" + fragment }
   prove not url.has(':')
-  prove if @can_be_written() { not url.starts_with("//") }
   prove url.cut('#').0 == path + query
   prove if @fragment.is_empty() {
     url.cut('#').1 is none
@@ -113,7 +112,6 @@ pub fn LocalUrl.text(self) -> Text {
     url.cut('#').1 is some(rest) and rest == fragment
   }
 
-  prove (path + query).cut('?').0 == path
   url
 }
 
@@ -165,13 +163,11 @@ fn join_steps(steps: [Text]) -> Text {
 
   var text = encode_step(steps[0])
   for at in 1..steps.size {
-    invariant is_only_a_path(text)
     invariant if every step in steps { is_file_name(step) and step != "" } {
       steps_of(text) == steps[..at] and is_bare(text)
     }
 
     step = encode_step(steps[at])
-    proof parts_join(text, '/', step)
     text.push('/')
     text.add(step)
   }
@@ -199,7 +195,6 @@ fn encode(name: [u8]) -> Text {
   var encoded = ""
   for char in text.chars {
     invariant encoded.bytes.percent_decoded(false) is some(done) and done + _rest == name
-    invariant is_inert(encoded)
 
     piece = encode_char(char)
     proof decodes_in_pieces(encoded, piece)

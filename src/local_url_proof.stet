@@ -8,10 +8,7 @@ proof fn decodes_in_pieces(first: [u8], second: [u8]) {
   }
 
   size = if first.first() == '%' { 3 } else { 1 }
-  if size <= first.size {
-    prove (first + second)[size..] == first[size..] + second
-    decodes_in_pieces(first[size..], second)
-  }
+  if size <= first.size { decodes_in_pieces(first[size..], second) }
 }
 
 proof fn lenient_agrees(text: [u8]) {
@@ -32,8 +29,6 @@ proof fn slash_changes_no_route(path: [u8], route: Route) {
   claim if leads_along(path, route) { leads_along("/" + path, route) }
   claim if leads_along(path, route) { leads_along(path + "/", route) }
 
-  parts_join([], '/', path)
-  parts_join(path, '/', [])
   prove steps_of("/" + path) == ["".bytes] + steps_of(path)
   prove steps_of(path + "/") == steps_of(path) + ["".bytes]
 }

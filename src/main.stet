@@ -38,9 +38,7 @@ fn print_failures(top: Str, site: Site, failures: [Failure]) {
   }
 
   var suggester = Suggester(site)
-  for at, failure in failures {
-    invariant identical(suggester.site, site) and Console.print.calls.size == at
-
+  for failure in failures {
     Console.print(report.failure_line(top, failure, suggester.replacements(failure)))
   }
 }

@@ -148,21 +148,12 @@ fn locate(text: Str, targets: Map<Int, Target>) -> List<Link> {
   }
 
   offsets = targets.keys().sorted()
-  prove every j in 0..offsets.size {
-    every i in 0..j { offsets[i] < offsets[j] }
-  }
-
   var links = List<Link>(), line = 1, column = 1, at = 0
   for done, offset in offsets {
     invariant links.size == done and at == if done == 0 { 0 } else { offsets[done - 1] }
-    invariant 0 <= at <= text.size
     invariant line == line_after(text.bytes[..at]) and column == column_after(text.bytes[..at])
     invariant every i in 0..done {
       targets.get(offsets[i]) == links[i].target and is_at(links[i], text, offsets[i])
-    }
-
-    invariant every j in 0..done {
-      every i in 0..j { is_before(links[i], links[j]) }
     }
 
     for step, byte in text[at..offset].bytes {

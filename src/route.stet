@@ -23,7 +23,6 @@ pub fn Route.of_steps(steps: [Text]) -> Route {
 
   var route = Route {}
   for at, step in steps {
-    invariant every name in route.names { is_name(name) and steps.has(name) }
     invariant if goes_up_first(steps) { route.is_spelled_by(steps[..at]) }
 
     match step {

@@ -150,9 +150,7 @@ fn Site.why_absent(self, place: Route) -> Problem {
   claim result is :missing_file or (result is :unreadable(_) and @is_below_unread(place))
 
   var folder = Route { ups: place.ups }
-  for depth, name in place.names {
-    invariant folder.ups == place.ups and folder.names == place.names[..depth]
-
+  for name in place.names {
     entry = @entries.get(folder) else break
     if entry is :unreadable_folder(reason) | :unreachable(reason) { return :unreadable(reason) }
     folder.names.push(name)

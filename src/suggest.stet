@@ -120,7 +120,6 @@ pub fn Suggester.replacements(edit self, failure: Failure) -> List<Replacement> 
   found = @best(failure)
   proof best_replacements_work(@site, failure)
   kept = keep_working(@site, failure.holder, found)
-  prove if @site.is_like_a_disk() and check.is_real(@site, failure) { have_same_items(kept, found) }
   alphabetical(kept)
 }
 

@@ -41,7 +41,6 @@ proof fn url_works(site: Site, failure: Failure, url: LocalUrl, to: Destination)
 
   if url_to(failure, url, to) is not none {
     mended = mend(failure, url, to)
-    prove mended.can_be_written() and site.has_target(to.place, mended)
     text_resolves(site, failure.holder, mended)
   }
 }

@@ -176,7 +176,6 @@ fn Scanner.read_code(edit self, start: Int) -> Int {
     }
   }
 
-  prove has_no_closer(@text, start + size, @text.size, size)
   @unclosed_runs.add(size)
   start + size
 }

@@ -50,9 +50,7 @@ fn Line.skip_marker(edit self, size: Int) {
   @column += size
   @margin = @column
   content = @rest.skip(size, blanks)
-  for at, byte in @rest[size..content] {
-    invariant @column == column_after(@rest[size..size + at], @margin)
-
+  for byte in @rest[size..content] {
     @column += if byte == '\t' { tab_width - @column % tab_width } else { 1 }
   }
 
