@@ -5,14 +5,14 @@ import ./site { Entry, Site, is_page_name, split_name }
 
 type FileName {
   stem: Name,
-  alias: Name?,     // A README page also goes by "index".
-  extension: Text,  // It has one spelling for all pages.
+  alias: Box<Name>?,  // A README page also goes by "index". It's boxed to keep the others small.
+  extension: Text,    // It has one spelling for all pages.
 }
 
 fn FileName.new(name: Str) -> FileName {
   (stem, extension) = split_name(name)
   if not is_page_name(name) { return FileName { stem: Name(stem), alias: none, extension } }
-  alias = if stem.equals_no_case_ascii("readme") { some(Name("index")) } else { none }
+  alias = if stem.equals_no_case_ascii("readme") { some(Box.of(Name("index"))) } else { none }
   FileName { stem: Name(stem), alias, extension: "md" }
 }
 

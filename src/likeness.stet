@@ -101,7 +101,7 @@ fn bit_for(letters: [Char]) -> u64 {
 // Returns none if the two are too different for a suggestion.
 pub fn cost(wanted: Name, found: Name) -> Int? {
   // The quick test never changes the answer.
-  claim result == full_cost(wanted, found)
+  claim result == cost_given(wanted, found, typos_between(wanted.letters, found.letters))
 
   // Each broken link is compared with every file, so most have to be ruled out quickly.
   has_other_pairs = max(
@@ -110,18 +110,36 @@ pub fn cost(wanted: Name, found: Name) -> Int? {
   ) > max_typos * pairs_per_typo
   proof near_letters_share_bits(wanted.letters, found.letters)
   proof near_letters_share_bits(found.letters, wanted.letters)
-  if has_other_pairs and (wanted.stem_bits & found.stem_bits) == 0 { return none }
-  full_cost(wanted, found)
+  if not has_other_pairs {
+    return cost_given(wanted, found, typos_between(wanted.letters, found.letters))
+  }
+
+  // Three typos can't change that many pairs, so only their words can make the two alike.
+  prove typos_between(wanted.letters, found.letters) is none
+  if (wanted.stem_bits & found.stem_bits) == 0 {
+    none
+  } else {
+    cost_given(wanted, found, typos: none)
+  }
 }
 
-fn full_cost(wanted: Name, found: Name) -> Int? {
+fn typos_between(a: [Char], b: [Char]) -> Int? {
+  claim result is none or are_near(a, b, max_typos)
+
+  count_typos(a, b, limit: min(max_typos, max(a.size, b.size) / letters_per_typo))
+}
+
+// `typos` is none if there are too many.
+fn cost_given(wanted: Name, found: Name, typos: Int?) -> Int? {
   // A name with all of the wanted words is alike however many it adds, unless they're very short.
   claim if wanted.letters.size > 2 and every word in wanted.words { found.words.has(word) } {
     result is not none
   }
 
   claim if result is not none {
-    are_near(wanted.letters, found.letters, max_typos) or (wanted.stem_bits & found.stem_bits) != 0
+    typos is not none
+      or wanted.letters == found.letters
+      or (wanted.stem_bits & found.stem_bits) != 0
   }
 
   has_same_letters = wanted.letters == found.letters
@@ -129,8 +147,6 @@ fn full_cost(wanted: Name, found: Name) -> Int? {
   if wanted.letters.is_empty() or found.letters.is_empty() { return none }
   if has_same_letters { return respelled }
 
-  limit = min(max_typos, max(wanted.letters.size, found.letters.size) / letters_per_typo)
-  typos = count_typos(wanted.letters, found.letters, limit)
   if typos == 1 { return one_typo }
 
   // "Install" has more likely become "Install the tools" than "Uninstall".

@@ -102,5 +102,6 @@ test "the quick test rules out nothing that's alike" (typos: List<(u8, u8, Bool)
   }
 
   (wanted, found) = (Name(original), Name(changed.utf8_lossy()))
-  expect cost(wanted, found) == full_cost(wanted, found)
+  expect cost(wanted, found)
+    == cost_given(wanted, found, typos_between(wanted.letters, found.letters))
 }
