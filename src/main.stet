@@ -48,8 +48,8 @@ fn main() -> u8 {
   claim never uses Console except [print_failures, cli.read, cli.report]
   claim print_failures.calls.size <= 1
 
-  // What's printed and the exit code both come from all of the failures of the site that was
-  // loaded.
+  // Any valid command line loads a site, and the report and the exit code come from its failures.
+  claim load.load called or cli.read failed _
   claim after load.load(_) returned site {
     any print_failures(_, shown, listed) returned _ {
       identical(shown, site) and listed == check.failures(site)
