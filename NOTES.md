@@ -5,6 +5,9 @@
   `2026-03-09.md`, and is listed beside `2026-03-09-retro.md`. A plain `2026-09-03.md` beats both.
 - **Does a heading count as a page's name in rule 8?** It doesn't, so a link to `tier-2.md` is sent to
   `tier-1.md` even if `support.md` has the heading "Tier 2".
+- **Should a label with backticks be suggested?** It is, since labels such as ``[`read()`]`` are common.
+  But if the link's paragraph has a stray backtick before it, pasting one closes a code span, and the
+  link is gone. That's an exception to rule 5.
 
 ## Rules that must always hold
 1. Every broken link is reported, at its file, line and column, and a link that works never is.

@@ -30,28 +30,49 @@ mind before you show a report to the author of a page that you don't trust.
 
 ## How far to trust it
 
-Proved:
-- Of the links that were found, none is passed unless something was found where it leads, and a link
-  to a page with a fragment isn't passed unless the page has that anchor (or it's `#top`).
-- Each of those links that's judged to be broken is among the failures, and no other is. The exit code
-  that's chosen is 0 exactly when there are no failures and no page or folder was recorded as unreadable.
-- Numbering gives each of a page's headings a different anchor, and numbers one only if an earlier
-  heading has taken its plain anchor.
-- The step that picks suggestions never picks a name that was marked as a look-alike if it was given one
-  that was marked as keeping your words. Of the rest, it keeps all with the best score, so it never
-  breaks a tie.
-- The route that's worked out from a page's folder to a file leads to that file.
-- The program only reads files. Its limits in package.stet enforce that too.
+The proofs are about runs that finish. They start from the pages and files that were loaded.
 
-Checked on every run: each suggestion's text is read back and resolved from the page that holds the
-link, before it's printed. If one didn't resolve, the program would stop with an error.
+**Which links are reported**
+- Proved: a link that was found is passed exactly when its target and its anchor are there. A folder's
+  anchors are those of its index page. Each broken link gets one line of output, and nothing else does.
+  The line and the column are those of the offset at which the link was found.
+- Proved: once a folder is checked, the exit code is 0 exactly when no link failed and no page or folder
+  was recorded as unreadable.
+- Proved: numbering gives each of a page's headings a different anchor. A heading is numbered only if an
+  earlier one has taken its plain anchor, and then it gets the lowest free number from 1.
+- Only tested: reading the folder, finding the links, working out which place a URL names, and turning
+  a heading's words into an anchor. Drawn disks are checked against a plain model.
 
-Only tested:
-- Finding the links and their positions, and ignoring code blocks and code spans. Generated pages mix
-  links with code inside nested lists, quotes and footnotes.
-- Turning a heading into its anchor, decoding URLs, reading the folder, and printing.
-- That a link that works isn't judged to be broken, and the anchors of a link to a folder.
-- The scores that say which target is likelier, marking names as look-alikes or as keeping your words,
-  and handing the picking step every name that matters. Generated renamings compete as anchors, labels,
-  files, folders and moved sections.
-- Speed, on 5,000 pages and on pages that are built to be slow to parse.
+**Code is ignored**
+- Proved: no text or definition is taken from a line that's recognized as code. Those are an opening
+  fence, each line from there to the closing one, and an indented line that continues no paragraph.
+- Proved: within a block, each code span is found, nothing else is taken for one, and no link or HTML tag
+  starts inside one. Backticks in a tag, an autolink, an image or a link's destination don't count.
+- Only tested: where lists, quotes, footnotes, paragraphs, table cells and HTML begin and end, which
+  decides what's indented and can end a fence. So are finding a code span that directly follows a
+  backslash or an escaped backtick, and the steps that join blocks and spans into a page's links.
+  Generated pages mix links with code inside nested lists, quotes and footnotes.
+
+**A suggestion resolves**
+- Proved: each suggested URL, read back from its text, resolves from the page that holds the link. A
+  suggested label is defined in that page, and not by a broken local link. This supposes that what was
+  loaded is like a disk: its names are ones that files can have, and only folders hold things.
+- Checked on every run as well: a suggestion that didn't resolve would be left out, and the report would
+  go on.
+- Only tested: that a suggestion is printed unchanged, and is the same link once it's pasted into
+  Markdown or HTML. NOTES.md has one known exception, for a label with backticks.
+
+**Ties, and names that kept your words**
+- Proved, on the same supposition: the line that's printed has all of the best targets and no others.
+  They're the winners among all of the names, as src/suggest_rules.stet defines them, so no shortcut,
+  index or cache drops one, and no tie is broken. "Likely" is said only of a lone suggestion.
+- Proved: a name is marked as keeping your words exactly when it has each as often as you wrote it, and as
+  a look-alike exactly when it's one of the two kinds in NOTES.md. A look-alike never wins or ties in a
+  round that has a name that kept your words.
+- Only tested: splitting a name into words, which words look alike, when a name counts as adding words,
+  the scores, which files are in reach, and how a file's folders are judged. Generated renamings compete
+  as anchors, labels, files, folders and moved sections.
+
+**Files and speed**
+- Proved: the program only reads files. Its limits in package.stet enforce that too.
+- Only tested: speed, on 5,000 pages and on pages that are built to be slow to parse.
