@@ -33,9 +33,9 @@ mind before you show a report to the author of a page that you don't trust.
 The proofs are about runs that finish. They start from the pages and files that were loaded.
 
 **Which links are reported**
-- Proved: a link that was found is passed exactly when its target and its anchor are there. A folder's
-  anchors are those of its index page. Each broken link gets one line of output, and nothing else does.
-  The line and the column are those of the offset at which the link was found.
+- Proved: a local link that was found is passed exactly when its target and its anchor are there. A
+  folder's anchors are those of its index page. Each link that isn't passed gets one line on standard
+  output, and nothing else does. Turning a link's offset into a line and a column is proved too.
 - Proved: once a folder is checked, the exit code is 0 exactly when no link failed and no page or folder
   was recorded as unreadable.
 - Proved: numbering gives each of a page's headings a different anchor. A heading is numbered only if an
