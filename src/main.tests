@@ -258,6 +258,14 @@ test "in a table, a label's pipe is escaped, and then it works" with scenarios {
   )
 }
 
+test "a badge that has lost its definition is reported, though it touches the one before"
+    with scenarios {
+  expect_report(
+    [("docs/a.md", "[![a](a.md)][build][![b](a.md)][licence]\n\n[build]: a.md")],
+    ["docs/a.md:1:20: undefined reference: [licence]"],
+  )
+}
+
 // The proofs start from the site that was loaded, so the test below holds the report against the
 // disk. Each spot has a page on the disk, and a URL for it or its folder from docs/a/links.md.
 table Spot       | page: Str                       | url: Str                    | is_folder: Bool {
