@@ -65,3 +65,31 @@ test "angle brackets that are neither a tag nor an address don't stop a code spa
 test "nothing in a comment or a tag is a Markdown link" {
   expect links("<!-- [a](1) --> <b title='[c](2)'> <!--> [d](3) <!-- [e](4)") == "3 4"
 }
+
+// Each way of writing a link that has a clear end, and what `links` says of it.
+table Form        | text: Str            | found: Str {
+  inline          | "[a](1)"             | "1"
+  image           | "![a](1)"            | "1"
+  reference       | "[a][ref]"           | "R"
+  badge           | "[![a](1)][ref]"     | "R 1"
+  undefined       | "[a][gone]"          | "?gone"
+  collapsed       | "[gone][]"           | "?gone"
+  undefined_image | "![a][gone]"         | "?gone"
+  undefined_badge | "[![a](1)][gone]"    | "?gone 1"
+  nested          | "[![a][lost]][gone]" | "?gone ?lost"
+}
+
+table Gap | text: Str {
+  nothing | ""
+  space   | " "
+  newline | "\n"
+  star    | "*"
+  tag     | "<br>"
+  code    | "`[c][d]`"
+  matrix  | " m[i][j][k] "
+}
+
+test "a link is found whatever links stand beside it" (row: List<(Form, Gap)>) {
+  expect links(row.map(((form, gap)) => "{form.text}{gap.text}").join(""))
+    == row.map(((form, _)) => "{form.found}").join(" ")
+}
