@@ -37,7 +37,7 @@ Links
 - A reference link with a broken URL is reported once, at its definition, since that's the line to
   mend. A definition that nothing uses isn't checked.
 - `[text][label]` and `[label][]` are broken if the label isn't defined. A lone `[label]` is prose, and
-  so is `matrix[i][j]`.
+  so is `matrix[i][j]`: brackets that follow an ASCII letter, a digit, or a `)` or `]` that ends no link.
 - Names and anchors have to match in case, on any disk. `setup` doesn't lead to `setup.md`.
 - A link to a folder works if the folder exists. Its anchors are those of its README.md or index.md.
 - An HTML heading has an anchor too, and so does any `id`, or the `name` of an `<a>`.

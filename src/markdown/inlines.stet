@@ -21,7 +21,7 @@ pub type Kind =
 pub type Target = url(Text) | defined(Definition)
 
 // A `[` or a `![`.
-type Opener { bracket: Int, is_image: Bool }
+type Opener { bracket: Int, is_image: Bool, is_subscript: Bool }
 
 fn Opener.start(self) -> Int {
   if @is_image { @bracket - 1 } else { @bracket }
@@ -231,7 +231,7 @@ fn Scanner.open(edit self, bracket: Int, is_image: Bool) -> Int {
 
   claim @is_sound(result)
 
-  @openers.push(Opener { bracket, is_image })
+  @openers.push(Opener { bracket, is_image, is_subscript: @is_subscript(bracket) })
   bracket + 1
 }
 
@@ -294,15 +294,17 @@ fn Scanner.close_plain_pair(edit self, opener: Opener, at: Int) -> Int {
     }
 
     if label is some(text) { return @add(first.start(), end, :undefined_reference(text)) }
-  } else if not @is_subscript(opener) {
+  } else if not opener.is_subscript {
     @plain_pair = (opener, end)
   }
 
   end
 }
 
-// Whether the bracket is attached to what's before it, as both are in `matrix[i][j]`.
-fn Scanner.is_subscript(self, opener: Opener) -> Bool {
-  before = @text.get(opener.bracket - 1) else return false
+// Whether the bracket is attached to what's before it, as both are in `matrix[i][j]`. A link has
+// no subscript, so a bracket that directly follows one may open another.
+fn Scanner.is_subscript(self, bracket: Int) -> Bool {
+  if @spans.last()?.end == bracket { return false }
+  before = @text.get(bracket - 1) else return false
   before.is_letter() or before.is_digit() or before is ']' | ')'
 }
