@@ -266,6 +266,26 @@ test "a badge that has lost its definition is reported, though it touches the on
   )
 }
 
+test "a label isn't suggested where pasting it would make no link" with scenarios {
+  (line, label, column) = each(
+    ("` [a][read]", "`read`", 3),
+    ("[read][] `a`", "read`", 1),
+    ("a <!-- [a][read]", "read -->", 8),
+    ("[a][read]", "read\\ ", 1),
+  )
+  expect_report(
+    [("docs/a.md", "{line}\n\n[{label}]: a.md")],
+    ["docs/a.md:1:{column}: undefined reference: [read]"],
+  )
+}
+
+test "a suggested anchor can't join a query's & to make a character reference" with scenarios {
+  expect_report(
+    [("docs/a.md", "<a href=\"?raw&#intro\">\n\n# 1 Intro")],
+    ["docs/a.md:1:1: no such anchor: ?raw&#intro (likely: ?raw#1-intro)"],
+  )
+}
+
 // The proofs start from the site that was loaded, so the test below holds the report against the
 // disk. Each spot has a page on the disk, and a URL for it or its folder from docs/a/links.md.
 table Spot       | page: Str                       | url: Str                    | is_folder: Bool {
