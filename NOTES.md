@@ -5,9 +5,6 @@
   `2026-03-09.md`, and is listed beside `2026-03-09-retro.md`. A plain `2026-09-03.md` beats both.
 - **Does a heading count as a page's name in rule 8?** It doesn't, so a link to `tier-2.md` is sent to
   `tier-1.md` even if `support.md` has the heading "Tier 2".
-- **Should a label with backticks be suggested?** It is, since labels such as ``[`read()`]`` are common.
-  But if the link's paragraph has a stray backtick before it, pasting one closes a code span, and the
-  link is gone. That's an exception to rule 5.
 
 ## Rules that must always hold
 1. Every broken link is reported, at its file, line and column, and a link that works never is.
@@ -66,3 +63,7 @@ Suggestions
 - Outside the checked folder, only files beside the missing one are suggested.
 - A label is suggested only if its definition isn't a broken local link, and it has no control character
   or direction mark. For a link in a table, a `|` in the label is written `\|`.
+- Nor is a label suggested where pasting it would make no link: if it ends in a backslash, has a backtick
+  that could close a stray one before it, or would leave a backtick or a `<` open in `[label][]`.
+- After an unfinished tag or link in the same paragraph, such as `<b c="` or `[a](b c)`, an edit could
+  finish it. So there, only a URL of letters, digits and `-._~/#%` gets a suggestion.

@@ -60,7 +60,7 @@ The proofs are about runs that finish. They start from the pages and files that 
 - Checked on every run as well: a suggestion that didn't resolve would be left out, and the report would
   go on.
 - Only tested: that a suggestion is printed unchanged, and is the same link once it's pasted into
-  Markdown or HTML. NOTES.md has one known exception, for a label with backticks.
+  Markdown or HTML. Suggestions are pasted over their links among drawn backticks, tags and titles.
 
 **Ties, and names that kept your words**
 - Proved, on the same supposition: the line that's printed has all of the best targets and no others.

@@ -119,7 +119,9 @@ fn query_text(query: Str) -> Text {
   claim result.is_empty() or result[0] == '?'
   claim not result.has(':') and not result.has('#')
 
-  if query.is_empty() { "" } else { "?{query.percent_encode(keep: safe_in_query)}" }
+  // In HTML, a last `&` could join the anchor to make a character reference such as `&#1`.
+  trimmed = query.trim_end_chars("&")
+  if trimmed.is_empty() { "" } else { "?{trimmed.percent_encode(keep: safe_in_query)}" }
 }
 
 fn UrlPath.text(self) -> Text {

@@ -286,6 +286,23 @@ test "a suggested anchor can't join a query's & to make a character reference" w
   )
 }
 
+test "a label with backticks is still suggested wherever it can be pasted" with scenarios {
+  line = each("[a][read] `", "[a][`read]", "[read][] `a`", "[a][read] <b")
+  with_files([("a.md", "`a` < [b](a.md) {line}\n\n[`read`]: a.md")], () => {
+    expect run_command(".").stdout.ends_with(" (likely: [`read`])\n")
+  })
+}
+
+test "after an unfinished tag or link, only a plain URL gets a suggestion" with scenarios {
+  expect_report(
+    [("docs/a.md", "<ab:[a](?<#intro)>\n\n[b](my file.md) a<b [c](#intro)\n# 1 Intro")],
+    [
+      "docs/a.md:1:5: no such anchor: ?<#intro",
+      "docs/a.md:3:21: no such anchor: #intro (likely: #1-intro)",
+    ],
+  )
+}
+
 // The proofs start from the site that was loaded, so the test below holds the report against the
 // disk. Each spot has a page on the disk, and a URL for it or its folder from docs/a/links.md.
 table Spot       | page: Str                       | url: Str                    | is_folder: Bool {

@@ -2,7 +2,7 @@
 import html
 import ./anchors
 import ./markdown/blocks { Block, Document }
-import ./markdown/inlines { Span }
+import ./markdown/inlines { Span, Spot }
 import ./markdown/plain_text
 import ./markdown/syntax { as_text }
 
@@ -18,15 +18,22 @@ pub type Page {
 
 // Lines and columns start at 1, and a column is one character. The URL of a reference link is in
 // its definition, so that's where the link is placed, once however often it's used.
-pub data Link { line: Int, column: Int, target: Target }
-pub type Target = url(Text) | undefined_label(Text, in_table: Bool)
+pub data Link {
+  line: Int,
+  column: Int,
+  target: Target,
+  is_fragile: Bool,  // whether replacing the target could make it part of what comes before it
+}
+
+pub type Target = url(Text) | undefined_label(Text, Spot)
 
 pub spec fn is_before(a: Link, b: Link) -> Bool {
   a.line < b.line or (a.line == b.line and a.column < b.column)
 }
 
 type Findings {
-  targets: Map<Int, Target> = Map(),  // by their offsets
+  targets: Map<Int, Target> = Map(),    // by their offsets
+  unfinished_before: Set<Int> = Set(),  // those of the offsets that follow unfinished syntax
   slugs: List<Text> = [],
   explicit_ids: List<Text> = [],
 }
@@ -38,7 +45,7 @@ pub fn parse(source: Str) -> Page {
   for block in document.blocks { findings.read_block(document, block) }
 
   Page {
-    links: locate(text, findings.targets),
+    links: locate(text, findings.targets, findings.unfinished_before),
     anchors: Set.of(anchors.number_repeats(findings.slugs) + findings.explicit_ids),
     definitions: Map.of(document.definitions.values(), defined => (defined.label, defined.url)),
   }
@@ -49,7 +56,7 @@ fn Findings.read_block(edit self, document: Document, block: Block) {
   if block.kind == :html { return @read_html(text, block.start) }
 
   spans = inlines.scan(text, block.start, document.definitions, block.is_cell)
-  for span in spans { @read_span(text, span, block.is_cell) }
+  for span in spans { @read_span(text, span) }
   if block.kind == :heading {
     @slugs.push(anchors.slug(plain_text.of_block(text, block.start, spans)))
     if anchors.explicit_id(as_text(text[block.start..])) is some(id) { @explicit_ids.push(id) }
@@ -60,22 +67,23 @@ fn Findings.read_block(edit self, document: Document, block: Block) {
 spec fn may_place_link(span: Span, offset: Int) -> Bool {
   match span.kind {
     :link(:defined(definition), _) | :image(:defined(definition)) => offset == definition.start
-    :link(:url(_), _) | :image(:url(_)) | :undefined_reference(_) => offset == span.start
+    :link(:url(_), _) | :image(:url(_)) | :undefined_reference(_, _) => offset == span.start
     :html => true
     :code | :autolink => false
   }
 }
 
-fn Findings.read_span(edit self, text: [u8], span: Span, in_table: Bool) {
+fn Findings.read_span(edit self, text: [u8], span: Span) {
   // A code span adds no link, and other spans add theirs where `scan` has ruled out code.
   claim every offset, _ in @targets { (old @targets).has(offset) or may_place_link(span, offset) }
 
+  if span.follows_unfinished { @unfinished_before.add(span.start) }
   match span.kind {
     :link(target, _) | :image(target) => match target {
       :url(url) => @targets[span.start] = :url(url)
       :defined(definition) => @targets[definition.start] = :url(definition.url)
     }
-    :undefined_reference(label) => @targets[span.start] = :undefined_label(label, in_table)
+    :undefined_reference(label, spot) => @targets[span.start] = :undefined_label(label, spot)
     :html => @read_html(text[..span.end], span.start)
     :code | :autolink => {}
   }
@@ -110,6 +118,13 @@ fn Findings.read_tag(edit self, tag: html.Tag, at: Int) {
   if is_link and tag.get("name") is some(name) { @explicit_ids.push(name) }
 }
 
+const plain_bytes = ascii_set_where(c => c.is_letter() or c.is_digit() or "-._~/#%".has(c))
+
+// One such URL can stand in for another without changing how anything around it is read.
+fn is_plain_url(target: Target) -> Bool {
+  target is :url(url) and url.bytes.all(byte => byte >= 0x80 or plain_bytes.has(byte))
+}
+
 // The line and the column that follow some text. The later bytes of a character take no column.
 spec fn line_after(text: [u8]) -> Int { 1 + text.count(byte => byte == '\n') }
 
@@ -136,7 +151,7 @@ proof fn positions_rise(text: [u8], from: Int, to: Int) {
 }
 
 // Turns offsets into lines and columns, in one pass over the page.
-fn locate(text: Str, targets: Map<Int, Target>) -> List<Link> {
+fn locate(text: Str, targets: Map<Int, Target>, unfinished_before: Set<Int>) -> List<Link> {
   // Each target becomes one link, at the line and the column of its offset.
   claim result.size == targets.size
   claim every offset, target in targets {
@@ -173,7 +188,9 @@ fn locate(text: Str, targets: Map<Int, Target>) -> List<Link> {
     }
 
     at = offset
-    links.push(Link { line, column, target: targets[offset] })
+    target = targets[offset]
+    is_fragile = unfinished_before.has(offset) and not is_plain_url(target)
+    links.push(Link { line, column, target, is_fragile })
   }
 
   links

@@ -29,7 +29,8 @@ fn choice_text(target: Target, replacement: Replacement) -> Text {
 
   printf.replace_control_chars(match replacement {
     :url(url) => url
-    :label(label) if target is :undefined_label(_, true) => "[{tables.escape(label)}]"
+    :label(label) if target is :undefined_label(_, spot) and spot.in_table =>
+      "[{tables.escape(label)}]"
     :label(label) => "[{label}]"
   })
 }

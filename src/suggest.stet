@@ -6,6 +6,7 @@ import ./check { Failure }
 import ./file_search { FileSearch }
 import ./likeness { Guess, have_same_items, pick, same_winners, stands_for, winners }
 import ./local_url { LocalUrl, UrlPath }
+import ./markdown/inlines { Spot }
 import ./name_search { NameSearch, all_alike }
 import ./route { Route }
 import ./site { Site, is_page_name, is_top_of_page, split_name }
@@ -30,8 +31,8 @@ pub type Suggester {
   pub readonly site: read Site,
   files: FileSearch,
   pages_by_anchor: Map<Text, List<Route>>,
-  anchors_by_page: Map<Route, NameSearch> = Map(),  // filled as they're needed
-  labels_by_page: Map<Route, NameSearch> = Map(),   // the same
+  anchors_by_page: Map<Route, NameSearch> = Map(),         // filled as they're needed
+  labels_by_spot: Map<(Route, Spot), NameSearch> = Map(),  // the same
 }
   // Each of these has just what the site does.
   claim @files.is_for(@site)
@@ -39,7 +40,9 @@ pub type Suggester {
   claim every place, search in @anchors_by_page {
     @site.page_for(place) is some(:page(page)) and search.texts() == page.anchors.keys()
   }
-  claim every holder, search in @labels_by_page { search.texts() == usable_labels(@site, holder) }
+  claim every key, search in @labels_by_spot {
+    search.texts() == usable_labels(@site, key.0, key.1)
+  }
 
 pub fn Suggester.new(site: Site) -> Suggester {
   claim identical(result.site, site)
@@ -144,10 +147,11 @@ fn alphabetical(found: [Replacement]) -> List<Replacement> {
 fn Suggester.best(edit self, failure: Failure) -> List<Replacement> {
   claim have_same_items(result, best_replacements(@site, failure))
 
+  if failure.link.is_fragile { return [] }
   match failure.link.target {
     :url(written) => @urls(failure, written)
-    :undefined_label(label, _) =>
-      @labels(failure.holder, label).map(text => Replacement.label(text))
+    :undefined_label(label, spot) =>
+      @labels(failure.holder, label, spot).map(text => Replacement.label(text))
   }
 }
 
@@ -259,17 +263,18 @@ fn Suggester.pages_with(self, anchor: Str) -> [Route] {
   if pages.size <= max_pages_for_a_clue { pages } else { [] }
 }
 
-fn Suggester.labels(edit self, holder: Route, label: Str) -> List<Text> {
-  claim have_same_items(result, best_labels(@site, holder, label))
+fn Suggester.labels(edit self, holder: Route, label: Str, spot: Spot) -> List<Text> {
+  claim have_same_items(result, best_labels(@site, holder, label, spot))
 
   :page(page) = @site.entries[holder] else panic("a link isn't in a page")
-  if not @labels_by_page.has(holder) {
-    usable = page.definitions.keys().filter(defined => is_usable_label(@site, holder, defined))
-    @labels_by_page[holder] = NameSearch(usable)
+  if not @labels_by_spot.has((holder, spot)) {
+    usable = page.definitions.keys()
+      .filter(defined => is_usable_label(@site, holder, defined) and spot.fits(defined))
+    @labels_by_spot[(holder, spot)] = NameSearch(usable)
   }
 
-  guesses = @labels_by_page[holder].alike(label)
-  proof same_winners(guesses, all_alike(label, usable_labels(@site, holder)))
+  guesses = @labels_by_spot[(holder, spot)].alike(label)
+  proof same_winners(guesses, all_alike(label, usable_labels(@site, holder, spot)))
   pick(guesses)
 }
 

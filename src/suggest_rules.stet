@@ -8,10 +8,11 @@ pub spec fn are_the_best(listed: [Replacement], site: Site, failure: Failure) ->
 
 pub spec fn best_replacements(site: Site, failure: Failure) -> [Replacement] {
   opaque
+  if failure.link.is_fragile { return [] }
   match failure.link.target {
     :url(written) => best_urls(site, failure, written)
-    :undefined_label(label, _) =>
-      best_labels(site, failure.holder, label).map(text => Replacement.label(text))
+    :undefined_label(label, spot) =>
+      best_labels(site, failure.holder, label, spot).map(text => Replacement.label(text))
   }
 }
 
@@ -36,15 +37,15 @@ spec fn exists_in(site: Site, destination: Destination) -> Bool {
   site.can_reach(destination.place) and site.has_fragment(destination.place, destination.fragment)
 }
 
-spec fn best_labels(site: Site, holder: Route, label: Str) -> [Text] {
-  claim every found in result { usable_labels(site, holder).has(found) }
+spec fn best_labels(site: Site, holder: Route, label: Str, spot: Spot) -> [Text] {
+  claim every found in result { usable_labels(site, holder, spot).has(found) }
 
-  winners(all_alike(label, usable_labels(site, holder)))
+  winners(all_alike(label, usable_labels(site, holder, spot)))
 }
 
-spec fn usable_labels(site: Site, holder: Route) -> [Text] {
+spec fn usable_labels(site: Site, holder: Route, spot: Spot) -> [Text] {
   some(:page(page)) = site.entries.get(holder) else return []
-  page.definitions.keys().filter(label => is_usable_label(site, holder, label))
+  page.definitions.keys().filter(label => is_usable_label(site, holder, label) and spot.fits(label))
 }
 
 // For a missing anchor, the page's own anchors compete with the same anchor in other pages.

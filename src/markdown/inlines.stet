@@ -8,7 +8,12 @@ import ./syntax { Definition }
 import ./tables
 
 // The bytes from `start` to `end` of the page.
-pub data Span { start: Int, end: Int, kind: Kind }
+pub data Span {
+  start: Int,
+  end: Int,
+  kind: Kind,
+  follows_unfinished: Bool,  // a tag, an autolink or a destination, which an edit could finish
+}
 
 pub type Kind =
   | code
@@ -16,9 +21,33 @@ pub type Kind =
   | html
   | link(Target, text_end: Int)
   | image(Target)
-  | undefined_reference(label: Text)  // `[text][label]` or `[label][]`, with no definition
+  // `[text][label]` or `[label][]`, with no definition
+  | undefined_reference(label: Text, spot: Spot)
 
 pub type Target = url(Text) | defined(Definition)
+
+// What surrounds a reference's label, which decides what can be written in its place.
+pub data Spot {
+  in_table: Bool,
+  is_collapsed: Bool,      // as in `[label][]`, where the label is the link's text too
+  follows_backtick: Bool,  // one that opened no code span, and that a label could close
+}
+
+// Whether a reference is still a link once this label is written in it.
+pub fn Spot.fits(self, label: Str) -> Bool {
+  if syntax.read_label("[{label}]", 0) is none { return false }  // It ends in a backslash.
+  if @follows_backtick and label.has('`') { return false }
+  not @is_collapsed or closes_all_it_opens(label)
+}
+
+fn closes_all_it_opens(text: [u8]) -> Bool {
+  spans = scan(text, 0, Map())
+  for at, byte in text {
+    if byte is '`' | '<' and not spans.any(span => span.start <= at < span.end) { return false }
+  }
+
+  true
+}
 
 // A `[` or a `![`.
 type Opener { bracket: Int, is_image: Bool, is_subscript: Bool }
@@ -36,6 +65,8 @@ type Scanner {
   openers: List<Opener> = [],         // those that haven't been closed yet
   last_link: Int = 0,                 // Links can't nest, so a `[` before this offset opens none.
   plain_pair: (Opener, Int)? = none,  // the latest pair that made no link, and where it ended
+  first_backtick: Int? = none,        // the first that opened no code span
+  has_unfinished: Bool = false,       // whether a tag, an autolink or a destination came to nothing
 
   // What's known to have no closer in the rest of the block. Without these, a block full of such
   // openers would be searched to its end for each one.
@@ -95,7 +126,7 @@ spec fn swallows(span: Span, at: Int) -> Bool {
   span.start < at < span.end and match span.kind {
     :code | :autolink | :html | :image(_) => true
     :link(_, text_end) => text_end < at
-    :undefined_reference(_) => false
+    :undefined_reference(_, _) => false
   }
 }
 
@@ -150,7 +181,7 @@ pub fn scan(
 
 // Records a span, and returns its end.
 fn Scanner.add(edit self, start: Int, end: Int, take kind: Kind) -> Int {
-  @spans.push(Span { start, end, kind })
+  @spans.push(Span { start, end, kind, follows_unfinished: @has_unfinished })
   end
 }
 
@@ -177,6 +208,7 @@ fn Scanner.read_code(edit self, start: Int) -> Int {
   }
 
   @unclosed_runs.add(size)
+  @first_backtick = @first_backtick else start
   start + size
 }
 
@@ -186,8 +218,13 @@ fn Scanner.read_angle_brackets(edit self, start: Int) -> Int? {
 
   rest = @text[start..]
   if autolink_size(rest) is some(size) { return @add(start, start + size, :autolink) }
-  size = try (raw_html.tag_size(rest) else @aside_size(rest))
-  @add(start, start + size, :html)
+  size = raw_html.tag_size(rest) else @aside_size(rest)
+  if size is some(found) { return @add(start, start + found, :html) }
+  if rest.get(1) is some(next) and (next.is_letter() or next is '!' | '?') {
+    @has_unfinished = true
+  }
+
+  none
 }
 
 const after_address = ascii_set_where(c => c <= ' ' or c is '<' | '>')
@@ -241,7 +278,9 @@ fn Scanner.close(edit self, at: Int) -> Int {
 
   opener = @openers.pop() else return at + 1
   if not opener.is_image and opener.bracket < @last_link { return at + 1 }
-  (target, end) = @read_target(opener, at) else return @close_plain_pair(opener, at)
+  found = @read_target(opener, at)
+  if @text.get(at + 1) == '(' and found is not some((:url(_), _)) { @has_unfinished = true }
+  (target, end) = found else return @close_plain_pair(opener, at)
 
   if not opener.is_image {
     @last_link = opener.bracket
@@ -287,13 +326,11 @@ fn Scanner.close_plain_pair(edit self, opener: Opener, at: Int) -> Int {
 
   if @plain_pair is some((first, first_end)) and first_end == opener.bracket {
     is_collapsed = at == opener.bracket + 1
-    label = if is_collapsed {
-      @label_between(first.bracket, opener.bracket)
-    } else {
-      @label_between(opener.bracket, end)
-    }
-
-    if label is some(text) { return @add(first.start(), end, :undefined_reference(text)) }
+    (from, to) = if is_collapsed { (first.bracket, opener.bracket) } else { (opener.bracket, end) }
+    label = @label_between(from, to) else return end
+    follows_backtick = @first_backtick is some(backtick) and backtick < from
+    spot = Spot { in_table: @is_cell, is_collapsed, follows_backtick }
+    return @add(first.start(), end, :undefined_reference(label, spot))
   } else if not opener.is_subscript {
     @plain_pair = (opener, end)
   }

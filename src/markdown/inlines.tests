@@ -7,7 +7,7 @@ fn links(block: Str) -> Text {
     .filter_map(span => match span.kind {
       :link(:url(url), _) | :image(:url(url)) => some(url)
       :link(:defined(definition), _) | :image(:defined(definition)) => some(definition.url)
-      :undefined_reference(label) => some("?{label}")
+      :undefined_reference(label, _) => some("?{label}")
       :code | :autolink | :html => none
     })
     .join(" ")
