@@ -303,6 +303,24 @@ test "after an unfinished tag or link, only a plain URL gets a suggestion" with 
   )
 }
 
+test "a dot in a name doesn't hide the page or the folder that I meant" with scenarios {
+  expect_report(
+    [
+      ("docs/a.md", "[a](release-3.4)\n[b](v1.2/)\n[c](node.js)"),
+      ("docs/release-3.md", ""),
+      ("docs/release-3.4.md", ""),
+      ("docs/v1.2-old/notes.txt", ""),
+      ("docs/v1.3/notes.txt", ""),
+      ("docs/node.js.md", ""),
+    ],
+    [
+      "docs/a.md:1:1: no such file: release-3.4 (likely: release-3.4.md)",
+      "docs/a.md:2:1: no such file: v1.2/ (likely: v1.2-old)",
+      "docs/a.md:3:1: no such file: node.js (likely: node.js.md)",
+    ],
+  )
+}
+
 // The proofs start from the site that was loaded, so the test below holds the report against the
 // disk. Each spot has a page on the disk, and a URL for it or its folder from docs/a/links.md.
 table Spot       | page: Str                       | url: Str                    | is_folder: Bool {
