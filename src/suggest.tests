@@ -390,3 +390,45 @@ test "wherever names compete, no look-alike is listed if one that kept my words 
   winners = arena.winners(broken, rivals.map(rival => rival.name))
   expect not (is_kept and rivals.any(rival => rival.must_yield and winners.has(rival.name)))
 }
+
+table Piece | text: Str | is_number: Bool {
+  one       | "1"       | true
+  two       | "2"       | true
+  ten       | "10"      | true
+  candidate | "2rc1"    | true
+  script    | "js"      | false
+  picture   | "png"     | false
+  old       | "old"     | false
+}
+
+type Version { pieces: List<Piece>, is_page: Bool }
+
+// Numbers are joined by `sign`, and other words by hyphens.
+fn Version.name(self, sign: Str) -> Text {
+  var name = "v1"
+  for piece in @pieces.first_items(3) {
+    name.add("{if piece.is_number { sign } else { "-" }}{piece.text}")
+  }
+
+  if @is_page { "{name}.md" } else { name }
+}
+
+fn versions_for(wanted: Version, others: [Version], sign: Str) -> Set<Text> {
+  names = others.map(other => other.name(sign)).filter(name => name != wanted.name(sign))
+  advice = suggested_file("/{wanted.name(sign)}", names.map(name => name[..]))
+  Set.of(advice.replace(".", "-").split(' ').map(url => "{url}"))
+}
+
+test "a dot before a number counts as a hyphen would" (wanted: Version, others: List<Version>) {
+  expect versions_for(wanted, others, ".") == versions_for(wanted, others, "-")
+}
+
+test "a page is found without its .md, whatever dots its name has" (pieces: List<Piece>) {
+  var name = "v1", paths: List<Text> = ["v1.md"]
+  for piece in pieces.first_items(3) {
+    name.add(".{piece.text}")
+    paths.push("{name}.md")
+  }
+
+  expect suggested_file("/{name}", paths.map(path => path[..])) == "/{name}.md"
+}
