@@ -51,6 +51,8 @@ Suggestions
 - In rule 8, a word that I wrote twice has to be there twice, as in `2026-03-03`. A look-alike is another
   form of a word, or one typo from it. A file's extension isn't one of its words, but another extension
   is more than a change of punctuation.
+- An extension starts with a letter, so `v1.2` has none, and nor has `old.7z`. A page is found without its
+  `.md` whatever dots it has, as `node.js.md` is for `node.js`.
 - Between files whose names are equally alike, one that has the link's anchor wins, and then one in
   the folders that the link named. All that still tie are listed, in alphabetical order.
 - Rule 8 holds at each of those steps: for the files' names, for the headings of all that tie, and for

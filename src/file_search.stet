@@ -71,7 +71,14 @@ pub fn FileSearch.closest(self, wanted: Route) -> List<Route> {
 }
 
 fn Candidate.guess(self, wanted: Route, name: FileName) -> Guess<Route>? {
-  (cost, wording) = try judge_names(name, @name)
+  // This goes by the whole name, since the end of one such as node.js passes for an extension.
+  lacks_only_md = @name.extension == "md" and @name.stem.text == wanted.name()
+  (cost, wording) = if lacks_only_md {
+    (likeness.same, Wording.kept)
+  } else {
+    try judge_names(name, @name)
+  }
+
   if is_in_reach(wanted, self) { Guess { value: @place, cost, wording } } else { none }
 }
 

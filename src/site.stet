@@ -30,12 +30,12 @@ spec fn Site.must_be_folder(self, place: Route) -> Bool {
 
 pub type Problem = missing_file | missing_anchor | undefined_label | unreadable(reason: Text)
 
-// Splits "guide.md" into "guide" and "md". The extension is in lower case, and may be empty.
+// Splits "guide.md" into "guide" and "md". The extension is in lower case, and may be empty. It
+// starts with a letter, so "v1.2" has none.
 pub fn split_name(name: Str) -> (Str, Text) {
-  match name.cut_last('.') {
-    (stem, some(extension)) if not stem.is_empty() => (stem, extension.lower_ascii())
-    else => (name, "")
-  }
+  (stem, some(ending)) = name.cut_last('.') else return (name, "")
+  is_extension = not stem.is_empty() and ending.get(0) is some(first) and first.is_letter()
+  if is_extension { (stem, ending.lower_ascii()) } else { (name, "") }
 }
 
 pub fn is_page_name(name: Str) -> Bool { split_name(name).1 is "md" | "markdown" }
