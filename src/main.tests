@@ -321,6 +321,19 @@ test "a dot in a name doesn't hide the page or the folder that I meant" with sce
   )
 }
 
+test "two folders outside the walk tie, though another link leads into only one" with scenarios {
+  expect_report(
+    [
+      ("docs/a.md", "[a](../guide#install) [b](../guides#install)"),
+      ("guided/README.md", "# Install"),
+      ("guides/README.md", "# Install"),
+    ],
+    [
+      "docs/a.md:1:1: no such file: ../guide#install (equally likely: ../guided#install, ../guides#install)",
+    ],
+  )
+}
+
 // The proofs start from the site that was loaded, so the test below holds the report against the
 // disk. Each spot has a page on the disk, and a URL for it or its folder from docs/a/links.md.
 table Spot       | page: Str                       | url: Str                    | is_folder: Bool {
