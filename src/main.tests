@@ -348,6 +348,8 @@ table Spot       | page: Str                       | url: Str                   
   folder         | "docs/guide/index.md"           | "../guide"                  | true
   hidden_folder  | "docs/.guide/README.md"         | "/.guide"                   | true
   outside_folder | "guides/README.md"              | "../../guides"              | true
+  similar_folder | "guided/README.md"              | "../../guided"              | true
+  similar_hidden | "docs/.guides/index.md"         | "/.guides"                  | true
 }
 
 type Heading = install | installs | refunds
@@ -364,6 +366,16 @@ fn DrawnLink.complaint(self, pages: Map<Text, List<Heading>>) -> Text? {
   if @heading is some(heading) and not headings.has(heading) { "no such anchor" } else { none }
 }
 
+fn with_disk(pages: Map<Text, List<Heading>>, links: [DrawnLink], scene: fn()) {
+  with_files([("docs/a/links.md", links.map(link => "[x]({link.url()})\n").join(""))], () => {
+    for path, headings in pages {
+      write_file(path, headings.map(heading => "# {heading.name}\n").join(""))
+    }
+
+    scene()
+  })
+}
+
 fn suggestions_in(line: Str) -> List<Text> {
   listed = line.cut_text("likely: ").1 else return []
   listed.trim_suffix(")").split_text(", ").map(url => "{url}")
@@ -375,11 +387,7 @@ test "just the links that are broken on the disk are reported, and each suggesti
 ) with scenarios {
   pages = Map.of(drawn_pages, ((spot, headings)) => ("{spot.page}", headings))
   links = drawn_links.first_items(4)
-  with_files([("docs/a/links.md", links.map(link => "[x]({link.url()})\n").join(""))], () => {
-    for path, headings in pages {
-      write_file(path, headings.map(heading => "# {heading.name}\n").join(""))
-    }
-
+  with_disk(pages, links, () => {
     var expected = List<Text>()
     for at, link in links {
       complaint = link.complaint(pages) else continue
@@ -395,5 +403,17 @@ test "just the links that are broken on the disk are reported, and each suggesti
       write_file("docs/a/links.md", "[x]({url})")
       expect run_command("docs").exit_code == 0
     }
+  })
+}
+
+test "a link's report is the same when other links have had the whole disk loaded" (
+  drawn_pages: List<(Spot, List<Heading>)>,
+  link: DrawnLink,
+) with scenarios {
+  with_disk(Map.of(drawn_pages, ((spot, headings)) => ("{spot.page}", headings)), [link], () => {
+    alone = run_command("docs").stdout
+    write_file("docs/a/zzz.md", Spot.all.map(spot => "[x]({spot.url}#any)\n").join(""))
+    expect run_command("docs").stdout.lines().filter(line => line.starts_with("docs/a/links.md"))
+      == alone.lines()
   })
 }
