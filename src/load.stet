@@ -5,7 +5,12 @@ import ./page
 import ./route { Route }
 import ./site { Entry, Site }
 
-type Loader { top: Path, site: Site = Site {}, listed: Set<Route> = Set() }
+type Loader {
+  top: Path,
+  site: Site = Site {},
+  listed: Set<Route> = Set(),
+  searched: Set<Route> = Set(),  // the folders that lack a file whose anchor a link names
+}
 
 // Whatever can't be read is recorded in the Site, and the rest is still loaded.
 pub fn load(top: Path) -> Site {
@@ -14,6 +19,7 @@ pub fn load(top: Path) -> Site {
   for holder in own { loader.follow_links(holder) }
   own.sort_by(place => place.names[..])
   loader.site.own = Set.of(own)
+  if not loader.searched.is_empty() { loader.load_index_pages() }
   take loader.site
 }
 
@@ -62,6 +68,24 @@ fn Loader.follow_links(edit self, holder: Route) {
       if @site.entries.get(place) is not some(:folder) { break }
       if place != target or not site.is_top_of_page(url.fragment) { _ = @list(place) }
     }
+
+    if not site.is_top_of_page(url.fragment) and @site.problem(holder, url) is some(:missing_file) {
+      @searched.add(target.parent())
+    }
+  }
+}
+
+// A folder that could be suggested for a missing file is judged by the anchors of its index page.
+fn Loader.load_index_pages(edit self) {
+  for place in @site.entries.keys() {
+    if @site.entries[place] is not :folder or @listed.has(place) { continue }
+    if not @site.own.has(place) and not @searched.has(place.parent()) { continue }
+
+    // No link needs this folder, so it's no failure if it can't be read.
+    listing = io.list(@path_of(place)) catch _ { continue }
+    for listed in listing {
+      if site.index_names.has(listed.name) { @add(place, listed) }
+    }
   }
 }
 
@@ -76,12 +100,13 @@ fn Loader.list(edit self, folder: Route) -> List<io.Entry> {
   }
 
   @site.entries[folder] = :folder
-  for listed in listing {
-    place = folder.child(listed.name)
-    if read_entry(@path_of(place), listed) is some(entry) { @site.entries[place] = entry }
-  }
-
+  for listed in listing { @add(folder, listed) }
   listing
+}
+
+fn Loader.add(edit self, folder: Route, listed: io.Entry) {
+  place = folder.child(listed.name)
+  if read_entry(@path_of(place), listed) is some(entry) { @site.entries[place] = entry }
 }
 
 // Symbolic links are followed wherever they lead, as they would be for a reader.

@@ -58,3 +58,12 @@ test "what can't be read is recorded, and the rest is loaded" {
   expect site.entries[place("latin.md")] is :unreadable_page(_)
   expect site.entries[place("locked")] is :unreadable_folder(_)
 }
+
+test "a folder that could be suggested has its index read, and needn't be readable" {
+  write([("d/a.md", "[a](../gone#a)"), ("d/.locked/b.md", ""), ("e/index.md", ""), ("e/f.md", "")])
+  file_details.chmod("d/.locked", 0)
+  site = load("d")
+  expect site.entries[place(".locked")] is :folder
+  expect site.entries[place("../e/index.md")] is :page(_)
+    and not site.entries.has(place("../e/f.md"))
+}

@@ -47,6 +47,8 @@ pub fn Route.name(self) -> Str { @names.last() else "" }
 // Returns the names of the folders that the last name is in.
 pub fn Route.folders(self) -> [Text] { @names[..max(@names.size - 1, 0)] }
 
+pub fn Route.parent(self) -> Route { Route { ups: @ups, names: @folders() } }
+
 // Returns the place that this route leads to from a folder.
 pub fn Route.followed_from(self, folder: [Text]) -> Route {
   if @ups > folder.size { return Route { ups: @ups - folder.size, names: @names } }

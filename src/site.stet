@@ -12,7 +12,8 @@ pub type Entry =
   | unreachable(reason: Text)  // a symbolic link that can't be followed
 
 // `own` has the places that are being checked, in order. `entries` has those, and also what's in
-// each other folder that one of their links passes through.
+// each other folder that one of their links passes through, and the index page of any folder that
+// could be suggested with an anchor.
 pub data Site { entries: Map<Route, Entry> = Map(), own: Set<Route> = Set() }
 
 // What any disk guarantees: its names are ones that a file can have, and only folders hold things.
@@ -47,7 +48,7 @@ pub fn is_top_of_page(fragment: Str) -> Bool {
   fragment.is_empty() or fragment.equals_no_case_ascii("top")
 }
 
-const index_names: List<Text> = ["README.md", "readme.md", "Readme.md", "index.md"]
+pub const index_names: List<Text> = ["README.md", "readme.md", "Readme.md", "index.md"]
 
 spec fn Site.entry_in(self, folder: Route, name: Str) -> Entry? { @entries.get(folder.child(name)) }
 
