@@ -334,6 +334,19 @@ test "two folders outside the walk tie, though another link leads into only one"
   )
 }
 
+test "a page that begins with a rule is checked, though its first sentence has a colon"
+    with scenarios {
+  expect_report(
+    [
+      (
+        "docs/a.md",
+        "---\n# Leave\nNote: this is a draft.\n\nSee [the form](zebra.md).\n\n---\n[a](#leave)",
+      ),
+    ],
+    ["docs/a.md:5:5: no such file: zebra.md"],
+  )
+}
+
 // The proofs start from the site that was loaded, so the test below holds the report against the
 // disk. Each spot has a page on the disk, and a URL for it or its folder from docs/a/links.md.
 table Spot       | page: Str                       | url: Str                    | is_folder: Bool {
