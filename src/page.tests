@@ -142,3 +142,22 @@ test "in any jumble of syntax, each link is placed at a bracket" (tokens: List<T
     expect lines[link.line - 1].char_list()[link.column - 1] is '[' | '!' | '<'
   }
 }
+
+// What may stand between two `---` lines at the top of a page.
+table Opening | text: Str                             | is_yaml: Bool {
+  blank       | ""                                    | true
+  comment     | "# Title"                             | true
+  setting     | "note: see [a](a)"                    | true
+  list        | "tags:\n- a\n-\n  b: c"               | true
+  long_text   | "summary: |\n  See [a](a).\n\n\tmore" | true
+  bracketed   | "tags: [\n  a,\n]\nmore: \{\n}"       | true
+  sentence    | "Some words."                         | false
+  link        | "[a](a): b"                           | false
+  quote       | "> a"                                 | false
+  fence       | "```\n```"                            | false
+}
+
+test "the top of a page is skipped only if all of it could be YAML" (lines: List<Opening>) {
+  source = "---\nsee: [a](top)\n{lines.map(line => "{line.text}\n").join("")}\n---\n"
+  expect links(source).has("2:6 top") == lines.any(line => not line.is_yaml)
+}
