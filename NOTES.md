@@ -26,7 +26,8 @@ Pages
 - Hidden folders, `node_modules` and symbolic links to folders aren't searched for pages, though links
   into them are followed. To check one, name it on the command line.
 - A page that's a symbolic link is checked where the link stands.
-- YAML front matter is ignored. Code means Markdown's code: an `<a>` inside `<pre>` is still a link.
+- YAML front matter is ignored, if each of its lines is a setting, part of one or a comment.
+- Code means Markdown's code: an `<a>` inside `<pre>` is still a link.
 
 Links
 - `/guide.md` starts at the folder that's checked.

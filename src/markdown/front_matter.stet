@@ -12,9 +12,9 @@ pub fn size(page: [u8]) -> Int {
       if text != "---".bytes { return 0 }
     } else if text == "---".bytes or text == "...".bytes {
       return if has_setting { min(end, page.size) } else { 0 }
-    } else if not has_setting and not text.is_empty() and not text.starts_with("#") {
+    } else if not text.is_empty() and not text.starts_with("#") {
       // A page may also begin with a horizontal rule, and then prose follows.
-      if not is_setting(text) { return 0 }
+      if not is_setting(text) and not (has_setting and continues_setting(text)) { return 0 }
       has_setting = true
     }
   }
@@ -25,6 +25,11 @@ pub fn size(page: [u8]) -> Int {
 fn is_setting(line: [u8]) -> Bool {
   (key, some(value)) = line.cut(':') else return false
   not key.has('[') and value.first() is none | some(' ' | '\t')
+}
+
+// It's indented, an item of a list, or the bracket that closes one.
+fn continues_setting(line: [u8]) -> Bool {
+  line is [' ' | '\t' | ']' | '}', ..] | ['-'] | ['-', ' ', ..]
 }
 
 test "front matter begins with a setting, and has to be closed" {
