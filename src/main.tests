@@ -347,6 +347,17 @@ test "a page that begins with a rule is checked, though its first sentence has a
   )
 }
 
+test "a picture isn't preferred to a page, as if it had my anchor" with scenarios {
+  expect_report(
+    [
+      ("docs/a.md", "[a](setup.md#install)"),
+      ("docs/img/setup.png", ""),
+      ("docs/setup/index.md", "# Installation"),
+    ],
+    ["docs/a.md:1:1: no such file: setup.md#install (likely: setup#installation)"],
+  )
+}
+
 // The proofs start from the site that was loaded, so the test below holds the report against the
 // disk. Each spot has a page on the disk, and a URL for it or its folder from docs/a/links.md.
 table Spot       | page: Str                       | url: Str                    | is_folder: Bool {
