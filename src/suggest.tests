@@ -110,6 +110,7 @@ test "a moved page's anchor is kept, mended or dropped" {
   expect suggested([link, ("b/setup.md", "# Install"), ("c/setup.md", "")]) == "b/setup.md#install"
   expect suggested([link, ("b/setup.md", "# Installing")]) == "b/setup.md#installing"
   expect suggested([link, ("b/setup.md", "# Other")]) == "b/setup.md"
+  expect suggested_file("main.py#L10", ["src/main.py"]) == "../src/main.py#L10"
 }
 
 test "a page with a new name is known by its headings" {
@@ -431,4 +432,36 @@ test "a page is found without its .md, whatever dots its name has" (pieces: List
   }
 
   expect suggested_file("/{name}", paths.map(path => path[..])) == "/{name}.md"
+}
+
+// Each is one typo from setup.md, and in no folder that the link named.
+table Near   | path: Str     | is_page: Bool {
+  plural     | "b/setups.md" | true
+  misspelled | "c/setpu.md"  | true
+  image      | "d/setup.png" | false
+  script     | "e/setup.sh"  | false
+}
+
+table Section | title: Str          | is_alike: Bool {
+  same        | "Install"           | true
+  reworded    | "Install the tools" | true
+  unrelated   | "Refunds"           | false
+}
+
+fn files_for(files: [(Str, Str)]) -> Set<Text> {
+  advice = suggested([("a.md", "[x](setup.md#install)")] + files)
+  Set.of(advice.words().map(url => "{url.cut('#').0}"))
+}
+
+test "a file that isn't a page ranks as a page with nothing like my anchor does" (
+  drawn: List<(Near, Section)>,
+) {
+  sections = Map.of_pairs(drawn)
+  files = sections.map((near, section) => (near.path, "# {section.title}"))
+  listed = files_for(files.map(((path, text)) => (path, text[..])))
+  if sections.any((near, section) => near.is_page and section.is_alike) {
+    expect listed.all(path => is_page_name(path))
+  } else {
+    expect listed == Set.of(sections.map((near, _) => "{near.path}"))
+  }
 }
