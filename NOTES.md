@@ -62,7 +62,8 @@ Suggestions
   kinds in rule 8 in the page that I linked to, and loses to any other heading there that's alike.
 - If no name is alike, pages that have the link's anchor are suggested, or else pages that have the
   missing page's name as a heading. An anchor that more than three pages have doesn't count.
-- If the suggested page has nothing like the link's anchor, the suggestion leaves the anchor off.
+- If the suggested page has nothing like the link's anchor, the suggestion leaves the anchor off. A file
+  that isn't a page keeps the link's fragment, but doesn't count as having it.
 - Outside the checked folder, only files beside the missing one are suggested.
 - A label is suggested only if its definition isn't a broken local link, and it has no control character
   or direction mark. For a link in a table, a `|` in the label is written `\|`.

@@ -233,17 +233,15 @@ fn Suggester.fragments_in(edit self, places: [Route], fragment: Str) -> List<Gue
   guesses
 }
 
-// Returns the possible fragments for a link that's pointed at `place`. The last resort is to have
-// none.
+// Returns the possible fragments for a link that's pointed at `place`. A file that isn't a page
+// takes any fragment, which is no sign that it was meant.
 fn Suggester.fragments_for(edit self, place: Route, fragment: Str) -> List<Guess<Destination>> {
   claim stands_for(result, fragment_rivals(@site, place, fragment))
 
-  if is_top_of_page(fragment) or @site.shown_at(place) is some(:file) {
-    return [unchanged(place, fragment)]
-  }
-
+  if is_top_of_page(fragment) { return [unchanged(place, fragment)] }
+  if @site.shown_at(place) is some(:file) { return [last_resort(place, fragment)] }
   alike = @anchors_like(place, fragment)
-  if alike.is_empty() { [without_fragment(place)] } else { alike }
+  if alike.is_empty() { [last_resort(place, "")] } else { alike }
 }
 
 fn Suggester.anchors_like(edit self, place: Route, fragment: Str) -> List<Guess<Destination>> {
@@ -291,8 +289,8 @@ fn moved(place: Route, fragment: Str) -> Guess<Destination> {
   Guess { value: Destination { place, fragment }, cost: likeness.unlike, wording: :kept }
 }
 
-fn without_fragment(place: Route) -> Guess<Destination> {
-  Guess { value: Destination { place, fragment: "" }, cost: likeness.unlike, wording: :changed }
+fn last_resort(place: Route, fragment: Str) -> Guess<Destination> {
+  Guess { value: Destination { place, fragment }, cost: likeness.unlike, wording: :changed }
 }
 
 // The result is optional so that a claim can call this without showing that it returns.

@@ -116,12 +116,10 @@ spec fn fragment_rivals(site: Site, place: Route, fragment: Str) -> [Guess<Desti
     every guess in result { exists_in(site, guess.value) }
   }
 
-  if is_top_of_page(fragment) or site.page_for(place) is some(:file) {
-    return [unchanged(place, fragment)]
-  }
-
+  if is_top_of_page(fragment) { return [unchanged(place, fragment)] }
+  if site.page_for(place) is some(:file) { return [last_resort(place, fragment)] }
   alike = anchor_rivals(site, place, fragment)
-  if alike.is_empty() { [without_fragment(place)] } else { alike }
+  if alike.is_empty() { [last_resort(place, "")] } else { alike }
 }
 
 spec fn folder_rivals(wanted: Route, finalists: [Destination]) -> [Guess<Destination>] {
