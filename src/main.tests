@@ -358,6 +358,13 @@ test "a picture isn't preferred to a page, as if it had my anchor" with scenario
   )
 }
 
+test "a heading with other vowel signs isn't taken for my word" with scenarios {
+  expect_report(
+    [("docs/a.md", "[a](#किताब)\n# कुतुब\n# किताब की सूची")],
+    ["docs/a.md:1:1: no such anchor: #किताब (likely: #किताब-की-सूची)"],
+  )
+}
+
 // The proofs start from the site that was loaded, so the test below holds the report against the
 // disk. Each spot has a page on the disk, and a URL for it or its folder from docs/a/links.md.
 table Spot       | page: Str                       | url: Str                    | is_folder: Bool {
