@@ -105,3 +105,23 @@ test "the quick test rules out nothing that's alike" (typos: List<(u8, u8, Bool)
   expect cost(wanted, found)
     == cost_given(wanted, found, typos_between(wanted.letters, found.letters))
 }
+
+// A syllable with a combining mark, and one that has a letter in the mark's place.
+table Syllable | marked: Str | plain: Str {
+  ka           | "क"         | "k"
+  ki           | "क\u{93f}"  | "ki"
+  ku           | "क\u{941}"  | "ku"
+  ti           | "त\u{93f}"  | "ti"
+  thai         | "ข\u{e48}"  | "xo"
+  gap          | "-"         | "-"
+}
+
+test "a combining mark counts as a letter would" (first: List<Syllable>, second: List<Syllable>) {
+  (a, b) = (first.first_items(5), second.first_items(5))
+  expect cost_of(a.map(each => each.marked).join(""), b.map(each => each.marked).join(""))
+    == cost_of(a.map(each => each.plain).join(""), b.map(each => each.plain).join(""))
+}
+
+test "what's left of an emoji in an anchor is no part of a word" {
+  expect cost_of("step-1", each("\u{fe0f}-step-1", "step-1\u{fe0f}\u{20e3}")) == respelled
+}
