@@ -46,6 +46,7 @@ Suggestions
 - From the likeliest down, a name may be the same, differ in case or punctuation, have one typo, have
   more words, have two or three typos, or share most of its words. Anything else isn't suggested, and
   more words aren't enough for a broken name of one or two characters. Rule 8 overrides this order.
+- An accent, a vowel sign or a tone mark is part of a word's spelling, and isn't punctuation.
 - A README page goes by its own name or by "index", whichever is more alike.
 - A word with a digit in it is a number. A number in the broken name is never another form of a word
   that begins like it, so `#DEP0111` gets nothing from "DEP0110: Old flags". It may still have a typo.

@@ -2,6 +2,7 @@
 part likeness_proof
 
 import unicode
+import ./spelling { is_letter_or_mark }
 
 pub const same = 0
 pub const respelled = 1  // Only the case or the punctuation differs.
@@ -50,7 +51,7 @@ fn words_of(text: Str) -> List<List<Char>> {
 
   folded = unicode.nfc(unicode.fold_full(text))
   unicode
-    .split_where(folded, char => not unicode.is_letter(char) and not unicode.is_digit(char))
+    .split_where(folded, char => not is_letter_or_mark(char) and not unicode.is_digit(char))
     .filter_map(part => {
       word = part.char_list()
       if word.is_empty() { none } else { word }

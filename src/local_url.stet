@@ -2,9 +2,9 @@
 part local_url_proof
 
 import system
-import unicode
 import ./markdown/syntax
 import ./route { Route, goes_up_first, is_name }
+import ./spelling { is_letter_or_mark }
 
 pub data LocalUrl {
   path: UrlPath?,    // none for the page that holds the link
@@ -210,7 +210,7 @@ fn encode_char(char: Char) -> Text {
   claim result.bytes.percent_decoded(false) is some(bytes) and bytes == "{char}"
   claim is_inert(result)
 
-  if char > '\u{7f}' and unicode.is_letter(char) { "{char}" } else { "{char}".percent_encode() }
+  if char > '\u{7f}' and is_letter_or_mark(char) { "{char}" } else { "{char}".percent_encode() }
 }
 
 // Whether this is how the system spells some file's name, which needn't be UTF-8 on the disk.
