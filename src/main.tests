@@ -365,6 +365,16 @@ test "a heading with other vowel signs isn't taken for my word" with scenarios {
   )
 }
 
+test "an HTML heading has its anchor, wherever its tags stand" with scenarios {
+  heading = each(
+    "<a name=old></a><h2>Title</h2>",
+    "| <h3>Title</h3> |\n|-|",
+    "<h1 align=center>\n\nTitle\n\n</h1>",
+    "> <h1>\n> Title\n> </h1>",
+  )
+  with_files([("a.md", "{heading}\n\n[a](#title)")], () => { expect run_command(".").stdout == "" })
+}
+
 // The proofs start from the site that was loaded, so the test below holds the report against the
 // disk. Each spot has a page on the disk, and a URL for it or its folder from docs/a/links.md.
 table Spot       | page: Str                       | url: Str                    | is_folder: Bool {
