@@ -133,6 +133,8 @@ table Token | text: Str {
   link      | "](a)"
   tag       | "<a href=a>"
   comment   | "<!--"
+  title     | "<h2>"
+  title_end | "</h2>"
 }
 
 test "in any jumble of syntax, each link is placed at a bracket" (tokens: List<Token>) {
@@ -141,6 +143,41 @@ test "in any jumble of syntax, each link is placed at a bracket" (tokens: List<T
   for link in parse(source).links {
     expect lines[link.line - 1].char_list()[link.column - 1] is '[' | '!' | '<'
   }
+}
+
+// Ways to write the heading "A b".
+table Title    | text: Str {
+  hashes       | "## A b"
+  underlined   | "A *b*\n---"
+  alone        | "<h2>A b</h2>"
+  after_anchor | "<a></a><H2 class=c>_A_ `b`</H2> c"
+  in_link      | "[<h3>A <i>b</i></h3>](a)"
+  around_link  | "c <h3>[A](a)&#32;b</h3>"
+  in_cell      | "| c | <h4>A b</h4> |\n|-|-|"
+  on_lines     | "<h1>\nA\n b\n</h1>"
+  apart        | "<h1>\n\nA **b**\n\n</h1>"
+}
+
+test "each heading is numbered in its turn, however and wherever it's written" (
+  sections: List<(List<Nest>, Title)>,
+) {
+  var source = "", expected = List<Text>()
+  for count, (nests, title) in sections {
+    for at, line in title.text.lines() {
+      source.add(
+        nests.map(nest => if at == 0 { nest.first } else { nest.later }).join("") + line + "\n"
+      )
+    }
+
+    source.add("\nNo `<h2>` heading.\n\n")
+    expected.push(if count == 0 { "a-b" } else { "a-b-{count}" })
+  }
+
+  expect anchors_of(source) == expected.join(" ")
+}
+
+test "an HTML heading that isn't closed has no anchor, and takes no other's" {
+  expect anchors_of("<h2>a\n\n# b\n\nc </h2> <h2>d <h3>e</h3> <h4>f") == "b e"
 }
 
 // What may stand between two `---` lines at the top of a page.
