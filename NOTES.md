@@ -38,7 +38,7 @@ Links
   so is `matrix[i][j]`: brackets that follow an ASCII letter, a digit, or a `)` or `]` that ends no link.
 - Names and anchors have to match in case, on any disk. `setup` doesn't lead to `setup.md`.
 - A link to a folder works if the folder exists. Its anchors are those of its README.md or index.md.
-- An HTML heading has an anchor too, and so does any `id`, or the `name` of an `<a>`.
+- An HTML heading has an anchor too if it's closed, and so does any `id`, or the `name` of an `<a>`.
 - `#` and `#top` always work. A `?query` is ignored, and so is a fragment on a file that isn't a page.
 - A link into something unreadable is listed as "can't be checked", and the exit code is 2.
 

@@ -3,8 +3,8 @@ import html
 import ./anchors
 import ./markdown/blocks { Block, Document }
 import ./markdown/inlines { Span, Spot }
-import ./markdown/plain_text
 import ./markdown/syntax { as_text }
+import ./markdown/titles { Titles }
 
 pub type Page {
   pub readonly links: List<Link>,
@@ -34,7 +34,7 @@ pub spec fn is_before(a: Link, b: Link) -> Bool {
 type Findings {
   targets: Map<Int, Target> = Map(),    // by their offsets
   unfinished_before: Set<Int> = Set(),  // those of the offsets that follow unfinished syntax
-  slugs: List<Text> = [],
+  titles: Titles = Titles(),
   explicit_ids: List<Text> = [],
 }
 
@@ -44,23 +44,26 @@ pub fn parse(source: Str) -> Page {
   var findings = Findings {}
   for block in document.blocks { findings.read_block(document, block) }
 
+  slugs = findings.titles.finished.map(title => anchors.slug(title))
   Page {
     links: locate(text, findings.targets, findings.unfinished_before),
-    anchors: Set.of(anchors.number_repeats(findings.slugs) + findings.explicit_ids),
+    anchors: Set.of(anchors.number_repeats(slugs) + findings.explicit_ids),
     definitions: Map.of(document.definitions.values(), defined => (defined.label, defined.url)),
   }
 }
 
 fn Findings.read_block(edit self, document: Document, block: Block) {
   text = document.text[..block.end]
-  if block.kind == :html { return @read_html(text, block.start) }
+  if block.kind == :html {
+    @titles.read_html(text, block.start)
+    return @read_html(text, block.start)
+  }
 
   spans = inlines.scan(text, block.start, document.definitions, block.is_cell)
   for span in spans { @read_span(text, span) }
-  if block.kind == :heading {
-    @slugs.push(anchors.slug(plain_text.of_block(text, block.start, spans)))
-    if anchors.explicit_id(as_text(text[block.start..])) is some(id) { @explicit_ids.push(id) }
-  }
+  if block.kind == :prose { return @titles.read_prose(text, block.start, spans) }
+  @titles.read_heading(text, block.start, spans)
+  if anchors.explicit_id(as_text(text[block.start..])) is some(id) { @explicit_ids.push(id) }
 }
 
 // Where in a span of HTML its links are is up to the tokenizer, and isn't proved.
@@ -92,24 +95,12 @@ fn Findings.read_span(edit self, text: [u8], span: Span) {
 // Reads the HTML from `start` to the end of `text`.
 fn Findings.read_html(edit self, text: [u8], start: Int) {
   var tokenizer = html.tokenizer(as_text(text[start..]))
-  var heading: Text? = none
   loop {
     at = start + tokenizer.position
-    match tokenizer.next() else break {
-      :start(tag) => {
-        @read_tag(tag, at)
-        if is_heading(tag.name) { heading = "" }
-      }
-      :text(words) => if edit heading is some(title) { title.add(words) }
-      :end(name) => if is_heading(name) and heading.take() is some(title) {
-        @slugs.push(anchors.slug(title))
-      }
-      :comment(_) => {}
-    }
+    token = tokenizer.next() else break
+    if token is :start(tag) { @read_tag(tag, at) }
   }
 }
-
-fn is_heading(element: Str) -> Bool { element is "h1" | "h2" | "h3" | "h4" | "h5" | "h6" }
 
 fn Findings.read_tag(edit self, tag: html.Tag, at: Int) {
   is_link = tag.name == "a"

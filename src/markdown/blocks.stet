@@ -13,7 +13,7 @@ pub type Kind = prose | heading | html
 // The bytes from `start` to `end` of a Document's text.
 pub data Block { kind: Kind, start: Int, end: Int, is_cell: Bool = false }
 
-// `text` is the page with a space in place of each block quote's `>`. That makes a quoted paragraph
+// `text` is the page with a blank in place of each block quote's `>`. That makes a quoted paragraph
 // one unbroken range, in which every byte still has the offset that it has in the page.
 pub data Document {
   text: List<u8>,
@@ -184,11 +184,22 @@ fn Parser.continue_verbatim(edit self, line: Line) -> Bool {
       @note_code(line)
       if line.closes(fence) { @open = :nothing }
     }
-    :html(block, ending) => @read_html(line, block.start, ending)
+    :html(block, ending) => {
+      @hide_markers(block.end + 1, line)
+      @read_html(line, block.start, ending)
+    }
     :nothing | :paragraph(_) | :table(_) => return false
   }
 
   true
+}
+
+// HTML keeps a line's own indentation, and its spaces are hyphens in a heading's anchor. So what
+// the containers claimed, from the line's start at `from`, is turned into tabs, which an anchor
+// drops.
+fn Parser.hide_markers(edit self, from: Int, line: Line) {
+  own_indent = if line.is_blank() { 0 } else { line.indent() }
+  for at in from..line.start() - own_indent { @document.text[at] = '\t' }
 }
 
 // Adds a line to the block of HTML that begins at `start`.

@@ -77,7 +77,7 @@ test "a definition is no part of a heading" {
 
 test "a block of HTML ends at a blank line" {
   expect outline("a\n<DIV>\n# b\n\n# c") == "prose(a) html(<DIV>\n# b\n) heading(c)"
-  expect outline("> <div>\n> a\nb") == "html(<div>\n  a) prose(b)"
+  expect outline("> <div>\n> a\nb") == "html(<div>\n\t\ta) prose(b)"
 }
 
 test "a comment or a pre element goes on past blank lines" {
