@@ -45,3 +45,9 @@ ln -s loop.md docs/loop.md
 expect_exit 2 "$PROGRAM" docs
 expect_text err "can't read docs/loop.md"
 diff expected out
+
+# A report that couldn't be written isn't lost in silence.
+if [ -c /dev/full ]; then
+  expect_exit 2 sh -c '"$PROGRAM" docs > /dev/full'
+  expect_text err "can't write the report"
+fi
