@@ -41,6 +41,7 @@ Links
 - An HTML heading has an anchor too if it's closed, and so does any `id`, or the `name` of an `<a>`.
 - `#` and `#top` always work. A `?query` is ignored, and so is a fragment on a file that isn't a page.
 - A link into something unreadable is listed as "can't be checked", and the exit code is 2.
+- If the report can't be written, as on a full disk, standard error says so. The exit code is unchanged.
 
 Suggestions
 - From the likeliest down, a name may be the same, differ in case or punctuation, have one typo, have

@@ -2,7 +2,7 @@
 //
 // Prints each broken link on standard output, and anything else on standard error.
 import cli
-import system
+import system { Stdout }
 import ./check { Failure }
 import ./load
 import ./report
@@ -66,6 +66,7 @@ fn main() -> u8 {
   failures = check.failures(site)
 
   print_failures(top, site, failures)
+  if Stdout.flush() is :failed(reason) { log("can't write the report: {reason}") }
   for line in report.unchecked_lines(top, site) { log(line) }
   log(report.summary(site, failures))
   check.outcome(site, failures).exit_code
