@@ -26,3 +26,15 @@ for name, source in PAGES.items():
     line = source.count("\n") + 3
     assert run.returncode == 1, (name, run.stderr)
     assert run.stdout == f"a.md:{line}:1: no such file: zebra.md\n", (name, run.stdout[:1000])
+
+
+def check_url(name, url):
+    with open("a.md", "w") as file:
+        file.write(f"[a]({url})")
+    run = subprocess.run([os.environ["PROGRAM"], "."], capture_output=True, text=True, timeout=20)
+    assert run.stdout.startswith("a.md:1:1: ") and run.stdout.count("\n") == 1, (name, run.stderr)
+    return run.returncode
+
+
+# No system takes a path this long, so the link can't be checked.
+assert check_url("steps up", "../" * N + "zebra.md") == 2
