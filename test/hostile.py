@@ -36,5 +36,11 @@ def check_url(name, url):
     return run.returncode
 
 
+# Each kind of step is repeated, in a path, from the top, in a query and in an anchor.
+for start in ["", "/", "zebra?", "#"]:
+    for step in ["a/", "./", "a//", "a/../", "%61"]:
+        assert check_url(start + step, start + step * N + "zebra.md") == 1
+
 # No system takes a path this long, so the link can't be checked.
-assert check_url("steps up", "../" * N + "zebra.md") == 2
+for step in ["../", "%2e%2e/", "a/../../"]:
+    assert check_url(step, step * N + "zebra.md") == 2
