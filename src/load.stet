@@ -5,6 +5,10 @@ import ./page
 import ./route { Route }
 import ./site { Entry, Site }
 
+// A path has at most 4,096 bytes, so one with more `..` than this can't be opened. Building it
+// would take quadratic time.
+const max_ups = 4096 / "/..".size
+
 type Loader {
   top: Path,
   site: Site = Site {},
@@ -94,6 +98,11 @@ fn Loader.load_index_pages(edit self) {
 fn Loader.list(edit self, folder: Route) -> List<io.Entry> {
   if @listed.has(folder) { return [] }
   @listed.add(folder)
+  if folder.ups > max_ups {
+    @site.entries[folder] = :unreadable_folder("the path is too long")
+    return []
+  }
+
   listing = io.list(@path_of(folder)) catch e {
     @site.entries[folder] = :unreadable_folder("{e.reason}")
     return []
