@@ -5,6 +5,17 @@
   `2026-03-09.md`, and is listed beside `2026-03-09-retro.md`. A plain `2026-09-03.md` beats both.
 - **Does a heading count as a page's name in rule 8?** It doesn't, so a link to `tier-2.md` is sent to
   `tier-1.md` even if `support.md` has the heading "Tier 2".
+- **Should more count as a broken link?** A lone `[label]` that has lost its definition passes as prose, and
+  so does `see[text][label]`. Unused definitions, pages in `.github` and `srcset` aren't checked.
+  Reporting the first two would also report `[sic]` and `matrix[i][j]`.
+- **Is HTML's `<pre>` or `<code>` a code block?** It isn't, since a link there can be clicked on GitHub.
+- **Should GitHub's extras be understood?** They aren't, so these are reported though GitHub has no
+  trouble with them: `#user-content-setup`, `a.md?plain=1#L3`, a link to a heading that has a named
+  footnote's mark, and what looks like a link inside `$$` math or a bare `https://` address.
+- **Should a page ever be sent to a picture?** Names are judged first, so `old.md#install` is sent to
+  `old.png` even if `new.md` has that heading.
+- **Should a very large tie be cut short?** It isn't. If 2,000 folders have a README.md, a link to a
+  deleted one lists them all.
 
 ## Rules that must always hold
 1. Every broken link is reported, at its file, line and column, and a link that works never is.
@@ -25,7 +36,7 @@ Pages
 - A page is a file that ends in `.md` or `.markdown`, in any case. It has to be UTF-8.
 - Hidden folders, `node_modules` and symbolic links to folders aren't searched for pages, though links
   into them are followed. To check one, name it on the command line.
-- A page that's a symbolic link is checked where the link stands.
+- A page that's a symbolic link is checked where the link stands. One that leads nowhere isn't a page.
 - YAML front matter is ignored, if each of its lines is a setting, part of one or a comment.
 - Code means Markdown's code: an `<a>` inside `<pre>` is still a link.
 
@@ -37,6 +48,7 @@ Links
 - `[text][label]` and `[label][]` are broken if the label isn't defined. A lone `[label]` is prose, and
   so is `matrix[i][j]`: brackets that follow an ASCII letter, a digit, or a `)` or `]` that ends no link.
 - Names and anchors have to match in case, on any disk. `setup` doesn't lead to `setup.md`.
+- `.` and `..` are resolved by the text alone, so `gone/../a.md` and `a.md/.` both lead to `a.md`.
 - A link to a folder works if the folder exists. Its anchors are those of its README.md or index.md.
 - An HTML heading has an anchor too if it's closed, and so does any `id`, or the `name` of an `<a>`.
 - `#` and `#top` always work. A `?query` is ignored, and so is a fragment on a file that isn't a page.

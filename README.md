@@ -40,8 +40,9 @@ The proofs are about runs that finish. They start from the pages and files that 
   was recorded as unreadable.
 - Proved: numbering gives each of a page's headings a different anchor. A heading is numbered only if an
   earlier one has taken its plain anchor, and then it gets the lowest free number from 1.
-- Only tested: reading the folder, finding the links, working out which place a URL names, and turning
-  a heading's words into an anchor. Drawn disks are checked against a plain model.
+- Only tested: reading the folder, skipping front matter, finding the links and the headings, working out
+  which place a URL names, turning a heading's words into an anchor, and telling you if the report
+  couldn't be written. Drawn disks are checked against a plain model.
 
 **Code is ignored**
 - Proved: no text or definition is taken from a line that's recognized as code. Those are an opening
@@ -70,9 +71,10 @@ The proofs are about runs that finish. They start from the pages and files that 
   a look-alike exactly when it's one of the two kinds in NOTES.md. A look-alike never wins or ties in a
   round that has a name that kept your words.
 - Only tested: splitting a name into words, which words look alike, when a name counts as adding words,
-  the scores, which files are in reach, and how a file's folders are judged. Generated renamings compete
-  as anchors, labels, files, folders and moved sections.
+  the scores, which files are in reach, that each of them was loaded, and how a file's folders are judged.
+  Generated renamings compete as anchors, labels, files, folders and moved sections.
 
 **Files and speed**
 - Proved: the program only reads files. Its limits in package.stet enforce that too.
-- Only tested: speed, on 5,000 pages and on pages that are built to be slow to parse.
+- Only tested: speed, on 5,000 pages, on pages that are built to be slow to parse, and on very long URLs.
+  Suggesting is slower: each broken link is compared with every name, and two names word by word.
