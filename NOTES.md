@@ -1,21 +1,12 @@
 # Notes
 
 ## Open questions about the spec
-- **Should the order of numbers count?** It doesn't, so `2026-09-03-retro.md` has all the words of
-  `2026-03-09.md`, and is listed beside `2026-03-09-retro.md`. A plain `2026-09-03.md` beats both.
-- **Does a heading count as a page's name in rule 8?** It doesn't, so a link to `tier-2.md` is sent to
-  `tier-1.md` even if `support.md` has the heading "Tier 2".
-- **Should more count as a broken link?** A lone `[label]` that has lost its definition passes as prose, and
-  so does `see[text][label]`. Unused definitions, pages in `.github` and `srcset` aren't checked.
-  Reporting the first two would also report `[sic]` and `matrix[i][j]`.
-- **Is HTML's `<pre>` or `<code>` a code block?** It isn't, since a link there can be clicked on GitHub.
-- **Should GitHub's extras be understood?** They aren't, so these are reported though GitHub has no
-  trouble with them: `#user-content-setup`, `a.md?plain=1#L3`, a link to a heading that has a named
-  footnote's mark, and what looks like a link inside `$$` math or a bare `https://` address.
-- **Should a page ever be sent to a picture?** Names are judged first, so `old.md#install` is sent to
-  `old.png` even if `new.md` has that heading.
-- **Should a very large tie be cut short?** It isn't. If 2,000 folders have a README.md, a link to a
-  deleted one lists them all.
+- **Can a key with a colon also have a space, or begin with its colon?** Only if it's quoted. Otherwise
+  `At 10:30 we meet: ...` and `:warning: Read ...` would pass for settings, and their links go unchecked.
+  So front matter with `og:image alt: ...` or `:title: ...` is read as Markdown.
+- **Does a folder have source lines?** It doesn't, even with a README.md, since it isn't a page. So
+  `guide/?plain=1#L3` is reported.
+- **Is a missing name with no extension a page?** It isn't, so `logo` may still be sent to `logo.png`.
 
 ## Rules that must always hold
 1. Every broken link is reported, at its file, line and column, and a link that works never is.
@@ -29,6 +20,7 @@
    to or ties with either of these, however many words it adds:
    - one that lacks a number of mine, unless it differs only in case or punctuation;
    - one that adds words too, but has only a look-alike for one of mine.
+9. I'm never offered a picture for a missing page, or anything but a picture for a missing picture.
 
 ## Other rules
 Pages
@@ -37,21 +29,27 @@ Pages
 - Hidden folders, `node_modules` and symbolic links to folders aren't searched for pages, though links
   into them are followed. To check one, name it on the command line.
 - A page that's a symbolic link is checked where the link stands. One that leads nowhere isn't a page.
-- YAML front matter is ignored, if each of its lines is a setting, part of one or a comment.
-- Code means Markdown's code: an `<a>` inside `<pre>` is still a link.
+- YAML front matter is ignored, if each of its lines is a setting, part of one or a comment. A
+  setting's key may have colons, as `og:title` does.
 
 Links
 - `/guide.md` starts at the folder that's checked.
 - A column counts characters, a tab as one, and points at the link's `[`, `![` or `<`.
 - A reference link with a broken URL is reported once, at its definition, since that's the line to
-  mend. A definition that nothing uses isn't checked.
+  mend.
 - `[text][label]` and `[label][]` are broken if the label isn't defined. A lone `[label]` is prose, and
   so is `matrix[i][j]`: brackets that follow an ASCII letter, a digit, or a `)` or `]` that ends no link.
+- Brackets that open inside a bare `http://` or `https://` address are never an undefined reference. The
+  address runs to the next white space or `<`, and its scheme may be in any case. One that's in a link's
+  text ends with that text, so `[https://example.com][gone]` is reported.
 - Names and anchors have to match in case, on any disk. `setup` doesn't lead to `setup.md`.
 - `.` and `..` are resolved by the text alone, so `gone/../a.md` and `a.md/.` both lead to `a.md`.
 - A link to a folder works if the folder exists. Its anchors are those of its README.md or index.md.
 - An HTML heading has an anchor too if it's closed, and so does any `id`, or the `name` of an `<a>`.
-- `#` and `#top` always work. A `?query` is ignored, and so is a fragment on a file that isn't a page.
+- `#user-content-X` works wherever there's an anchor X. "User content policy" keeps its own anchor.
+- If one of a query's parameters is `plain=1`, a fragment that begins with `L` and a digit works on any
+  page that exists, even one that can't be read. Lines aren't counted.
+- `#` and `#top` always work. Any other `?query` is ignored, and so is a fragment on a file that isn't a page.
 - A link into something unreadable is listed as "can't be checked", and the exit code is 2.
 - If the report can't be written, as on a full disk, standard error says so. The exit code is unchanged.
 
@@ -68,6 +66,9 @@ Suggestions
   is more than a change of punctuation.
 - An extension starts with a letter, so `v1.2` has none, and nor has `old.7z`. A page is found without its
   `.md` whatever dots it has, as `node.js.md` is for `node.js`.
+- A picture is a file whose name ends in `.png`, `.jpg`, `.jpeg`, `.gif`, `.svg` or `.webp`, in any case.
+  What rule 9 rules out takes no part in the choice. It goes by the missing file's name, and not by the
+  link's `!`, so it doesn't apply to labels.
 - Between files whose names are equally alike, one that has the link's anchor wins, and then one in
   the folders that the link named. All that still tie are listed, in alphabetical order.
 - Rule 8 holds at each of those steps: for the files' names, for the headings of all that tie, and for
@@ -78,6 +79,8 @@ Suggestions
   missing page's name as a heading. An anchor that more than three pages have doesn't count.
 - If the suggested page has nothing like the link's anchor, the suggestion leaves the anchor off. A file
   that isn't a page keeps the link's fragment, but doesn't count as having it.
+- A page has the link's anchor if `#user-content-X` or `?plain=1#L3` works there, and the suggestion keeps
+  that form. A long form that works nowhere is compared with headings as it's written.
 - Outside the checked folder, only files beside the missing one are suggested.
 - A label is suggested only if its definition isn't a broken local link, and it has no control character
   or direction mark. For a link in a table, a `|` in the label is written `\|`.

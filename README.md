@@ -28,6 +28,19 @@ Links that leave the folder, such as `../README.md`, are followed. So a report c
 the folder: which ones exist, the names of those beside them, and the headings of pages. Bear that in
 mind before you show a report to the author of a page that you don't trust.
 
+## Limits
+
+- A lone `[label]`, `see[text][label]`, unused definitions, hidden folders and `srcset` aren't checked.
+- HTML's `<pre>` and `<code>` aren't code blocks, so links in them are checked. Nor is math, unless it's
+  written in a fence or with backticks.
+- A heading's anchor may differ from GitHub's if it has a footnote's mark, if it's an HTML heading with
+  spaces before a closing tag in a later block, or if it's a Markdown heading with heading tags inside it.
+- In a suggestion, the order of numbers doesn't count: `2026-09-03-retro.md` has all the words of
+  `2026-03-09.md`.
+- A heading isn't a page's name when names compete for keeping your words (rule 8 in NOTES.md), so
+  `tier-2.md` is sent to `tier-1.md` even if `support.md` has the heading "Tier 2".
+- A tie is listed whole, however large.
+
 ## How far to trust it
 
 The proofs are about runs that finish. They start from the pages and files that were loaded.
