@@ -375,6 +375,23 @@ test "an HTML heading has its anchor, wherever its tags stand" with scenarios {
   with_files([("a.md", "{heading}\n\n[a](#title)")], () => { expect run_command(".").stdout == "" })
 }
 
+test "front matter is ignored though a key has a colon, and prose is still checked" with scenarios {
+  expect_report(
+    [
+      (
+        "docs/a.md",
+        "---\ntitle: Setup\nog:title: Setup guide\nsummary: see [a](gone.md)\n---\n[b](lost.md)\n",
+      ),
+      ("docs/b.md", "---\n\"og:title\": Setup guide\nsummary: see [a](gone.md)\n---\nText.\n"),
+      (
+        "docs/c.md",
+        "---\nNote: this is new.\nSee https://example.com and [a](gone.md)\n---\nText.\n",
+      ),
+    ],
+    ["docs/a.md:6:1: no such file: lost.md", "docs/c.md:3:29: no such file: gone.md"],
+  )
+}
+
 // The proofs start from the site that was loaded, so the test below holds the report against the
 // disk. Each spot has a page on the disk, and a URL for it or its folder from docs/a/links.md.
 table Spot       | page: Str                       | url: Str                    | is_folder: Bool {
