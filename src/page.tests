@@ -205,6 +205,7 @@ table Key        | text: Str {
   words          | "last edited"
   prefixed       | "og:title"
   nested         | "og:image:alt"
+  doubled_colon  | "title:"
   address        | "https://example.com/old"
   quoted         | "\"title\""
   quoted_colon   | "\"og:title\""

@@ -1,5 +1,6 @@
 // Finds the YAML settings between two `---` lines at the top of a page, which readers don't see as
 // Markdown. Read as Markdown, they would end in an underlined heading.
+import ./line { blanks }
 
 // Returns how many bytes they take up, which is 0 if there are none.
 pub fn size(page: [u8]) -> Int {
@@ -22,9 +23,30 @@ pub fn size(page: [u8]) -> Int {
   0
 }
 
+// Prose has colons too, in times, addresses and emoji. So a key that has one is a single word, as
+// `og:title` is, or else it's quoted.
 fn is_setting(line: [u8]) -> Bool {
-  (key, some(value)) = line.cut(':') else return false
-  not key.has('[') and value.first() is none | some(' ' | '\t')
+  text = line.trim_start()
+  word = text[..text.find_in_or_end(blanks)]
+  unquoted = word.strip_suffix(":") else word
+  has_key(text, text.find_or_end(':'))
+    or (not unquoted.starts_with(":") and has_key(text, unquoted.size))
+    or (quoted_key_size(text) is some(key_size) and has_key(text, key_size))
+}
+
+fn has_key(text: [u8], key_size: Int) -> Bool {
+  not text[..key_size].has('[') and starts_value(text[key_size..])
+}
+
+fn starts_value(text: [u8]) -> Bool { text.trim_start() is [':'] | [':', ' ' | '\t', ..] }
+
+fn quoted_key_size(text: [u8]) -> Int? {
+  if text is not ['"' | '\'', ..] { return none }
+  for at in 1..text.size {
+    if text[at] == text[0] and starts_value(text[at + 1..]) { return at + 1 }
+  }
+
+  none
 }
 
 // It's indented, an item of a list, or the bracket that closes one.
