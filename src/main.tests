@@ -392,6 +392,19 @@ test "front matter is ignored though a key has a colon, and prose is still check
   )
 }
 
+test "brackets in a bare address aren't an undefined reference, but those beside it are"
+    with scenarios {
+  expect_report(
+    [
+      (
+        "docs/a.md",
+        "See https://example.com/api?filter=[a][b] now.\n\n[https://example.com][gone] and https://example.com [c][d]\n",
+      ),
+    ],
+    ["docs/a.md:3:1: undefined reference: [gone]", "docs/a.md:3:53: undefined reference: [d]"],
+  )
+}
+
 // The proofs start from the site that was loaded, so the test below holds the report against the
 // disk. Each spot has a page on the disk, and a URL for it or its folder from docs/a/links.md.
 table Spot       | page: Str                       | url: Str                    | is_folder: Bool {
