@@ -93,3 +93,62 @@ test "a link is found whatever links stand beside it" (row: List<(Form, Gap)>) {
   expect links(row.map(((form, gap)) => "{form.text}{gap.text}").join(""))
     == row.map(((form, _)) => "{form.found}").join(" ")
 }
+
+// What an address may go on with, and what `links` says of it there.
+table Tail  | text: Str       | found: Str {
+  path      | "/a"            | ""
+  pair      | "?a=[b][c]"     | ""
+  collapsed | "&[b][]"        | ""
+  image     | "/![b][c]"      | ""
+  nested    | "=[[b][c]][d]"  | ""
+  repeated  | "=[b][c][d][e]" | ""
+  address   | "=http://b/"    | ""
+  code      | "`b`[c][d]"     | ""
+  inline    | "/[b](2)[c][d]" | "2"
+  reference | "/[b][ref]"     | "R"
+}
+
+// What stands on each side of an address, and ends it.
+table Frame    | before: Str | after: Str {
+  spaces       | ""          | " "
+  tab          | "("         | ")\t"
+  newline      | "*"         | "*\n"
+  wide_space   | "é"         | "\u{3000}"
+  tag          | "<b>"       | "</b>"
+  less         | ""          | "<="
+  space_inside | ""          | "`a b`"
+  brackets     | "[see "     | " now]."
+}
+
+test "no bracket in a bare address is an undefined reference, and a link beside it is found" (
+  row: List<(Frame, List<Tail>, Form)>,
+) {
+  scheme = each("http", "https", "HTTPS")
+  var block = "", expected = List<Str>()
+  for (frame, tails, form) in row {
+    address = "{scheme}://a{tails.map(tail => tail.text).join("")}"
+    block.add("{form.text}{frame.before}{address}{frame.after}{form.text}")
+    expected += [form.found] + tails.map(tail => tail.found) + [form.found]
+  }
+
+  expect links(block) == expected.filter(found => not found.is_empty()).join(" ")
+}
+
+test "an address that isn't bare hides nothing after it" {
+  (before, found) = each(
+    ("[http://a](1)", "1 "),
+    ("![http://a](1)", "1 "),
+    ("[a](http://a)", "http://a "),
+    ("[see http://a][ref]", "R "),
+    ("[http://a?[b][c]][gone]", "?gone "),
+    ("[a][http://a]", "?http://a "),
+    ("<http://a>", ""),
+    ("<a href=http://a>", ""),
+    ("`http://a`", ""),
+    ("xhttp://a/", ""),
+    ("ftp://a/", ""),
+    ("http:/a/", ""),
+  )
+  expect links("{before}[c][d]") == "{found}?d"
+  expect links("{before}=http://a/[c][d]") == found.trim()
+}
