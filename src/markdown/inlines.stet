@@ -49,8 +49,9 @@ fn closes_all_it_opens(text: [u8]) -> Bool {
   true
 }
 
-// A `[` or a `![`.
-type Opener { bracket: Int, is_image: Bool, is_subscript: Bool }
+// A `[` or a `![`. One that's attached, as a subscript or in a bare address, starts no undefined
+// reference.
+type Opener { bracket: Int, is_image: Bool, is_attached: Bool }
 
 fn Opener.start(self) -> Int {
   if @is_image { @bracket - 1 } else { @bracket }
@@ -67,6 +68,8 @@ type Scanner {
   plain_pair: (Opener, Int)? = none,  // the latest pair that made no link, and where it ended
   first_backtick: Int? = none,        // the first that opened no code span
   has_unfinished: Bool = false,       // whether a tag, an autolink or a destination came to nothing
+  address: Int? = none,               // the colon of the latest bare address
+  word_end: Int = 0,                  // where that ends, kept so that no word is searched twice
 
   // What's known to have no closer in the rest of the block. Without these, a block full of such
   // openers would be searched to its end for each one.
@@ -171,6 +174,7 @@ pub fn scan(
       '!' if text.get(at + 1) == '[' => scanner.open(at + 1, is_image: true)
       '[' => scanner.open(at, is_image: false)
       ']' => scanner.close(at)
+      ':' if is_web_address(text, at) => scanner.enter_address(at)
       else => at + 1
     }
   }
@@ -181,6 +185,8 @@ pub fn scan(
 
 // Records a span, and returns its end.
 fn Scanner.add(edit self, start: Int, end: Int, take kind: Kind) -> Int {
+  // An address in a link's text wasn't bare after all, so it hides nothing after the link.
+  if @address is some(colon) and start < colon { @address = none }
   @spans.push(Span { start, end, kind, follows_unfinished: @has_unfinished })
   end
 }
@@ -250,6 +256,28 @@ fn is_email(address: [u8]) -> Bool {
     and host.all(c => c.is_letter() or c.is_digit() or c is '-' | '.')
 }
 
+// Whether this is the colon of `http://` or `https://`.
+fn is_web_address(text: [u8], colon: Int) -> Bool {
+  if not text[colon..].starts_with("://") { return false }
+  start = 1 + (text[..colon].find_last_where(byte => not byte.is_letter()) else -1)
+  scheme = text[start..colon]
+  scheme.equals_no_case_ascii("http") or scheme.equals_no_case_ascii("https")
+}
+
+// A bare address runs to the next white space or `<`. It isn't stepped over, since code and links
+// in it still count.
+fn Scanner.enter_address(edit self, colon: Int) -> Int {
+  if not @is_in_address(colon) { @address = colon }
+  @word_end = max(@word_end, colon)
+  while @text.decode_char(@word_end) is some((char, size)) and not char.is_space() and char != '<' {
+    @word_end += size
+  }
+
+  colon + 1
+}
+
+fn Scanner.is_in_address(self, at: Int) -> Bool { @address is not none and at < @word_end }
+
 fn Scanner.aside_size(edit self, text: [u8]) -> Int? {
   aside = try raw_html.aside_at(text)
   if @unclosed_asides.has(aside) { return none }
@@ -268,7 +296,8 @@ fn Scanner.open(edit self, bracket: Int, is_image: Bool) -> Int {
 
   claim @is_sound(result)
 
-  @openers.push(Opener { bracket, is_image, is_subscript: @is_subscript(bracket) })
+  is_attached = @is_subscript(bracket) or @is_in_address(bracket)
+  @openers.push(Opener { bracket, is_image, is_attached })
   bracket + 1
 }
 
@@ -331,7 +360,7 @@ fn Scanner.close_plain_pair(edit self, opener: Opener, at: Int) -> Int {
     follows_backtick = @first_backtick is some(backtick) and backtick < from
     spot = Spot { in_table: @is_cell, is_collapsed, follows_backtick }
     return @add(first.start(), end, :undefined_reference(label, spot))
-  } else if not opener.is_subscript {
+  } else if not opener.is_attached {
     @plain_pair = (opener, end)
   }
 

@@ -111,7 +111,7 @@ table Tail  | text: Str       | found: Str {
 // What stands on each side of an address, and ends it.
 table Frame    | before: Str | after: Str {
   spaces       | ""          | " "
-  tab          | "("         | ")\t"
+  tab          | " ("        | ")\t"
   newline      | "*"         | "*\n"
   wide_space   | "é"         | "\u{3000}"
   tag          | "<b>"       | "</b>"
