@@ -17,6 +17,9 @@ PAGES = {
     "unpaired emphasis": "# " + "*a " * N + "b_ " * N,
     "repeated headings": "# a\n" * N + f"[a](#a-{N - 1})",
     "one long line of links": "[a](a.md)" * N,
+    "one long bare address": "http://a/[b][c]" * N,
+    "addresses in links' texts": "[http://a](a.md)" * N,
+    "colons and quotes in front matter": '---\n"' + 'a:" ' * N + "\n---",
 }
 
 for name, source in PAGES.items():
