@@ -405,6 +405,50 @@ test "brackets in a bare address aren't an undefined reference, but those beside
   )
 }
 
+test "GitHub's long form of an anchor works" with scenarios {
+  expect_report(
+    [
+      (
+        "docs/a.md",
+        "[a](b.md#user-content-setup)\n[b](b.md#user-content-setup-1)\n[c](c.md#user-content-policy)\n[d](b.md#user-content-zebra)\n",
+      ),
+      ("docs/b.md", "# Setup\n\n## Setup\n"),
+      ("docs/c.md", "# User content policy\n"),
+    ],
+    ["docs/a.md:4:1: no such anchor: b.md#user-content-zebra"],
+  )
+}
+
+test "a link to a page's source lines works" with scenarios {
+  expect_report(
+    [
+      (
+        "docs/a.md",
+        "[a](b.md?plain=1#L3)\n[b](b.md?x=2&plain=1#L1-L30)\n[c](b.md#L3)\n[d](b.md?plain=1#zebra)\n[e](b.md?plain=10#L3)\n",
+      ),
+      ("docs/b.md", "# Setup\n\nText.\n"),
+    ],
+    [
+      "docs/a.md:3:1: no such anchor: b.md#L3",
+      "docs/a.md:4:1: no such anchor: b.md?plain=1#zebra",
+      "docs/a.md:5:1: no such anchor: b.md?plain=10#L3",
+    ],
+  )
+}
+
+test "a moved page keeps its source lines, and the long form of its anchor" with scenarios {
+  expect_report(
+    [
+      ("docs/a.md", "[a](b.md?plain=1#L3)\n[b](b.md#user-content-setup)\n"),
+      ("docs/sub/b.md", "# Setup\n\nText.\n"),
+    ],
+    [
+      "docs/a.md:1:1: no such file: b.md?plain=1#L3 (likely: sub/b.md?plain=1#L3)",
+      "docs/a.md:2:1: no such file: b.md#user-content-setup (likely: sub/b.md#user-content-setup)",
+    ],
+  )
+}
+
 // The proofs start from the site that was loaded, so the test below holds the report against the
 // disk. Each spot has a page on the disk, and a URL for it or its folder from docs/a/links.md.
 table Spot       | page: Str                       | url: Str                    | is_folder: Bool {
