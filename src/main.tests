@@ -468,17 +468,38 @@ table Spot       | page: Str                       | url: Str                   
 }
 
 type Heading = install | installs | refunds
-type DrawnLink { spot: Spot, has_slash: Bool, heading: Heading? }
+type Meaning = the_heading | a_line | nothing
+
+// What else may stand before a heading's name than `#`, and what the link then leads to.
+table Lead     | text: Str                     | meaning: Meaning {
+  long_form    | "#user-content-"              | :the_heading
+  in_source    | "?plain=1#"                   | :the_heading
+  line         | "?plain=1#L1-"                | :a_line
+  among_others | "?a=b&plain=1&c#L20"          | :a_line
+  long_twice   | "#user-content-user-content-" | :nothing
+  no_digit     | "?plain=1#L"                  | :nothing
+  no_query     | "#L1-"                        | :nothing
+  other_query  | "?xplain=1&plain=10#L1-"      | :nothing
+}
+
+type DrawnLink { spot: Spot, has_slash: Bool, heading: Heading?, lead: Lead? }
 
 fn DrawnLink.url(self) -> Text {
-  fragment = if @heading is some(heading) { "#{heading.name}" } else { "" }
+  fragment = if @heading is some(heading) { "{@lead?.text else "#"}{heading.name}" } else { "" }
   "{@spot.url}{if @has_slash { "/" } else { "" }}{fragment}"
 }
 
 fn DrawnLink.complaint(self, pages: Map<Text, List<Heading>>) -> Text? {
   headings = pages.get(@spot.page) else return "no such file"
   if @has_slash and not @spot.is_folder { return "no such file" }
-  if @heading is some(heading) and not headings.has(heading) { "no such anchor" } else { none }
+  heading = try @heading
+  works = match @lead?.meaning else :the_heading {
+    :the_heading => headings.has(heading)
+    :a_line => not @spot.is_folder
+    :nothing => false
+  }
+
+  if works { none } else { "no such anchor" }
 }
 
 fn with_disk(pages: Map<Text, List<Heading>>, links: [DrawnLink], scene: fn()) {

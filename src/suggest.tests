@@ -465,3 +465,34 @@ test "a file that isn't a page ranks as a page with nothing like my anchor does"
     expect listed == Set.of(sections.map((near, _) => "{near.path}"))
   }
 }
+
+// Ways to end a link, and whether each needs the heading "Install".
+table Suffix     | text: Str                       | needs_heading: Bool {
+  short          | "#install"                      | true
+  long           | "#user-content-install"         | true
+  long_in_source | "?plain=1#user-content-install" | true
+  line           | "?plain=1#L3"                   | false
+  lines          | "?a=b&plain=1&c#L1C2-L30C4"     | false
+}
+
+test "if only the page has moved, each page where my fragment works is listed with it" (
+  first: Section,
+  others: List<Section>,
+) {
+  suffix = each(Suffix.all)
+  sections = [first] + others.first_items(2)
+  files = [0, 1, 2][..sections.size].map(at => ("d{at}/setup.md", "# {sections[at].title}"))
+  expected = files
+    .filter(((_, text)) => text == "# Install" or not suffix.needs_heading)
+    .map(((path, _)) => "{path}{suffix.text}")
+  if expected.is_empty() { return }
+
+  // A page with the anchor is also found under a new name, and so is a section that moved.
+  for path in ["setup.md", "zebra.md", "a.md"].first_items(
+    if suffix.needs_heading { 3 } else { 1 }
+  ) {
+    link = "[x]({path}{suffix.text})"
+    expect suggested([("a.md", link[..])] + files.map(((name, text)) => (name[..], text[..])))
+      == expected.join(" ")
+  }
+}
