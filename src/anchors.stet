@@ -26,6 +26,14 @@ pub fn explicit_id(title: Str) -> Str? {
   if id.is_empty() or id.has(' ') { none } else { id }
 }
 
+// GitHub gives each anchor a long form too. Returns `setup` for `user-content-setup`.
+pub fn short_form(fragment: Str) -> Str? {
+  claim (result is not none) == fragment.starts_with("user-content-")
+  claim if result is some(anchor) { fragment == "user-content-".bytes + anchor }
+
+  fragment.strip_prefix("user-content-")
+}
+
 // The slug itself for 0, and then setup-1, setup-2 and so on.
 spec fn numbered(slug: [u8], number: Int) -> [u8] {
   if number == 0 { slug } else { slug + "-" + signed_decimal(number) }

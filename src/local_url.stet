@@ -8,7 +8,7 @@ import ./spelling { is_letter_or_mark }
 
 pub data LocalUrl {
   path: UrlPath?,    // none for the page that holds the link
-  query: Text = "",  // It's kept as it's written, and has no bearing on where the link leads.
+  query: Text = "",  // It's kept as it's written, and has no bearing on which place is named.
   fragment: Text = "",
 }
 
@@ -70,6 +70,9 @@ pub fn LocalUrl.place(self, holder: Route) -> Route {
   }
 }
 
+// Whether the URL asks for a page's source, where GitHub numbers the lines.
+pub fn LocalUrl.shows_source(self) -> Bool { @query.split('&').has("plain=1") }
+
 const safe_in_query = ascii_set_where(c => c.is_letter() or c.is_digit() or "-._~=&%+/,".has(c))
 
 // True of any route that came from a URL, or from listing a folder.
@@ -89,7 +92,7 @@ pub spec fn UrlPath.reads_back_as(self, read: UrlPath) -> Bool {
 }
 
 pub spec fn LocalUrl.reads_back_as(self, read: LocalUrl) -> Bool {
-  read.fragment == @fragment and match @path {
+  read.fragment == @fragment and (if @shows_source() { read.shows_source() }) and match @path {
     some(path) => read.path is some(other) and path.reads_back_as(other)
     none => read.path is none
   }
@@ -97,7 +100,8 @@ pub spec fn LocalUrl.reads_back_as(self, read: LocalUrl) -> Bool {
 
 // Writes the URL so that it can be pasted as it is, into Markdown or HTML.
 pub fn LocalUrl.text(self) -> Text {
-  // It reads back as a local link, with the same path and the same anchor.
+  // It reads back as a local link, with the same path and the same anchor, and still shows a page's
+  // source if it did.
   claim if @can_be_written() { parse(result) is some(read) and @reads_back_as(read) }
 
   path = @path?.text() else ""

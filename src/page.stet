@@ -16,6 +16,11 @@ pub type Page {
     every i in 0..j { is_before(@links[i], @links[j]) }
   }
 
+// Whether the fragment is one of the page's anchors, or the long form of one.
+pub fn Page.has_anchor(self, fragment: Str) -> Bool {
+  @anchors.has(fragment) or (anchors.short_form(fragment) is some(short) and @anchors.has(short))
+}
+
 // Lines and columns start at 1, and a column is one character. The URL of a reference link is in
 // its definition, so that's where the link is placed, once however often it's used.
 pub data Link {

@@ -48,6 +48,14 @@ pub fn is_top_of_page(fragment: Str) -> Bool {
   fragment.is_empty() or fragment.equals_no_case_ascii("top")
 }
 
+// Whether a fragment such as #L3 or #L3-L5 names lines of a page's source. They aren't counted, so
+// the page needn't be read. A folder has no source, even if it has an index page.
+pub fn Site.has_line(self, place: Route, fragment: Str, in_source: Bool) -> Bool {
+  in_source
+    and fragment.bytes is ['L', '0'..='9', ..]
+    and @entries.get(place) is some(:page(_) | :unreadable_page(_))
+}
+
 pub const index_names: List<Text> = ["README.md", "readme.md", "Readme.md", "index.md"]
 
 spec fn Site.entry_in(self, folder: Route, name: Str) -> Entry? { @entries.get(folder.child(name)) }
@@ -88,10 +96,11 @@ pub spec fn Site.has_target(self, place: Route, url: LocalUrl) -> Bool {
   }
 }
 
-pub spec fn Site.has_fragment(self, place: Route, fragment: Str) -> Bool {
+pub spec fn Site.has_fragment(self, place: Route, fragment: Str, in_source: Bool) -> Bool {
   is_top_of_page(fragment)
+    or @has_line(place, fragment, in_source)
     or @page_for(place) is some(:file)
-    or (@page_for(place) is some(:page(page)) and page.anchors.has(fragment))
+    or (@page_for(place) is some(:page(page)) and page.has_anchor(fragment))
 }
 
 spec fn is_unread(entry: Entry?) -> Bool {
@@ -109,21 +118,23 @@ pub fn Site.problem(self, holder: Route, url: LocalUrl) -> Problem? {
   // A link is never passed unless there's something where it leads.
   claim if result is none { @entries.has(url.place(holder)) }
 
-  // Nor is a link into a page, unless the page has its anchor.
+  // Nor is a link into a page, unless the page has its anchor or it names a line of the source.
   claim if result is none and @entries.get(url.place(holder)) is some(:page(page)) {
-    page.anchors.has(url.fragment) or is_top_of_page(url.fragment)
+    page.anchors.has(url.fragment)
+      or (any anchor in page.anchors { url.fragment == "user-content-".bytes + anchor })
+      or is_top_of_page(url.fragment)
+      or (url.query.bytes.parts('&').has("plain=1") and url.fragment.bytes is ['L', '0'..='9', ..])
   }
 
   // A link is passed exactly when its target and its anchor are there, in a page or in a folder.
   spec target = url.place(holder)
-  claim (result is none) == (@has_target(target, url) and @has_fragment(target, url.fragment))
+  spec is_there = @has_fragment(target, url.fragment, url.shows_source())
+  claim (result is none) == (@has_target(target, url) and is_there)
 
   // The complaint is the right one.
   claim if result is some(:missing_file) { not @has_target(target, url) }
   claim (result is some(:missing_anchor))
-    == (@has_target(target, url)
-      and not @has_fragment(target, url.fragment)
-      and @page_for(target) is some(:page(_) | :folder))
+    == (@has_target(target, url) and not is_there and @page_for(target) is some(:page(_) | :folder))
   claim if result is some(:unreadable(_)) {
     is_unread(@page_for(target)) or @is_below_unread(target)
   }
@@ -135,10 +146,12 @@ pub fn Site.problem(self, holder: Route, url: LocalUrl) -> Problem? {
   if entry is :unreachable(reason) { return :unreadable(reason) }
   is_folder = entry is :folder | :unreadable_folder(_)
   if url.path is some(path) and path.is_folder and not is_folder { return :missing_file }
-  if is_top_of_page(url.fragment) { return none }
+  if is_top_of_page(url.fragment) or @has_line(place, url.fragment, url.shows_source()) {
+    return none
+  }
 
   match @shown_at(place) else panic("a place with an entry shows nothing") {
-    :page(page) => if page.anchors.has(url.fragment) { none } else { :missing_anchor }
+    :page(page) => if page.has_anchor(url.fragment) { none } else { :missing_anchor }
     :folder => :missing_anchor
     :file => none  // Its fragments, such as #L10 or #page=2, are up to whatever shows it.
     :unreadable_page(reason) | :unreadable_folder(reason) | :unreachable(reason) =>

@@ -30,6 +30,21 @@ test "a folder has the anchors of its index page" {
   expect problem_with(each("../#install", "./#install")) == :missing_anchor
 }
 
+test "an anchor has a long form, but the top of a page has none" {
+  expect problem_with(each("#user-content-install-1", "../#user-content-welcome")) is none
+  expect problem_with("#{each("user-content-top", "user-content-", "User-Content-install")}")
+    == :missing_anchor
+}
+
+test "any page has source lines, read or not, but a folder has none" {
+  expect problem_with(each("?plain=1#L0", "/README.md?plain=1&#L99x", "/latin.md?plain=1#L1"))
+    is none
+  expect problem_with(
+    each("?plain=1#l1", "?plain=1#L", "?plain=1#1", "#L1?plain=1", "../?plain=1#L1")
+  ) == :missing_anchor
+  expect problem_with(each("gone.md?plain=1#L1", "setup.md/?plain=1#L1")) == :missing_file
+}
+
 test "other files' fragments aren't checked" {
   expect problem_with("my%20logo.png#anything") is none
 }

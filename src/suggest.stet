@@ -169,7 +169,7 @@ fn Suggester.destinations(edit self, failure: Failure, url: LocalUrl) -> List<De
 
   match failure.problem {
     :missing_anchor => @for_missing_anchor(url.place(failure.holder), url.fragment)
-    :missing_file => @for_missing_file(url.place(failure.holder), url.fragment)
+    :missing_file => @for_missing_file(url.place(failure.holder), url.fragment, url.shows_source())
     :undefined_label | :unreadable(_) => []
   }
 }
@@ -185,11 +185,16 @@ fn Suggester.for_missing_anchor(edit self, place: Route, fragment: Str) -> List<
 }
 
 // Files are judged by their names, then by having the link's anchor, and then by their folders.
-fn Suggester.for_missing_file(edit self, wanted: Route, fragment: Str) -> List<Destination> {
-  claim have_same_items(result, best_files(@site, wanted, fragment))
+fn Suggester.for_missing_file(
+  edit self,
+  wanted: Route,
+  fragment: Str,
+  in_source: Bool,
+) -> List<Destination> {
+  claim have_same_items(result, best_files(@site, wanted, fragment, in_source))
 
-  guesses = @fragments_in(@places_like(wanted, fragment), fragment)
-  spec rivals = rivals_in(@site, best_places(@site, wanted, fragment), fragment)
+  guesses = @fragments_in(@places_like(wanted, fragment), fragment, in_source)
+  spec rivals = rivals_in(@site, best_places(@site, wanted, fragment), fragment, in_source)
   proof same_winners(guesses, rivals)
 
   finalists = pick(guesses)
@@ -220,14 +225,19 @@ fn title_anchor(wanted: Route) -> Text? {
   if extension.is_empty() or is_page_name(wanted.name()) { anchors.slug(stem) } else { none }
 }
 
-fn Suggester.fragments_in(edit self, places: [Route], fragment: Str) -> List<Guess<Destination>> {
-  claim stands_for(result, rivals_in(@site, places, fragment))
+fn Suggester.fragments_in(
+  edit self,
+  places: [Route],
+  fragment: Str,
+  in_source: Bool,
+) -> List<Guess<Destination>> {
+  claim stands_for(result, rivals_in(@site, places, fragment, in_source))
 
   var guesses = List<Guess<Destination>>()
   for at, place in places {
-    invariant stands_for(guesses, rivals_in(@site, places[..at], fragment))
+    invariant stands_for(guesses, rivals_in(@site, places[..at], fragment, in_source))
 
-    guesses.append(@fragments_for(place, fragment))
+    guesses.append(@fragments_for(place, fragment, in_source))
   }
 
   guesses
@@ -235,10 +245,18 @@ fn Suggester.fragments_in(edit self, places: [Route], fragment: Str) -> List<Gue
 
 // Returns the possible fragments for a link that's pointed at `place`. A file that isn't a page
 // takes any fragment, which is no sign that it was meant.
-fn Suggester.fragments_for(edit self, place: Route, fragment: Str) -> List<Guess<Destination>> {
-  claim stands_for(result, fragment_rivals(@site, place, fragment))
+fn Suggester.fragments_for(
+  edit self,
+  place: Route,
+  fragment: Str,
+  in_source: Bool,
+) -> List<Guess<Destination>> {
+  claim stands_for(result, fragment_rivals(@site, place, fragment, in_source))
 
-  if is_top_of_page(fragment) { return [unchanged(place, fragment)] }
+  if is_top_of_page(fragment) or @site.has_line(place, fragment, in_source) {
+    return [unchanged(place, fragment)]
+  }
+
   if @site.shown_at(place) is some(:file) { return [last_resort(place, fragment)] }
   alike = @anchors_like(place, fragment)
   if alike.is_empty() { [last_resort(place, "")] } else { alike }
@@ -248,18 +266,24 @@ fn Suggester.anchors_like(edit self, place: Route, fragment: Str) -> List<Guess<
   claim stands_for(result, anchor_rivals(@site, place, fragment))
 
   some(:page(page)) = @site.shown_at(place) else return []
-  if page.anchors.has(fragment) { return [unchanged(place, fragment)] }
+  if page.has_anchor(fragment) { return [unchanged(place, fragment)] }
   if not @anchors_by_page.has(place) { @anchors_by_page[place] = NameSearch(page.anchors.keys()) }
   @anchors_by_page[place].alike(fragment).map(guess => at_place(place, guess))
 }
 
-fn Suggester.pages_with(self, anchor: Str) -> [Route] {
-  claim result == clues(@site, anchor)
+// The index has each anchor as its page spells it, so a long form is looked up both ways.
+fn Suggester.pages_with(self, anchor: Str) -> List<Route> {
+  claim have_same_items(result, clues(@site, anchor))
 
   if is_top_of_page(anchor) { return [] }
-  pages = @pages_by_anchor.get(anchor) else return []
+  exact = @indexed(anchor)
+  by_short_form = if anchors.short_form(anchor) is some(short) { @indexed(short) } else { [] }
+  if max(exact.size, by_short_form.size) > max_pages_for_a_clue { return [] }
+  pages = exact.list() + by_short_form.filter(place => not exact.has(place))
   if pages.size <= max_pages_for_a_clue { pages } else { [] }
 }
+
+fn Suggester.indexed(self, anchor: Str) -> [Route] { @pages_by_anchor.get(anchor) else [] }
 
 fn Suggester.labels(edit self, holder: Route, label: Str, spot: Spot) -> List<Text> {
   claim have_same_items(result, best_labels(@site, holder, label, spot))
@@ -311,6 +335,7 @@ fn url_to(failure: Failure, url: LocalUrl, to: Destination) -> Replacement? {
 // If only the anchor was wrong, the path stays as it was written.
 fn mend(failure: Failure, url: LocalUrl, to: Destination) -> LocalUrl {
   claim result.place(failure.holder) == to.place and result.fragment == to.fragment
+  claim result.query == url.query
 
   mended = LocalUrl { ..url, fragment: to.fragment }
   if failure.problem is :missing_anchor and to.place == url.place(failure.holder) { return mended }
@@ -320,6 +345,7 @@ fn mend(failure: Failure, url: LocalUrl, to: Destination) -> LocalUrl {
 // Points a URL at another place. It still starts with a slash if it did before.
 fn redirect(url: LocalUrl, holder: Route, place: Route) -> LocalUrl {
   claim result.place(holder) == place and result.fragment == url.fragment
+  claim result.query == url.query
   claim not (result.path is some(path) and path.is_folder)
   claim if local_url.has_file_names(place) { result.can_be_written() }
 

@@ -43,6 +43,19 @@ test "a heading that many pages have is no clue" {
   expect suggested([("a.md", "[x](#overview)")] + others) == ""
 }
 
+test "a page that has my anchor in either form counts once, and three are still the most" {
+  link = ("a.md", "[x](#user-content-policy)")
+  others = [
+    ("b.md", "# Policy"),
+    ("c.md", "# User content policy"),
+    ("d.md", "# Policy\n# User content policy"),
+    ("e.md", "# Policy"),
+  ]
+  expect suggested([link] + others[..3])
+    == "b.md#user-content-policy c.md#user-content-policy d.md#user-content-policy"
+  expect suggested([link] + others) == ""
+}
+
 test "a label is suggested only if its definition isn't broken" {
   expect suggested([("a.md", "[x][gide]\n\n[Guide]: a.md\n[hide]: https://a\n[side]: gone.md")])
     == "[Guide] [hide]"

@@ -33,7 +33,8 @@ pub proof fn best_replacements_work(site: Site, failure: Failure) {
 
 proof fn url_works(site: Site, failure: Failure, url: LocalUrl, to: Destination) {
   require site.is_like_a_disk(), site.own.has(failure.holder), url.can_be_written()
-  require site.problem(failure.holder, url) == failure.problem, exists_in(site, to)
+  require site.problem(failure.holder, url) == failure.problem,
+    exists_in(site, to, url.shows_source())
   claim if url_to(failure, url, to) is some(replacement)
       and works(site, failure.holder, replacement) returns answer {
     answer
@@ -48,7 +49,7 @@ proof fn url_works(site: Site, failure: Failure, url: LocalUrl, to: Destination)
 proof fn text_resolves(site: Site, holder: Route, url: LocalUrl) {
   require site.is_like_a_disk(), site.own.has(holder), url.can_be_written()
   require site.has_target(url.place(holder), url),
-    site.has_fragment(url.place(holder), url.fragment)
+    site.has_fragment(url.place(holder), url.fragment, url.shows_source())
   claim if url.text() returns text and resolves(site, holder, text) returns answer { answer }
 }
 

@@ -24,17 +24,18 @@ spec fn best_urls(site: Site, failure: Failure, written: Str) -> [Replacement] {
 spec fn best_destinations(site: Site, failure: Failure, url: LocalUrl) -> [Destination] {
   opaque
 
-  claim every to in result { exists_in(site, to) }
+  claim every to in result { exists_in(site, to, url.shows_source()) }
 
   match failure.problem {
     :missing_anchor => best_anchors(site, url.place(failure.holder), url.fragment)
-    :missing_file => best_files(site, url.place(failure.holder), url.fragment)
+    :missing_file => best_files(site, url.place(failure.holder), url.fragment, url.shows_source())
     :undefined_label | :unreadable(_) => []
   }
 }
 
-spec fn exists_in(site: Site, destination: Destination) -> Bool {
-  site.can_reach(destination.place) and site.has_fragment(destination.place, destination.fragment)
+spec fn exists_in(site: Site, destination: Destination, in_source: Bool) -> Bool {
+  site.can_reach(destination.place)
+    and site.has_fragment(destination.place, destination.fragment, in_source)
 }
 
 spec fn best_labels(site: Site, holder: Route, label: Str, spot: Spot) -> [Text] {
@@ -54,21 +55,22 @@ spec fn best_anchors(site: Site, place: Route, fragment: Str) -> [Destination] {
 }
 
 spec fn anchor_rivals(site: Site, place: Route, fragment: Str) -> [Guess<Destination>] {
-  claim every guess in result { exists_in(site, guess.value) }
+  claim every guess in result { exists_in(site, guess.value, in_source: false) }
 
   some(:page(page)) = site.page_for(place) else return []
-  if page.anchors.has(fragment) { return [unchanged(place, fragment)] }
+  if page.has_anchor(fragment) { return [unchanged(place, fragment)] }
   all_alike(fragment, page.anchors.keys()).map(guess => at_place(place, guess))
 }
 
 spec fn moved_rivals(site: Site, fragment: Str) -> [Guess<Destination>] {
-  claim every guess in result { exists_in(site, guess.value) }
+  claim every guess in result { exists_in(site, guess.value, in_source: false) }
 
   clues(site, fragment).map(place => moved(place, fragment))
 }
 
 spec fn clues(site: Site, anchor: Str) -> [Route] {
-  pages = pages_having(site, site.own.keys(), anchor)
+  pages = site.own.keys()
+    .filter(place => site.entries.get(place) is some(:page(page)) and page.has_anchor(anchor))
   if is_top_of_page(anchor) or pages.size > 3 { [] } else { pages }
 }
 
@@ -77,10 +79,10 @@ spec fn pages_having(site: Site, places: [Route], anchor: Str) -> [Route] {
 }
 
 // For a missing file, there's a round for names, one for anchors and one for folders.
-spec fn best_files(site: Site, wanted: Route, fragment: Str) -> [Destination] {
-  claim every to in result { exists_in(site, to) }
+spec fn best_files(site: Site, wanted: Route, fragment: Str, in_source: Bool) -> [Destination] {
+  claim every to in result { exists_in(site, to, in_source) }
 
-  by_anchor = winners(rivals_in(site, best_places(site, wanted, fragment), fragment))
+  by_anchor = winners(rivals_in(site, best_places(site, wanted, fragment), fragment, in_source))
   winners(folder_rivals(wanted, by_anchor))
 }
 
@@ -95,28 +97,41 @@ spec fn best_places(site: Site, wanted: Route, fragment: Str) -> [Route] {
   if clues(site, fragment).is_empty() { clues(site, title) } else { clues(site, fragment) }
 }
 
-spec fn rivals_in(site: Site, places: [Route], fragment: Str) -> [Guess<Destination>] {
+spec fn rivals_in(
+  site: Site,
+  places: [Route],
+  fragment: Str,
+  in_source: Bool,
+) -> [Guess<Destination>] {
   opaque
 
   claim every guess in result {
-    any place in places { fragment_rivals(site, place, fragment).has(guess) }
+    any place in places { fragment_rivals(site, place, fragment, in_source).has(guess) }
   }
 
   claim every place in places {
-    every guess in fragment_rivals(site, place, fragment) { result.has(guess) }
+    every guess in fragment_rivals(site, place, fragment, in_source) { result.has(guess) }
   }
 
-  places.flat_map(place => fragment_rivals(site, place, fragment))
+  places.flat_map(place => fragment_rivals(site, place, fragment, in_source))
 }
 
-spec fn fragment_rivals(site: Site, place: Route, fragment: Str) -> [Guess<Destination>] {
+spec fn fragment_rivals(
+  site: Site,
+  place: Route,
+  fragment: Str,
+  in_source: Bool,
+) -> [Guess<Destination>] {
   opaque
 
   claim if site.can_reach(place) {
-    every guess in result { exists_in(site, guess.value) }
+    every guess in result { exists_in(site, guess.value, in_source) }
   }
 
-  if is_top_of_page(fragment) { return [unchanged(place, fragment)] }
+  if is_top_of_page(fragment) or site.has_line(place, fragment, in_source) {
+    return [unchanged(place, fragment)]
+  }
+
   if site.page_for(place) is some(:file) { return [last_resort(place, fragment)] }
   alike = anchor_rivals(site, place, fragment)
   if alike.is_empty() { [last_resort(place, "")] } else { alike }
