@@ -449,6 +449,44 @@ test "a moved page keeps its source lines, and the long form of its anchor" with
   )
 }
 
+test "a missing page is never sent to a picture" with scenarios {
+  expect_report(
+    [
+      ("docs/a.md", "[a](architecture.md)\n[b](old.md#install)\n[c](logo.md)\n"),
+      ("docs/system-architecture.md", "Text.\n"),
+      ("docs/new.md", "# Install\n"),
+      ("docs/img/architecture.png", "x"),
+      ("docs/img/old.png", "x"),
+      ("docs/logo.SVG", "x"),
+    ],
+    [
+      "docs/a.md:1:1: no such file: architecture.md (likely: system-architecture.md)",
+      "docs/a.md:2:1: no such file: old.md#install (likely: new.md#install)",
+      "docs/a.md:3:1: no such file: logo.md",
+    ],
+  )
+}
+
+test "a missing picture is sent only to a picture" with scenarios {
+  expect_report(
+    [
+      ("docs/a.md", "![a](deploy.png)\n![b](logo.png)\n![c](chart.png)\n[d](report.pdf)\n"),
+      ("docs/deploy.md", "Text.\n"),
+      ("docs/img/deploy-flow.png", "x"),
+      ("docs/logo.svg", "x"),
+      ("docs/logo.md", "Text.\n"),
+      ("docs/chart/notes.md", "Text.\n"),
+      ("docs/report.md", "Text.\n"),
+    ],
+    [
+      "docs/a.md:1:1: no such file: deploy.png (likely: img/deploy-flow.png)",
+      "docs/a.md:2:1: no such file: logo.png (likely: logo.svg)",
+      "docs/a.md:3:1: no such file: chart.png",
+      "docs/a.md:4:1: no such file: report.pdf (likely: report.md)",
+    ],
+  )
+}
+
 // The proofs start from the site that was loaded, so the test below holds the report against the
 // disk. Each spot has a page on the disk, and a URL for it or its folder from docs/a/links.md.
 table Spot       | page: Str                       | url: Str                    | is_folder: Bool {
