@@ -509,3 +509,57 @@ test "if only the page has moved, each page where my fragment works is listed wi
       == expected.join(" ")
   }
 }
+
+type Sort = page | picture | other
+
+// What may follow a stem. One that ends in a file of its own makes a folder.
+table Format | text: Str        | sort: Sort {
+  md         | ".md"            | :page
+  markdown   | ".Markdown"      | :page
+  png_md     | ".png.md"        | :page
+  png        | ".png"           | :picture
+  jpg        | ".jpg"           | :picture
+  jpeg       | ".JPEG"          | :picture
+  gif        | ".gif"           | :picture
+  svg        | ".Svg"           | :picture
+  webp       | ".webp"          | :picture
+  md_png     | ".md.png"        | :picture
+  pdf        | ".pdf"           | :other
+  apng       | ".apng"          | :other
+  bare       | ""               | :other
+  folder     | ".png/README.md" | :other
+}
+
+table Stem   | text: Str {
+  same       | "fig-2"
+  longer     | "fig-2-old"
+  look_alike | "fig-1"
+  unrelated  | "zebra"
+}
+
+// Each page has the link's anchor, and its name as a heading.
+fn suggested_among(url: Str, files: [(Stem, Format)]) -> Text {
+  link = "[x]({url})"
+  paths = files.map(((stem, format)) => "b/{stem.text}{format.text}")
+  suggested([("a.md", link[..])] + paths.map(path => (path[..], "# Install\n# Fig 2")))
+}
+
+test "pages and pictures are kept apart, and the rest are judged as if they were alone" (
+  wanted: Format,
+  drawn: List<(Stem, Format)>,
+) {
+  if wanted == :folder { return }
+
+  // A file and a folder can't have one name.
+  files = drawn.filter(((stem, format)) => format != :png or not drawn.has((stem, :folder)))
+  allowed = files.filter(((_, format)) => match wanted.sort {
+    :page => format.sort != :picture
+    :picture => format.sort == :picture
+    :other => true
+  })
+
+  url = "fig-2{wanted.text}{each("", "#install")}"
+  advice = suggested_among(url, files)
+  expect advice == suggested_among(url, allowed)
+  if allowed.has((:same, wanted)) { expect advice.contains("b/fig-2{wanted.text}") }
+}
