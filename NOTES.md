@@ -65,7 +65,7 @@ Suggestions
   form of a word, or one typo from it. A file's extension isn't one of its words, but another extension
   is more than a change of punctuation.
 - An extension starts with a letter, so `v1.2` has none, and nor has `old.7z`. A page is found without its
-  `.md` whatever dots it has, as `node.js.md` is for `node.js`.
+  `.md` whatever dots it has, as `node.js.md` is for `node.js`, unless I named a picture.
 - A picture is a file whose name ends in `.png`, `.jpg`, `.jpeg`, `.gif`, `.svg` or `.webp`, in any case.
   What rule 9 rules out takes no part in the choice. It goes by the missing file's name, and not by the
   link's `!`, so it doesn't apply to labels.

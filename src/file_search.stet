@@ -1,7 +1,7 @@
 // Finds the files and folders whose names are like that of a missing one.
 import ./likeness { Guess, Name, Wording, have_same_items, pick, winners }
 import ./route { Route }
-import ./site { Entry, Site, is_page_name, split_name }
+import ./site { Entry, Site, is_page_name, is_picture_name, split_name }
 
 type FileName {
   stem: Name,
@@ -16,10 +16,24 @@ fn FileName.new(name: Str) -> FileName {
   FileName { stem: Name(stem), alias, extension: "md" }
 }
 
+// What a missing file was meant to be, going by its name.
+type Sort = page | picture | other
+
+fn Sort.of(name: Str) -> Sort {
+  if is_picture_name(name) { :picture } else if is_page_name(name) { :page } else { :other }
+}
+
+table may_send(wanted: Sort, to_picture: Bool) -> Bool {
+  :page    | true  => false
+  :picture | false => false
+  _        | _     => true
+}
+
 type Candidate {
   place: Route,
   name: FileName,
   is_own: Bool,  // whether it's in the folder that's checked
+  is_picture: Bool,
 }
 
 pub type FileSearch { candidates: List<Candidate> }
@@ -44,7 +58,12 @@ fn Candidate.of(site: Site, place: Route) -> Candidate? {
   }
 
   if place.names.is_empty() or site.entries[place] is :unreachable(_) { return none }
-  Candidate { place, name: FileName(place.name()), is_own: site.own.has(place) }
+  Candidate {
+    place,
+    name: FileName(place.name()),
+    is_own: site.own.has(place),
+    is_picture: site.is_picture(place),
+  }
 }
 
 // The winners, when every place in the site is judged by its name.
@@ -55,7 +74,7 @@ pub spec fn closest_in(site: Site, wanted: Route) -> [Route] {
 }
 
 fn Candidate.guess_for(self, wanted: Route) -> Guess<Route>? {
-  @guess(wanted, FileName(wanted.name()))
+  @guess(wanted, FileName(wanted.name()), Sort.of(wanted.name()))
 }
 
 // Returns the places whose names are most like that of `wanted`, whatever folders they're in.
@@ -65,12 +84,15 @@ pub fn FileSearch.closest(self, wanted: Route) -> List<Route> {
   }
 
   name = FileName(wanted.name())
-  guesses = @candidates.filter_map(candidate => candidate.guess(wanted, name))
+  sort = Sort.of(wanted.name())
+  guesses = @candidates.filter_map(candidate => candidate.guess(wanted, name, sort))
   proof likeness.same_winners(guesses, @candidates.filter_map(each => each.guess_for(wanted)))
   pick(guesses)
 }
 
-fn Candidate.guess(self, wanted: Route, name: FileName) -> Guess<Route>? {
+fn Candidate.guess(self, wanted: Route, name: FileName, sort: Sort) -> Guess<Route>? {
+  if not may_send(sort, @is_picture) { return none }
+
   // This goes by the whole name, since the end of one such as node.js passes for an extension.
   lacks_only_md = @name.extension == "md" and @name.stem.text == wanted.name()
   (cost, wording) = if lacks_only_md {

@@ -41,6 +41,17 @@ pub fn split_name(name: Str) -> (Str, Text) {
 
 pub fn is_page_name(name: Str) -> Bool { split_name(name).1 is "md" | "markdown" }
 
+const picture_endings: List<Text> = [".png", ".jpg", ".jpeg", ".gif", ".svg", ".webp"]
+
+pub fn is_picture_name(name: Str) -> Bool {
+  picture_endings.any(ending => name.bytes.ends_with_no_case_ascii(ending))
+}
+
+// A folder isn't one, whatever it's called.
+pub fn Site.is_picture(self, place: Route) -> Bool {
+  @entries.get(place) is some(:file) and is_picture_name(place.name())
+}
+
 // Browsers know these two fragments by themselves.
 pub fn is_top_of_page(fragment: Str) -> Bool {
   claim result == (fragment.size == 0 or fragment.bytes is ['t' | 'T', 'o' | 'O', 'p' | 'P'])

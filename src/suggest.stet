@@ -9,7 +9,7 @@ import ./local_url { LocalUrl, UrlPath }
 import ./markdown/inlines { Spot }
 import ./name_search { NameSearch, all_alike }
 import ./route { Route }
-import ./site { Site, is_page_name, is_top_of_page, split_name }
+import ./site { Site, is_page_name, is_picture_name, is_top_of_page, split_name }
 
 // What to write in place of a link's URL, or of its label.
 pub type Replacement = url(Text) | label(Text)
@@ -221,6 +221,7 @@ fn Suggester.places_like(self, wanted: Route, fragment: Str) -> List<Route> {
 
 // Returns the anchor of a heading with the file's name, unless the file can't have been a page.
 fn title_anchor(wanted: Route) -> Text? {
+  if is_picture_name(wanted.name()) { return none }  // One that's called .png has no extension.
   (stem, extension) = split_name(wanted.name())
   if extension.is_empty() or is_page_name(wanted.name()) { anchors.slug(stem) } else { none }
 }

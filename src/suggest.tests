@@ -132,6 +132,7 @@ test "a page with a new name is known by its headings" {
   expect suggested([("a.md", "[x](onboarding.md)"), ("first-week.md", "# Onboarding")])
     == "first-week.md"
   expect suggested([("a.md", "[x](onboarding.png)"), ("first-week.md", "# Onboarding")]) == ""
+  expect suggested([("a.md", "[x](.png#png)"), ("formats.md", "# PNG")]) == ""
 }
 
 test "a number that I wrote twice has to be there twice" {
@@ -437,21 +438,24 @@ test "a dot before a number counts as a hyphen would" (wanted: Version, others: 
   expect versions_for(wanted, others, ".") == versions_for(wanted, others, "-")
 }
 
-test "a page is found without its .md, whatever dots its name has" (pieces: List<Piece>) {
+test "a page is found without its .md, whatever dots its name has, unless I asked for a picture" (
+  pieces: List<Piece>,
+) {
   var name = "v1", paths: List<Text> = ["v1.md"]
   for piece in pieces.first_items(3) {
     name.add(".{piece.text}")
     paths.push("{name}.md")
   }
 
-  expect suggested_file("/{name}", paths.map(path => path[..])) == "/{name}.md"
+  expect suggested_file("/{name}", paths.map(path => path[..]))
+    == if name.ends_with(".png") { "" } else { "/{name}.md" }
 }
 
 // Each is one typo from setup.md, and in no folder that the link named.
 table Near   | path: Str     | is_page: Bool {
   plural     | "b/setups.md" | true
   misspelled | "c/setpu.md"  | true
-  image      | "d/setup.png" | false
+  document   | "d/setup.pdf" | false
   script     | "e/setup.sh"  | false
 }
 
