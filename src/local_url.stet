@@ -71,7 +71,13 @@ pub fn LocalUrl.place(self, holder: Route) -> Route {
 }
 
 // Whether the URL asks for a page's source, where GitHub numbers the lines.
-pub fn LocalUrl.shows_source(self) -> Bool { @query.split('&').has("plain=1") }
+pub fn LocalUrl.shows_source(self) -> Bool {
+  claim result == has_plain(@query)
+
+  @query.split('&').has("plain=1")
+}
+
+spec fn has_plain(query: [u8]) -> Bool { query.parts('&').has("plain=1") }
 
 const safe_in_query = ascii_set_where(c => c.is_letter() or c.is_digit() or "-._~=&%+/,".has(c))
 
@@ -92,7 +98,7 @@ pub spec fn UrlPath.reads_back_as(self, read: UrlPath) -> Bool {
 }
 
 pub spec fn LocalUrl.reads_back_as(self, read: LocalUrl) -> Bool {
-  read.fragment == @fragment and (if @shows_source() { read.shows_source() }) and match @path {
+  read.fragment == @fragment and (if has_plain(@query) { has_plain(read.query) }) and match @path {
     some(path) => read.path is some(other) and path.reads_back_as(other)
     none => read.path is none
   }
@@ -110,6 +116,10 @@ pub fn LocalUrl.text(self) -> Text {
   url = if @fragment.is_empty() { path + query } else { path + query + "#" + fragment }
   prove not url.has(':')
   prove url.cut('#').0 == path + query
+  prove if not query.is_empty() {
+    (path + query).cut('?').1 is some(rest) and rest == query.bytes[1..]
+  }
+
   prove if @fragment.is_empty() {
     url.cut('#').1 is none
   } else {
@@ -122,9 +132,12 @@ pub fn LocalUrl.text(self) -> Text {
 fn query_text(query: Str) -> Text {
   claim result.is_empty() or result[0] == '?'
   claim not result.has(':') and not result.has('#')
+  claim if has_plain(query) { not result.is_empty() and has_plain(result.bytes[1..]) }
 
   // In HTML, a last `&` could join the anchor to make a character reference such as `&#1`.
   trimmed = query.trim_end_chars("&")
+  proof trimming_keeps_plain(query, trimmed.size)
+  proof encoding_keeps_plain(trimmed)
   if trimmed.is_empty() { "" } else { "?{trimmed.percent_encode(keep: safe_in_query)}" }
 }
 

@@ -279,6 +279,7 @@ fn Suggester.pages_with(self, anchor: Str) -> List<Route> {
   if is_top_of_page(anchor) { return [] }
   exact = @indexed(anchor)
   by_short_form = if anchors.short_form(anchor) is some(short) { @indexed(short) } else { [] }
+  proof join_both_forms(@site, @site.own.keys(), anchor, exact, by_short_form)
   if max(exact.size, by_short_form.size) > max_pages_for_a_clue { return [] }
   pages = exact.list() + by_short_form.filter(place => not exact.has(place))
   if pages.size <= max_pages_for_a_clue { pages } else { [] }

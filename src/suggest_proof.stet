@@ -60,3 +60,40 @@ proof fn same_urls(failure: Failure, url: LocalUrl, a: [Destination], b: [Destin
     b.filter_map(to => url_to(failure, url, to)),
   )
 }
+
+// The pages that have a long form are those that spell it out, and those that have its short form.
+proof fn join_both_forms(site: Site, places: [Route], anchor: Str, exact: [Route], other: [Route]) {
+  require exact == pages_having(site, places, anchor)
+  require other
+    == if anchors.short_form(anchor) is some(short) {
+      pages_having(site, places, short)
+    } else {
+      []
+    }
+
+  spec all = pages_answering(site, places, anchor)
+  spec joined = exact + other.filter(place => not exact.has(place))
+  claim have_same_items(joined, all) and other.size <= joined.size == all.size
+
+  if anchors.short_form(anchor) is some(short) {
+    count_both_forms(site, places, anchor, short)
+    count_same(other, place => not exact.has(place), place => not spells(site, place, anchor))
+    prove every place in all { exact.has(place) or other.has(place) }
+    prove every place in other { joined.has(place) and all.has(place) }
+  } else {
+    prove all == exact
+  }
+}
+
+proof fn count_both_forms(site: Site, places: [Route], anchor: Str, short: Str) {
+  require anchors.short_form(anchor) == short
+  decreases places.size
+  claim pages_having(site, places, short).size <= pages_answering(site, places, anchor).size
+  claim pages_answering(site, places, anchor).size
+    == pages_having(site, places, anchor).size
+      + pages_having(site, places, short).count(place => not spells(site, place, anchor))
+
+  if places.size > 0 {
+    count_both_forms(site, places[..places.size - 1], anchor, short)
+  }
+}

@@ -69,13 +69,20 @@ spec fn moved_rivals(site: Site, fragment: Str) -> [Guess<Destination>] {
 }
 
 spec fn clues(site: Site, anchor: Str) -> [Route] {
-  pages = site.own.keys()
-    .filter(place => site.entries.get(place) is some(:page(page)) and page.has_anchor(anchor))
+  pages = pages_answering(site, site.own.keys(), anchor)
   if is_top_of_page(anchor) or pages.size > 3 { [] } else { pages }
 }
 
+spec fn pages_answering(site: Site, places: [Route], anchor: Str) -> [Route] {
+  places.filter(place => site.entries.get(place) is some(:page(page)) and page.has_anchor(anchor))
+}
+
 spec fn pages_having(site: Site, places: [Route], anchor: Str) -> [Route] {
-  places.filter(place => site.entries.get(place) is some(:page(page)) and page.anchors.has(anchor))
+  places.filter(place => spells(site, place, anchor))
+}
+
+spec fn spells(site: Site, place: Route, anchor: Str) -> Bool {
+  site.entries.get(place) is some(:page(page)) and page.anchors.has(anchor)
 }
 
 // For a missing file, there's a round for names, one for anchors and one for folders.
