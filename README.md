@@ -18,11 +18,12 @@ is broken, and 2 if something couldn't be read or the command line is wrong.
 A suggestion is a guess from names. It always resolves, but it may be a neighbor of a page that was
 deleted, such as `0008-use-postgres.md` for `0007-use-postgres.md`, so look before you paste it. A name
 that kept all of your words beats one that lacks one of your numbers, and one that adds words to a
-look-alike: `#tier-2` leads to "Tier 2 support" and not to "Tier 1".
+look-alike: `#tier-2` leads to "Tier 2 support" and not to "Tier 1". A missing page is never sent to a
+picture, and a missing picture is sent only to a picture.
 
 It checks inline links, reference links, images, and HTML's `<a href>` and `src`. Repeated headings are
-numbered, as in `#setup`, `#setup-1` and `#setup-2`. Links with a scheme or a host are left alone.
-NOTES.md has the finer rules.
+numbered, as in `#setup`, `#setup-1` and `#setup-2`. GitHub's `#user-content-setup` and `setup.md?plain=1#L3`
+work too. Links with a scheme or a host are left alone. NOTES.md has the finer rules.
 
 Links that leave the folder, such as `../README.md`, are followed. So a report can reveal files outside
 the folder: which ones exist, the names of those beside them, and the headings of pages. Bear that in
@@ -47,15 +48,17 @@ The proofs are about runs that finish. They start from the pages and files that 
 
 **Which links are reported**
 - Proved: a local link that was found is passed exactly when its target and its anchor are there. A
-  folder's anchors are those of its index page. Each link that isn't passed gets one line on standard
-  output, and nothing else does. Turning a link's offset into a line and a column is proved too.
+  folder's anchors are those of its index page. An anchor's `user-content-` form counts, and so does a
+  page's source line after `plain=1`. Each link that isn't passed gets one line on standard output, and
+  nothing else does. Turning a link's offset into a line and a column is proved too.
 - Proved: once a folder is checked, the exit code is 0 exactly when no link failed and no page or folder
   was recorded as unreadable.
 - Proved: numbering gives each of a page's headings a different anchor. A heading is numbered only if an
   earlier one has taken its plain anchor, and then it gets the lowest free number from 1.
-- Only tested: reading the folder, skipping front matter, finding the links and the headings, working out
-  which place a URL names, turning a heading's words into an anchor, and telling you if the report
-  couldn't be written. Drawn disks are checked against a plain model.
+- Only tested: reading the folder, skipping front matter, finding the links and the headings, telling a
+  bare address's brackets from a reference, working out which place a URL names, turning a heading's words
+  into an anchor, and telling you if the report couldn't be written. Drawn disks are checked against a
+  plain model.
 
 **Code is ignored**
 - Proved: no text or definition is taken from a line that's recognized as code. Those are an opening
@@ -71,6 +74,8 @@ The proofs are about runs that finish. They start from the pages and files that 
 - Proved: each suggested URL, read back from its text, resolves from the page that holds the link. A
   suggested label is defined in that page, and not by a broken local link. This supposes that what was
   loaded is like a disk: its names are ones that files can have, and only folders hold things.
+- Proved, on the same supposition: no URL that's suggested for a missing page leads to a picture, and each
+  one for a missing picture does. Which names are those of pages and pictures is only tested.
 - Checked on every run as well: a suggestion that didn't resolve would be left out, and the report would
   go on.
 - Only tested: that a suggestion is printed unchanged, and is the same link once it's pasted into

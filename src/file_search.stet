@@ -20,6 +20,8 @@ fn FileName.new(name: Str) -> FileName {
 type Sort = page | picture | other
 
 fn Sort.of(name: Str) -> Sort {
+  claim (result == :page) == is_page_name(name) and (result == :picture) == is_picture_name(name)
+
   if is_picture_name(name) { :picture } else if is_page_name(name) { :page } else { :other }
 }
 
@@ -54,7 +56,9 @@ fn Candidate.of(site: Site, place: Route) -> Candidate? {
   // Whatever has a name and can be reached is searched.
   claim (result is not none) == (site.can_reach(place) and not place.names.is_empty())
   claim if result is some(candidate) {
-    candidate.place == place and candidate.is_own == site.own.has(place)
+    candidate.place == place
+      and candidate.is_own == site.own.has(place)
+      and candidate.is_picture == site.is_picture(place)
   }
 
   if place.names.is_empty() or site.entries[place] is :unreachable(_) { return none }
@@ -69,6 +73,7 @@ fn Candidate.of(site: Site, place: Route) -> Candidate? {
 // The winners, when every place in the site is judged by its name.
 pub spec fn closest_in(site: Site, wanted: Route) -> [Route] {
   claim every place in result { site.can_reach(place) }
+  claim every place in result { site.keeps_pictures_apart(wanted, place) }
 
   winners(candidates_in(site).filter_map(candidate => candidate.guess_for(wanted)))
 }

@@ -52,6 +52,12 @@ pub fn Site.is_picture(self, place: Route) -> Bool {
   @entries.get(place) is some(:file) and is_picture_name(place.name())
 }
 
+// Whether a link to a missing file may be sent to `found`, going by the missing one's name.
+pub spec fn Site.keeps_pictures_apart(self, wanted: Route, found: Route) -> Bool {
+  (if is_page_name(wanted.name()) { not @is_picture(found) })
+    and if is_picture_name(wanted.name()) { @is_picture(found) }
+}
+
 // Browsers know these two fragments by themselves.
 pub fn is_top_of_page(fragment: Str) -> Bool {
   claim result == (fragment.size == 0 or fragment.bytes is ['t' | 'T', 'o' | 'O', 'p' | 'P'])

@@ -108,6 +108,17 @@ fn works(site: Site, holder: Route, replacement: Replacement) -> Bool {
   }
 }
 
+// This goes by where the two URLs lead, as they're read from their texts.
+spec fn keeps_pictures_apart(site: Site, failure: Failure, replacement: Replacement) -> Bool {
+  if failure.problem is :missing_file
+      and failure.link.target is :url(written)
+      and local_url.parse(written) is some(broken)
+      and replacement is :url(text)
+      and local_url.parse(text) is some(offered) {
+    site.keeps_pictures_apart(broken.place(failure.holder), offered.place(failure.holder))
+  }
+}
+
 // Returns the likeliest replacements in alphabetical order. If there are several, they're equally
 // likely.
 pub fn Suggester.replacements(edit self, failure: Failure) -> List<Replacement> {
@@ -120,7 +131,13 @@ pub fn Suggester.replacements(edit self, failure: Failure) -> List<Replacement> 
 
   claim every i in 1..result.size { result[i - 1].spelling() <= result[i].spelling() }
 
+  // No picture is offered for a missing page, and only a picture for a missing picture.
+  claim if @site.is_like_a_disk() and check.is_real(@site, failure) {
+    every replacement in result { keeps_pictures_apart(@site, failure, replacement) }
+  }
+
   found = @best(failure)
+  proof best_keep_pictures_apart(@site, failure)
   proof best_replacements_work(@site, failure)
   kept = keep_working(@site, failure.holder, found)
   alphabetical(kept)

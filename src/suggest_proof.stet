@@ -53,6 +53,36 @@ proof fn text_resolves(site: Site, holder: Route, url: LocalUrl) {
   claim if url.text() returns text and resolves(site, holder, text) returns answer { answer }
 }
 
+proof fn best_keep_pictures_apart(site: Site, failure: Failure) {
+  claim if site.is_like_a_disk() and check.is_real(site, failure) {
+    every replacement in best_replacements(site, failure) {
+      if keeps_pictures_apart(site, failure, replacement) returns answer { answer }
+    }
+  }
+
+  if site.is_like_a_disk()
+      and check.is_real(site, failure)
+      and failure.problem is :missing_file
+      and failure.link.target is :url(written)
+      and local_url.parse(written) is some(url) {
+    prove every to in best_destinations(site, failure, url) {
+      if url_to(failure, url, to) is some(replacement)
+          and keeps_pictures_apart(site, failure, replacement) returns answer {
+        answer
+      }
+    } by {
+      url_leads_there(site, failure, url, to)
+    }
+  }
+}
+
+proof fn url_leads_there(site: Site, failure: Failure, url: LocalUrl, to: Destination) {
+  require site.is_like_a_disk(), site.can_reach(to.place), failure.problem is :missing_file
+  claim if url_to(failure, url, to) is some(:url(text)) and local_url.parse(text) is some(read) {
+    read.place(failure.holder) == to.place
+  }
+}
+
 proof fn same_urls(failure: Failure, url: LocalUrl, a: [Destination], b: [Destination]) {
   require have_same_items(a, b)
   claim have_same_items(

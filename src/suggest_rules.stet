@@ -25,6 +25,11 @@ spec fn best_destinations(site: Site, failure: Failure, url: LocalUrl) -> [Desti
   opaque
 
   claim every to in result { exists_in(site, to, url.shows_source()) }
+  claim if failure.problem is :missing_file {
+    every to in result {
+      site.keeps_pictures_apart(url.place(failure.holder), to.place)
+    }
+  }
 
   match failure.problem {
     :missing_anchor => best_anchors(site, url.place(failure.holder), url.fragment)
@@ -73,10 +78,12 @@ spec fn clues(site: Site, anchor: Str) -> [Route] {
   if is_top_of_page(anchor) or pages.size > 3 { [] } else { pages }
 }
 
+// The pages that have the anchor, or of whose anchors it's the long form.
 spec fn pages_answering(site: Site, places: [Route], anchor: Str) -> [Route] {
   places.filter(place => site.entries.get(place) is some(:page(page)) and page.has_anchor(anchor))
 }
 
+// The pages that have it just as it's spelled.
 spec fn pages_having(site: Site, places: [Route], anchor: Str) -> [Route] {
   places.filter(place => spells(site, place, anchor))
 }
@@ -88,6 +95,7 @@ spec fn spells(site: Site, place: Route, anchor: Str) -> Bool {
 // For a missing file, there's a round for names, one for anchors and one for folders.
 spec fn best_files(site: Site, wanted: Route, fragment: Str, in_source: Bool) -> [Destination] {
   claim every to in result { exists_in(site, to, in_source) }
+  claim every to in result { site.keeps_pictures_apart(wanted, to.place) }
 
   by_anchor = winners(rivals_in(site, best_places(site, wanted, fragment), fragment, in_source))
   winners(folder_rivals(wanted, by_anchor))
@@ -97,6 +105,7 @@ spec fn best_places(site: Site, wanted: Route, fragment: Str) -> [Route] {
   opaque
 
   claim every place in result { site.can_reach(place) }
+  claim every place in result { site.keeps_pictures_apart(wanted, place) }
 
   by_name = file_search.closest_in(site, wanted)
   if not by_name.is_empty() { return by_name }
@@ -131,6 +140,7 @@ spec fn fragment_rivals(
 ) -> [Guess<Destination>] {
   opaque
 
+  claim every guess in result { guess.value.place == place }
   claim if site.can_reach(place) {
     every guess in result { exists_in(site, guess.value, in_source) }
   }
