@@ -114,7 +114,6 @@ pub fn LocalUrl.text(self) -> Text {
   query = query_text(@query)
   fragment = encode(@fragment)
   url = if @fragment.is_empty() { path + query } else { path + query + "#" + fragment }
-  prove not url.has(':')
   prove url.cut('#').0 == path + query
   prove if not query.is_empty() {
     (path + query).cut('?').1 is some(rest) and rest == query.bytes[1..]

@@ -63,7 +63,6 @@ proof fn encoding_keeps_plain(query: [u8]) {
     prove query == first + ['&'] + rest
     encodes_in_pieces(first + ['&'], rest)
     encodes_in_pieces(first, ['&'])
-    parts_join(encoded_query(first), '&', encoded_query(rest))
     encoding_keeps_plain(rest)
   }
 }

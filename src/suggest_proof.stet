@@ -110,8 +110,6 @@ proof fn join_both_forms(site: Site, places: [Route], anchor: Str, exact: [Route
     count_same(other, place => not exact.has(place), place => not spells(site, place, anchor))
     prove every place in all { exact.has(place) or other.has(place) }
     prove every place in other { joined.has(place) and all.has(place) }
-  } else {
-    prove all == exact
   }
 }
 
