@@ -130,6 +130,12 @@ spec fn Site.is_below_unread(self, place: Route) -> Bool {
   }
 }
 
+// Whether the URL has the long form of one of the page's anchors, or names a line of its source.
+spec fn is_github_form(url: LocalUrl, page: Page) -> Bool {
+  (any anchor in page.anchors { url.fragment == "user-content-".bytes + anchor })
+    or (url.query.bytes.parts('&').has("plain=1") and url.fragment.bytes is ['L', '0'..='9', ..])
+}
+
 // Returns what's wrong with a URL in the page at `holder`, or none if it works.
 pub fn Site.problem(self, holder: Route, url: LocalUrl) -> Problem? {
   // A link is never passed unless there's something where it leads.
@@ -137,10 +143,14 @@ pub fn Site.problem(self, holder: Route, url: LocalUrl) -> Problem? {
 
   // Nor is a link into a page, unless the page has its anchor or it names a line of the source.
   claim if result is none and @entries.get(url.place(holder)) is some(:page(page)) {
-    page.anchors.has(url.fragment)
-      or (any anchor in page.anchors { url.fragment == "user-content-".bytes + anchor })
-      or is_top_of_page(url.fragment)
-      or (url.query.bytes.parts('&').has("plain=1") and url.fragment.bytes is ['L', '0'..='9', ..])
+    page.anchors.has(url.fragment) or is_top_of_page(url.fragment) or is_github_form(url, page)
+  }
+
+  // Each of GitHub's two other forms is passed, in any link that leads to a page.
+  claim if @entries.get(url.place(holder)) is some(:page(page))
+      and @has_target(url.place(holder), url)
+      and is_github_form(url, page) {
+    result is none
   }
 
   // A link is passed exactly when its target and its anchor are there, in a page or in a folder.
