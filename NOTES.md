@@ -1,12 +1,11 @@
 # Notes
 
 ## Open questions about the spec
-- **Can a key with a colon also have a space, or begin with its colon?** Only if it's quoted. Otherwise
-  `At 10:30 we meet: ...` and `:warning: Read ...` would pass for settings, and their links go unchecked.
-  So front matter with `og:image alt: ...` or `:title: ...` is read as Markdown.
-- **Does a folder have source lines?** It doesn't, even with a README.md, since it isn't a page. So
-  `guide/?plain=1#L3` is reported.
-- **Is a missing name with no extension a page?** It isn't, so `logo` may still be sent to `logo.png`.
+- **Does the checked folder's own name count, for a README?** It doesn't, since `linkcheck .` gives it
+  none. So in `docs`, a link to a missing `docs/README.md` isn't surely meant for the top `README.md`.
+- **Do `#Install` and `#install` share a question?** They don't. "The same" ignores case only in the rule
+  for what's sure.
+- **Is a line break inside a label part of it?** It is, so fixing a label that's wrapped joins its lines.
 
 ## Rules that must always hold
 1. Every broken link is reported, at its file, line and column, and a link that works never is.
@@ -15,12 +14,19 @@
 4. Each heading has an anchor of its own, however often its words are repeated.
 5. A suggested replacement works if I paste it into the page that holds the link.
 6. If two targets are equally likely, I'm shown both, and neither is preferred.
-7. Checking never changes my files.
+7. Without `--fix` or `--ask`, my files are never changed, and I'm asked nothing.
 8. A name that can be suggested and has all of my words, spelled the same apart from case, never loses
    to or ties with either of these, however many words it adds:
    - one that lacks a number of mine, unless it differs only in case or punctuation;
    - one that adds words too, but has only a look-alike for one of mine.
 9. I'm never offered a picture for a missing page, or anything but a picture for a missing picture.
+10. Every link that's listed as fixed now works, and every link that worked still works and leads where
+    it did.
+11. Apart from the listed URLs and labels, every byte of my files is as it was.
+12. Nothing but a sure suggestion is written unless I chose it, and a second `--fix` changes nothing.
+13. A page is replaced whole or not at all, even if the run is killed, and keeps its permissions.
+14. Nothing outside the folder is written, nor is a page that's a symbolic link, is read-only or has
+    changed since it was read.
 
 ## Other rules
 Pages
@@ -88,3 +94,20 @@ Suggestions
   that could close a stray one before it, or would leave a backtick or a `<` open in `[label][]`.
 - After an unfinished tag or link in the same paragraph, such as `<b c="` or `[a](b c)`, an edit could
   finish it. So there, only a URL of letters, digits and `-._~/#%` gets a suggestion.
+
+Fixing
+- A name is the same only with its extension, so `setup.md` isn't sure for `setup`. Nor is an anchor the
+  same as its `user-content-` form.
+- A README or index page is a page whose name is one of those two, in any case. `index.html` isn't one.
+- An answer has to be just the number or `q`, with no spaces. Input that can't be read has ended.
+- A label's uses share a question whatever their case, unless they're offered different labels.
+- Spaces around a label, or around a URL in HTML's quotes, stay.
+- A link no longer leads where it did if its anchor passes to another heading, or if it names a source
+  line of a page that loses a line. The links that are kept safe are those of the pages that are checked,
+  including a symbolic link to the page that's changed.
+- A change isn't made if it would undo any other link, even a broken one, or make a new one.
+- If one fix leads to a heading whose anchor another would change, only the first of those is made.
+- The folder is read again after the questions. A fix is dropped if it wouldn't work any more, or if its
+  link is no longer broken in the same way.
+- A change that isn't made, or a page that's a symbolic link, doesn't make the exit code 2.
+- A page is read-only if its owner may not write it, even for root. Its other hard links keep the old text.

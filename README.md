@@ -41,6 +41,10 @@ mind before you show a report to the author of a page that you don't trust.
 - A heading isn't a page's name when names compete for keeping your words (rule 8 in NOTES.md), so
   `tier-2.md` is sent to `tier-1.md` even if `support.md` has the heading "Tier 2".
 - A tie is listed whole, however large.
+- In front matter, a key with a colon has to be quoted if it has a space or begins with the colon, or else
+  prose would pass for settings. So `og:image alt: ...` or `:title: ...` makes it Markdown.
+- A folder has no source lines, even with a README.md, so `guide/?plain=1#L3` is reported.
+- A missing name with no extension isn't a page, so `logo` may be sent to `logo.png`.
 
 ## How far to trust it
 
