@@ -1,9 +1,10 @@
 // Reads all that the checker needs from one page: its links and its anchors.
 import html
+import html/scan
 import ./anchors
 import ./markdown/blocks { Block, Document }
 import ./markdown/inlines { Span, Spot }
-import ./markdown/syntax { as_text }
+import ./markdown/syntax { Extent, as_text }
 import ./markdown/titles { Titles }
 
 pub type Page {
@@ -27,6 +28,7 @@ pub data Link {
   line: Int,
   column: Int,
   target: Target,
+  extent: Extent,    // where the target is written, as offsets in the page's file
   is_fragile: Bool,  // whether replacing the target could make it part of what comes before it
 }
 
@@ -38,6 +40,7 @@ pub spec fn is_before(a: Link, b: Link) -> Bool {
 
 type Findings {
   targets: Map<Int, Target> = Map(),    // by their offsets
+  extents: Map<Int, Extent> = Map(),    // the same
   unfinished_before: Set<Int> = Set(),  // those of the offsets that follow unfinished syntax
   titles: Titles = Titles(),
   explicit_ids: List<Text> = [],
@@ -50,11 +53,33 @@ pub fn parse(source: Str) -> Page {
   for block in document.blocks { findings.read_block(document, block) }
 
   slugs = findings.titles.finished.map(title => anchors.slug(title))
+  move_to_source(edit findings.extents, source)
   Page {
-    links: locate(text, findings.targets, findings.unfinished_before),
+    links: locate(text, findings.targets, findings.extents, findings.unfinished_before),
     anchors: Set.of(anchors.number_repeats(slugs) + findings.explicit_ids),
     definitions: Map.of(document.definitions.values(), defined => (defined.label, defined.url)),
   }
+}
+
+// The text that's parsed lacks the source's byte-order mark, and the CR of each CR LF.
+fn move_to_source(edit extents: Map<Int, Extent>, source: Str) {
+  text = source.trim_prefix("\u{feff}").bytes
+  var shortened = List<Int>(), at = 0  // where those line endings are in the text that's parsed
+  while text[at..].find_bytes("\r\n") is some(gap) {
+    shortened.push(at + gap - shortened.size)
+    at += gap + 2
+  }
+
+  mark_size = source.size - text.size
+  for _, edit extent in extents {
+    extent.start += mark_size + shortened.partition_point(ending => ending < extent.start)
+    extent.end += mark_size + shortened.partition_point(ending => ending < extent.end)
+  }
+}
+
+fn Findings.add(edit self, offset: Int, take target: Target, extent: Extent) {
+  @targets[offset] = target
+  @extents[offset] = extent
 }
 
 fn Findings.read_block(edit self, document: Document, block: Block) {
@@ -75,7 +100,8 @@ fn Findings.read_block(edit self, document: Document, block: Block) {
 spec fn may_place_link(span: Span, offset: Int) -> Bool {
   match span.kind {
     :link(:defined(definition), _) | :image(:defined(definition)) => offset == definition.start
-    :link(:url(_), _) | :image(:url(_)) | :undefined_reference(_, _) => offset == span.start
+    :link(:url(_, _), _) | :image(:url(_, _)) | :undefined_reference(_, _, _) =>
+      offset == span.start
     :html => true
     :code | :autolink => false
   }
@@ -88,10 +114,11 @@ fn Findings.read_span(edit self, text: [u8], span: Span) {
   if span.follows_unfinished { @unfinished_before.add(span.start) }
   match span.kind {
     :link(target, _) | :image(target) => match target {
-      :url(url) => @targets[span.start] = :url(url)
-      :defined(definition) => @targets[definition.start] = :url(definition.url)
+      :url(url, extent) => @add(span.start, :url(url), extent)
+      :defined(definition) => @add(definition.start, :url(definition.url), definition.extent)
     }
-    :undefined_reference(label, spot) => @targets[span.start] = :undefined_label(label, spot)
+    :undefined_reference(label, spot, extent) =>
+      @add(span.start, :undefined_label(label, spot), extent)
     :html => @read_html(text[..span.end], span.start)
     :code | :autolink => {}
   }
@@ -103,15 +130,29 @@ fn Findings.read_html(edit self, text: [u8], start: Int) {
   loop {
     at = start + tokenizer.position
     token = tokenizer.next() else break
-    if token is :start(tag) { @read_tag(tag, at) }
+    if token is :start(tag) { @read_tag(text, tag, at) }
   }
 }
 
-fn Findings.read_tag(edit self, tag: html.Tag, at: Int) {
+fn Findings.read_tag(edit self, text: [u8], tag: html.Tag, at: Int) {
   is_link = tag.name == "a"
-  if tag.get(if is_link { "href" } else { "src" }) is some(url) { @targets[at] = :url(url.trim()) }
+  attribute = if is_link { "href" } else { "src" }
+  if tag.get(attribute) is some(url) {
+    @add(at, :url(url.trim()), value_in_tag(text, at, attribute))
+  }
+
   if tag.get("id") is some(id) { @explicit_ids.push(id) }
   if is_link and tag.get("name") is some(name) { @explicit_ids.push(name) }
+}
+
+// Finds the value of an attribute that the tag at `at` is known to have.
+fn value_in_tag(text: [u8], at: Int, name: Str) -> Extent {
+  var attributes = List<scan.Attribute>()
+  _ = scan.tag(text, at + 1, edit attributes)
+  found = attributes.first_where(
+    each => text[each.name_start..each.name_end].equals_no_case_ascii(name)
+  ) else panic("a tag lost an attribute when it was read again")
+  Extent { start: found.value_start, end: found.value_end }.trimmed(text)
 }
 
 const plain_bytes = ascii_set_where(c => c.is_letter() or c.is_digit() or "-._~/#%".has(c))
@@ -147,7 +188,12 @@ proof fn positions_rise(text: [u8], from: Int, to: Int) {
 }
 
 // Turns offsets into lines and columns, in one pass over the page.
-fn locate(text: Str, targets: Map<Int, Target>, unfinished_before: Set<Int>) -> List<Link> {
+fn locate(
+  text: Str,
+  targets: Map<Int, Target>,
+  extents: Map<Int, Extent>,
+  unfinished_before: Set<Int>,
+) -> List<Link> {
   // Each target becomes one link, at the line and the column of its offset.
   claim result.size == targets.size
   claim every offset, target in targets {
@@ -186,7 +232,7 @@ fn locate(text: Str, targets: Map<Int, Target>, unfinished_before: Set<Int>) -> 
     at = offset
     target = targets[offset]
     is_fragile = unfinished_before.has(offset) and not is_plain_url(target)
-    links.push(Link { line, column, target, is_fragile })
+    links.push(Link { line, column, target, extent: extents[offset], is_fragile })
   }
 
   links

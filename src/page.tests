@@ -36,6 +36,27 @@ test "a heading that ends in an id has that anchor as well as GitHub's" {
   expect anchors_of("# Setup \{#Install}\n# `\{#a}`\n# \{#b} c") == "setup-install a b-c Install"
 }
 
+// Returns what's written in each link's extent.
+fn spellings(source: Str) -> List<Text> {
+  parse(source).links.map(link => "{source[link.extent.start..link.extent.end]}")
+}
+
+test "an extent has just the URL or the label, whatever ends the lines" {
+  source = """
+    [a]( 1 "t") ![b](<2 x>) [c](3\\_&amp;)
+
+    > [d][ four ] [five][] [e][six
+    > more] [f][ref] <A title='href=x' HREF = " 7 " href=y>
+    > <img src=8> <a href>
+
+    [ref]:
+      <9> 't'
+    """
+  ending = each("\n", "\r\n", "\r")
+  expect spellings(each("", "\u{feff}") + source.replace("\n", ending))
+    == ["1", "2 x", `3\_&amp;`, "four", "five", "six{ending}> more", "7", "8", "", "9"]
+}
+
 // The generated pages below mix real links with code, inside any nest of containers.
 table Nest | first: Str | later: Str {
   quote    | "> "       | "> "
@@ -142,6 +163,20 @@ test "in any jumble of syntax, each link is placed at a bracket" (tokens: List<T
   lines = source.split('\n').list()
   for link in parse(source).links {
     expect lines[link.line - 1].char_list()[link.column - 1] is '[' | '!' | '<'
+  }
+}
+
+test "in any jumble of syntax, extents are apart, and a plain target is found in its own" (
+  tokens: List<Token>,
+) {
+  source = tokens.map(token => token.text).join("").replace("\n", each("\n", "\r\n"))
+  var end = 0
+  for link in parse(source).links.sorted_by(link => link.extent.start) {
+    expect end <= link.extent.start <= link.extent.end
+    end = link.extent.end
+    if link.target is :url("a") | :undefined_label("a", _) {
+      expect source[link.extent.start..end] == "a"
+    }
   }
 }
 

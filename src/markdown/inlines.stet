@@ -4,7 +4,7 @@ part inlines_proof
 
 import ./line { run_size }
 import ./raw_html { Aside }
-import ./syntax { Definition }
+import ./syntax { Definition, Extent }
 import ./tables
 
 // The bytes from `start` to `end` of the page.
@@ -22,9 +22,9 @@ pub type Kind =
   | link(Target, text_end: Int)
   | image(Target)
   // `[text][label]` or `[label][]`, with no definition
-  | undefined_reference(label: Text, spot: Spot)
+  | undefined_reference(label: Text, spot: Spot, extent: Extent)
 
-pub type Target = url(Text) | defined(Definition)
+pub type Target = url(Text, Extent) | defined(Definition)
 
 // What surrounds a reference's label, which decides what can be written in its place.
 pub data Spot {
@@ -129,7 +129,7 @@ spec fn swallows(span: Span, at: Int) -> Bool {
   span.start < at < span.end and match span.kind {
     :code | :autolink | :html | :image(_) => true
     :link(_, text_end) => text_end < at
-    :undefined_reference(_, _) => false
+    :undefined_reference(_, _, _) => false
   }
 }
 
@@ -308,7 +308,7 @@ fn Scanner.close(edit self, at: Int) -> Int {
   opener = @openers.pop() else return at + 1
   if not opener.is_image and opener.bracket < @last_link { return at + 1 }
   found = @read_target(opener, at)
-  if @text.get(at + 1) == '(' and found is not some((:url(_), _)) { @has_unfinished = true }
+  if @text.get(at + 1) == '(' and found is not some((:url(_, _), _)) { @has_unfinished = true }
   (target, end) = found else return @close_plain_pair(opener, at)
 
   if not opener.is_image {
@@ -332,7 +332,10 @@ fn Scanner.close(edit self, at: Int) -> Int {
 fn Scanner.read_target(self, opener: Opener, at: Int) -> (Target, Int)? {
   claim if result is some((_, end)) { end > at }
 
-  if syntax.read_inline_target(@text, at + 1) is some((url, end)) { return (:url(url), end) }
+  if syntax.read_inline_target(@text, at + 1) is some((url, extent, end)) {
+    return (:url(url, extent), end)
+  }
+
   (second, end) = syntax.read_label(@text, at + 1) else ("", at + 1)
   label = if second.is_empty() { try @label_between(opener.bracket, at + 1) } else { second }
   key = syntax.label_key(if @is_cell { tables.unescape(label) } else { label })
@@ -359,7 +362,8 @@ fn Scanner.close_plain_pair(edit self, opener: Opener, at: Int) -> Int {
     label = @label_between(from, to) else return end
     follows_backtick = @first_backtick is some(backtick) and backtick < from
     spot = Spot { in_table: @is_cell, is_collapsed, follows_backtick }
-    return @add(first.start(), end, :undefined_reference(label, spot))
+    extent = Extent { start: from + 1, end: to - 1 }.trimmed(@text)
+    return @add(first.start(), end, :undefined_reference(label, spot, extent))
   } else if not opener.is_attached {
     @plain_pair = (opener, end)
   }

@@ -2,12 +2,18 @@
 // label.
 fn links(block: Str) -> Text {
   var definitions = Map<Text, Definition>()
-  definitions["ref"] = Definition { start: 0, label: "ref", url: "R" }
+  definitions["ref"] = Definition {
+    start: 0,
+    label: "ref",
+    url: "R",
+    extent: Extent { start: 0, end: 0 },
+  }
+
   scan(block, 0, definitions)
     .filter_map(span => match span.kind {
-      :link(:url(url), _) | :image(:url(url)) => some(url)
+      :link(:url(url, _), _) | :image(:url(url, _)) => some(url)
       :link(:defined(definition), _) | :image(:defined(definition)) => some(definition.url)
-      :undefined_reference(label, _) => some("?{label}")
+      :undefined_reference(label, _, _) => some("?{label}")
       :code | :autolink | :html => none
     })
     .join(" ")

@@ -43,7 +43,7 @@ fn of_span(text: [u8], span: Span, inner: [Span]) -> Text? {
     :autolink => as_text(text[span.start + 1..span.end - 1])
     :link(_, text_end) => of_block(text[..text_end], span.start + 1, inner)
     :image(_) | :html => ""
-    :undefined_reference(_, _) => none
+    :undefined_reference(_, _, _) => none
   }
 }
 

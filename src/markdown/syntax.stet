@@ -11,8 +11,19 @@ const max_nested_parentheses = 32
 pub const spaces = ascii_set(" \t\n")
 const punctuation = ascii_set_where(c => c is '!'..='/' | ':'..='@' | '['..='`' | '{'..='~')
 
-// A line such as `[label]: url "title"`, which starts at the offset `start`.
-pub data Definition { start: Int, label: Text, url: Text }
+// The bytes that spell a URL or a label, without the brackets or the quotes around them.
+pub data Extent { start: Int, end: Int }
+
+// Leaves out the white space at each end.
+pub fn Extent.trimmed(self, text: [u8]) -> Extent {
+  rest = text[@start..@end].trim_start()
+  start = @end - rest.size
+  Extent { start, end: start + rest.trim_end().size }
+}
+
+// A line such as `[label]: url "title"`, which starts at the offset `start`. The extent is its
+// URL's.
+pub data Definition { start: Int, label: Text, url: Text, extent: Extent }
 
 // Pages are UTF-8 and all of Markdown's syntax is ASCII, so a cut never splits a character.
 pub fn as_text(bytes: [u8]) -> Str { bytes.utf8() else panic("a page was cut inside a character") }
@@ -70,10 +81,10 @@ pub fn read_label(text: [u8], at: Int) -> (Text, Int)? {
 // Two labels match if their keys are equal.
 pub fn label_key(label: Str) -> Text { unicode.fold_full(label) }
 
-fn read_destination(text: [u8], start: Int) -> (Text, Int)? {
+fn read_destination(text: [u8], start: Int) -> (Text, Extent, Int)? {
   if text.get(start) == '<' {
     end = try find_close(text, start + 1, '>', forbidden: "<\n")
-    return (unescape(text[start + 1..end - 1]), end)
+    return (unescape(text[start + 1..end - 1]), Extent { start: start + 1, end: end - 1 }, end)
   }
 
   var at = start, depth = 0
@@ -84,7 +95,7 @@ fn read_destination(text: [u8], start: Int) -> (Text, Int)? {
     at += if is_escape(text, at) { 2 } else { 1 }
   }
 
-  if depth == 0 { (unescape(text[start..at]), at) } else { none }
+  if depth == 0 { (unescape(text[start..at]), Extent { start, end: at }, at) } else { none }
 }
 
 // Skips the gap after a destination, and the title that follows it.
@@ -98,12 +109,12 @@ fn skip_title(text: [u8], from: Int) -> Int? {
   }
 }
 
-// Reads the `(url "title")` of an inline link, and returns the URL.
-pub fn read_inline_target(text: [u8], at: Int) -> (Text, Int)? {
+// Reads the `(url "title")` of an inline link, and returns the URL and its extent.
+pub fn read_inline_target(text: [u8], at: Int) -> (Text, Extent, Int)? {
   if text.get(at) != '(' { return none }
-  (url, url_end) = try read_destination(text, text.skip(at + 1, spaces))
+  (url, extent, url_end) = try read_destination(text, text.skip(at + 1, spaces))
   close = text.skip(skip_title(text, url_end) else url_end, spaces)
-  if text.get(close) == ')' { (url, close + 1) } else { none }
+  if text.get(close) == ')' { (url, extent, close + 1) } else { none }
 }
 
 // Reads a definition, and skips to the first word of the next line.
@@ -111,7 +122,7 @@ pub fn read_definition(text: [u8], start: Int) -> (Definition, Int)? {
   (label, label_end) = try read_label(text, start)
   if label.is_empty() or text.get(label_end) != ':' { return none }
   url_start = text.skip(label_end + 1, spaces)
-  (url, url_end) = try read_destination(text, url_start)
+  (url, extent, url_end) = try read_destination(text, url_start)
   if url_end == url_start { return none }
 
   // What looks like a title on the next line may be the start of a paragraph instead.
@@ -122,7 +133,7 @@ pub fn read_definition(text: [u8], start: Int) -> (Definition, Int)? {
   }
 
   if not ends_line(text, end) { return none }
-  (Definition { start, label, url }, text.skip(end, spaces))
+  (Definition { start, label, url, extent }, text.skip(end, spaces))
 }
 
 fn ends_line(text: [u8], at: Int) -> Bool { text.get(text.skip(at, blanks)) is none | some('\n') }

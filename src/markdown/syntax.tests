@@ -1,7 +1,7 @@
 fn inline_url(text: Str) -> Text? { read_inline_target(text, 0)?.0 }
 
 test "an inline target may have a title, angle brackets or balanced parentheses" {
-  expect read_inline_target("(a.md) b", 0) == ("a.md", 6)
+  expect read_inline_target("(a.md) b", 0) == ("a.md", Extent { start: 1, end: 5 }, 6)
   expect inline_url("()") == ""
   expect inline_url("( a.md\n  \"the (title)\" )") == "a.md"
   expect inline_url("(a.md 'it\\'s')") == "a.md"
@@ -29,8 +29,9 @@ test "labels match whatever their case and spacing" {
 }
 
 test "a definition fills its lines" {
-  definition = Definition { start: 0, label: "a", url: "b.md" }
-  expect read_definition("[a]:\n b.md\n 'title'\nc", 0) == (definition, 20)
+  definition = Definition { start: 0, label: "a", url: "b.md", extent: Extent { start: 5, end: 9 } }
+  expect read_definition("[a]:\n b.md\n 'title'\nc", 0)
+    == (Definition { ..definition, extent: Extent { start: 6, end: 10 } }, 20)
   expect read_definition("[a]: b.md\n'not' a title", 0) == (definition, 10)
   expect read_definition(each("[a]: b.md 'title' c", "[a]: b c", "[a]:", "[ ]: b"), 0) is none
 }
