@@ -1,0 +1,61 @@
+import ./samples { site_of }
+import ./suggest { Suggester }
+
+// Whether it's sure what was meant by a link in a.md, which has to have a suggestion. Each other
+// page has the heading "First steps".
+fn is_sure_among(url: Str, paths: [Str]) -> Bool {
+  source = "[x]({url})"
+  sample = site_of([("a.md", source[..])] + paths.map(path => (path, "# First steps")))
+  [failure] = check.failures(sample) else panic("the link isn't broken")
+  var suggester = Suggester(sample)
+  offered = suggester.replacements(failure)
+  expect not offered.is_empty()
+  is_sure(sample, failure, offered)
+}
+
+test "a file or a folder that moved is sure, unless it has a rival" {
+  expect is_sure_among(each("setup.md", "/old/setup.md#first-steps"), ["guide/setup.md"])
+  expect is_sure_among("setup.md?plain=1#L3", ["guide/setup.md"])
+  expect is_sure_among("logo.png", ["img/logo.png"])
+  expect is_sure_among("ops/", ["team/ops/rota.md"])
+  expect not is_sure_among("faq.md", ["app/faq.md", "db/faq.md"])
+}
+
+test "the same ignores case, and takes a hyphen, an underscore and a space for each other" {
+  expect is_sure_among(each("On_Call.MD", "on%20call.md", "on-call.md/"), ["on-call.md"])
+  expect is_sure_among("ÉTÉ.md", ["été.md"])
+  expect is_sure_among(each("b.md#First_Steps", "B.md#first%20steps"), ["b.md"])
+}
+
+test "any other change of a name is a guess" {
+  expect not is_sure_among(
+    each("oncall.md", "on--call.md", "on.call.md", "on-cal.md", "on-call", "on-call.markdown"),
+    ["on-call.md"],
+  )
+}
+
+test "an anchor that's reworded or dropped is a guess" {
+  expect not is_sure_among(each("b.md#first", "b.md#firststeps"), ["b.md"])
+  expect not is_sure_among(each("b.md#first", "b.md#zebra"), ["guide/b.md"])
+}
+
+test "a namesake is a guess while the file that I named is there" {
+  expect not is_sure_among("a.md#first-steps", ["guide/a.md"])
+}
+
+test "an index page's folder has to have the same name too" {
+  name = each("README.md", "index.md", "Readme.markdown")
+  expect is_sure_among("On_Call/{name}", ["team/on-call/{name}"])
+  expect is_sure_among(name.upper_ascii(), [name])
+  expect not is_sure_among(each("old/{name}", name), ["db/{name}"])
+  expect not is_sure_among(each("old/{name}", "../{name}"), [name])
+}
+
+test "a README isn't sure for an index" {
+  expect not is_sure_among("ops/index.md", ["ops/README.md"])
+}
+
+test "a label is never sure" {
+  sample = site_of([("a.md", "[x][hand_book]\n\n[hand-book]: a.md")])
+  expect not is_sure(sample, check.failures(sample)[0], [:label("hand-book")])
+}
