@@ -9,6 +9,7 @@ import ./markdown/titles { Titles }
 
 pub type Page {
   pub readonly links: List<Link>,
+  pub readonly uses: List<Use>,
   pub readonly anchors: Set<Text>,
   pub readonly definitions: Map<Text, Text>,  // the URL of each label, as it's spelled there
 }
@@ -32,6 +33,10 @@ pub data Link {
   is_fragile: Bool,  // whether replacing the target could make it part of what comes before it
 }
 
+// A link as it stands in the text. `start` is an offset in the page's file, and `link` is an index
+// into the page's links, which references with one definition share.
+pub data Use { start: Int, link: Int }
+
 pub type Target = url(Text) | undefined_label(Text, Spot)
 
 pub spec fn is_before(a: Link, b: Link) -> Bool {
@@ -39,9 +44,11 @@ pub spec fn is_before(a: Link, b: Link) -> Bool {
 }
 
 type Findings {
+  dropped: Dropped,
   targets: Map<Int, Target> = Map(),    // by their offsets
   extents: Map<Int, Extent> = Map(),    // the same
   unfinished_before: Set<Int> = Set(),  // those of the offsets that follow unfinished syntax
+  uses: List<(Int, Int)> = [],          // each one's start in the source, and its offset
   titles: Titles = Titles(),
   explicit_ids: List<Text> = [],
 }
@@ -49,37 +56,50 @@ type Findings {
 pub fn parse(source: Str) -> Page {
   text = source.trim_prefix("\u{feff}").replace("\r\n", "\n").replace("\r", "\n")
   document = blocks.parse(text)
-  var findings = Findings {}
+  var findings = Findings { dropped: Dropped(source) }
   for block in document.blocks { findings.read_block(document, block) }
 
   slugs = findings.titles.finished.map(title => anchors.slug(title))
-  move_to_source(edit findings.extents, source)
+  offsets = findings.targets.keys().sorted()
   Page {
     links: locate(text, findings.targets, findings.extents, findings.unfinished_before),
+    uses: findings.uses.map(((start, placed)) => Use {
+      start,
+      link: offsets.partition_point(offset => offset < placed),
+    }),
     anchors: Set.of(anchors.number_repeats(slugs) + findings.explicit_ids),
     definitions: Map.of(document.definitions.values(), defined => (defined.label, defined.url)),
   }
 }
 
-// The text that's parsed lacks the source's byte-order mark, and the CR of each CR LF.
-fn move_to_source(edit extents: Map<Int, Extent>, source: Str) {
+// What the source has, and the text that's parsed lacks: a byte-order mark, and the CR of each CR
+// LF.
+type Dropped { mark_size: Int, returns: List<Int> }  // The returns are offsets in the parsed text.
+
+fn Dropped.new(source: Str) -> Dropped {
   text = source.trim_prefix("\u{feff}").bytes
-  var shortened = List<Int>(), at = 0  // where those line endings are in the text that's parsed
+  var returns = List<Int>(), at = 0
   while text[at..].find_bytes("\r\n") is some(gap) {
-    shortened.push(at + gap - shortened.size)
+    returns.push(at + gap - returns.size)
     at += gap + 2
   }
 
-  mark_size = source.size - text.size
-  for _, edit extent in extents {
-    extent.start += mark_size + shortened.partition_point(ending => ending < extent.start)
-    extent.end += mark_size + shortened.partition_point(ending => ending < extent.end)
-  }
+  Dropped { mark_size: source.size - text.size, returns }
 }
 
-fn Findings.add(edit self, offset: Int, take target: Target, extent: Extent) {
+fn Dropped.in_source(self, offset: Int) -> Int {
+  offset + @mark_size + @returns.partition_point(at => at < offset)
+}
+
+// Records a link that starts at `start`, and is placed at `offset`.
+fn Findings.add(edit self, start: Int, offset: Int, take target: Target, extent: Extent) {
   @targets[offset] = target
-  @extents[offset] = extent
+  @extents[offset] = Extent {
+    start: @dropped.in_source(extent.start),
+    end: @dropped.in_source(extent.end),
+  }
+
+  @uses.push((@dropped.in_source(start), offset))
 }
 
 fn Findings.read_block(edit self, document: Document, block: Block) {
@@ -114,11 +134,12 @@ fn Findings.read_span(edit self, text: [u8], span: Span) {
   if span.follows_unfinished { @unfinished_before.add(span.start) }
   match span.kind {
     :link(target, _) | :image(target) => match target {
-      :url(url, extent) => @add(span.start, :url(url), extent)
-      :defined(definition) => @add(definition.start, :url(definition.url), definition.extent)
+      :url(url, extent) => @add(span.start, span.start, :url(url), extent)
+      :defined(definition) =>
+        @add(span.start, definition.start, :url(definition.url), definition.extent)
     }
     :undefined_reference(label, spot, extent) =>
-      @add(span.start, :undefined_label(label, spot), extent)
+      @add(span.start, span.start, :undefined_label(label, spot), extent)
     :html => @read_html(text[..span.end], span.start)
     :code | :autolink => {}
   }
@@ -138,7 +159,7 @@ fn Findings.read_tag(edit self, text: [u8], tag: html.Tag, at: Int) {
   is_link = tag.name == "a"
   attribute = if is_link { "href" } else { "src" }
   if tag.get(attribute) is some(url) {
-    @add(at, :url(url.trim()), value_in_tag(text, at, attribute))
+    @add(at, at, :url(url.trim()), value_in_tag(text, at, attribute))
   }
 
   if tag.get("id") is some(id) { @explicit_ids.push(id) }

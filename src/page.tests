@@ -21,6 +21,11 @@ test "a reference is placed at its definition, once, and only if it's used" {
   expect links("[a] [b][a] [c](1)\n\n [a]: 2\n[unused]: 3") == ["1:12 1", "3:2 2"]
 }
 
+test "each use of a reference is counted" {
+  expect parse("[a] [c](1) [b][a] [d][e]\n\n[a]: 2").uses.map(use => (use.start, use.link))
+    == [(0, 2), (4, 0), (11, 2), (18, 1)]
+}
+
 test "HTML has links too, except in comments" {
   expect links("a <a href='1&amp;'>b</a>\n\n<p>\n <img src=2> <!-- <img src=3> -->\n[c](4)")
     == ["1:3 1&", "4:2 2"]
@@ -166,16 +171,16 @@ test "in any jumble of syntax, each link is placed at a bracket" (tokens: List<T
   }
 }
 
-test "in any jumble of syntax, extents are apart, and a plain target is found in its own" (
+test "in any jumble of syntax, only a label holds another extent, and a plain target is found in its own" (
   tokens: List<Token>,
 ) {
   source = tokens.map(token => token.text).join("").replace("\n", each("\n", "\r\n"))
   var end = 0
   for link in parse(source).links.sorted_by(link => link.extent.start) {
     expect end <= link.extent.start <= link.extent.end
-    end = link.extent.end
+    if link.target is :url(_) { end = link.extent.end }
     if link.target is :url("a") | :undefined_label("a", _) {
-      expect source[link.extent.start..end] == "a"
+      expect source[link.extent.start..link.extent.end] == "a"
     }
   }
 }

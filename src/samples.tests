@@ -1,7 +1,10 @@
 // Builds sites for other modules' tests.
+import ./check
+import ./fix { Fix }
 import ./page
 import ./route { Route }
 import ./site { Site }
+import ./suggest { Suggester }
 
 pub fn place(path: Str) -> Route { Route.of_steps(path.split('/').map(step => "{step}")) }
 
@@ -19,4 +22,13 @@ pub fn site_of(files: [(Str, Str)]) -> Site {
 
   sample.own = Set.of(sample.entries.keys().filter(known => known.ups == 0))
   sample
+}
+
+// Takes the first suggestion for each broken link that has one.
+pub fn fixes_in(sample: Site) -> List<Fix> {
+  var suggester = Suggester(sample)
+  check.failures(sample).filter_map(failure => Fix {
+    failure,
+    replacement: try suggester.replacements(failure).first(),
+  })
 }
