@@ -7,7 +7,7 @@ import ./site { Problem, Site, is_page_name }
 pub data Failure { holder: Route, link: Link, problem: Problem }
 
 // Returns none for a link that works, or that isn't local.
-fn problem_with(site: Site, holder: Route, link: Link) -> Problem? {
+pub fn problem_with(site: Site, holder: Route, link: Link) -> Problem? {
   claim (result is none)
     == (link.target is :url(text)
       and if local_url.parse(text) is some(url) { site.problem(holder, url) is none })

@@ -43,10 +43,14 @@ pub fn rewrite(source: Str, fixes: [Fix]) -> Text? {
   text + source[at..]
 }
 
-// Whether the page has the same links as before, around the same text, and just the fixed ones have
-// new targets. A label that's put right can undo a link around it, since links don't nest.
+// Whether the page has as many headings as before, and the same links around the same text, of
+// which just the fixed ones have new targets. A label that's put right can undo a link around it,
+// since links don't nest.
 pub fn reads_as_meant(before: Page, fixes: [Fix], after: Page) -> Bool {
-  if after.uses.size != before.uses.size { return false }
+  if after.uses.size != before.uses.size or after.heading_count != before.heading_count {
+    return false
+  }
+
   fixed = Map.of(fixes, fix => (fix.extent(), Target.url(fix.url(before))))
   ordered = in_order(fixes)
   var passed = 0, growth = 0

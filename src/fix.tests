@@ -33,11 +33,12 @@ test "a label's pipe is escaped in a table" {
     == "[a][in|out]\n\n|[a][in\\|out]|\n|-|\n\n[in|out]: a.md"
 }
 
-test "a fix isn't read as it's meant if it undoes another link" {
+test "a fix isn't read as it's meant if it undoes another link, or a heading" {
   line = each(
     "[see [it][handbok]](a.md)",
     "[see [it][handbok]][handbook] [handbook]",
     "![see [it](a.md)][handbok]",
+    "![<h2>A</h2>][handbok]",
     "[a][handbook <img src=setup.md>]",
     "``` [a](setup.md?`)\n[b](a.md)",
   )

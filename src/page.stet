@@ -10,7 +10,8 @@ import ./markdown/titles { Titles }
 pub type Page {
   pub readonly links: List<Link>,
   pub readonly uses: List<Use>,
-  pub readonly anchors: Set<Text>,
+  pub readonly anchors: Set<Text>,  // The headings' come first, in order.
+  pub readonly heading_count: Int,
   pub readonly definitions: Map<Text, Text>,  // the URL of each label, as it's spelled there
 }
   // The links are in the order that they're written, and no two have one position.
@@ -21,6 +22,16 @@ pub type Page {
 // Whether the fragment is one of the page's anchors, or the long form of one.
 pub fn Page.has_anchor(self, fragment: Str) -> Bool {
   @anchors.has(fragment) or (anchors.short_form(fragment) is some(short) and @anchors.has(short))
+}
+
+// What a fragment leads to in a page. Headings are counted from 0.
+pub type Landing = heading(Int) | id | nothing
+
+pub fn Page.landing(self, fragment: Str) -> Landing {
+  position = @anchors.position(fragment)
+    else @anchors.position(anchors.short_form(fragment) else fragment)
+    else return :nothing
+  if position < @heading_count { :heading(position) } else { :id }
 }
 
 // Lines and columns start at 1, and a column is one character. The URL of a reference link is in
@@ -68,6 +79,7 @@ pub fn parse(source: Str) -> Page {
       link: offsets.partition_point(offset => offset < placed),
     }),
     anchors: Set.of(anchors.number_repeats(slugs) + findings.explicit_ids),
+    heading_count: slugs.size,
     definitions: Map.of(document.definitions.values(), defined => (defined.label, defined.url)),
   }
 }

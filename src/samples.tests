@@ -1,6 +1,7 @@
 // Builds sites for other modules' tests.
 import ./check
 import ./fix { Fix }
+import ./handbook { FileId, Handbook, Source }
 import ./page
 import ./route { Route }
 import ./site { Site }
@@ -22,6 +23,18 @@ pub fn site_of(files: [(Str, Str)]) -> Site {
 
   sample.own = Set.of(sample.entries.keys().filter(known => known.ups == 0))
   sample
+}
+
+// Each page is a file of its own.
+pub fn handbook_of(files: [(Str, Str)]) -> Handbook {
+  var sources = Map<Route, Source>()
+  for inode, (path, text) in files {
+    if site.is_page_name(path) {
+      sources[place(path)] = Source { text, file: FileId { device: 0, inode }, is_link: false }
+    }
+  }
+
+  Handbook { site: site_of(files), sources }
 }
 
 // Takes the first suggestion for each broken link that has one.

@@ -88,6 +88,11 @@ pub spec fn Site.page_for(self, place: Route) -> Entry? {
     else entry
 }
 
+// Returns the place of a folder's index page.
+pub fn Site.index_of(self, folder: Route) -> Route? {
+  folder.child(try index_names.first_where(name => @entries.has(folder.child(name))))
+}
+
 // Returns the entry that a reader sees at a place. For a folder, that's its index page if it has
 // one.
 pub fn Site.shown_at(self, place: Route) -> read Entry? {
@@ -95,8 +100,8 @@ pub fn Site.shown_at(self, place: Route) -> read Entry? {
 
   entry = try @entries.get(place)
   if entry is not :folder { return entry }
-  index = index_names.first_where(name => @entries.has(place.child(name))) else return entry
-  @entries.get(place.child(index))
+  index = @index_of(place) else return entry
+  @entries.get(index)
 }
 
 pub spec fn Site.can_reach(self, place: Route) -> Bool {

@@ -101,7 +101,7 @@ fn is_usable_label(site: Site, holder: Route, label: Str) -> Bool {
   local_url.parse(url) is none or resolves(site, holder, url)
 }
 
-fn works(site: Site, holder: Route, replacement: Replacement) -> Bool {
+pub fn works(site: Site, holder: Route, replacement: Replacement) -> Bool {
   match replacement {
     :url(url) => resolves(site, holder, url)
     :label(label) => is_usable_label(site, holder, label)

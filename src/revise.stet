@@ -1,0 +1,146 @@
+// Decides which of a page's fixes can be made without harm to any other link.
+import ./check
+import ./fix { Fix }
+import ./handbook { FileId, Handbook }
+import ./local_url { LocalUrl }
+import ./page { Page }
+import ./route { Route }
+import ./site { Site }
+import ./suggest
+
+pub table Refusal | reason: Str {
+  out_of_date     | "the files have changed since they were checked"
+  misread         | "it would change how the links around it are read"
+  breaks_link     | "it would break a working link"
+}
+
+// `text` is the page's source with the fixes that were made.
+pub data Revision { text: Text, made: List<Fix> = [], refused: List<(Fix, Refusal)> = [] }
+
+// What links rely on in one file.
+type Demands {
+  fragments: Set<Text> = Set(),
+  has_line_links: Bool = false,
+  aliases: List<Route> = [],  // the pages that are symbolic links to it
+}
+
+// A revision keeps all that any link relies on, whether it works already or is going to be fixed.
+// So each page is safe to save, whichever of the others are saved.
+pub type Reviser { handbook: read Handbook, demands: Map<FileId, Demands> }
+
+// `fixes` has those of all pages.
+pub fn Reviser.new(handbook: Handbook, fixes: [Fix]) -> Reviser {
+  var reviser = Reviser { handbook, demands: Map() }
+  for place, source in handbook.sources {
+    edit demands = reviser.demands.get_or_insert(source.file, Demands {})
+    if source.is_link and handbook.site.own.has(place) { demands.aliases.push(place) }
+  }
+
+  for holder in handbook.site.own {
+    for link in check.links_in(handbook.site, holder) {
+      if link.target is :url(url) { reviser.protect(holder, url) }
+    }
+  }
+
+  for each in fixes {
+    holder = each.failure.holder
+    reviser.protect(holder, each.url(page_at(handbook.site, holder)))
+  }
+
+  reviser
+}
+
+fn page_at(site: Site, holder: Route) -> read Page {
+  :page(page) = site.entries[holder] else panic("a link isn't in a page")
+  page
+}
+
+fn working_url(site: Site, holder: Route, text: Str) -> LocalUrl? {
+  url = try local_url.parse(text)
+  if site.problem(holder, url) is none { url } else { none }
+}
+
+fn Reviser.protect(edit self, holder: Route, text: Str) {
+  site = @handbook.site
+  url = working_url(site, holder, text) else return
+  if url.fragment.is_empty() { return }
+  place = url.place(holder)
+  source = @handbook.sources.get(site.index_of(place) else place) else return
+  edit demands = @demands[source.file]
+  demands.fragments.add(url.fragment)
+  if site.has_line(place, url.fragment, url.shows_source()) { demands.has_line_links = true }
+}
+
+// The fixes are those of the page at `holder`, and the ones that are made stay in their order.
+pub fn Reviser.revise(self, holder: Route, fixes: [Fix]) -> Revision {
+  var revision = Revision { text: @handbook.sources[holder].text }, hopeful = List<Fix>()
+  for each in fixes {
+    match @refusal_of(each) {
+      some(refusal) => revision.refused.push((each, refusal))
+      none => hopeful.push(each)
+    }
+  }
+
+  @add_harmless(edit revision, holder, hopeful)
+  revision
+}
+
+// Returns what can be seen to be wrong with a fix before it's written.
+fn Reviser.refusal_of(self, proposed: Fix) -> Refusal? {
+  site = @handbook.site
+  holder = proposed.failure.holder
+  link = proposed.failure.link
+  if check.problem_with(site, holder, link) != proposed.failure.problem
+      or not suggest.works(site, holder, proposed.replacement) {
+    return :out_of_date
+  }
+
+  source = @handbook.sources[holder]
+  demands = @demands[source.file]
+  joins_lines =
+    source.text[link.extent.start..link.extent.end].bytes.any(byte => byte is '\n' | '\r')
+  if (joins_lines and demands.has_line_links)
+      or demands.aliases.any(alias => misleads(site, alias, proposed)) {
+    return :breaks_link
+  }
+
+  none
+}
+
+// A link that's broken in its own page may work where a symbolic link to that page stands.
+fn misleads(site: Site, alias: Route, proposed: Fix) -> Bool {
+  :url(written) = proposed.failure.link.target else return false
+  :url(offered) = proposed.replacement else return false
+  was = working_url(site, alias, written) else return false
+  now = working_url(site, alias, offered) else return true
+  now.place(alias) != was.place(alias) or now.fragment != was.fragment
+}
+
+// Only reading the new page shows what a fix does to it. That's done once if all is well, and
+// otherwise the fixes are halved until the harmful ones are found.
+fn Reviser.add_harmless(self, edit revision: Revision, holder: Route, fixes: [Fix]) {
+  if fixes.is_empty() { return }
+  tried = revision.made + fixes
+  revision.text = @rewrite_safely(holder, tried) catch refusal {
+    if fixes is [only] { return revision.refused.push((only, refusal)) }
+    @add_harmless(edit revision, holder, fixes[..fixes.size / 2])
+    return @add_harmless(edit revision, holder, fixes[fixes.size / 2..])
+  }
+
+  revision.made = tried
+}
+
+fn Reviser.rewrite_safely(self, holder: Route, fixes: [Fix]) -> Text {
+  source = @handbook.sources[holder]
+  text = fix.rewrite(source.text, fixes) else fail Refusal.misread
+  before = page_at(@handbook.site, holder)
+  after = page.parse(text)
+  if not fix.reads_as_meant(before, fixes, after) { fail Refusal.misread }
+
+  // A label that's put right in a heading changes its anchor, and may renumber later ones.
+  if @demands[source.file].fragments.any(each => before.landing(each) != after.landing(each)) {
+    fail Refusal.breaks_link
+  }
+
+  text
+}

@@ -1,0 +1,86 @@
+import ./samples { fixes_in, handbook_of, place }
+
+// Tries the first suggestion for each broken link, and says what became of those in a.md.
+fn outcomes(handbook: Handbook) -> Text {
+  fixes = fixes_in(handbook.site)
+  own = fixes.filter(each => each.failure.holder == place("a.md"))
+  revision = Reviser(handbook, fixes).revise(place("a.md"), own)
+  expect revision.text == fix.rewrite(handbook.sources[place("a.md")].text, revision.made)
+  expect revision.made.size + revision.refused.size == own.size
+  own
+    .map(
+      each => revision.refused.first_where(((refused, _)) => refused == each)?.1.name else "made"
+    )
+    .join(" ")
+}
+
+// a.md also defines the label "handbook".
+fn outcomes_in(source: Str, other: Str = "") -> Text {
+  text = "{source}\n\n[handbook]: b.md"
+  outcomes(handbook_of([("a.md", text[..]), ("b.md", other)]))
+}
+
+test "a heading's label is fixed only if no link needs its anchor" {
+  heading = "## See [it][handbok]"
+  expect outcomes_in(heading, each("", "[x](a.md)", "[x](a.md#top)")) == "made"
+  expect outcomes_in(heading, "[x](a.md#{each("", "user-content-")}see-ithandbok)") == "breaks_link"
+  expect outcomes_in("{heading}\n[x](#see-ithandbok)") == "breaks_link"
+}
+
+test "an anchor isn't handed to another heading" {
+  link = "[x](a.md#see-it)"
+  expect outcomes_in("## See [it][handbok]\n{each("## See it", "<a id=see-it>")}", link)
+    == "breaks_link"
+  expect outcomes_in("## See it\n## See [it][handbok]", link) == "made"
+  expect outcomes_in("# A\n## [Top][handbok]", "[x](a.md#top)") == "breaks_link"
+}
+
+test "an anchor is kept for a link that's about to be fixed" {
+  expect outcomes_in("## See [it][handbok]", "[x](a.md#See-ithandbok)") == "breaks_link"
+  expect outcomes_in("## See [it][intr]\n[intro]: #see-itintr") == "breaks_link"
+}
+
+test "a folder's link keeps an anchor of its index page" {
+  var handbook = handbook_of([
+    ("a.md", "# [A][handbok]\n[handbook]: b.md"),
+    ("b.md", "[x](c#ahandbok)"),
+    ("c/README.md", "# [A][handbok]\n[handbook]: ../b.md"),
+  ])
+  expect outcomes(handbook) == "made"
+  handbook.sources[place("c/README.md")].file = handbook.sources[place("a.md")].file
+  expect outcomes(handbook) == "breaks_link"
+}
+
+test "lines aren't joined under a link to a source line" {
+  expect outcomes_in("[a][hand\nbok] [b][handbok]") == "made made"
+  expect outcomes_in("[a][hand\nbok] [b][handbok]", "[x](a.md?plain=1#L3)") == "breaks_link made"
+}
+
+test "only the harmful fixes are left out" {
+  expect outcomes_in(
+    "[a](B.md) [[b][handbok]](B.md) [c][handbok]\n# [D][handbok]",
+    "[x](a.md#dhandbok)",
+  ) == "made made misread made breaks_link"
+}
+
+test "a link that works in a symbolic link to the page still leads where it did" {
+  source = "[a](setup.md) [b](B.md)"
+  var handbook =
+    handbook_of([("a.md", source), ("b.md", ""), ("c/a.md", source), ("c/setup.md", "")])
+  handbook.sources[place("c/a.md")].file = handbook.sources[place("a.md")].file
+  expect outcomes(handbook) == "made made"
+  handbook.sources[place("c/a.md")].is_link = true
+  expect outcomes(handbook) == "breaks_link made"
+}
+
+test "a fix is dropped if its target has gone, or its link works after all" {
+  link = ("a.md", "[x](setup.md#install)")
+  fixes = fixes_in(handbook_of([link, ("b/setup.md", "# Install")]).site)
+  now = handbook_of(
+    each(
+      [link, ("b/setup.md", "")].list(),
+      [link, ("b/setup.md", "# Install"), ("setup.md", "# Install")].list(),
+    )
+  )
+  expect Reviser(now, fixes).revise(place("a.md"), fixes).refused == [(fixes[0], :out_of_date)]
+}
