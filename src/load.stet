@@ -1,5 +1,6 @@
-// Reads a folder into a Site. This is the only module that touches the disk.
+// Reads a folder into a Site.
 import io
+import ./handbook { FileId, Handbook, Source }
 import ./local_url
 import ./page
 import ./route { Route }
@@ -11,20 +12,32 @@ const max_ups = 4096 / "/..".size
 
 type Loader {
   top: Path,
+  keeps_sources: Bool,
   site: Site = Site {},
+  sources: Map<Route, Source> = Map(),
   listed: Set<Route> = Set(),
   searched: Set<Route> = Set(),  // the folders that lack a file whose anchor a link names
 }
 
 // Whatever can't be read is recorded in the Site, and the rest is still loaded.
 pub fn load(top: Path) -> Site {
-  var loader = Loader { top }
-  var own = loader.walk()
-  for holder in own { loader.follow_links(holder) }
-  own.sort_by(place => place.names[..])
-  loader.site.own = Set.of(own)
-  if not loader.searched.is_empty() { loader.load_index_pages() }
+  var loader = Loader { top, keeps_sources: false }
+  loader.load_all()
   take loader.site
+}
+
+pub fn load_with_sources(top: Path) -> Handbook {
+  var loader = Loader { top, keeps_sources: true }
+  loader.load_all()
+  Handbook { site: take loader.site, sources: take loader.sources }
+}
+
+fn Loader.load_all(edit self) {
+  var own = @walk()
+  for holder in own { @follow_links(holder) }
+  own.sort_by(place => place.names[..])
+  @site.own = Set.of(own)
+  if not @searched.is_empty() { @load_index_pages() }
 }
 
 // These hold tools' files and other people's pages.
@@ -115,7 +128,7 @@ fn Loader.list(edit self, folder: Route) -> List<io.Entry> {
 
 fn Loader.add(edit self, folder: Route, listed: io.Entry) {
   place = folder.child(listed.name)
-  if read_entry(@path_of(place), listed) is some(entry) { @site.entries[place] = entry }
+  if @read_entry(place, listed) is some(entry) { @site.entries[place] = entry }
 }
 
 // Symbolic links are followed wherever they lead, as they would be for a reader.
@@ -127,8 +140,10 @@ fn Loader.path_of(self, place: Route) -> Path {
 }
 
 // Returns none for a symbolic link that leads nowhere.
-fn read_entry(path: Path, listed: io.Entry) -> Entry? {
-  stat = if listed.stat.kind == :link {
+fn Loader.read_entry(edit self, place: Route, listed: io.Entry) -> Entry? {
+  path = @path_of(place)
+  is_link = listed.stat.kind == :link
+  stat = if is_link {
     try (io.stat(path) catch e { return :unreachable("{e.reason}") })
   } else {
     listed.stat
@@ -137,5 +152,10 @@ fn read_entry(path: Path, listed: io.Entry) -> Entry? {
   if stat.kind == :folder { return :folder }
   if stat.kind != :file or not site.is_page_name(listed.name) { return :file }
   source = io.read_text(path) catch e { return :unreadable_page("{e.reason}") }
+  if @keeps_sources {
+    file = FileId { device: stat.device, inode: stat.inode }
+    @sources[place] = Source { text: source, file, is_link }
+  }
+
   :page(page.parse(source))
 }

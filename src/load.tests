@@ -67,3 +67,14 @@ test "a folder that could be suggested has its index read, and needn't be readab
   expect site.entries[place("../e/index.md")] is :page(_)
     and not site.entries.has(place("../e/f.md"))
 }
+
+test "each page's source is kept for fixing, with the file that it came from" {
+  write([("d/a.md", "\u{feff}[a](../d/a.md)\r\n"), ("d/b.md", ""), ("d/c.png", "")])
+  file_details.make_symlink("a.md", "d/link.md")
+  sources = load_with_sources("d").sources
+  source = sources[place("a.md")]
+  expect source.text == "\u{feff}[a](../d/a.md)\r\n" and not source.is_link
+  expect sources[place("../d/a.md")] == source
+  expect sources[place("link.md")] == Source { ..source, is_link: true }
+  expect sources[place("b.md")].file != source.file and not sources.has(place("c.png"))
+}
