@@ -1,17 +1,19 @@
-// linkcheck FOLDER
+// linkcheck [--fix] FOLDER
 //
-// Prints each broken link on standard output, and anything else on standard error.
+// Prints each change and each broken link on standard output, and anything else on standard error.
 import cli
 import system { Stdout }
 import ./check { Failure }
 import ./load
+import ./mend { Results }
 import ./report
 import ./site { Site }
 import ./suggest { Replacement, Suggester }
 
 // Checks the local links and heading anchors in a folder of Markdown. Exits with 1 if a link is
-// broken, and with 2 if something couldn't be read.
+// broken, and with 2 if something couldn't be read or saved.
 data Options {
+  fix: Bool,         // write each sure suggestion into its page
   folder: cli.File,  // the folder to check, with all that's below it
 }
 
@@ -43,9 +45,15 @@ fn print_failures(top: Str, site: Site, failures: [Failure]) {
   }
 }
 
+fn print_results(top: Str, results: Results) {
+  for each in results.written { Console.print(report.fixed_line(top, each)) }
+  for line in report.unfixed_lines(top, results) { log(line) }
+  log(report.fixed_summary(results.written))
+}
+
 fn main() -> u8 {
-  claim never uses files except [files.read]
-  claim never uses Console except [print_failures, cli.read, cli.report]
+  claim never uses files except [files.read, mend.mend]
+  claim never uses Console except [print_failures, print_results, cli.read, cli.report]
   claim print_failures.calls.size <= 1
 
   // Any valid command line loads a site, and the report and the exit code come from its failures.
@@ -57,11 +65,24 @@ fn main() -> u8 {
   }
 
   claim every load.load(_) returned site {
-    result == check.outcome(site, check.failures(site)).exit_code
+    result
+      == if any mend.mend(_) returned results { not results.unsaved.is_empty() } {
+        2
+      } else {
+        check.outcome(site, check.failures(site)).exit_code
+      }
   }
 
   options = cli.read<Options>("linkcheck") catch e { return cli.report(e) }
   top = options.folder.text()
+  var has_unsaved = false
+  if options.fix {
+    results = mend.mend(options.folder.path())
+    print_results(top, results)
+    has_unsaved = not results.unsaved.is_empty()
+  }
+
+  // After fixing, the folder is read afresh, so that the report is just that of a plain check.
   site = load.load(options.folder.path())
   failures = check.failures(site)
 
@@ -69,5 +90,5 @@ fn main() -> u8 {
   if Stdout.flush() is :failed(reason) { log("can't write the report: {reason}") }
   for line in report.unchecked_lines(top, site) { log(line) }
   log(report.summary(site, failures))
-  check.outcome(site, failures).exit_code
+  (if has_unsaved { check.Outcome.incomplete } else { check.outcome(site, failures) }).exit_code
 }

@@ -1,7 +1,9 @@
 // Words what the checker prints. `top` is the folder as the user named it.
 import printf
 import ./check { Failure }
+import ./fix { Fix }
 import ./markdown/tables
+import ./mend { Results }
 import ./page { Target }
 import ./route { Route }
 import ./site { Site }
@@ -87,4 +89,30 @@ pub fn summary(site: Site, failures: [Failure]) -> Text {
   pages = site.own.count(place => site.entries[place] is :page(_))
   broken = failures.count(failure => failure.problem is not :unreadable(_))
   "checked {pages.with_noun("page", "pages")}, found {broken.with_noun("broken link", "broken links")}"
+}
+
+fn change_text(fix: Fix) -> Text {
+  target = fix.failure.link.target
+  "{printf.replace_control_chars(target_text(target))} -> {choice_text(target, fix.replacement)}"
+}
+
+pub fn fixed_line(top: Str, fix: Fix) -> Text {
+  "{position(top, fix.failure)}: fixed: {change_text(fix)}"
+}
+
+// Says why each fix that was chosen isn't written.
+pub fn unfixed_lines(top: Str, results: Results) -> List<Text> {
+  results.refused.map(
+    ((
+      fix,
+      refusal,
+    )) => "{position(top, fix.failure)}: not fixed ({refusal.reason}): {change_text(fix)}"
+  )
+    + results.linked.map(place => "not fixing {path_text(top, place)}: it's a symbolic link")
+    + results.unsaved.map(((place, reason)) => "can't save {path_text(top, place)}: {reason}")
+}
+
+pub fn fixed_summary(written: [Fix]) -> Text {
+  pages = Set.of(written.map(fix => fix.failure.holder)).size
+  "fixed {written.size.with_noun("link", "links")} in {pages.with_noun("page", "pages")}"
 }

@@ -26,7 +26,7 @@ type Demands {
 
 // A revision keeps all that any link relies on, whether it works already or is going to be fixed.
 // So each page is safe to save, whichever of the others are saved.
-pub type Reviser { handbook: read Handbook, demands: Map<FileId, Demands> }
+pub type Reviser { pub readonly handbook: read Handbook, demands: Map<FileId, Demands> }
 
 // `fixes` has those of all pages.
 pub fn Reviser.new(handbook: Handbook, fixes: [Fix]) -> Reviser {
