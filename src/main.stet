@@ -1,4 +1,4 @@
-// linkcheck [--fix] FOLDER
+// linkcheck [--fix] [--ask] FOLDER
 //
 // Prints each change and each broken link on standard output, and anything else on standard error.
 import cli
@@ -14,6 +14,7 @@ import ./suggest { Replacement, Suggester }
 // broken, and with 2 if something couldn't be read or saved.
 data Options {
   fix: Bool,         // write each sure suggestion into its page
+  ask: Bool,         // do the same, and ask about the other suggestions
   folder: cli.File,  // the folder to check, with all that's below it
 }
 
@@ -66,7 +67,7 @@ fn main() -> u8 {
 
   claim every load.load(_) returned site {
     result
-      == if any mend.mend(_) returned results { not results.unsaved.is_empty() } {
+      == if any mend.mend(_, _, _) returned results { not results.unsaved.is_empty() } {
         2
       } else {
         check.outcome(site, check.failures(site)).exit_code
@@ -76,8 +77,8 @@ fn main() -> u8 {
   options = cli.read<Options>("linkcheck") catch e { return cli.report(e) }
   top = options.folder.text()
   var has_unsaved = false
-  if options.fix {
-    results = mend.mend(options.folder.path())
+  if options.fix or options.ask {
+    results = mend.mend(options.folder.path(), top, options.ask)
     print_results(top, results)
     has_unsaved = not results.unsaved.is_empty()
   }

@@ -1,8 +1,10 @@
 // Chooses the fixes for a folder, and saves them a page at a time.
+import ./ask
 import ./check
 import ./fix { Fix }
 import ./handbook { Handbook }
 import ./load
+import ./question { Offer }
 import ./revise { Refusal, Reviser }
 import ./route { Route }
 import ./save
@@ -17,40 +19,63 @@ pub data Results {
   unsaved: List<(Route, Text)> = [],  // with the reasons
 }
 
-pub fn mend(top: Path) -> Results {
-  handbook = load.load_with_sources(top)
-  write(top, handbook, choose(handbook.site))
+// `shown_top` is the folder as the user named it.
+pub fn mend(top: Path, shown_top: Str, asks: Bool) -> Results {
+  checked = load.load_with_sources(top)
+  (fixes, guesses) = sort_out(checked.site)
+  if not asks or guesses.is_empty() { return write(top, checked, checked, fixes) }
+
+  chosen = fixes + ask.ask_all(shown_top, question.gather(guesses))
+
+  // Any page may have been edited while a question waited, and not just one that's to be fixed.
+  write(top, checked, load.load_with_sources(top), in_order(chosen))
 }
 
-// Returns the fixes in the report's order.
-fn choose(site: Site) -> List<Fix> {
-  var suggester = Suggester(site), fixes = List<Fix>()
+// Returns the sure fixes, and the other links that have suggestions, both in the report's order.
+fn sort_out(site: Site) -> (List<Fix>, List<Offer>) {
+  var suggester = Suggester(site), fixes = List<Fix>(), guesses = List<Offer>()
   for failure in check.failures(site) {
-    offered = suggester.replacements(failure)
-    if sure.is_sure(site, failure, offered) { fixes.push(Fix { failure, replacement: offered[0] }) }
+    replacements = suggester.replacements(failure)
+    if sure.is_sure(site, failure, replacements) {
+      fixes.push(Fix { failure, replacement: replacements[0] })
+    } else if not replacements.is_empty() {
+      guesses.push(Offer { failure, replacements })
+    }
   }
 
-  fixes
+  (fixes, guesses)
 }
 
-fn write(top: Path, handbook: Handbook, fixes: [Fix]) -> Results {
-  var results = Results {}
-  reviser = Reviser(handbook, fixes)
+fn in_order(fixes: [Fix]) -> List<Fix> {
+  fixes.sorted_by(
+    each => (each.failure.holder.names[..], each.failure.link.line, each.failure.link.column)
+  )
+}
+
+// The fixes were found in `checked`, and have to be safe in `latest`.
+fn write(top: Path, checked: Handbook, latest: Handbook, fixes: [Fix]) -> Results {
+  var results = Results {}, by_page = List<(Route, List<Fix>)>()
   for holder, own in fixes.group_by(each => each.failure.holder) {
-    results.write_page(top, reviser, holder, own)
+    if checked.sources[holder].is_link {
+      results.linked.push(holder)
+    } else if latest.sources.get(holder)?.text != checked.sources[holder].text {
+      results.unsaved.push((holder, save.has_changed))
+    } else {
+      by_page.push((holder, own))
+    }
   }
 
+  reviser = Reviser(latest, by_page.flat_map(((_, own)) => own))
+  for (holder, own) in by_page { results.write_page(top, reviser, holder, own) }
   results
 }
 
 fn Results.write_page(edit self, top: Path, reviser: Reviser, holder: Route, fixes: [Fix]) {
-  source = reviser.handbook.sources[holder]
-  if source.is_link { return @linked.push(holder) }
   revision = reviser.revise(holder, fixes)
   @refused += revision.refused
   if revision.made.is_empty() { return }
 
-  match save.save(top, holder, source.text, revision.text) {
+  match save.save(top, holder, reviser.handbook.sources[holder].text, revision.text) {
     :saved => @written += revision.made
     :left(reason) => @unsaved.push((holder, reason))
     :unsynced(reason) => {

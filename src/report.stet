@@ -5,6 +5,7 @@ import ./fix { Fix }
 import ./markdown/tables
 import ./mend { Results }
 import ./page { Target }
+import ./question { Question }
 import ./route { Route }
 import ./site { Site }
 import ./suggest { Replacement }
@@ -89,6 +90,17 @@ pub fn summary(site: Site, failures: [Failure]) -> Text {
   pages = site.own.count(place => site.entries[place] is :page(_))
   broken = failures.count(failure => failure.problem is not :unreadable(_))
   "checked {pages.with_noun("page", "pages")}, found {broken.with_noun("broken link", "broken links")}"
+}
+
+pub fn question_text(top: Str, question: Question) -> Text {
+  shown = question.offers[0]
+  var text =
+    "{failure_line(top, shown.failure, [])} ({question.offers.size.with_noun("link", "links")})\n"
+  for index, replacement in shown.replacements {
+    text.add("  {index + 1}. {choice_text(shown.failure.link.target, replacement)}\n")
+  }
+
+  text + "Type a number, nothing to skip this, or q to skip the rest."
 }
 
 fn change_text(fix: Fix) -> Text {
