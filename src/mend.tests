@@ -3,6 +3,7 @@ import file_details
 import server/scenarios {
   CommandResult, main_host, read_file, run_command, start_command, write_file,
 }
+import sim
 import ./main
 
 fn with_files(files: [(Str, [u8])], scene: fn()) {
@@ -279,5 +280,149 @@ test "a fix isn't written if I edit its target away, or link to what it would ch
     result = answer_after_writing("d/b.md", "[x](a.md#ahandbok)")
     expect result.exit_code == 1 and result.stdout == run_command("d").stdout
     expect result.stderr.contains("not fixed") and read_file("d/a.md") == source
+  })
+}
+
+test "a page is replaced whole or not at all, whatever fails" with scenarios {
+  with_files([("d/a.md", "[x](B.md)\n[y](#Teams)\n# Teams"), ("d/b.md", "")], () => {
+    // If the disk fails to sync a page, the run says so. The next has nothing to fix, and so
+    // doesn't touch the page, which a power cut can still put back as it was.
+    scenarios.check_all_or_nothing("--fix d", reads: ["d"], second_run_lasts: false)
+  })
+}
+
+test "two runs at once fix each link once" with scenarios {
+  run_as_written()  // The other tests here are rerun with damaged inputs.
+  with_files([("d/a.md", "[x](B.md)"), ("d/b.md", "[x](A.md)")], () => {
+    operation = each(1..=60)
+    (first, second) = sim.pause_at_file_operation(
+      operation,
+      1m,
+      () => run_command("--fix d"),
+      _ => run_command("--fix d"),
+    )
+    if operation == 60 { expect second is none }  // So no operation was left out.
+    expect (first.stdout + (second?.stdout else "")).count("fixed:") == 2
+    expect read_file("d/a.md") == "[x](b.md)" and read_file("d/b.md") == "[x](a.md)"
+  })
+}
+
+// The drawn pages below are d/a.md and d/sub/b.md. Each URL names something in the first, or in
+// d/guide/setup.md. `sure` is what --fix has to write for it.
+table Url   | text: Str               | sure: Str? {
+  working   | "/guide/setup.md#teams" | none
+  old_title | "/a.md#see-ithandbok"   | none
+  new_title | "/a.md#see-it"          | none
+  moved     | "/setup.md?a&b#teams"   | "/guide/setup.md?a&b#teams"
+  respelled | "/Guide/setup.md#TEAMS" | "/guide/setup.md#teams"
+  reworded  | "/guide/setup.md#team"  | none
+  renamed   | "/guide/setups.md"      | none
+  gone      | "/zebra.md"             | none
+}
+
+// Each `@` is the URL or the label, `$` is a name of its own, and the link is on the last line.
+table Form  | text: Str                       | is_label: Bool {
+  inline    | "é `[a](/setup.md)` [a](@ 'b')" | false
+  bracketed | "> - a\n>   ![a](<@>)"          | false
+  tag       | "<p>\n<a title=a href=\" @ \">" | false
+  defined   | "[a][$] [$]\n\n[$]: @ (b)"      | false
+  cell      | "|a|\n|-|\n|[a](@)|"            | false
+  label     | "[a][@]"                        | true
+  collapsed | "[@][]"                         | true
+  nested    | "[see [it][@]](/a.md)"          | true
+  heading   | "## See [it][@]"                | true
+}
+
+table Ending | text: Str {
+  lf         | "\n"
+  cr_lf      | "\r\n"
+  cr         | "\r"
+}
+
+type Part { form: Form, url: Url }
+
+fn Part.written(self) -> Str {
+  if @form.is_label { "handbok" } else { @url.text }
+}
+
+type DrawnPage { parts: List<Part>, ending: Ending, has_mark: Bool }
+
+// Returns the line of each part's link.
+fn DrawnPage.link_lines(self) -> List<Int> {
+  var found = List<Int>(), line = -1
+  for part in @parts {
+    line += 1 + part.form.text.lines().size
+    found.push(line)
+  }
+
+  found
+}
+
+// `changes` has what's written in place of some parts' URLs or labels, by their lines.
+fn DrawnPage.source(self, changes: Map<Int, Text>) -> Text {
+  var text = if @has_mark { "\u{feff}" } else { "" }
+  for at, line in @link_lines() {
+    part = @parts[at]
+    text.add(
+      part.form.text.replace("$", "r{at}").replace("@", changes.get(line) else part.written())
+        + "\n\n"
+    )
+  }
+
+  (text + "## See it\n[handbook]: /a.md").replace("\n", @ending.text)
+}
+
+// Returns the lines of a page that some output names, each with any new URL or label that it gives.
+fn said_of(path: Str, output: [Str]) -> Map<Int, Text> {
+  Map.of_pairs(output.filter_map(line => {
+    (number, rest) = (try line.strip_prefix("{path}:")).cut(':')
+    change = (try rest).cut_text(" -> ").1 else ""
+    (try number.to_int(), "{change.trim_prefix("[").trim_suffix("]")}")
+  }))
+}
+
+table Reply | line: Str {
+  first     | "1\n"
+  skip      | "\n"
+  other     | "9\n"
+  quit      | "q\n"
+}
+
+test "just what's listed is changed, it works, and no other link is broken" (
+  first: DrawnPage,
+  second: DrawnPage,
+  replies: List<Reply>?,
+) with scenarios {
+  pages = [("d/a.md", first), ("d/sub/b.md", second)]
+  with_files([("d/guide/setup.md", "# Teams")], () => {
+    for (path, page) in pages { write_file(path, page.source(Map())) }
+    before = run_command("d").stdout
+    input = (replies else []).map(reply => reply.line).join("")
+    result = run_command(if replies is none { "--fix d" } else { "--ask d" }, input: input)
+    after = run_command("d")
+    expect result.stdout.ends_with(after.stdout) and result.exit_code == after.exit_code
+    expect result.stderr.ends_with(after.stderr)
+
+    listed = result.stdout.trim_suffix(after.stdout).lines()
+    for (path, page) in pages {
+      changes = said_of(path, listed)
+      expect read_file(path) == page.source(changes)
+      expect Set.of(said_of(path, after.stdout.lines()).keys())
+        == Set.of(said_of(path, before.lines()).keys().filter(line => not changes.has(line)))
+      for at, line in page.link_lines() {
+        part = page.parts[at]
+        sure = if part.form.is_label { none } else { part.url.sure }
+        if sure is some(url) { expect changes.get(line) == "{url}" }
+        if sure is none and not input.contains("1") { expect not changes.has(line) }
+        if part.form == :nested { expect not changes.has(line) }
+
+        // This link leads to the last heading of d/a.md, which mustn't lose its anchor.
+        if not part.form.is_label and part.url == :new_title {
+          expect not (read_file("d/a.md") else "").contains("## See [it][handbook]")
+        }
+      }
+    }
+
+    if replies is none { expect run_command("--fix d").stdout == after.stdout }
   })
 }

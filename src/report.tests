@@ -1,6 +1,8 @@
 import ./page
-import ./samples { site_of }
+import ./revise { Reviser }
+import ./samples { fixes_in, handbook_of, place, site_of }
 import ./suggest { Suggester }
+import ./sure
 
 // What may open or close something in Markdown or in HTML.
 table Mark    | text: Str {
@@ -75,4 +77,26 @@ test "a suggestion makes a working link where it's pasted, in any jumble of mark
   after: List<Mark>,
 ) {
   check_pasting(form, in_table, spell(before), spell(inside), spell(after))
+}
+
+fn fix_surely(source: Str) -> Text {
+  handbook = handbook_of([("a.md", source)])
+  fixes = fixes_in(handbook.site)
+    .filter(fix => sure.is_sure(handbook.site, fix.failure, [fix.replacement]))
+  Reviser(handbook, fixes).revise(place("a.md"), fixes).text
+}
+
+test "in any jumble of marks, fixing breaks nothing, and doing it again changes nothing" (
+  row: List<(List<Mark>, Form, List<Mark>)>,
+  in_table: Bool,
+) {
+  links = row.map(
+    ((before, form, inside)) => spell(before) + form.link.replace("@", "?{spell(inside)}#Intro")
+  )
+  source = "{links.join("")}{if in_table { "\n|-|" } else { "" }}\n\n[a](#intro)\n# Intro"
+  fixed = fix_surely(source)
+  expect fix_surely(fixed) == fixed
+  expect page.parse(fixed).links.size == page.parse(source).links.size
+  failures = [source, fixed].map(text => check.failures(site_of([("a.md", text[..])])).size)
+  expect failures[1] == failures[0] - (source.count("#Intro") - fixed.count("#Intro"))
 }
