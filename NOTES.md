@@ -106,8 +106,9 @@ Fixing
   line of a page that loses a line. The links that are kept safe are those of the pages that are checked,
   including a symbolic link to the page that's changed.
 - A change isn't made if it would undo any other link, even a broken one, or make a new one.
-- If one fix leads to a heading whose anchor another would change, only the first of those is made.
+- A label in a heading isn't fixed if another fix leads to that heading's present anchor.
 - The folder is read again after the questions. A fix is dropped if it wouldn't work any more, or if its
   link is no longer broken in the same way.
 - A change that isn't made, or a page that's a symbolic link, doesn't make the exit code 2.
+- If the disk fails after a page is replaced, its changes are listed, and the exit code is 2.
 - A page is read-only if its owner may not write it, even for root. Its other hard links keep the old text.

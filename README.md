@@ -1,7 +1,8 @@
 # linkcheck
 
 Follows every local link and heading anchor in a folder of Markdown, and suggests where a broken one
-was probably meant to go. It reads pages as GitHub does, changes no file and never uses the network.
+was probably meant to go. It reads pages as GitHub does, never uses the network, and changes no file
+unless you give it `--fix` or `--ask`.
 
 Build it with `stet release -o out/linkcheck`, and give it a folder:
 
@@ -13,7 +14,7 @@ Build it with `stet release -o out/linkcheck`, and give it a folder:
 
 Each failure is a line on standard output, which starts with its file, line and column. A suggestion
 is written to be pasted over the link's URL or label. The exit code is 0 if all is well, 1 if a link
-is broken, and 2 if something couldn't be read or the command line is wrong.
+is broken, and 2 if something couldn't be read or saved, or the command line is wrong.
 
 A suggestion is a guess from names. It always resolves, but it may be a neighbor of a page that was
 deleted, such as `0008-use-postgres.md` for `0007-use-postgres.md`, so look before you paste it. A name
@@ -28,6 +29,40 @@ work too. Links with a scheme or a host are left alone. NOTES.md has the finer r
 Links that leave the folder, such as `../README.md`, are followed. So a report can reveal files outside
 the folder: which ones exist, the names of those beside them, and the headings of pages. Bear that in
 mind before you show a report to the author of a page that you don't trust.
+
+## Fixing links
+
+`linkcheck --fix FOLDER` writes each sure suggestion into its page. A suggested URL is sure if:
+- it's the only one;
+- it leads to the file or folder that the link names or, if that's missing, to one with the same name. A
+  README or index page's folder has to have the same name too;
+- and it has the same anchor as the link, or neither has one.
+
+"The same" ignores case, and takes `-`, `_` and a space for each other. A label is never sure.
+
+**A deleted page's namesake in another folder passes for sure.** If you delete `app/faq.md`, its links are
+sent to `db/faq.md` without a question. So commit first, and read the changes that are listed.
+
+`linkcheck --ask FOLDER` does the same, and asks about every other broken link that has suggestions:
+
+    example/README.md:4:5: no such anchor: guide/setup.md#install (1 link)
+      1. guide/setup.md#install-on-linux
+      2. guide/setup.md#install-on-mac
+    Type a number, nothing to skip this, or q to skip the rest.
+
+Links that name the same file and anchor, and are offered the same targets, share a question, and so do a
+label's uses in one page. After `q` or the end of input, sure fixes and earlier answers are still written.
+
+Standard output lists each change that was written, at the link's position before any change, and then
+has the report that a plain check would now print. A suggestion that a fix brings to light waits for the
+next run.
+
+    example/README.md:3:15: fixed: setup.md -> guide/setup.md
+
+Only the URL or the label is replaced, and a reference's URL is fixed in its definition. A page is replaced
+whole or not at all, and keeps its permissions. Nothing outside the folder is written, nor is a page that's
+a symbolic link, nor a change that would break a working link. A page that's read-only, can't be written
+or has changed since it was read is left as it is, and the exit code is 2. Standard error says why.
 
 ## Limits
 
@@ -45,6 +80,10 @@ mind before you show a report to the author of a page that you don't trust.
   prose would pass for settings. So `og:image alt: ...` or `:title: ...` makes it Markdown.
 - A folder has no source lines, even with a README.md, so `guide/?plain=1#L3` is reported.
 - A missing name with no extension isn't a page, so `logo` may be sent to `logo.png`.
+- Fixing keeps safe only the links of pages that are checked. A label that you choose in a heading changes
+  its anchor, which a page outside the folder may have linked to.
+- An edit of yours is noticed until just before its page is replaced. One in that last instant is lost.
+- A run that's killed lists nothing, and may leave a hidden temporary file beside a page.
 
 ## How far to trust it
 
@@ -53,10 +92,10 @@ The proofs are about runs that finish. They start from the pages and files that 
 **Which links are reported**
 - Proved: a local link that was found is passed exactly when its target and its anchor are there. A
   folder's anchors are those of its index page. An anchor's `user-content-` form counts, and so does a
-  page's source line after `plain=1`. Each link that isn't passed gets one line on standard output, and
+  page's source line after `plain=1`. Each link that isn't passed gets one line in the report, and
   nothing else does. Turning a link's offset into a line and a column is proved too.
-- Proved: once a folder is checked, the exit code is 0 exactly when no link failed and no page or folder
-  was recorded as unreadable.
+- Proved: once a folder is checked, the exit code is 0 exactly when no link failed, no page or folder
+  was recorded as unreadable, and no page was recorded as unsaved.
 - Proved: numbering gives each of a page's headings a different anchor. A heading is numbered only if an
   earlier one has taken its plain anchor, and then it gets the lowest free number from 1.
 - Only tested: reading the folder, skipping front matter, finding the links and the headings, telling a
@@ -96,7 +135,15 @@ The proofs are about runs that finish. They start from the pages and files that 
   the scores, which files are in reach, that each of them was loaded, and how a file's folders are judged.
   Generated renamings compete as anchors, labels, files, folders and moved sections.
 
+**Fixing**
+- Checked on every run: each new page is parsed before it's saved. A change is left out unless its link
+  then has the suggested target, which works, and the other links and the anchors that they use are intact.
+- Only tested: that check itself, which suggestions are sure, where a URL or a label is written, sharing
+  questions, reading answers and listing the changes. Drawn pages are fixed and compared byte for byte,
+  and then fixed again. Saving is tried with kills, power cuts, a failing disk and two runs at once.
+
 **Files and speed**
-- Proved: the program only reads files. Its limits in package.stet enforce that too.
+- Its limits in package.stet keep it from writing outside the folder, and only src/save.stet writes.
 - Only tested: speed, on 5,000 pages, on pages that are built to be slow to parse, and on very long URLs.
   Suggesting is slower: each broken link is compared with every name, and two names word by word.
+  Fixing checks the folder twice, and parses a page again for each change in it that has to be left out.
