@@ -136,10 +136,15 @@ The proofs are about runs that finish. They start from the pages and files that 
   Generated renamings compete as anchors, labels, files, folders and moved sections.
 
 **Fixing**
+- Proved: without `--fix` or `--ask`, the program only reads files, and takes no input. Without `--ask` it
+  asks nothing, and tries only suggestions that pass for sure and, on the same supposition, have no rival.
+- Proved: a label never passes for sure, and nor does a URL that takes a link away from a file that's there.
+- Proved: splicing changes into a page's text keeps every byte outside the ranges that it's given. Finding
+  those ranges, and passing the new text on to be saved, are only tested.
 - Checked on every run: each new page is parsed before it's saved. A change is left out unless its link
   then has the suggested target, which works, and the other links and the anchors that they use are intact.
-- Only tested: that check itself, which suggestions are sure, where a URL or a label is written, sharing
-  questions, reading answers and listing the changes. Drawn pages are fixed and compared byte for byte,
+- Only tested: that check itself, the rest of the rule for what's sure, sharing questions, reading
+  answers and listing the changes. Drawn pages are fixed and compared byte for byte,
   and then fixed again. Saving is tried with kills, power cuts, a failing disk and two runs at once.
 
 **Files and speed**

@@ -30,10 +30,28 @@ pub fn Fix.url(self, holder: Page) -> Text {
 // The report has an image after the link that it's in, but its URL is written first.
 fn in_order(fixes: [Fix]) -> List<Fix> { fixes.sorted_by(fix => fix.extent().start) }
 
+// The source with each fix's text in place of its extent, and every other byte as it was.
+spec fn spliced(source: [u8], fixes: [Fix]) -> [u8] {
+  last = fixes.last() else return source
+  extent = last.failure.link.extent
+  if not (0 <= extent.start <= extent.end <= source.size) { return [] }
+  spliced(source[..extent.start], fixes[..fixes.size - 1]) + last.text() + source[extent.end..]
+}
+
 // Returns none if two of the fixes overlap, as they can if a label has a tag in it.
-pub fn rewrite(source: Str, fixes: [Fix]) -> Text? {
+pub fn rewrite(source: Str, fixes: [Fix]) -> Text? { splice(source, in_order(fixes)) }
+
+fn splice(source: Str, fixes: [Fix]) -> Text? {
+  require every fix in fixes { fix.extent().end <= source.size }
+  claim if result is some(text) { text == spliced(source, fixes) }
+
   var text = "", at = 0
-  for fix in in_order(fixes) {
+  for done, fix in fixes {
+    invariant 0 <= at <= source.size
+    invariant every end in at..=source.size {
+      spliced(source.bytes[..end], fixes[..done]) == text.bytes + source.bytes[at..end]
+    }
+
     if fix.extent().start < at { return none }
     text.add(source[at..fix.extent().start])
     text.add(fix.text())

@@ -55,7 +55,15 @@ fn print_results(top: Str, results: Results) {
 fn main() -> u8 {
   claim never uses files except [files.read, mend.mend]
   claim never uses Console except [print_failures, print_results, cli.read, cli.report]
+  claim never uses Stdin except [mend.mend]
   claim print_failures.calls.size <= 1
+
+  // Pages are fixed only on request, and before the folder is read for the report.
+  claim before mend.mend(_, _, asks) {
+    not load.load called and any cli.read<Options>(_, _, _, _, _) returned options {
+      (options.fix or options.ask) and asks == options.ask
+    }
+  }
 
   // Any valid command line loads a site, and the report and the exit code come from its failures.
   claim load.load called or cli.read failed _

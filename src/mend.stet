@@ -21,6 +21,15 @@ pub data Results {
 
 // `shown_top` is the folder as the user named it.
 pub fn mend(top: Path, shown_top: Str, asks: Bool) -> Results {
+  claim never uses files except [files.read, save.save]
+  claim never uses Stdin except [ask.ask_all]
+
+  // Without --ask, nothing is asked, and just the sure fixes are tried.
+  claim if not asks { ask.ask_all never called }
+  claim before write(_, checked, _, fixes) {
+    asks or every each in fixes { is_sure_fix(checked.site, each) }
+  }
+
   checked = load.load_with_sources(top)
   (fixes, guesses) = sort_out(checked.site)
   if not asks or guesses.is_empty() { return write(top, checked, checked, fixes) }
@@ -31,8 +40,16 @@ pub fn mend(top: Path, shown_top: Str, asks: Bool) -> Results {
   write(top, checked, load.load_with_sources(top), in_order(chosen))
 }
 
+// The fix is the only suggestion that its link has, and passes for sure.
+spec fn is_sure_fix(site: Site, each: Fix) -> Bool {
+  sure.is_sure(site, each.failure, [each.replacement])
+    and if site.is_like_a_disk() { suggest.are_the_best([each.replacement], site, each.failure) }
+}
+
 // Returns the sure fixes, and the other links that have suggestions, both in the report's order.
 fn sort_out(site: Site) -> (List<Fix>, List<Offer>) {
+  claim every each in result.0 { is_sure_fix(site, each) }
+
   var suggester = Suggester(site), fixes = List<Fix>(), guesses = List<Offer>()
   for failure in check.failures(site) {
     replacements = suggester.replacements(failure)

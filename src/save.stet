@@ -15,6 +15,14 @@ pub const has_changed = "it has changed since it was read"
 
 // Replaces the page whole, if it still holds `was`. No symbolic link is followed.
 pub fn save(top: Path, holder: Route, was: Str, text: Str) -> Outcome {
+  // The one way that it writes is to put `text` in place of `was`.
+  claim never uses files except [files.read, file_details.metadata, Snapshot.replace_if_unchanged]
+  claim before Snapshot.replace_if_unchanged(seen, _, bytes, _) {
+    seen.bytes is some(had) and had == was.bytes and bytes == text.bytes
+  }
+
+  claim if result is :saved { Snapshot.replace_if_unchanged returned _ }
+
   path = top.inside(holder.text()) else panic("a page that's checked is outside the folder")
   found = file_details.metadata(path, follow: false) catch e { return :left("{e.reason}") }
   metadata = found else return :left(has_changed)

@@ -8,6 +8,19 @@ import ./suggest { Replacement }
 
 // `offered` has all of the failure's suggestions.
 pub fn is_sure(site: Site, failure: Failure, offered: [Replacement]) -> Bool {
+  // Neither a label nor one of a tie is sure.
+  claim if result { offered.size == 1 and offered[0] is :url(_) }
+
+  // A link is never taken away from a file that's there.
+  claim if result
+      and failure.link.target is :url(was)
+      and local_url.parse(was) is some(from)
+      and offered[0] is :url(now)
+      and local_url.parse(now) is some(to)
+      and site.entries.has(from.place(failure.holder)) {
+    to.place(failure.holder) == from.place(failure.holder)
+  }
+
   [:url(text)] = offered else return false
   :url(written) = failure.link.target else return false
   broken = local_url.parse(written) else return false

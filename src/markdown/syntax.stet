@@ -12,7 +12,7 @@ pub const spaces = ascii_set(" \t\n")
 const punctuation = ascii_set_where(c => c is '!'..='/' | ':'..='@' | '['..='`' | '{'..='~')
 
 // The bytes that spell a URL or a label, without the brackets or the quotes around them.
-pub data Extent { start: Int, end: Int }
+pub data Extent { start: Int, end: Int } where start <= end
 
 // Leaves out the white space at each end.
 pub fn Extent.trimmed(self, text: [u8]) -> Extent {
