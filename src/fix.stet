@@ -47,7 +47,6 @@ fn splice(source: Str, fixes: [Fix]) -> Text? {
 
   var text = "", at = 0
   for done, fix in fixes {
-    invariant 0 <= at <= source.size
     invariant every end in at..=source.size {
       spliced(source.bytes[..end], fixes[..done]) == text.bytes + source.bytes[at..end]
     }
