@@ -1,11 +1,10 @@
 # Notes
 
 ## Open questions about the spec
-- **Does the checked folder's own name count, for a README?** It doesn't, since `linkcheck .` gives it
-  none. So in `docs`, a link to a missing `docs/README.md` isn't surely meant for the top `README.md`.
-- **Do `#Install` and `#install` share a question?** They don't. "The same" ignores case only in the rule
-  for what's sure.
-- **Is a line break inside a label part of it?** It is, so fixing a label that's wrapped joins its lines.
+- **What if a link's text is in a heading whose anchor a link uses?** A new text would change the anchor,
+  against rule 10. So the URL is fixed, the text stays, and standard error says why.
+- **What if a heading's new anchor would give a broken link a sure suggestion?** A second `--fix` would
+  write it, against rule 12. So that text stays too.
 
 ## Rules that must always hold
 1. Every broken link is reported, at its file, line and column, and a link that works never is.
@@ -22,11 +21,12 @@
 9. I'm never offered a picture for a missing page, or anything but a picture for a missing picture.
 10. Every link that's listed as fixed now works, and every link that worked still works and leads where
     it did.
-11. Apart from the listed URLs and labels, every byte of my files is as it was.
+11. Apart from the listed URLs, labels and texts, every byte of my files is as it was.
 12. Nothing but a sure suggestion is written unless I chose it, and a second `--fix` changes nothing.
 13. A page is replaced whole or not at all, even if the run is killed, and keeps its permissions.
 14. Nothing outside the folder is written, nor is a page that's a symbolic link, is read-only or has
     changed since it was read.
+15. A link's text changes only if it was that link's URL, and the line that lists the change says so.
 
 ## Other rules
 Pages
@@ -101,6 +101,9 @@ Fixing
 - A README or index page is a page whose name is one of those two, in any case. `index.html` isn't one.
 - An answer has to be just the number or `q`, with no spaces. Input that can't be read has ended.
 - A label's uses share a question whatever their case, unless they're offered different labels.
+- An inline link's text is replaced along with its URL if it's written just as that URL is, apart from one
+  leading `./` on either and one pair of single backticks. A space or an escape is a difference.
+- A text never decides whether a URL or a label is fixed. If its change would do harm, just the text stays.
 - Spaces around a label, or around a URL in HTML's quotes, stay.
 - A link no longer leads where it did if its anchor passes to another heading, or if it names a source
   line of a page that loses a line. The links that are kept safe are those of the pages that are checked,

@@ -80,6 +80,10 @@ or has changed since it was read is left as it is, and the exit code is 2. Stand
   prose would pass for settings. So `og:image alt: ...` or `:title: ...` makes it Markdown.
 - A folder has no source lines, even with a README.md, so `guide/?plain=1#L3` is reported.
 - A missing name with no extension isn't a page, so `logo` may be sent to `logo.png`.
+- The checked folder's own name doesn't count for a README, since `linkcheck .` gives it none. So in
+  `docs`, a link to a missing `docs/README.md` isn't surely meant for the top `README.md`.
+- `#Install` and `#install` don't share a question. Case is ignored only in the rule for what's sure.
+- A line break inside a label is part of it, so fixing a label that's wrapped joins its lines.
 - Fixing keeps safe only the links of pages that are checked. A label that you choose in a heading changes
   its anchor, which a page outside the folder may have linked to.
 - An edit of yours is noticed until just before its page is replaced. One in that last instant is lost.
