@@ -3,6 +3,7 @@ import html
 import html/scan
 import ./anchors
 import ./markdown/blocks { Block, Document }
+import ./markdown/echo
 import ./markdown/inlines { Span, Spot }
 import ./markdown/syntax { Extent, as_text }
 import ./markdown/titles { Titles }
@@ -41,6 +42,7 @@ pub data Link {
   column: Int,
   target: Target,
   extent: Extent,    // where the target is written, as offsets in the page's file
+  echo: Extent?,     // where an inline link's text repeats its URL, if it does
   is_fragile: Bool,  // whether replacing the target could make it part of what comes before it
 }
 
@@ -58,6 +60,7 @@ type Findings {
   dropped: Dropped,
   targets: Map<Int, Target> = Map(),    // by their offsets
   extents: Map<Int, Extent> = Map(),    // the same
+  echoes: Map<Int, Extent> = Map(),     // the same
   unfinished_before: Set<Int> = Set(),  // those of the offsets that follow unfinished syntax
   uses: List<(Int, Int)> = [],          // each one's start in the source, and its offset
   titles: Titles = Titles(),
@@ -73,7 +76,9 @@ pub fn parse(source: Str) -> Page {
   slugs = findings.titles.finished.map(title => anchors.slug(title))
   offsets = findings.targets.keys().sorted()
   Page {
-    links: locate(text, findings.targets, findings.extents, findings.unfinished_before),
+    links: locate(
+      text, findings.targets, findings.extents, findings.echoes, findings.unfinished_before,
+    ),
     uses: findings.uses.map(((start, placed)) => Use {
       start,
       link: offsets.partition_point(offset => offset < placed),
@@ -103,14 +108,14 @@ fn Dropped.in_source(self, offset: Int) -> Int {
   offset + @mark_size + @returns.partition_point(at => at < offset)
 }
 
+fn Dropped.extent_in_source(self, extent: Extent) -> Extent {
+  Extent { start: @in_source(extent.start), end: @in_source(extent.end) }
+}
+
 // Records a link that starts at `start`, and is placed at `offset`.
 fn Findings.add(edit self, start: Int, offset: Int, take target: Target, extent: Extent) {
   @targets[offset] = target
-  @extents[offset] = Extent {
-    start: @dropped.in_source(extent.start),
-    end: @dropped.in_source(extent.end),
-  }
-
+  @extents[offset] = @dropped.extent_in_source(extent)
   @uses.push((@dropped.in_source(start), offset))
 }
 
@@ -144,6 +149,11 @@ fn Findings.read_span(edit self, text: [u8], span: Span) {
   claim every offset, _ in @targets { (old @targets).has(offset) or may_place_link(span, offset) }
 
   if span.follows_unfinished { @unfinished_before.add(span.start) }
+  if span.kind is :link(:url(_, url), text_end)
+      and echo.find(text, Extent { start: span.start + 1, end: text_end }, url) is some(found) {
+    @echoes[span.start] = @dropped.extent_in_source(found)
+  }
+
   match span.kind {
     :link(target, _) | :image(target) => match target {
       :url(url, extent) => @add(span.start, span.start, :url(url), extent)
@@ -225,6 +235,7 @@ fn locate(
   text: Str,
   targets: Map<Int, Target>,
   extents: Map<Int, Extent>,
+  echoes: Map<Int, Extent>,
   unfinished_before: Set<Int>,
 ) -> List<Link> {
   // Each target becomes one link, at the line and the column of its offset.
@@ -265,7 +276,14 @@ fn locate(
     at = offset
     target = targets[offset]
     is_fragile = unfinished_before.has(offset) and not is_plain_url(target)
-    links.push(Link { line, column, target, extent: extents[offset], is_fragile })
+    links.push(Link {
+      line,
+      column,
+      target,
+      extent: extents[offset],
+      echo: echoes.get(offset),
+      is_fragile,
+    })
   }
 
   links

@@ -62,6 +62,41 @@ test "an extent has just the URL or the label, whatever ends the lines" {
     == ["1", "2 x", `3\_&amp;`, "four", "five", "six{ending}> more", "7", "8", "", "9"]
 }
 
+// Returns the source with `@` in place of each echo.
+fn mark_echoes(source: Str) -> Text {
+  var marked = copy source
+  for found in parse(source).links.filter_map(link => link.echo).reversed() {
+    marked = "{marked[..found.start]}@{marked[found.end..]}"
+  }
+
+  marked
+}
+
+test "a text is an echo if it's written as its URL is" {
+  (link, text) = each(
+    ("[@](a.md)", "a.md"),
+    ("[@](./a.md)", "a.md"),
+    ("[`@`](a.md)", "./a.md"),
+    ("[`@`](./é.md?b#c)", "./é.md?b#c"),
+    ("[@](\r\n> <a b.md> 'a b.md')", "a b.md"),
+    (`[@](a\_&amp;.md)`, `a\_&amp;.md`),
+    ("[@](`a`)", "`a`"),
+  )
+  marked = "{each("", "\u{feff}é\r\n\r")}> {link}"
+  expect mark_echoes(marked.replace("@", text)) == marked
+}
+
+test "no other text is an echo" {
+  source = each(
+    "[see a.md](a.md) [A.md](a.md) [ a.md](a.md) [*a.md*](a.md) [](a.md)",
+    "[a.md](a.md#b) [a.md?b](a.md) [a.md](../a.md) [a.md](/a.md) [a.md](././a.md)",
+    `[a b.md](a%20b.md) [a\_b.md](a_b.md) [a_b.md](a\_b.md) [<a.md>](<a.md>)`,
+    "[``a.md``](a.md) [` a.md `](a.md) [`a.md` ](a.md) [``a``](`a`) [`](a.md)",
+    "![a.md](a.md) <a href=a.md>a.md</a> [a.md] [a.md][] [a.md][a.md]\n\n[a.md]: a.md",
+  )
+  expect not parse(source).links.is_empty() and mark_echoes(source) == source
+}
+
 // The generated pages below mix real links with code, inside any nest of containers.
 table Nest | first: Str | later: Str {
   quote    | "> "       | "> "
