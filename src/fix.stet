@@ -5,7 +5,14 @@ import ./markdown/tables
 import ./page { Page, Target }
 import ./suggest { Replacement }
 
-pub data Fix { failure: Failure, replacement: Replacement }
+// `with_echo` says whether the link's text is replaced too.
+pub data Fix { failure: Failure, replacement: Replacement, with_echo: Bool = false }
+  where not with_echo or failure.link.echo is not none
+
+// Returns none if the link's text isn't its URL.
+pub fn Fix.and_echo(self) -> Fix? {
+  if @failure.link.echo is none { none } else { Fix { ..self, with_echo: true } }
+}
 
 fn Fix.extent(self) -> Extent { @failure.link.extent }
 
@@ -27,34 +34,47 @@ pub fn Fix.url(self, holder: Page) -> Text {
   }
 }
 
-// The report has an image after the link that it's in, but its URL is written first.
-fn in_order(fixes: [Fix]) -> List<Fix> { fixes.sorted_by(fix => fix.extent().start) }
+data Edit { extent: Extent, text: Text }
 
-// The source with each fix's text in place of its extent, and every other byte as it was.
-spec fn spliced(source: [u8], fixes: [Fix]) -> [u8] {
-  last = fixes.last() else return source
-  extent = last.failure.link.extent
+fn Fix.edits(self) -> List<Edit> {
+  var edits: List<Edit> = [Edit { extent: @extent(), text: @text() }]
+  if @with_echo and @failure.link.echo is some(extent) {
+    edits.push(Edit { extent, text: @text() })
+  }
+
+  edits
+}
+
+// The report has an image after the link that it's in, but its URL is written first.
+fn edits_in_order(fixes: [Fix]) -> List<Edit> {
+  fixes.flat_map(fix => fix.edits()).sorted_by(each => each.extent.start)
+}
+
+// The source with each edit's text in place of its extent, and every other byte as it was.
+spec fn spliced(source: [u8], edits: [Edit]) -> [u8] {
+  last = edits.last() else return source
+  extent = last.extent
   if not (0 <= extent.start <= extent.end <= source.size) { return [] }
-  spliced(source[..extent.start], fixes[..fixes.size - 1]) + last.text() + source[extent.end..]
+  spliced(source[..extent.start], edits[..edits.size - 1]) + last.text + source[extent.end..]
 }
 
 // Returns none if two of the fixes overlap, as they can if a label has a tag in it.
-pub fn rewrite(source: Str, fixes: [Fix]) -> Text? { splice(source, in_order(fixes)) }
+pub fn rewrite(source: Str, fixes: [Fix]) -> Text? { splice(source, edits_in_order(fixes)) }
 
-fn splice(source: Str, fixes: [Fix]) -> Text? {
-  require every fix in fixes { fix.extent().end <= source.size }
-  claim if result is some(text) { text == spliced(source, fixes) }
+fn splice(source: Str, edits: [Edit]) -> Text? {
+  require every each in edits { each.extent.end <= source.size }
+  claim if result is some(text) { text == spliced(source, edits) }
 
   var text = "", at = 0
-  for done, fix in fixes {
+  for done, each in edits {
     invariant every end in at..=source.size {
-      spliced(source.bytes[..end], fixes[..done]) == text.bytes + source.bytes[at..end]
+      spliced(source.bytes[..end], edits[..done]) == text.bytes + source.bytes[at..end]
     }
 
-    if fix.extent().start < at { return none }
-    text.add(source[at..fix.extent().start])
-    text.add(fix.text())
-    at = fix.extent().end
+    if each.extent.start < at { return none }
+    text.add(source[at..each.extent.start])
+    text.add(each.text)
+    at = each.extent.end
   }
 
   text + source[at..]
@@ -69,11 +89,11 @@ pub fn reads_as_meant(before: Page, fixes: [Fix], after: Page) -> Bool {
   }
 
   fixed = Map.of(fixes, fix => (fix.extent(), Target.url(fix.url(before))))
-  ordered = in_order(fixes)
+  edits = edits_in_order(fixes)
   var passed = 0, growth = 0
   for at, use in before.uses {
-    while ordered.get(passed) is some(fix) and fix.extent().end <= use.start {
-      growth += fix.text().size - (fix.extent().end - fix.extent().start)
+    while edits.get(passed) is some(each) and each.extent.end <= use.start {
+      growth += each.text.size - (each.extent.end - each.extent.start)
       passed += 1
     }
 

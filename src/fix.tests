@@ -3,6 +3,7 @@ import ./samples { fixes_in, site_of }
 // Makes every fix in a.md. Returns none if the result wouldn't be read as it's meant.
 fn fixed(source: Str) -> Text? {
   fixes = fixes_in(site_of([("a.md", source), ("guide/setup.md", "")]))
+    .map(fix => fix.and_echo() else fix)
   expect not fixes.is_empty()
   text = try rewrite(source, fixes)
   if reads_as_meant(page.parse(source), fixes, page.parse(text)) { text } else { none }
@@ -10,10 +11,18 @@ fn fixed(source: Str) -> Text? {
 
 test "only the URL is replaced, and not the same one in code" {
   source = each(
-    "[setup.md]( @ \"setup.md\" ) `[a](setup.md)`",
+    "[see setup.md]( @ \"setup.md\" ) `[a](setup.md)`",
     "\u{feff}é\r\n\r![a](<@> 'b')\r\n\r\n    [a](setup.md)\n",
     "> <a title=setup.md\r\n> href=' @ '> <img src=@>",
     "[![a](@)](@) [a][b] [b]\n\n[b]:\n  <@> (c)\n[b]: setup.md",
+  )
+  expect fixed(source.replace("@", "setup.md")) == source.replace("@", "guide/setup.md")
+}
+
+test "a text that's the URL is replaced with it, and the links after it are still found" {
+  source = each(
+    "[@]( @ \"setup.md\" ) `[setup.md](setup.md)` [a](a.md)",
+    "\u{feff}é\r\n[`@`](<@>)[@](\r\n@) ![setup.md](@)",
   )
   expect fixed(source.replace("@", "setup.md")) == source.replace("@", "guide/setup.md")
 }
