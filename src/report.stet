@@ -6,6 +6,7 @@ import ./markdown/tables
 import ./mend { Results }
 import ./page { Target }
 import ./question { Question }
+import ./revise { Refusal }
 import ./route { Route }
 import ./site { Site }
 import ./suggest { Replacement }
@@ -109,17 +110,18 @@ fn change_text(fix: Fix) -> Text {
 }
 
 pub fn fixed_line(top: Str, fix: Fix) -> Text {
-  "{position(top, fix.failure)}: fixed: {change_text(fix)}"
+  remark = if fix.with_echo { " (and its text)" } else { "" }
+  "{position(top, fix.failure)}: fixed: {change_text(fix)}{remark}"
+}
+
+fn refused_line(top: Str, fix: Fix, refusal: Refusal) -> Text {
+  verdict = if fix.with_echo { "text not changed" } else { "not fixed" }
+  "{position(top, fix.failure)}: {verdict} ({refusal.reason}): {change_text(fix)}"
 }
 
 // Says why each fix that was chosen isn't written.
 pub fn unfixed_lines(top: Str, results: Results) -> List<Text> {
-  results.refused.map(
-    ((
-      fix,
-      refusal,
-    )) => "{position(top, fix.failure)}: not fixed ({refusal.reason}): {change_text(fix)}"
-  )
+  results.refused.map(((fix, refusal)) => refused_line(top, fix, refusal))
     + results.linked.map(place => "not fixing {path_text(top, place)}: it's a symbolic link")
     + results.unsaved.map(((place, reason)) => "can't save {path_text(top, place)}: {reason}")
 }

@@ -14,7 +14,8 @@ pub table Refusal | reason: Str {
   breaks_link     | "it would break a working link"
 }
 
-// `text` is the page's source with the fixes that were made.
+// `text` is the page's source with the fixes that were made. A fix that's refused with its echo is
+// made without it.
 pub data Revision { text: Text, made: List<Fix> = [], refused: List<(Fix, Refusal)> = [] }
 
 // What links rely on in one file.
@@ -82,6 +83,10 @@ pub fn Reviser.revise(self, holder: Route, fixes: [Fix]) -> Revision {
   }
 
   @add_harmless(edit revision, holder, hopeful)
+
+  // Texts come last, so that they never decide which links are fixed.
+  echoed = revision.made.filter_map(each => each.and_echo())
+  @add_harmless(edit revision, holder, echoed)
   revision
 }
 
@@ -120,7 +125,9 @@ fn misleads(site: Site, alias: Route, proposed: Fix) -> Bool {
 // otherwise the fixes are halved until the harmful ones are found.
 fn Reviser.add_harmless(self, edit revision: Revision, holder: Route, fixes: [Fix]) {
   if fixes.is_empty() { return }
-  tried = revision.made + fixes
+
+  // A fix with its echo takes the place of the same one without.
+  tried = Map.of(revision.made + fixes, each => (each.failure.link.extent, each)).values()
   revision.text = @rewrite_safely(holder, tried) catch refusal {
     if fixes is [only] { return revision.refused.push((only, refusal)) }
     @add_harmless(edit revision, holder, fixes[..fixes.size / 2])
@@ -137,7 +144,7 @@ fn Reviser.rewrite_safely(self, holder: Route, fixes: [Fix]) -> Text {
   after = page.parse(text)
   if not fix.reads_as_meant(before, fixes, after) { fail Refusal.misread }
 
-  // A label that's put right in a heading changes its anchor, and may renumber later ones.
+  // A new label or text in a heading changes its anchor, and may renumber later ones.
   if @demands[source.file].fragments.any(each => before.landing(each) != after.landing(each)) {
     fail Refusal.breaks_link
   }

@@ -6,12 +6,16 @@ fn outcomes(handbook: Handbook) -> Text {
   own = fixes.filter(each => each.failure.holder == place("a.md"))
   revision = Reviser(handbook, fixes).revise(place("a.md"), own)
   expect revision.text == fix.rewrite(handbook.sources[place("a.md")].text, revision.made)
-  expect revision.made.size + revision.refused.size == own.size
-  own
-    .map(
-      each => revision.refused.first_where(((refused, _)) => refused == each)?.1.name else "made"
-    )
-    .join(" ")
+  expect revision.made.size + revision.refused.count(((each, _)) => not each.with_echo) == own.size
+  own.map(each => outcome(revision, each)).join(" ")
+}
+
+fn outcome(revision: Revision, tried: Fix) -> Text {
+  refusal = revision.refused.first_where(((each, _)) => each.failure == tried.failure)?.1.name
+  made =
+    revision.made.first_where(each => each.failure == tried.failure) else return refusal else "lost"
+  if refusal is some(name) { return "url_only:{name}" }
+  if made.with_echo { "with_text" } else { "made" }
 }
 
 // a.md also defines the label "handbook".
@@ -61,6 +65,26 @@ test "only the harmful fixes are left out" {
     "[a](B.md) [[b][handbok]](B.md) [c][handbok]\n# [D][handbok]",
     "[x](a.md#dhandbok)",
   ) == "made made misread made breaks_link"
+}
+
+test "a text in a heading stays if a link needs its anchor, and the URL is still fixed" {
+  heading = each("## [old/b.md](old/b.md)", "x <h2>[`old/b.md`](old/b.md)</h2>")
+  expect outcomes_in(heading) == "with_text"
+  expect outcomes_in(heading, "[x](a.md#{each("oldbmd", "user-content-oldbmd", "OldBmd")})")
+    == "url_only:breaks_link"
+}
+
+test "a text in a heading changes if the anchors that are needed stay with their headings" {
+  expect outcomes_in("## [B.md](B.md)", "[x](a.md#bmd)") == "with_text"
+  expect outcomes_in("## b.md\n## [old/b.md](old/b.md)", "[x](a.md#bmd)") == "with_text"
+  expect outcomes_in("## [old/b.md](old/b.md)\n## b.md", "[x](a.md#bmd)") == "url_only:breaks_link"
+  expect outcomes_in("## [old/b.md](old/b.md)\n".repeat(2), "[x](a.md#oldbmd)")
+    == "url_only:breaks_link with_text"
+}
+
+test "a text stays if the new one would be read as a label" {
+  expect outcomes_in("[a][c/b.md](c/b.md) [B.md](B.md)\n\n[b.md]: a.md")
+    == "url_only:misread with_text"
 }
 
 test "a link that works in a symbolic link to the page still leads where it did" {
