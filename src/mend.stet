@@ -5,9 +5,10 @@ import ./fix { Fix }
 import ./handbook { Handbook }
 import ./load
 import ./question { Offer }
-import ./revise { Refusal, Reviser }
+import ./revise { Refusal, Revision }
 import ./route { Route }
 import ./save
+import ./settle
 import ./site { Site }
 import ./suggest { Suggester }
 import ./sure
@@ -82,17 +83,18 @@ fn write(top: Path, checked: Handbook, latest: Handbook, fixes: [Fix]) -> Result
     }
   }
 
-  reviser = Reviser(latest, by_page.flat_map(((_, own)) => own))
-  for (holder, own) in by_page { results.write_page(top, reviser, holder, own) }
+  for (holder, revision) in settle.revise_all(latest, by_page) {
+    results.write_page(top, holder, latest.sources[holder].text, revision)
+  }
+
   results
 }
 
-fn Results.write_page(edit self, top: Path, reviser: Reviser, holder: Route, fixes: [Fix]) {
-  revision = reviser.revise(holder, fixes)
+fn Results.write_page(edit self, top: Path, holder: Route, was: Str, revision: Revision) {
   @refused += revision.refused
   if revision.made.is_empty() { return }
 
-  match save.save(top, holder, reviser.handbook.sources[holder].text, revision.text) {
+  match save.save(top, holder, was, revision.text) {
     :saved => @written += revision.made
     :left(reason) => @unsaved.push((holder, reason))
     :unsynced(reason) => {

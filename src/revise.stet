@@ -1,4 +1,5 @@
 // Decides which of a page's fixes can be made without harm to any other link.
+import ./anchors
 import ./check
 import ./fix { Fix }
 import ./handbook { FileId, Handbook }
@@ -12,15 +13,23 @@ pub table Refusal | reason: Str {
   out_of_date     | "the files have changed since they were checked"
   misread         | "it would change how the links around it are read"
   breaks_link     | "it would break a working link"
+  unsettles       | "a second --fix would then change another link"
 }
 
 // `text` is the page's source with the fixes that were made. A fix that's refused with its echo is
 // made without it.
-pub data Revision { text: Text, made: List<Fix> = [], refused: List<(Fix, Refusal)> = [] }
+pub data Revision {
+  text: Text,
+  anchors: Set<Text>,  // those of that text
+  made: List<Fix> = [],
+  refused: List<(Fix, Refusal)> = [],
+  texts_change_anchors: Bool = false,
+}
 
 // What links rely on in one file.
 type Demands {
   fragments: Set<Text> = Set(),
+  pinned: Set<Text> = Set(),  // the anchors that no new text may add or remove
   has_line_links: Bool = false,
   aliases: List<Route> = [],  // the pages that are symbolic links to it
 }
@@ -61,20 +70,38 @@ fn working_url(site: Site, holder: Route, text: Str) -> LocalUrl? {
   if site.problem(holder, url) is none { url } else { none }
 }
 
+fn Reviser.file_shown_at(self, place: Route) -> FileId? {
+  @handbook.sources.get(@handbook.site.index_of(place) else place)?.file
+}
+
 fn Reviser.protect(edit self, holder: Route, text: Str) {
   site = @handbook.site
   url = working_url(site, holder, text) else return
   if url.fragment.is_empty() { return }
   place = url.place(holder)
-  source = @handbook.sources.get(site.index_of(place) else place) else return
-  edit demands = @demands[source.file]
+  file = @file_shown_at(place) else return
+  edit demands = @demands[file]
   demands.fragments.add(url.fragment)
   if site.has_line(place, url.fragment, url.shows_source()) { demands.has_line_links = true }
 }
 
+// Keeps new texts from adding or removing the anchor that a URL names. Returns false if there's
+// nothing more to pin.
+pub fn Reviser.pin(edit self, holder: Route, text: Str) -> Bool {
+  url = local_url.parse(text) else panic("a suggestion isn't local")
+  file = @file_shown_at(url.place(holder)) else return false
+  edit pinned = @demands[file].pinned
+  count = pinned.size
+  pinned.add(url.fragment)
+  if anchors.short_form(url.fragment) is some(short) { pinned.add(short) }
+  pinned.size > count
+}
+
 // The fixes are those of the page at `holder`, and the ones that are made stay in their order.
 pub fn Reviser.revise(self, holder: Route, fixes: [Fix]) -> Revision {
-  var revision = Revision { text: @handbook.sources[holder].text }, hopeful = List<Fix>()
+  before = page_at(@handbook.site, holder)
+  var revision = Revision { text: @handbook.sources[holder].text, anchors: before.anchors }
+  var hopeful = List<Fix>()
   for each in fixes {
     match @refusal_of(each) {
       some(refusal) => revision.refused.push((each, refusal))
@@ -86,7 +113,9 @@ pub fn Reviser.revise(self, holder: Route, fixes: [Fix]) -> Revision {
 
   // Texts come last, so that they never decide which links are fixed.
   echoed = revision.made.filter_map(each => each.and_echo())
+  anchors_so_far = copy revision.anchors
   @add_harmless(edit revision, holder, echoed)
+  revision.texts_change_anchors = revision.anchors != anchors_so_far
   revision
 }
 
@@ -125,19 +154,17 @@ fn misleads(site: Site, alias: Route, proposed: Fix) -> Bool {
 // otherwise the fixes are halved until the harmful ones are found.
 fn Reviser.add_harmless(self, edit revision: Revision, holder: Route, fixes: [Fix]) {
   if fixes.is_empty() { return }
-
-  // A fix with its echo takes the place of the same one without.
-  tried = Map.of(revision.made + fixes, each => (each.failure.link.extent, each)).values()
-  revision.text = @rewrite_safely(holder, tried) catch refusal {
+  @add_all(edit revision, holder, fixes) catch refusal {
     if fixes is [only] { return revision.refused.push((only, refusal)) }
     @add_harmless(edit revision, holder, fixes[..fixes.size / 2])
-    return @add_harmless(edit revision, holder, fixes[fixes.size / 2..])
+    @add_harmless(edit revision, holder, fixes[fixes.size / 2..])
   }
-
-  revision.made = tried
 }
 
-fn Reviser.rewrite_safely(self, holder: Route, fixes: [Fix]) -> Text {
+// If this fails, the revision is as it was.
+fn Reviser.add_all(self, edit revision: Revision, holder: Route, added: [Fix]) {
+  // A fix with its echo takes the place of the same one without.
+  fixes = Map.of(revision.made + added, each => (each.failure.link.extent, each)).values()
   source = @handbook.sources[holder]
   text = fix.rewrite(source.text, fixes) else fail Refusal.misread
   before = page_at(@handbook.site, holder)
@@ -145,9 +172,17 @@ fn Reviser.rewrite_safely(self, holder: Route, fixes: [Fix]) -> Text {
   if not fix.reads_as_meant(before, fixes, after) { fail Refusal.misread }
 
   // A new label or text in a heading changes its anchor, and may renumber later ones.
-  if @demands[source.file].fragments.any(each => before.landing(each) != after.landing(each)) {
+  demands = @demands[source.file]
+  if demands.fragments.any(each => before.landing(each) != after.landing(each)) {
     fail Refusal.breaks_link
   }
 
-  text
+  if added.any(each => each.with_echo)
+      and demands.pinned.any(each => revision.anchors.has(each) != after.anchors.has(each)) {
+    fail Refusal.unsettles
+  }
+
+  revision.text = text
+  revision.anchors = after.anchors
+  revision.made = fixes
 }
