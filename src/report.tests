@@ -100,3 +100,26 @@ test "in any jumble of marks, fixing breaks nothing, and doing it again changes 
   failures = [source, fixed].map(text => check.failures(site_of([("a.md", text[..])])).size)
   expect failures[1] == failures[0] - (source.count("#Intro") - fixed.count("#Intro"))
 }
+
+test "in any jumble of marks, a text that's fixed with its URL breaks nothing" (
+  row: List<(List<Mark>, Bool, List<Mark>)>,
+  in_table: Bool,
+) {
+  links = row.map(((before, is_code, inside)) => {
+    url = "?{spell(inside)}#Intro"
+    "{spell(before)}[{if is_code { "`{url}`" } else { url }}]({url})"
+  })
+
+  source = "{links.join("")}{if in_table { "\n|-|" } else { "" }}\n\n[a](#intro)\n# Intro"
+  fixed = fix_surely(source)
+  expect fix_surely(fixed) == fixed
+  (was, now) = (page.parse(source).links, page.parse(fixed).links)
+  expect now.size == was.size
+  for at, link in now {
+    expect link.target == was[at].target
+      or (link.target is :url(url) and url.ends_with("#intro"))
+      or (link.target is :undefined_label(label, _)
+        and was[at].target is :undefined_label(other, _)
+        and label == other)
+  }
+}
