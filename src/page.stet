@@ -13,7 +13,8 @@ pub type Page {
   pub readonly uses: List<Use>,
   pub readonly anchors: Set<Text>,  // The headings' come first, in order.
   pub readonly heading_count: Int,
-  pub readonly definitions: Map<Text, Text>,  // the URL of each label, as it's spelled there
+  pub readonly echo_headings: Map<Extent, Int>,  // the Markdown heading that an echo is in, if any
+  pub readonly definitions: Map<Text, Text>,     // the URL of each label, as it's spelled there
 }
   // The links are in the order that they're written, and no two have one position.
   claim every j in 0..@links.size {
@@ -64,6 +65,7 @@ type Findings {
   unfinished_before: Set<Int> = Set(),  // those of the offsets that follow unfinished syntax
   uses: List<(Int, Int)> = [],          // each one's start in the source, and its offset
   titles: Titles = Titles(),
+  echo_headings: Map<Extent, Int> = Map(),
   explicit_ids: List<Text> = [],
 }
 
@@ -85,6 +87,7 @@ pub fn parse(source: Str) -> Page {
     }),
     anchors: Set.of(anchors.number_repeats(slugs) + findings.explicit_ids),
     heading_count: slugs.size,
+    echo_headings: findings.echo_headings,
     definitions: Map.of(document.definitions.values(), defined => (defined.label, defined.url)),
   }
 }
@@ -129,6 +132,10 @@ fn Findings.read_block(edit self, document: Document, block: Block) {
   spans = inlines.scan(text, block.start, document.definitions, block.is_cell)
   for span in spans { @read_span(text, span) }
   if block.kind == :prose { return @titles.read_prose(text, block.start, spans) }
+  for span in spans {
+    if @echoes.get(span.start) is some(found) { @echo_headings[found] = @titles.finished.size }
+  }
+
   @titles.read_heading(text, block.start, spans)
   if anchors.explicit_id(as_text(text[block.start..])) is some(id) { @explicit_ids.push(id) }
 }

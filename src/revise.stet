@@ -112,11 +112,40 @@ pub fn Reviser.revise(self, holder: Route, fixes: [Fix]) -> Revision {
   @add_harmless(edit revision, holder, hopeful)
 
   // Texts come last, so that they never decide which links are fixed.
-  echoed = revision.made.filter_map(each => each.and_echo())
-  anchors_so_far = copy revision.anchors
-  @add_harmless(edit revision, holder, echoed)
-  revision.texts_change_anchors = revision.anchors != anchors_so_far
+  @add_echoes(edit revision, holder)
   revision
+}
+
+fn Reviser.add_echoes(self, edit revision: Revision, holder: Route) {
+  source = @handbook.sources[holder]
+  before = page_at(@handbook.site, holder)
+  needed = Set.of(@demands[source.file].fragments.map(each => before.landing(each)))
+  echoed = revision.made.filter_map(each => each.and_echo())
+  var hopeful = List<Fix>()
+  for each in echoed {
+    echo = each.failure.link.echo else panic("a fix has lost its echo")
+
+    // Reading the new page would show this too, but slowly if a table of contents has many of them.
+    if before.echo_headings.get(echo) is some(heading)
+        and needed.has(:heading(heading))
+        and plainly_changes_anchor(source.text[echo.start..echo.end], each.url(before)) {
+      revision.refused.push((each, :breaks_link))
+    } else {
+      hopeful.push(each)
+    }
+  }
+
+  anchors_so_far = copy revision.anchors
+  @add_harmless(edit revision, holder, hopeful)
+  revision.texts_change_anchors = revision.anchors != anchors_so_far
+}
+
+// A character reference, a tag or an underscore may be left out of an anchor, so it settles
+// nothing.
+fn plainly_changes_anchor(was: Str, now: Str) -> Bool {
+  not was.has('&')
+    and not was.has('<')
+    and anchors.slug(was).replace("_", "") != anchors.slug(now).replace("_", "")
 }
 
 // Returns what can be seen to be wrong with a fix before it's written.

@@ -75,7 +75,8 @@ test "a text in a heading stays if a link needs its anchor, and the URL is still
 }
 
 test "a text in a heading changes if the anchors that are needed stay with their headings" {
-  expect outcomes_in("## [B.md](B.md)", "[x](a.md#bmd)") == "with_text"
+  url = each("B.md", "_b_.md", "&#66;.md")
+  expect outcomes_in("## [{url}]({url})", "[x](a.md#bmd)") == "with_text"
   expect outcomes_in("## b.md\n## [old/b.md](old/b.md)", "[x](a.md#bmd)") == "with_text"
   expect outcomes_in("## [old/b.md](old/b.md)\n## b.md", "[x](a.md#bmd)") == "url_only:breaks_link"
   expect outcomes_in("## [old/b.md](old/b.md)\n".repeat(2), "[x](a.md#oldbmd)")

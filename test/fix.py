@@ -78,3 +78,16 @@ write("long/a.md", "[a](A.md)\r\n" * N + HARMFUL)
 result = run("--fix", "long")
 assert f"fixed {N:,} links in 1 page" in result.stderr and "not fixed" in result.stderr, result.stderr
 assert read("long/a.md") == "[a](a.md)\r\n" * N + HARMFUL
+
+
+# Very many texts are URLs. Those in headings have to stay, since a table of contents leads to them.
+def listing(url):
+    contents = "".join(f"- [{url}]({url}) [x](#{n}-oldbmd)\n" for n in range(20_000))
+    return contents + "".join(f"## {n} [old/b.md]({url})\n" for n in range(20_000))
+
+
+write("texts/a.md", listing("old/b.md"))
+write("texts/b.md", "")
+result = run("--fix", "texts")
+assert result.returncode == 0 and read("texts/a.md") == listing("b.md"), result.stderr[-1000:]
+assert result.stdout.count("(and its text)") == result.stderr.count("text not changed") == 20_000
