@@ -37,6 +37,12 @@ pub fn Fix.url(self, holder: Page) -> Text {
 data Edit { extent: Extent, text: Text }
 
 fn Fix.edits(self) -> List<Edit> {
+  claim every made in result { @calls_for(made) }
+  claim any made in result { made.extent == @failure.link.extent }
+  claim if @with_echo {
+    any made in result { @failure.link.echo == made.extent }
+  }
+
   var edits: List<Edit> = [Edit { extent: @extent(), text: @text() }]
   if @with_echo and @failure.link.echo is some(extent) {
     edits.push(Edit { extent, text: @text() })
@@ -45,8 +51,18 @@ fn Fix.edits(self) -> List<Edit> {
   edits
 }
 
+// The edit puts the fix's URL or label in place of its link's, or of its echo if it says so.
+spec fn Fix.calls_for(self, made: Edit) -> Bool {
+  (if @replacement is :url(url) { made.text == url })
+    and (made.extent == @failure.link.extent or (@with_echo and @failure.link.echo == made.extent))
+}
+
 // The report has an image after the link that it's in, but its URL is written first.
 fn edits_in_order(fixes: [Fix]) -> List<Edit> {
+  claim every made in result {
+    any fix in fixes { fix.calls_for(made) }
+  }
+
   fixes.flat_map(fix => fix.edits()).sorted_by(each => each.extent.start)
 }
 

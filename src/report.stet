@@ -110,6 +110,13 @@ fn change_text(fix: Fix) -> Text {
 }
 
 pub fn fixed_line(top: Str, fix: Fix) -> Text {
+  // A text is never changed silently.
+  claim if fix.with_echo {
+    result.ends_with(" (and its text)")
+  } else {
+    result.ends_with(change_text(fix))
+  }
+
   remark = if fix.with_echo { " (and its text)" } else { "" }
   "{position(top, fix.failure)}: fixed: {change_text(fix)}{remark}"
 }
