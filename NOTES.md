@@ -4,7 +4,7 @@
 - **What if a link's text is in a heading whose anchor a link uses?** A new text would change the anchor,
   against rule 10. So the URL is fixed, the text stays, and standard error says why.
 - **What if a heading's new anchor would give a broken link a sure suggestion?** A second `--fix` would
-  write it, against rule 12. So that text stays too.
+  write it, against rule 12. So that text stays too. This is judged as if every page will be saved.
 
 ## Rules that must always hold
 1. Every broken link is reported, at its file, line and column, and a link that works never is.
@@ -101,8 +101,7 @@ Fixing
 - A README or index page is a page whose name is one of those two, in any case. `index.html` isn't one.
 - An answer has to be just the number or `q`, with no spaces. Input that can't be read has ended.
 - A label's uses share a question whatever their case, unless they're offered different labels.
-- An inline link's text is replaced along with its URL if it's written just as that URL is, apart from one
-  leading `./` on either and one pair of single backticks. A space or an escape is a difference.
+- A text isn't its link's URL if a space, an escape or a second leading `./` is all that differs.
 - A text never decides whether a URL or a label is fixed. If its change would do harm, just the text stays.
 - Spaces around a label, or around a URL in HTML's quotes, stay.
 - A link no longer leads where it did if its anchor passes to another heading, or if it names a source

@@ -59,10 +59,26 @@ next run.
 
     example/README.md:3:15: fixed: setup.md -> guide/setup.md
 
-Only the URL or the label is replaced, and a reference's URL is fixed in its definition. A page is replaced
-whole or not at all, and keeps its permissions. Nothing outside the folder is written, nor is a page that's
-a symbolic link, nor a change that would break a working link. A page that's read-only, can't be written
-or has changed since it was read is left as it is, and the exit code is 2. Standard error says why.
+If an inline link's whole text is its URL, the text becomes the new URL too. That counts as one link:
+
+    [ops/setup.md](ops/setup.md)    becomes    [guide/setup.md](guide/setup.md)
+    [`run.sh`](./run.sh)            becomes    [`tools/run.sh`](tools/run.sh)
+
+    docs/a.md:1:6: fixed: ops/setup.md -> guide/setup.md (and its text)
+
+The two are compared as they're written, with any query or anchor. Case counts, a leading `./` doesn't, and
+the text may be in one pair of single backticks. Any other text stays, as does that of an image, a reference
+or an HTML link.
+
+A text in a heading is part of the heading's anchor. If changing a text would break a working link, change
+how other links are read, or give a second `--fix` more to do, just the URL is fixed. Standard error then
+says `text not changed`, and why.
+
+Nothing but the URL, such a text or the label is replaced, and a reference's URL is fixed in its definition.
+A page is replaced whole or not at all, and keeps its permissions. Nothing outside the folder is written,
+nor is a page that's a symbolic link, nor a change that would break a working link. A page that's read-only,
+can't be written or has changed since it was read is left as it is, and the exit code is 2. Standard error
+says why.
 
 ## Limits
 
@@ -84,8 +100,10 @@ or has changed since it was read is left as it is, and the exit code is 2. Stand
   `docs`, a link to a missing `docs/README.md` isn't surely meant for the top `README.md`.
 - `#Install` and `#install` don't share a question. Case is ignored only in the rule for what's sure.
 - A line break inside a label is part of it, so fixing a label that's wrapped joins its lines.
-- Fixing keeps safe only the links of pages that are checked. A label that you choose in a heading changes
-  its anchor, which a page outside the folder may have linked to.
+- Fixing keeps safe only the links of pages that are checked. A new label or text in a heading changes
+  its anchor, which a page outside the folder may have linked to. `--fix` changes a text without asking.
+- A new text isn't escaped, so outside backticks, `pkg/__init__.py` is shown with "init" in bold.
+- If a page can't be saved, a second `--fix` may find more to do, even in other pages.
 - An edit of yours is noticed until just before its page is replaced. One in that last instant is lost.
 - A run that's killed lists nothing, and may leave a hidden temporary file beside a page.
 
@@ -143,16 +161,21 @@ The proofs are about runs that finish. They start from the pages and files that 
 - Proved: without `--fix` or `--ask`, the program only reads files, and takes no input. Without `--ask` it
   asks nothing, and tries only suggestions that pass for sure and, on the same supposition, have no rival.
 - Proved: a label never passes for sure, and nor does a URL that takes a link away from a file that's there.
-- Proved: splicing changes into a page's text keeps every byte outside the ranges that it's given. Finding
-  those ranges, and passing the new text on to be saved, are only tested.
+- Proved: given where a link's text and URL are written, the text is taken for the URL exactly when the two
+  match as described above. A fix edits only its link's URL or label and such a text, which gets the new
+  URL. The line for a fix that edits a text ends with "(and its text)".
+- Proved: splicing those edits into a page keeps every byte outside their ranges. Finding where URLs, labels
+  and texts are, leaving out the texts of other kinds of link, and passing the new page on to be saved and
+  its fixes on to be listed, are only tested.
 - Checked on every run: each new page is parsed before it's saved. A change is left out unless its link
   then has the suggested target, which works, and the other links and the anchors that they use are intact.
 - Only tested: that check itself, the rest of the rule for what's sure, sharing questions, reading
-  answers and listing the changes. Drawn pages are fixed and compared byte for byte,
+  answers, and which texts have to stay. Drawn pages are fixed and compared byte for byte,
   and then fixed again. Saving is tried with kills, power cuts, a failing disk and two runs at once.
 
 **Files and speed**
 - Its limits in package.stet keep it from writing outside the folder, and only src/save.stet writes.
 - Only tested: speed, on 5,000 pages, on pages that are built to be slow to parse, and on very long URLs.
   Suggesting is slower: each broken link is compared with every name, and two names word by word.
-  Fixing checks the folder twice, and parses a page again for each change in it that has to be left out.
+  Fixing checks the folder twice, or more if texts change headings' anchors, and may parse a page again for
+  each change in it that has to be left out.
