@@ -83,6 +83,7 @@ fn splice(source: Str, edits: [Edit]) -> Text? {
 
   var text = "", at = 0
   for done, each in edits {
+    // `text` is the source as far as `at`, with the edits so far, whatever is kept after that.
     invariant every end in at..=source.size {
       spliced(source.bytes[..end], edits[..done]) == text.bytes + source.bytes[at..end]
     }
