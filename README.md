@@ -109,21 +109,27 @@ says why.
 
 ## How far to trust it
 
-The proofs are about runs that finish. They start from the pages and files that were loaded.
+The proofs are about runs that finish. They start from the pages and files that were loaded. Those about
+suggestions suppose that these are as on a real disk: each name is one that a file can have, and only folders
+hold things.
+
+**Some of what follows a `#` is never checked,** in a link, a suggestion or a fix. On a file that isn't a
+page, anything passes, as in `manual.pdf#page=12`. After a page's `?plain=1`, so does any line number. Where a
+link is said below to pass, resolve or work, only the file is known to be there in those two cases.
 
 **Which links are reported**
 - Proved: a local link that was found is passed exactly when its target and its anchor are there. A
-  folder's anchors are those of its index page. An anchor's `user-content-` form counts, and so does a
-  page's source line after `plain=1`. Each link that isn't passed gets one line in the report, and
-  nothing else does. Turning a link's offset into a line and a column is proved too.
+  folder's anchors are those of its index page. An anchor's `user-content-` form counts, and so do `#`
+  and `#top`. Each link that isn't passed gets one line in the report, and nothing else does. Given where
+  a link starts, its line and column are counted correctly.
 - Proved: once a folder is checked, the exit code is 0 exactly when no link failed, no page or folder
   was recorded as unreadable, and no page was recorded as unsaved.
 - Proved: numbering gives each of a page's headings a different anchor. A heading is numbered only if an
   earlier one has taken its plain anchor, and then it gets the lowest free number from 1.
 - Only tested: reading the folder, skipping front matter, finding the links and the headings, telling a
   bare address's brackets from a reference, working out which place a URL names, turning a heading's words
-  into an anchor, and telling you if the report couldn't be written. Drawn disks are checked against a
-  plain model.
+  into an anchor, and telling you if the report couldn't be written. Random folders are checked against
+  a simple model.
 
 **Code is ignored**
 - Proved: no text or definition is taken from a line that's recognized as code. Those are an opening
@@ -137,40 +143,42 @@ The proofs are about runs that finish. They start from the pages and files that 
 
 **A suggestion resolves**
 - Proved: each suggested URL, read back from its text, resolves from the page that holds the link. A
-  suggested label is defined in that page, and not by a broken local link. This supposes that what was
-  loaded is like a disk: its names are ones that files can have, and only folders hold things.
-- Proved, on the same supposition: no URL that's suggested for a missing page leads to a picture, and each
-  one for a missing picture does. Which names are those of pages and pictures is only tested.
+  suggested label is defined in that page, and not by a broken local link.
+- Proved: no URL that's suggested for a missing page leads to a picture, and each one for a missing picture
+  does. Which names are those of pages and pictures is only tested.
 - Checked on every run as well: a suggestion that didn't resolve would be left out, and the report would
   go on.
 - Only tested: that a suggestion is printed unchanged, and is the same link once it's pasted into
-  Markdown or HTML. Suggestions are pasted over their links among drawn backticks, tags and titles.
+  Markdown or HTML. Suggestions are pasted over their links among random backticks, tags and titles.
 
 **Ties, and names that kept your words**
-- Proved, on the same supposition: the line that's printed has all of the best targets and no others.
-  They're the winners among all of the names, as src/suggest_rules.stet defines them, so no shortcut,
-  index or cache drops one, and no tie is broken. "Likely" is said only of a lone suggestion.
-- Proved: a name is marked as keeping your words exactly when it has each as often as you wrote it, and as
-  a look-alike exactly when it's one of the two kinds in NOTES.md. A look-alike never wins or ties in a
-  round that has a name that kept your words.
+- Proved: a link's suggestions are all of the best targets and no others, by the ranking in
+  src/suggest_rules.stet. So no tie is broken. "Likely" is said only of a lone suggestion.
+- Proved: comparing two names tells correctly whether one kept all of your words, or is one of the two kinds
+  of look-alike in rule 8 of NOTES.md. Among names that compete, a look-alike never wins or ties if another
+  kept your words.
 - Only tested: splitting a name into words, which words look alike, when a name counts as adding words,
-  the scores, which files are in reach, that each of them was loaded, and how a file's folders are judged.
+  the scores, which files are considered, that each of them was loaded, and how a file's extension and
+  folders are judged. So is when a suggestion is held back because pasting it could spoil the link.
   Generated renamings compete as anchors, labels, files, folders and moved sections.
 
 **Fixing**
 - Proved: without `--fix` or `--ask`, the program only reads files, and takes no input. Without `--ask` it
-  asks nothing, and tries only suggestions that pass for sure and, on the same supposition, have no rival.
+  asks nothing, and tries only suggestions that pass for sure and have no rival.
 - Proved: a label never passes for sure, and nor does a URL that takes a link away from a file that's there.
 - Proved: given where a link's text and URL are written, the text is taken for the URL exactly when the two
-  match as described above. A fix edits only its link's URL or label and such a text, which gets the new
-  URL. The line for a fix that edits a text ends with "(and its text)".
-- Proved: splicing those edits into a page keeps every byte outside their ranges. Finding where URLs, labels
-  and texts are, leaving out the texts of other kinds of link, and passing the new page on to be saved and
-  its fixes on to be listed, are only tested.
+  match as described above.
+- Proved: a fix's edits are only at the places recorded for its link's URL or label, and for such a text.
+  A text that's edited gets the new URL, and its fix's line ends with "(and its text)". Applying edits to a
+  page keeps every byte outside them.
+- Only tested: finding and recording those places, and leaving out the texts of other kinds of link. So is
+  that the saved page has all of the listed changes and no others.
 - Checked on every run: each new page is parsed before it's saved. A change is left out unless its link
   then has the suggested target, which works, and the other links and the anchors that they use are intact.
+  This doesn't protect links in pages that are outside the folder, in a skipped folder such as `.github`, or
+  unreadable.
 - Only tested: that check itself, the rest of the rule for what's sure, sharing questions, reading
-  answers, and which texts have to stay. Drawn pages are fixed and compared byte for byte,
+  answers, and which texts have to stay. Random pages are fixed and compared byte for byte,
   and then fixed again. Saving is tried with kills, power cuts, a failing disk and two runs at once.
 
 **Files and speed**
