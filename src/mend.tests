@@ -106,6 +106,27 @@ test "a guess is neither written nor asked about" with scenarios {
   )
 }
 
+test "a link isn't sent into the folder of another version or team" with scenarios {
+  with_files(
+    [
+      ("docs/v2.0/a.md", "[Linux](install/linux.md)\n"),
+      ("docs/v1.0/install/linux.md", ""),
+      ("docs/v2.0/setup/linux.md", ""),
+      ("docs/team-b/a.md", "[Rota](people/rota.md)\n"),
+      ("docs/team-a/people/rota.md", ""),
+      ("docs/team-b/rota.md", ""),
+    ],
+    () => {
+      result = run_command("--fix docs")
+      expect result.exit_code == 1 and result.stderr.contains("fixed 0 links")
+      expect result.stdout == lines([
+        "docs/team-b/a.md:1:1: no such file: people/rota.md (equally likely: ../team-a/people/rota.md, rota.md)",
+        "docs/v2.0/a.md:1:1: no such file: install/linux.md (equally likely: ../v1.0/install/linux.md, setup/linux.md)",
+      ])
+    },
+  )
+}
+
 test "a text that's its link's URL is fixed too, and a plain check says nothing of it"
     with scenarios {
   source = "Edit [@](@) or [z](zebra.md).\n"
