@@ -198,6 +198,38 @@ test "a folder that kept my words beats a look-alike" {
     == "/a/team/faq.md /teams-and-leads/faq.md"
 }
 
+// Folders that stand side by side, with names that are alike in each way that names can be.
+table Edition | name: Str {
+  short_old   | "v1"
+  short_new   | "v2"
+  dotted_old  | "v1.0"
+  dotted_new  | "v2.0"
+  longer      | "v2.0-beta"
+  last_year   | "2025"
+  this_year   | "2026"
+  one_team    | "team-a"
+  other_team  | "team-b"
+  respelled   | "Team_B"
+  plural      | "teams"
+}
+
+test "while a folder that I named is there, one with a name like it doesn't pass for it" (
+  mine: Edition,
+  others: List<Edition>,
+) {
+  // Each file is in just one of the two folders that tell them apart.
+  above = each("", "docs/")
+  moved = "{above}{mine.name}/{each("setup/", "", "a/b/")}linux.md"
+  copies =
+    others.filter(other => other != mine).map(other => "{above}{other.name}/install/linux.md")
+  advice = suggested_file(
+    "/{above}{mine.name}/install/linux.md",
+    [moved[..]] + copies.map(path => path[..]),
+  )
+  expect advice.split(' ').has("/{moved}")
+  if not copies.is_empty() { expect advice.split(' ').count() > 1 }
+}
+
 // Few and similar names, so that generated links often come close to something.
 table Word | text: Str {
   setup    | "setup"
