@@ -77,6 +77,8 @@ Suggestions
   link's `!`, so it doesn't apply to labels.
 - Between files whose names are equally alike, one that has the link's anchor wins, and then one in
   the folders that the link named. All that still tie are listed, in alphabetical order.
+- A folder that the link named may have been renamed to one with a name like it, but not if it's still
+  there. So while `v2.0` exists, `v1.0` is no nearer to it than any other folder is.
 - Rule 8 holds at each of those steps: for the files' names, for the headings of all that tie, and for
   their folders. A file's folders kept my words if each folder that I named has one that did.
 - A section that moved to another page, with its anchor unchanged, has all of my words. So it beats both

@@ -155,7 +155,7 @@ fn is_closer_by_alias(wanted: FileName, found: FileName) -> Bool {
 
 // Says how far a place's folders are from those that a link named. Only the named ones count, so
 // two files that moved to different depths are equally likely.
-pub fn judge_folders(wanted: Route, found: Route) -> (Int, Wording) {
+pub fn judge_folders(site: Site, wanted: Route, found: Route) -> (Int, Wording) {
   if are_neighbors(wanted, found) { return (0, :kept) }
 
   // The top folder has no name, so it has none of the wanted words.
@@ -166,29 +166,41 @@ pub fn judge_folders(wanted: Route, found: Route) -> (Int, Wording) {
   }
 
   var total = 1, worst = Wording.kept
-  for folder in wanted.folders() {
+  for depth, folder in wanted.folders() {
     if found.folders().has(folder) { continue }
-    (cost, wording) = judge_folder(Name(folder), others)
-    total += cost
+    (is_alike, wording) = judge_folder(Name(folder), others)
+
+    // A folder costs 1 if it may have been renamed, which one that's still there wasn't.
+    total += if is_alike and depth >= folders_still_there(site, wanted) { 1 } else { 2 }
     if Int(wording) > Int(worst) { worst = wording }
   }
 
   (total, worst)
 }
 
-// A folder costs 1 if it may have been renamed to one of the others, and 2 if it's gone. Its
-// wording is the best that any of them has.
-fn judge_folder(wanted: Name, others: [Name]) -> (Int, Wording) {
-  var is_renamed = false, best: Wording? = none
+// Returns how many of the folders on the way to a missing file exist.
+fn folders_still_there(site: Site, wanted: Route) -> Int {
+  var folder = Route { ups: wanted.ups }
+  for depth, name in wanted.folders() {
+    folder.names.push(name)
+    if site.entries.get(folder) is not some(:folder) { return depth }
+  }
+
+  wanted.folders().size
+}
+
+// Returns whether any of the others is like the wanted folder, and the best wording that they have.
+fn judge_folder(wanted: Name, others: [Name]) -> (Bool, Wording) {
+  var is_alike = false, best: Wording? = none
   for other in others {
     cost = likeness.cost(wanted, other)
     wording = likeness.wording(wanted, other, cost else likeness.unlike)
-    if cost is not none { is_renamed = true }
+    if cost is not none { is_alike = true }
 
     // An unrelated folder doesn't make up for a look-alike.
     if cost is none and wording == :changed { continue }
     if Int(wording) <= Int(best else wording) { best = wording }
   }
 
-  (if is_renamed { 1 } else { 2 }, best else :changed)
+  (is_alike, best else :changed)
 }

@@ -215,14 +215,14 @@ fn Suggester.for_missing_file(
   proof same_winners(guesses, rivals)
 
   finalists = pick(guesses)
-  proof same_finalists(wanted, finalists, winners(rivals))
-  pick_by_folders(wanted, finalists)
+  proof same_finalists(@site, wanted, finalists, winners(rivals))
+  pick_by_folders(@site, wanted, finalists)
 }
 
-fn pick_by_folders(wanted: Route, finalists: [Destination]) -> List<Destination> {
-  claim have_same_items(result, winners(folder_rivals(wanted, finalists)))
+fn pick_by_folders(site: Site, wanted: Route, finalists: [Destination]) -> List<Destination> {
+  claim have_same_items(result, winners(folder_rivals(site, wanted, finalists)))
 
-  pick(finalists.filter_map(destination => by_folders(wanted, destination)))
+  pick(finalists.filter_map(destination => by_folders(site, wanted, destination)))
 }
 
 // A page with a wholly new name may still have the link's anchor, or its old name as a heading.
@@ -337,10 +337,10 @@ fn last_resort(place: Route, fragment: Str) -> Guess<Destination> {
 }
 
 // The result is optional so that a claim can call this without showing that it returns.
-fn by_folders(wanted: Route, destination: Destination) -> Guess<Destination>? {
+fn by_folders(site: Site, wanted: Route, destination: Destination) -> Guess<Destination>? {
   claim result is some(guess) and guess.value == destination
 
-  (cost, wording) = file_search.judge_folders(wanted, destination.place)
+  (cost, wording) = file_search.judge_folders(site, wanted, destination.place)
   Guess { value: destination, cost, wording }
 }
 

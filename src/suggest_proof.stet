@@ -1,11 +1,14 @@
 // Lemmas for the Suggester's claims.
 part of suggest
 
-proof fn same_finalists(wanted: Route, a: [Destination], b: [Destination]) {
+proof fn same_finalists(site: Site, wanted: Route, a: [Destination], b: [Destination]) {
   require have_same_items(a, b)
-  claim have_same_items(winners(folder_rivals(wanted, a)), winners(folder_rivals(wanted, b)))
+  claim have_same_items(
+    winners(folder_rivals(site, wanted, a)),
+    winners(folder_rivals(site, wanted, b)),
+  )
 
-  same_winners(folder_rivals(wanted, a), folder_rivals(wanted, b))
+  same_winners(folder_rivals(site, wanted, a), folder_rivals(site, wanted, b))
 }
 
 // Each of the best replacements works by the way that it's made, and not because it's checked.

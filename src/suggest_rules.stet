@@ -98,7 +98,7 @@ spec fn best_files(site: Site, wanted: Route, fragment: Str, in_source: Bool) ->
   claim every to in result { site.keeps_pictures_apart(wanted, to.place) }
 
   by_anchor = winners(rivals_in(site, best_places(site, wanted, fragment), fragment, in_source))
-  winners(folder_rivals(wanted, by_anchor))
+  winners(folder_rivals(site, wanted, by_anchor))
 }
 
 spec fn best_places(site: Site, wanted: Route, fragment: Str) -> [Route] {
@@ -154,6 +154,6 @@ spec fn fragment_rivals(
   if alike.is_empty() { [last_resort(place, "")] } else { alike }
 }
 
-spec fn folder_rivals(wanted: Route, finalists: [Destination]) -> [Guess<Destination>] {
-  finalists.filter_map(destination => by_folders(wanted, destination))
+spec fn folder_rivals(site: Site, wanted: Route, finalists: [Destination]) -> [Guess<Destination>] {
+  finalists.filter_map(destination => by_folders(site, wanted, destination))
 }
