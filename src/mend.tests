@@ -127,6 +127,38 @@ test "a link isn't sent into the folder of another version or team" with scenari
   )
 }
 
+test "a link isn't sent to one of several namesakes, though one of them is likelier"
+    with scenarios {
+  with_files(
+    [
+      (
+        "docs/a.md",
+        "![a](img/Logo.png)\n[b](v1/setup.md#install)\n[c](ops/README.md)\n[d](app/faq.md#First-Steps)\n[e](rota.md)\n",
+      ),
+      ("docs/img/logo.png", ""),
+      ("docs/old/Logo.png", ""),
+      ("docs/archive/v1/setup.md", "# Installation\n"),
+      ("docs/v2/setup.md", "# Install\n"),
+      ("docs/team/ops/README.md", ""),
+      ("docs/db/README.md", ""),
+      ("docs/app/faq.md", "# First steps\n"),
+      ("docs/db/faq.md", ""),
+      ("docs/team/rota.md", ""),
+    ],
+    () => {
+      result = run_command("--fix docs")
+      expect result.exit_code == 1 and result.stderr.contains("fixed 3 links in 1 page")
+      expect result.stdout == lines([
+        "docs/a.md:3:1: fixed: ops/README.md -> team/ops/README.md",
+        "docs/a.md:4:1: fixed: app/faq.md#First-Steps -> app/faq.md#first-steps",
+        "docs/a.md:5:1: fixed: rota.md -> team/rota.md",
+        "docs/a.md:1:1: no such file: img/Logo.png (likely: old/Logo.png)",
+        "docs/a.md:2:1: no such file: v1/setup.md#install (likely: v2/setup.md#install)",
+      ])
+    },
+  )
+}
+
 test "a text that's its link's URL is fixed too, and a plain check says nothing of it"
     with scenarios {
   source = "Edit [@](@) or [z](zebra.md).\n"
@@ -418,6 +450,16 @@ test "a fix isn't written if I edit its target away, or link to what it would ch
     result = answer_after_writing("d/b.md", "[x](a.md#ahandbok)")
     expect result.exit_code == 1 and result.stdout == run_command("d").stdout
     expect result.stderr.contains("not fixed") and read_file("d/a.md") == source
+  })
+}
+
+test "a sure fix isn't written if I add a namesake while a question waits" with scenarios {
+  with_files([("d/a.md", "[x](faq.md)\n[y](#team)\n# Teams"), ("d/b/faq.md", "")], () => {
+    result = answer_after_writing("d/FAQ.md", "")
+    expect result.exit_code == 1 and read_file("d/a.md") == "[x](faq.md)\n[y](#teams)\n# Teams"
+    expect result.stderr.contains(
+      "d/a.md:1:1: not fixed (the files have changed since they were checked): faq.md -> b/faq.md\n"
+    )
   })
 }
 
