@@ -109,6 +109,20 @@ fn Candidate.guess(self, wanted: Route, name: FileName, sort: Sort) -> Guess<Rou
   if is_in_reach(wanted, self) { Guess { value: @place, cost, wording } } else { none }
 }
 
+// Whether the place could be suggested for the missing one, if their names were alike.
+pub fn can_suggest(site: Site, wanted: Route, place: Route) -> Bool {
+  // Any of the folder's own files can, unless it's hidden or is of the wrong sort.
+  claim if site.own.has(place)
+      and site.can_reach(place)
+      and not place.names.is_empty()
+      and not place.name().starts_with(".") {
+    result == site.keeps_pictures_apart(wanted, place)
+  }
+
+  candidate = Candidate.of(site, place) else return false
+  may_send(Sort.of(wanted.name()), candidate.is_picture) and is_in_reach(wanted, candidate)
+}
+
 // Outside the folder, only the wanted file's neighbors count. What else is known there depends on
 // other links, and may be a second way to reach a file inside.
 fn is_in_reach(wanted: Route, candidate: Candidate) -> Bool {

@@ -1,6 +1,7 @@
 // Decides which suggestions may be written without asking.
 import unicode
 import ./check { Failure }
+import ./file_search { can_suggest }
 import ./local_url
 import ./route { Route }
 import ./site { Site, is_page_name, split_name }
@@ -11,14 +12,19 @@ pub fn is_sure(site: Site, failure: Failure, offered: [Replacement]) -> Bool {
   // Neither a label nor one of a tie is sure.
   claim if result { offered.size == 1 and offered[0] is :url(_) }
 
-  // A link is never taken away from a file that's there.
+  // A link is never taken away from a file that's there, nor sent to one of several namesakes.
   claim if result
       and failure.link.target is :url(was)
       and local_url.parse(was) is some(from)
       and offered[0] is :url(now)
       and local_url.parse(now) is some(to)
-      and site.entries.has(from.place(failure.holder)) {
-    to.place(failure.holder) == from.place(failure.holder)
+      and to.place(failure.holder) != from.place(failure.holder) {
+    not site.entries.has(from.place(failure.holder)) and every place, _ in site.entries {
+      if are_namesakes(from.place(failure.holder), place)
+          and can_suggest(site, from.place(failure.holder), place) {
+        place == to.place(failure.holder)
+      }
+    }
   }
 
   [:url(text)] = offered else return false

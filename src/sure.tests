@@ -55,6 +55,45 @@ test "a README isn't sure for an index" {
   expect not is_sure_among("ops/index.md", ["ops/README.md"])
 }
 
+// Where a file may be, if the link is to `ops/on-call.md`.
+table Near     | path: Str                  | is_namesake: Bool {
+  in_place     | "ops/On_Call.md"           | true
+  named_folder | "team/ops/on-call.md"      | true
+  other_folder | "db/on-call.md"            | true
+  respelled    | "app/ON CALL.MD"           | true
+  folder       | "old/on-call.md/README.md" | true
+  typo         | "ops/on-calls.md"          | false
+  other_ending | "ops/on-call.markdown"     | false
+  out_of_reach | "../on-call.md"            | false
+}
+
+test "a missing file's namesake is sure exactly when it's the only one" (
+  drawn: List<(Near, Bool)>,
+) {
+  anchor = each("", "#first-steps")
+  source = "[x](ops/on-call.md{anchor})"
+  files = Map.of_pairs(drawn)
+  sample = site_of(
+    [("a.md", source[..])] + files.map(
+      (near, has_anchor) => (near.path, if has_anchor { "# First steps"[..] } else { ""[..] })
+    )
+  )
+  namesakes = files.keys().filter(near => near.is_namesake)
+  failure = check.failures(sample)[0]
+  var suggester = Suggester(sample)
+  expect is_sure(sample, failure, suggester.replacements(failure))
+    == (namesakes is [only] and (anchor.is_empty() or files[only]))
+}
+
+test "a namesake is no rival if it can't be suggested, or is the index page of another folder" {
+  expect is_sure_among("logo.png", ["img/logo.png", "old/logo.png/a.txt"])
+  expect is_sure_among("ops/README.md", [
+    "team/ops/README.md", "db/README.md", "README.md", "db/index.md",
+  ])
+  expect not is_sure_among("ops/README.md", ["team/ops/README.md", "db/OPS/readme.md"])
+  expect not is_sure_among("../Logo.png", ["img/Logo.png", "../logo.png"])
+}
+
 test "a label is never sure" {
   sample = site_of([("a.md", "[x][hand_book]\n\n[hand-book]: a.md")])
   expect not is_sure(sample, check.failures(sample)[0], [:label("hand-book")])
