@@ -27,6 +27,7 @@
 14. Nothing outside the folder is written, nor is a page that's a symbolic link, is read-only or has
     changed since it was read.
 15. A link's text changes only if it was that link's URL, and the line that lists the change says so.
+16. Unless I chose it, a link is never sent to one of several namesakes.
 
 ## Other rules
 Pages
@@ -101,6 +102,9 @@ Fixing
 - A name is the same only with its extension, so `setup.md` isn't sure for `setup`. Nor is an anchor the
   same as its `user-content-` form.
 - A README or index page is a page whose name is one of those two, in any case. `index.html` isn't one.
+- A namesake is a rival only if it could be suggested. So one in a skipped folder, or outside the checked
+  one, doesn't count unless it's beside the missing file. Nor does a folder, for a missing picture.
+- In `setup.md/`, the file isn't missing if `setup.md` is there, so dropping the slash is sure.
 - An answer has to be just the number or `q`, with no spaces. Input that can't be read has ended.
 - A label's uses share a question whatever their case, unless they're offered different labels.
 - A text isn't its link's URL if a space, an escape or a second leading `./` is all that differs.
@@ -112,7 +116,7 @@ Fixing
 - A change isn't made if it would undo any other link, even a broken one, or make a new one.
 - A label in a heading isn't fixed if another fix leads to that heading's present anchor.
 - The folder is read again after the questions. A fix is dropped if it wouldn't work any more, or if its
-  link is no longer broken in the same way.
+  link is no longer broken in the same way, or if it wasn't chosen and is no longer sure.
 - A change that isn't made, or a page that's a symbolic link, doesn't make the exit code 2.
 - If the disk fails after a page is replaced, its changes are listed, and the exit code is 2.
 - A page is read-only if its owner may not write it, even for root. Its other hard links keep the old text.

@@ -11,7 +11,7 @@ import ./save
 import ./settle
 import ./site { Site }
 import ./suggest { Suggester }
-import ./sure
+import ./sure { Judge }
 
 pub data Results {
   written: List<Fix> = [],  // in the report's order
@@ -35,15 +35,28 @@ pub fn mend(top: Path, shown_top: Str, asks: Bool) -> Results {
   (fixes, guesses) = sort_out(checked.site)
   if not asks or guesses.is_empty() { return write(top, checked, checked, fixes) }
 
-  chosen = fixes + ask.ask_all(shown_top, question.gather(guesses))
+  chosen = ask.ask_all(shown_top, question.gather(guesses))
 
-  // Any page may have been edited while a question waited, and not just one that's to be fixed.
-  write(top, checked, load.load_with_sources(top), in_order(chosen))
+  // Any page may have been edited while a question waited, and any file may have got a namesake.
+  latest = load.load_with_sources(top)
+  judge = Judge(latest.site)
+  var still_sure = List<Fix>(), doubted = List<(Fix, Refusal)>()
+  for each in fixes {
+    if judge.is_sure(each.failure, [each.replacement]) {
+      still_sure.push(each)
+    } else {
+      doubted.push((each, :out_of_date))
+    }
+  }
+
+  var results = write(top, checked, latest, in_order(still_sure + chosen))
+  results.refused += doubted
+  results
 }
 
 // The fix is the only suggestion that its link has, and passes for sure.
 spec fn is_sure_fix(site: Site, each: Fix) -> Bool {
-  sure.is_sure(site, each.failure, [each.replacement])
+  Judge(site).is_sure(each.failure, [each.replacement])
     and if site.is_like_a_disk() { suggest.are_the_best([each.replacement], site, each.failure) }
 }
 
@@ -51,10 +64,11 @@ spec fn is_sure_fix(site: Site, each: Fix) -> Bool {
 fn sort_out(site: Site) -> (List<Fix>, List<Offer>) {
   claim every each in result.0 { is_sure_fix(site, each) }
 
+  judge = Judge(site)
   var suggester = Suggester(site), fixes = List<Fix>(), guesses = List<Offer>()
   for failure in check.failures(site) {
     replacements = suggester.replacements(failure)
-    if sure.is_sure(site, failure, replacements) {
+    if judge.is_sure(failure, replacements) {
       fixes.push(Fix { failure, replacement: replacements[0] })
     } else if not replacements.is_empty() {
       guesses.push(Offer { failure, replacements })

@@ -82,7 +82,7 @@ test "a suggestion makes a working link where it's pasted, in any jumble of mark
 fn fix_surely(source: Str) -> Text {
   handbook = handbook_of([("a.md", source)])
   fixes = fixes_in(handbook.site)
-    .filter(fix => sure.is_sure(handbook.site, fix.failure, [fix.replacement]))
+    .filter(fix => sure.Judge(handbook.site).is_sure(fix.failure, [fix.replacement]))
   Reviser(handbook, fixes).revise(place("a.md"), fixes).text
 }
 

@@ -6,7 +6,7 @@ fn fix_surely(edit files: List<(Text, Text)>) {
   var suggester = Suggester(handbook.site), fixes = List<Fix>()
   for failure in check.failures(handbook.site) {
     offered = suggester.replacements(failure)
-    if sure.is_sure(handbook.site, failure, offered) {
+    if Judge(handbook.site).is_sure(failure, offered) {
       fixes.push(Fix { failure, replacement: offered[0] })
     }
   }
@@ -19,8 +19,9 @@ fn fix_surely(edit files: List<(Text, Text)>) {
 }
 
 // Returns x/a.md once it's fixed, and expects a second run to change nothing.
-fn settled(source: Str, links: Str, namesake: Str = "") -> Text {
-  var files: List<(Text, Text)> = [("x/a.md", source), ("y/a.md", namesake), ("new/b.md", links)]
+fn settled(source: Str, links: Str, namesake: Str? = none) -> Text {
+  var files: List<(Text, Text)> = [("x/a.md", source), ("new/b.md", links)]
+  if namesake is some(text) { files.push(("y/a.md", text)) }
   fix_surely(edit files)
   once = copy files
   fix_surely(edit files)
@@ -39,12 +40,13 @@ test "a text stays if its heading's new anchor would be sure for a broken link" 
 
 test "a text stays if its heading's old anchor is all that keeps a tie" {
   expect settled(broken + "# Old b md", "[x](/x/a.md#Old-B-md)") == url_only + "# Old b md"
-  expect settled(broken, "[x](/a.md#oldbmd)", namesake: "# oldbmd") == url_only
 }
 
 test "a text changes if the broken link then works, or is still a guess" {
-  link = each("/x/a.md#newbmd", "/x/a.md#new-b-md", "/x/a.md#old-b-md", "/y/a.md#NewBmd")
-  expect settled(broken, "[x]({link})") == with_text
+  link =
+    each("/x/a.md#newbmd", "/x/a.md#new-b-md", "/x/a.md#old-b-md", "/y/a.md#NewBmd", "/a.md#newbmd")
+  expect settled(broken, "[x]({link})", namesake: "") == with_text
+  expect settled(broken, "[x](/a.md#oldbmd)", namesake: "# oldbmd") == with_text
 }
 
 test "only the text that's to blame stays" {
@@ -81,9 +83,10 @@ fn spell(headings: [Heading]) -> Text { headings.map(heading => heading.text).jo
 
 test "a second run changes nothing, whatever the headings and the links to them" (
   first: List<Heading>,
-  second: List<Heading>,
+  second: List<Heading>?,
   links: List<(Aim, Anchor)>,
 ) {
   linking = links.map(((aim, anchor)) => "[x]({aim.text}#{anchor.text})").join("\n")
-  expect not settled(spell(first), linking, spell(second)).contains("(/old/b.md)")
+  expect not settled(spell(first), linking, second.map(headings => spell(headings)))
+    .contains("(/old/b.md)")
 }

@@ -7,8 +7,20 @@ import ./route { Route }
 import ./site { Site, is_page_name, split_name }
 import ./suggest { Replacement }
 
+// The places of a site by their names, prepared once for all of its broken links.
+pub type Judge { pub readonly site: read Site, namesakes: Map<FullName, List<Route>> }
+  claim every place, _ in @site.entries {
+    @namesakes.get(FullName.of(place)) is some(listed) and listed.has(place)
+  }
+
+pub fn Judge.new(site: Site) -> Judge {
+  claim identical(result.site, site)
+
+  Judge { site, namesakes: site.entries.keys().group_by(place => FullName.of(place)) }
+}
+
 // `offered` has all of the failure's suggestions.
-pub fn is_sure(site: Site, failure: Failure, offered: [Replacement]) -> Bool {
+pub fn Judge.is_sure(self, failure: Failure, offered: [Replacement]) -> Bool {
   // Neither a label nor one of a tie is sure.
   claim if result { offered.size == 1 and offered[0] is :url(_) }
 
@@ -19,9 +31,9 @@ pub fn is_sure(site: Site, failure: Failure, offered: [Replacement]) -> Bool {
       and offered[0] is :url(now)
       and local_url.parse(now) is some(to)
       and to.place(failure.holder) != from.place(failure.holder) {
-    not site.entries.has(from.place(failure.holder)) and every place, _ in site.entries {
-      if are_namesakes(from.place(failure.holder), place)
-          and can_suggest(site, from.place(failure.holder), place) {
+    not @site.entries.has(from.place(failure.holder)) and every place, _ in @site.entries {
+      if FullName.of(place) == FullName.of(from.place(failure.holder))
+          and can_suggest(@site, from.place(failure.holder), place) {
         place == to.place(failure.holder)
       }
     }
@@ -34,16 +46,29 @@ pub fn is_sure(site: Site, failure: Failure, offered: [Replacement]) -> Bool {
   named = broken.place(failure.holder)
   found = mended.place(failure.holder)
   are_the_same(broken.fragment, mended.fragment)
-    and (found == named or (not site.entries.has(named) and are_namesakes(named, found)))
+    and (found == named or (not @site.entries.has(named) and @is_only_namesake(named, found)))
 }
 
-// Most folders have an index page, so its own name says little.
-fn are_namesakes(a: Route, b: Route) -> Bool {
-  if not are_the_same(a.name(), b.name()) { return false }
-  if not is_index_page(a.name()) or a.parent() == b.parent() { return true }
+fn Judge.is_only_namesake(self, missing: Route, found: Route) -> Bool {
+  namesakes = @namesakes.get(FullName.of(missing)) else return false
+  namesakes.has(found)
+    and namesakes.all(place => place == found or not can_suggest(@site, missing, place))
+}
 
-  // The top folder and those above it have no names to compare.
-  not a.folders().is_empty() and are_the_same(a.parent().name(), b.parent().name())
+// What namesakes have in common. Most folders have an index page, so its own name says little, and
+// its folder's counts too.
+data FullName { name: Text, folder: Text = "" }
+
+fn FullName.of(place: Route) -> FullName {
+  name = plain_spelling(place.name())
+  if not is_index_page(place.name()) { return FullName { name } }
+
+  // The top folder and those above it have no names, and are only like themselves.
+  parent = place.parent()
+  FullName {
+    name,
+    folder: if parent.names.is_empty() { parent.text() } else { plain_spelling(parent.name()) },
+  }
 }
 
 fn is_index_page(name: Str) -> Bool {

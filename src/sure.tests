@@ -10,7 +10,7 @@ fn is_sure_among(url: Str, paths: [Str]) -> Bool {
   var suggester = Suggester(sample)
   offered = suggester.replacements(failure)
   expect not offered.is_empty()
-  is_sure(sample, failure, offered)
+  Judge(sample).is_sure(failure, offered)
 }
 
 test "a file or a folder that moved is sure, unless it has a rival" {
@@ -81,8 +81,12 @@ test "a missing file's namesake is sure exactly when it's the only one" (
   namesakes = files.keys().filter(near => near.is_namesake)
   failure = check.failures(sample)[0]
   var suggester = Suggester(sample)
-  expect is_sure(sample, failure, suggester.replacements(failure))
-    == (namesakes is [only] and (anchor.is_empty() or files[only]))
+  offered = suggester.replacements(failure)
+
+  // The other ending isn't the same name, but it's as likely.
+  is_rivaled = offered.any(each => each is :url(url) and url.contains(".markdown"))
+  expect Judge(sample).is_sure(failure, offered)
+    == (namesakes is [only] and (anchor.is_empty() or files[only]) and not is_rivaled)
 }
 
 test "a namesake is no rival if it can't be suggested, or is the index page of another folder" {
@@ -96,5 +100,5 @@ test "a namesake is no rival if it can't be suggested, or is the index page of a
 
 test "a label is never sure" {
   sample = site_of([("a.md", "[x][hand_book]\n\n[hand-book]: a.md")])
-  expect not is_sure(sample, check.failures(sample)[0], [:label("hand-book")])
+  expect not Judge(sample).is_sure(check.failures(sample)[0], [:label("hand-book")])
 }
