@@ -212,6 +212,37 @@ test "the new text is the new URL as it's written, inside any backticks" with sc
   )
 }
 
+fn fragments_in(folder: Str) -> Text {
+  """
+    [@manual.pdf#page=12](@manual.pdf#page=12) [z](zebra.md)
+    See <video src="@demo.mp4#t=10,20"></video>
+    [a](@api.html#/pets/list)
+    ![b](@icons.svg#svgView(viewBox(0,0,32,32)))
+    [c](@manual.pdf#page=2&search=R%26D)
+    """.replace("@", folder)
+}
+
+test "a file that isn't a page keeps my fragment" with scenarios {
+  with_files([("docs/a.md", fragments_in("").bytes)], () => {
+    for name in ["manual.pdf", "demo.mp4", "api.html", "icons.svg"] {
+      write_file("docs/files/{name}", "")
+    }
+
+    expect run_command("docs").stdout.contains("(likely: files/manual.pdf#page=12)")
+    result = run_command("--fix docs")
+    expect result.exit_code == 1 and result.stderr.contains("fixed 5 links in 1 page")
+    expect result.stdout == lines([
+      "docs/a.md:1:1: fixed: manual.pdf#page=12 -> files/manual.pdf#page=12 (and its text)",
+      "docs/a.md:2:5: fixed: demo.mp4#t=10,20 -> files/demo.mp4#t=10,20",
+      "docs/a.md:3:1: fixed: api.html#/pets/list -> files/api.html#/pets/list",
+      "docs/a.md:4:1: fixed: icons.svg#svgView(viewBox(0,0,32,32)) -> files/icons.svg#svgView(viewBox(0,0,32,32))",
+      "docs/a.md:5:1: fixed: manual.pdf#page=2&search=R%26D -> files/manual.pdf#page=2&search=R%26D",
+      "docs/a.md:1:54: no such file: zebra.md",
+    ])
+    expect read_file("docs/a.md") == fragments_in("files/")
+  })
+}
+
 test "any other text stays, and so does that of a link that works" with scenarios {
   source = "[see setup.md](@)\n[setup.md](@#install)\n[Setup.md](@)\n[**setup.md**](@)\n[setup.md](guide/setup.md)\n"
   check_fixing(source.replace("@", "setup.md"), source.replace("@", "guide/setup.md"), [
