@@ -119,6 +119,16 @@ spec fn keeps_pictures_apart(site: Site, failure: Failure, replacement: Replacem
   }
 }
 
+// What a fragment means to a file that isn't a page is unknown, so any change could spoil it.
+spec fn keeps_fragment(site: Site, failure: Failure, replacement: Replacement) -> Bool {
+  if failure.link.target is :url(written)
+      and replacement is :url(text)
+      and local_url.parse(text) is some(offered)
+      and site.entries.get(offered.place(failure.holder)) is some(:file) {
+    text.cut('#').1 == written.cut('#').1
+  }
+}
+
 // Returns the likeliest replacements in alphabetical order. If there are several, they're equally
 // likely.
 pub fn Suggester.replacements(edit self, failure: Failure) -> List<Replacement> {
@@ -134,6 +144,11 @@ pub fn Suggester.replacements(edit self, failure: Failure) -> List<Replacement> 
   // No picture is offered for a missing page, and only a picture for a missing picture.
   claim if @site.is_like_a_disk() and check.is_real(@site, failure) {
     every replacement in result { keeps_pictures_apart(@site, failure, replacement) }
+  }
+
+  // A link that's sent to a file that isn't a page keeps its fragment, byte for byte.
+  claim if @site.is_like_a_disk() and check.is_real(@site, failure) {
+    every replacement in result { keeps_fragment(@site, failure, replacement) }
   }
 
   found = @best(failure)
