@@ -28,6 +28,7 @@
     changed since it was read.
 15. A link's text changes only if it was that link's URL, and the line that lists the change says so.
 16. Unless I chose it, a link is never sent to one of several namesakes.
+17. A suggestion or a fix that leads to a file that isn't a page keeps my fragment.
 
 ## Other rules
 Pages
@@ -88,6 +89,8 @@ Suggestions
   missing page's name as a heading. An anchor that more than three pages have doesn't count.
 - If the suggested page has nothing like the link's anchor, the suggestion leaves the anchor off. A file
   that isn't a page keeps the link's fragment, but doesn't count as having it.
+- That fragment is kept with its escapes, such as `&amp;`, and so is a lone `#`. A `)` in it gets a backslash
+  if the old path had its `(`. A control character in it is saved as it was, but printed as U+FFFD.
 - A page has the link's anchor if `#user-content-X` or `?plain=1#L3` works there, and the suggestion keeps
   that form. A long form that works nowhere is compared with headings as it's written.
 - Outside the checked folder, only files beside the missing one are suggested.

@@ -19,7 +19,7 @@ fn Fix.extent(self) -> Extent { @failure.link.extent }
 // Returns what's written over the link's extent.
 fn Fix.text(self) -> Text {
   match @replacement {
-    :url(url) => url
+    :url(_, spelled) => spelled
     :label(label) if @failure.link.target is :undefined_label(_, spot) and spot.in_table =>
       tables.escape(label)
     :label(label) => label
@@ -29,7 +29,7 @@ fn Fix.text(self) -> Text {
 // Returns the URL that the link has once it's fixed. `holder` is the page that it's in.
 pub fn Fix.url(self, holder: Page) -> Text {
   match @replacement {
-    :url(url) => url
+    :url(url, _) => url
     :label(label) => holder.definitions[label]
   }
 }
@@ -53,7 +53,7 @@ fn Fix.edits(self) -> List<Edit> {
 
 // The edit puts the fix's URL or label in place of its link's, or of its echo if it says so.
 spec fn Fix.calls_for(self, made: Edit) -> Bool {
-  (if @replacement is :url(url) { made.text == url })
+  (if @replacement is :url(_, spelled) { made.text == spelled })
     and (made.extent == @failure.link.extent or (@with_echo and @failure.link.echo == made.extent))
 }
 

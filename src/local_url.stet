@@ -98,7 +98,12 @@ pub spec fn UrlPath.reads_back_as(self, read: UrlPath) -> Bool {
 }
 
 pub spec fn LocalUrl.reads_back_as(self, read: LocalUrl) -> Bool {
-  read.fragment == @fragment and (if has_plain(@query) { has_plain(read.query) }) and match @path {
+  read.fragment == @fragment and @leads_as(read)
+}
+
+// The same, apart from the fragment.
+pub spec fn LocalUrl.leads_as(self, read: LocalUrl) -> Bool {
+  (if has_plain(@query) { has_plain(read.query) }) and match @path {
     some(path) => read.path is some(other) and path.reads_back_as(other)
     none => read.path is none
   }
@@ -110,19 +115,20 @@ pub fn LocalUrl.text(self) -> Text {
   // source if it did.
   claim if @can_be_written() { parse(result) is some(read) and @reads_back_as(read) }
 
+  if @fragment.is_empty() { @text_with(none) } else { @text_with(encode(@fragment)) }
+}
+
+// Writes the path and the query, and then this fragment just as it is, in place of the URL's own.
+pub fn LocalUrl.text_with(self, fragment: Str?) -> Text {
+  claim result.cut('#').1 == fragment
+  claim if @can_be_written() { parse(result) is some(read) and @leads_as(read) }
+
   path = @path?.text() else ""
   query = query_text(@query)
-  fragment = encode(@fragment)
-  url = if @fragment.is_empty() { path + query } else { path + query + "#" + fragment }
+  url = if fragment is some(written) { path + query + "#" + written } else { path + query }
   prove url.cut('#').0 == path + query
   prove if not query.is_empty() {
     (path + query).cut('?').1 is some(rest) and rest == query.bytes[1..]
-  }
-
-  prove if @fragment.is_empty() {
-    url.cut('#').1 is none
-  } else {
-    url.cut('#').1 is some(rest) and rest == fragment
   }
 
   url

@@ -4,6 +4,7 @@ import html/scan
 import ./anchors
 import ./markdown/blocks { Block, Document }
 import ./markdown/echo
+import ./markdown/fragment
 import ./markdown/inlines { Span, Spot }
 import ./markdown/syntax { Extent, as_text }
 import ./markdown/titles { Titles }
@@ -44,6 +45,7 @@ pub data Link {
   target: Target,
   extent: Extent,    // where the target is written, as offsets in the page's file
   echo: Extent?,     // where an inline link's text repeats its URL, if it does
+  fragment: Text?,   // what follows its URL's `#`, with the page's own escapes
   is_fragile: Bool,  // whether replacing the target could make it part of what comes before it
 }
 
@@ -58,10 +60,12 @@ pub spec fn is_before(a: Link, b: Link) -> Bool {
 }
 
 type Findings {
+  source: Str,
   dropped: Dropped,
   targets: Map<Int, Target> = Map(),    // by their offsets
   extents: Map<Int, Extent> = Map(),    // the same
   echoes: Map<Int, Extent> = Map(),     // the same
+  fragments: Map<Int, Text> = Map(),    // the same
   unfinished_before: Set<Int> = Set(),  // those of the offsets that follow unfinished syntax
   uses: List<(Int, Int)> = [],          // each one's start in the source, and its offset
   titles: Titles = Titles(),
@@ -72,14 +76,15 @@ type Findings {
 pub fn parse(source: Str) -> Page {
   text = source.trim_prefix("\u{feff}").replace("\r\n", "\n").replace("\r", "\n")
   document = blocks.parse(text)
-  var findings = Findings { dropped: Dropped(source) }
+  var findings = Findings { source, dropped: Dropped(source) }
   for block in document.blocks { findings.read_block(document, block) }
 
   slugs = findings.titles.finished.map(title => anchors.slug(title))
   offsets = findings.targets.keys().sorted()
   Page {
     links: locate(
-      text, findings.targets, findings.extents, findings.echoes, findings.unfinished_before,
+      text, findings.targets, findings.extents, findings.echoes, findings.fragments,
+      findings.unfinished_before,
     ),
     uses: findings.uses.map(((start, placed)) => Use {
       start,
@@ -116,9 +121,23 @@ fn Dropped.extent_in_source(self, extent: Extent) -> Extent {
 }
 
 // Records a link that starts at `start`, and is placed at `offset`.
-fn Findings.add(edit self, start: Int, offset: Int, take target: Target, extent: Extent) {
+fn Findings.add(
+  edit self,
+  start: Int,
+  offset: Int,
+  take target: Target,
+  extent: Extent,
+  is_html: Bool = false,
+) {
+  written = @dropped.extent_in_source(extent)
+  if target is :url(url)
+      and url.has('#')
+      and fragment.spelling(@source, written, is_html) is some(spelled) {
+    @fragments[offset] = spelled
+  }
+
   @targets[offset] = target
-  @extents[offset] = @dropped.extent_in_source(extent)
+  @extents[offset] = written
   @uses.push((@dropped.in_source(start), offset))
 }
 
@@ -188,7 +207,7 @@ fn Findings.read_tag(edit self, text: [u8], tag: html.Tag, at: Int) {
   is_link = tag.name == "a"
   attribute = if is_link { "href" } else { "src" }
   if tag.get(attribute) is some(url) {
-    @add(at, at, :url(url.trim()), value_in_tag(text, at, attribute))
+    @add(at, at, :url(url.trim()), value_in_tag(text, at, attribute), is_html: true)
   }
 
   if tag.get("id") is some(id) { @explicit_ids.push(id) }
@@ -243,6 +262,7 @@ fn locate(
   targets: Map<Int, Target>,
   extents: Map<Int, Extent>,
   echoes: Map<Int, Extent>,
+  fragments: Map<Int, Text>,
   unfinished_before: Set<Int>,
 ) -> List<Link> {
   // Each target becomes one link, at the line and the column of its offset.
@@ -289,6 +309,7 @@ fn locate(
       target,
       extent: extents[offset],
       echo: echoes.get(offset),
+      fragment: fragments.get(offset),
       is_fragile,
     })
   }

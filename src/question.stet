@@ -18,7 +18,7 @@ data Aim { place: Route, name: Text, is_label: Bool }
 
 fn Aim.of(holder: Route, spelled: Replacement) -> Aim {
   match spelled {
-    :url(text) => {
+    :url(text, _) => {
       url = local_url.parse(text) else panic("a link that isn't local was called broken")
       Aim { place: url.place(holder), name: url.fragment, is_label: false }
     }
@@ -28,7 +28,7 @@ fn Aim.of(holder: Route, spelled: Replacement) -> Aim {
 
 fn Offer.named(self) -> Aim {
   written: Replacement = match @failure.link.target {
-    :url(url) => :url(url)
+    :url(url) => :url(url, url)
     :undefined_label(label, spot) if spot.in_table => :label(tables.unescape(label))
     :undefined_label(label, _) => :label(label)
   }

@@ -44,7 +44,9 @@ test "each link gets the chosen target in its own spelling, though its list has 
     ("app/c.md", "[x](../faq.md)"),
   ]) else panic("there isn't one question")
   expect question.choose(0).map(fix => fix.replacement)
-    == [:url("app/faq.md"), :url("../app/faq.md?x"), :url("/app/faq.md"), :url("faq.md")]
+    == ["app/faq.md", "../app/faq.md?x", "/app/faq.md", "faq.md"].map(
+      url => Replacement.url(url, url)
+    )
 }
 
 test "an answer is a listed number, an empty line or q" {

@@ -25,14 +25,14 @@ fn target_text(target: Target) -> Text {
 }
 
 fn choice_text(target: Target, replacement: Replacement) -> Text {
-  // A URL is printed just as it was checked.
-  claim if replacement is :url(url)
+  // A URL is printed just as it would be written.
+  claim if replacement is :url(_, url)
       and not url.chars.remaining().any(char => char.is_unsafe_to_print()) {
     result == url
   }
 
   printf.replace_control_chars(match replacement {
-    :url(url) => url
+    :url(_, spelled) => spelled
     :label(label) if target is :undefined_label(_, spot) and spot.in_table =>
       "[{tables.escape(label)}]"
     :label(label) => "[{label}]"

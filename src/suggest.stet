@@ -11,12 +11,13 @@ import ./name_search { NameSearch, all_alike }
 import ./route { Route }
 import ./site { Site, is_page_name, is_picture_name, is_top_of_page, split_name }
 
-// What to write in place of a link's URL, or of its label.
-pub type Replacement = url(Text) | label(Text)
+// What to write in place of a link's URL, or of its label. `spelled` is the URL with any escapes
+// that the page needs, which only a fragment that's kept can have.
+pub type Replacement = url(Text, spelled: Text) | label(Text)
 
 fn Replacement.spelling(self) -> Str {
   match self {
-    :url(text) | :label(text) => text
+    :url(_, text) | :label(text) => text
   }
 }
 
@@ -103,7 +104,7 @@ fn is_usable_label(site: Site, holder: Route, label: Str) -> Bool {
 
 pub fn works(site: Site, holder: Route, replacement: Replacement) -> Bool {
   match replacement {
-    :url(url) => resolves(site, holder, url)
+    :url(url, _) => resolves(site, holder, url)
     :label(label) => is_usable_label(site, holder, label)
   }
 }
@@ -113,7 +114,7 @@ spec fn keeps_pictures_apart(site: Site, failure: Failure, replacement: Replacem
   if failure.problem is :missing_file
       and failure.link.target is :url(written)
       and local_url.parse(written) is some(broken)
-      and replacement is :url(text)
+      and replacement is :url(text, _)
       and local_url.parse(text) is some(offered) {
     site.keeps_pictures_apart(broken.place(failure.holder), offered.place(failure.holder))
   }
@@ -122,7 +123,7 @@ spec fn keeps_pictures_apart(site: Site, failure: Failure, replacement: Replacem
 // What a fragment means to a file that isn't a page is unknown, so any change could spoil it.
 spec fn keeps_fragment(site: Site, failure: Failure, replacement: Replacement) -> Bool {
   if failure.link.target is :url(written)
-      and replacement is :url(text)
+      and replacement is :url(text, _)
       and local_url.parse(text) is some(offered)
       and site.entries.get(offered.place(failure.holder)) is some(:file) {
     text.cut('#').1 == written.cut('#').1
@@ -153,6 +154,7 @@ pub fn Suggester.replacements(edit self, failure: Failure) -> List<Replacement> 
 
   found = @best(failure)
   proof best_keep_pictures_apart(@site, failure)
+  proof best_keep_fragments(@site, failure)
   proof best_replacements_work(@site, failure)
   kept = keep_working(@site, failure.holder, found)
   alphabetical(kept)
@@ -192,8 +194,8 @@ fn Suggester.urls(edit self, failure: Failure, written: Str) -> List<Replacement
 
   url = local_url.parse(written) else panic("a link that isn't local was called broken")
   found = @destinations(failure, url)
-  proof same_urls(failure, url, found, best_destinations(@site, failure, url))
-  found.filter_map(to => url_to(failure, url, to))
+  proof same_urls(@site, failure, url, found, best_destinations(@site, failure, url))
+  found.filter_map(to => url_to(@site, failure, url, to))
 }
 
 fn Suggester.destinations(edit self, failure: Failure, url: LocalUrl) -> List<Destination> {
@@ -360,10 +362,16 @@ fn by_folders(site: Site, wanted: Route, destination: Destination) -> Guess<Dest
 }
 
 // The result is optional for the same reason.
-fn url_to(failure: Failure, url: LocalUrl, to: Destination) -> Replacement? {
-  claim result is some(:url(_))
+fn url_to(site: Site, failure: Failure, url: LocalUrl, to: Destination) -> Replacement? {
+  claim result is some(:url(_, _))
 
-  :url(mend(failure, url, to).text())
+  mended = mend(failure, url, to)
+  if site.entries.get(to.place) is some(:file) and failure.link.target is :url(written) {
+    return :url(mended.text_with(written.cut('#').1), mended.text_with(failure.link.fragment))
+  }
+
+  text = mended.text()
+  :url(text, text)
 }
 
 // If only the anchor was wrong, the path stays as it was written.

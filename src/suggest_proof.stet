@@ -24,7 +24,7 @@ pub proof fn best_replacements_work(site: Site, failure: Failure) {
       and failure.link.target is :url(written)
       and local_url.parse(written) is some(url) {
     prove every to in best_destinations(site, failure, url) {
-      if url_to(failure, url, to) is some(replacement)
+      if url_to(site, failure, url, to) is some(replacement)
           and works(site, failure.holder, replacement) returns answer {
         answer
       }
@@ -38,12 +38,12 @@ proof fn url_works(site: Site, failure: Failure, url: LocalUrl, to: Destination)
   require site.is_like_a_disk(), site.own.has(failure.holder), url.can_be_written()
   require site.problem(failure.holder, url) == failure.problem,
     exists_in(site, to, url.shows_source())
-  claim if url_to(failure, url, to) is some(replacement)
+  claim if url_to(site, failure, url, to) is some(replacement)
       and works(site, failure.holder, replacement) returns answer {
     answer
   }
 
-  if url_to(failure, url, to) is not none {
+  if url_to(site, failure, url, to) is not none {
     mended = mend(failure, url, to)
     text_resolves(site, failure.holder, mended)
   }
@@ -69,7 +69,7 @@ proof fn best_keep_pictures_apart(site: Site, failure: Failure) {
       and failure.link.target is :url(written)
       and local_url.parse(written) is some(url) {
     prove every to in best_destinations(site, failure, url) {
-      if url_to(failure, url, to) is some(replacement)
+      if url_to(site, failure, url, to) is some(replacement)
           and keeps_pictures_apart(site, failure, replacement) returns answer {
         answer
       }
@@ -79,18 +79,47 @@ proof fn best_keep_pictures_apart(site: Site, failure: Failure) {
   }
 }
 
+proof fn best_keep_fragments(site: Site, failure: Failure) {
+  claim if site.is_like_a_disk() and check.is_real(site, failure) {
+    every replacement in best_replacements(site, failure) {
+      if keeps_fragment(site, failure, replacement) returns answer { answer }
+    }
+  }
+
+  if site.is_like_a_disk()
+      and check.is_real(site, failure)
+      and failure.link.target is :url(written)
+      and local_url.parse(written) is some(url) {
+    prove every to in best_destinations(site, failure, url) {
+      if url_to(site, failure, url, to) is some(replacement)
+          and keeps_fragment(site, failure, replacement) returns answer {
+        answer
+      }
+    } by {
+      url_leads_there(site, failure, url, to)
+    }
+  }
+}
+
 proof fn url_leads_there(site: Site, failure: Failure, url: LocalUrl, to: Destination) {
-  require site.is_like_a_disk(), site.can_reach(to.place), failure.problem is :missing_file
-  claim if url_to(failure, url, to) is some(:url(text)) and local_url.parse(text) is some(read) {
+  require site.is_like_a_disk(), site.can_reach(to.place), url.can_be_written()
+  claim if url_to(site, failure, url, to) is some(:url(text, _))
+      and local_url.parse(text) is some(read) {
     read.place(failure.holder) == to.place
   }
 }
 
-proof fn same_urls(failure: Failure, url: LocalUrl, a: [Destination], b: [Destination]) {
+proof fn same_urls(
+  site: Site,
+  failure: Failure,
+  url: LocalUrl,
+  a: [Destination],
+  b: [Destination],
+) {
   require have_same_items(a, b)
   claim have_same_items(
-    a.filter_map(to => url_to(failure, url, to)),
-    b.filter_map(to => url_to(failure, url, to)),
+    a.filter_map(to => url_to(site, failure, url, to)),
+    b.filter_map(to => url_to(site, failure, url, to)),
   )
 }
 

@@ -18,7 +18,7 @@ pub spec fn best_replacements(site: Site, failure: Failure) -> [Replacement] {
 
 spec fn best_urls(site: Site, failure: Failure, written: Str) -> [Replacement] {
   url = local_url.parse(written) else return []
-  best_destinations(site, failure, url).filter_map(to => url_to(failure, url, to))
+  best_destinations(site, failure, url).filter_map(to => url_to(site, failure, url, to))
 }
 
 spec fn best_destinations(site: Site, failure: Failure, url: LocalUrl) -> [Destination] {

@@ -22,13 +22,13 @@ pub fn Judge.new(site: Site) -> Judge {
 // `offered` has all of the failure's suggestions.
 pub fn Judge.is_sure(self, failure: Failure, offered: [Replacement]) -> Bool {
   // Neither a label nor one of a tie is sure.
-  claim if result { offered.size == 1 and offered[0] is :url(_) }
+  claim if result { offered.size == 1 and offered[0] is :url(_, _) }
 
   // A link is never taken away from a file that's there, nor sent to one of several namesakes.
   claim if result
       and failure.link.target is :url(was)
       and local_url.parse(was) is some(from)
-      and offered[0] is :url(now)
+      and offered[0] is :url(now, _)
       and local_url.parse(now) is some(to)
       and to.place(failure.holder) != from.place(failure.holder) {
     not @site.entries.has(from.place(failure.holder)) and every place, _ in @site.entries {
@@ -39,7 +39,7 @@ pub fn Judge.is_sure(self, failure: Failure, offered: [Replacement]) -> Bool {
     }
   }
 
-  [:url(text)] = offered else return false
+  [:url(text, _)] = offered else return false
   :url(written) = failure.link.target else return false
   broken = local_url.parse(written) else return false
   mended = local_url.parse(text) else return false

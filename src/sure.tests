@@ -84,7 +84,7 @@ test "a missing file's namesake is sure exactly when it's the only one" (
   offered = suggester.replacements(failure)
 
   // The other ending isn't the same name, but it's as likely.
-  is_rivaled = offered.any(each => each is :url(url) and url.contains(".markdown"))
+  is_rivaled = offered.any(each => each is :url(url, _) and url.contains(".markdown"))
   expect Judge(sample).is_sure(failure, offered)
     == (namesakes is [only] and (anchor.is_empty() or files[only]) and not is_rivaled)
 }
