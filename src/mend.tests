@@ -159,6 +159,34 @@ test "a link isn't sent to one of several namesakes, though one of them is likel
   )
 }
 
+test "a link from the top gets another file only if I choose it" with scenarios {
+  with_files(
+    [
+      (
+        "docs/a.md",
+        "[a](/docs/guide.md)\n[b](/guide.md#First-Steps)\n[c](/rota.md)\n[d](rota.md)\n",
+      ),
+      ("docs/guide.md", "# First steps\n"),
+      ("docs/team/rota.md", ""),
+    ],
+    () => {
+      left = "docs/a.md:1:1: no such file: /docs/guide.md (likely: /guide.md)"
+      fixed = run_command("--fix docs")
+      expect fixed.exit_code == 1 and fixed.stderr.contains("fixed 2 links in 1 page")
+      expect fixed.stdout == lines([
+        "docs/a.md:2:1: fixed: /guide.md#First-Steps -> /guide.md#first-steps",
+        "docs/a.md:4:1: fixed: rota.md -> team/rota.md",
+        left,
+        "docs/a.md:3:1: no such file: /rota.md (likely: /team/rota.md)",
+      ])
+
+      asked = run_command("--ask docs", input: "\n1\n")
+      expect asked.exit_code == 1 and asked.stderr.contains("fixed 1 link in 1 page")
+      expect asked.stdout == lines(["docs/a.md:3:1: fixed: /rota.md -> /team/rota.md", left])
+    },
+  )
+}
+
 test "a text that's its link's URL is fixed too, and a plain check says nothing of it"
     with scenarios {
   source = "Edit [@](@) or [z](zebra.md).\n"
