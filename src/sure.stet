@@ -24,19 +24,22 @@ pub fn Judge.is_sure(self, failure: Failure, offered: [Replacement]) -> Bool {
   // Neither a label nor one of a tie is sure.
   claim if result { offered.size == 1 and offered[0] is :url(_, _) }
 
-  // A link is never taken away from a file that's there, nor sent to one of several namesakes.
+  // A link goes to another file only if it doesn't start with a slash, its own is missing, and that
+  // has no other namesake.
   claim if result
       and failure.link.target is :url(was)
       and local_url.parse(was) is some(from)
       and offered[0] is :url(now, _)
       and local_url.parse(now) is some(to)
       and to.place(failure.holder) != from.place(failure.holder) {
-    not @site.entries.has(from.place(failure.holder)) and every place, _ in @site.entries {
-      if FullName.of(place) == FullName.of(from.place(failure.holder))
-          and can_suggest(@site, from.place(failure.holder), place) {
-        place == to.place(failure.holder)
+    not was.starts_with("/")
+      and not @site.entries.has(from.place(failure.holder))
+      and every place, _ in @site.entries {
+        if FullName.of(place) == FullName.of(from.place(failure.holder))
+            and can_suggest(@site, from.place(failure.holder), place) {
+          place == to.place(failure.holder)
+        }
       }
-    }
   }
 
   [:url(text, _)] = offered else return false
