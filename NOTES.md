@@ -27,7 +27,8 @@
 14. Nothing outside the folder is written, nor is a page that's a symbolic link, is read-only or has
     changed since it was read.
 15. A link's text changes only if it was that link's URL, and the line that lists the change says so.
-16. Unless I chose it, a link is never sent to one of several namesakes.
+16. Unless I chose it, a link is never sent to one of several namesakes, and one that starts with `/` is
+    never sent to another file.
 17. A suggestion or a fix that leads to a file that isn't a page keeps my fragment.
 
 ## Other rules

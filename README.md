@@ -36,7 +36,8 @@ mind before you show a report to the author of a page that you don't trust.
 - it's the only one;
 - it leads to the file or folder that the link names or, if that's missing, to the only one with the same
   name that could be suggested. A README or index page's folder has to have the same name too;
-- and it has the same anchor as the link, or neither has one.
+- it has the same anchor as the link, or neither has one;
+- and if the link starts with `/`, its file is there. Your top may be above the folder that's checked.
 
 "The same" ignores case, and takes `-`, `_` and a space for each other. A label is never sure.
 

@@ -546,15 +546,17 @@ test "two runs at once fix each link once" with scenarios {
   })
 }
 
-// The drawn pages below are d/a.md and d/sub/b.md. Each URL names something in the first, or in
+// The drawn pages below are d/a.md and d/b.md. Each URL names something in the first, or in
 // d/guide/setup.md. `sure` is what --fix has to write for it.
 table Url   | text: Str                 | sure: Str? {
   working   | "/guide/setup.md#teams"   | none
   old_title | "/a.md#see-ithandbok"     | none
   new_title | "/a.md#see-it"            | none
   url_title | "/a.md#at-setupmdabteams" | none
-  moved     | "/setup.md?a&b#teams"     | "/guide/setup.md?a&b#teams"
-  respelled | "/Guide/setup.md#TEAMS"   | "/guide/setup.md#teams"
+  moved     | "setup.md?a&b#teams"      | "guide/setup.md?a&b#teams"
+  respelled | "Guide/setup.md#TEAMS"    | "guide/setup.md#teams"
+  top_moved | "/setup.md#teams"         | none
+  top_there | "/guide/setup.md#TEAMS"   | "/guide/setup.md#teams"
   reworded  | "/guide/setup.md#team"    | none
   renamed   | "/guide/setups.md"        | none
   gone      | "/zebra.md"               | none
@@ -643,7 +645,7 @@ test "just what's listed is changed, it works, and no other link is broken" (
   second: DrawnPage,
   replies: List<Reply>?,
 ) with scenarios {
-  pages = [("d/a.md", first), ("d/sub/b.md", second)]
+  pages = [("d/a.md", first), ("d/b.md", second)]
   links_to_url_title =
     (first.parts + second.parts).any(part => part.written() == Url.url_title.text)
   with_files([("d/guide/setup.md", "# Teams")], () => {

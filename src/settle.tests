@@ -29,12 +29,12 @@ fn settled(source: Str, links: Str, namesake: Str? = none) -> Text {
   files[0].1
 }
 
-const broken = "# [/old/b.md](/old/b.md)\n"
-const url_only = "# [/old/b.md](/new/b.md)\n"
-const with_text = "# [/new/b.md](/new/b.md)\n"
+const broken = "# [../old/b.md](../old/b.md)\n"
+const url_only = "# [../old/b.md](../new/b.md)\n"
+const with_text = "# [../new/b.md](../new/b.md)\n"
 
 test "a text stays if its heading's new anchor would be sure for a broken link" {
-  link = each("/x/a.md#NewBmd", "/a.md#newbmd", "/a.md#user-content-newbmd")
+  link = each("/x/a.md#NewBmd", "../a.md#newbmd", "../a.md#user-content-newbmd")
   expect settled(broken, "[x]({link})") == url_only
 }
 
@@ -43,21 +43,26 @@ test "a text stays if its heading's old anchor is all that keeps a tie" {
 }
 
 test "a text changes if the broken link then works, or is still a guess" {
-  link =
-    each("/x/a.md#newbmd", "/x/a.md#new-b-md", "/x/a.md#old-b-md", "/y/a.md#NewBmd", "/a.md#newbmd")
+  link = each(
+    "/x/a.md#newbmd",
+    "/x/a.md#new-b-md",
+    "/x/a.md#old-b-md",
+    "/y/a.md#NewBmd",
+    "../a.md#newbmd",
+  )
   expect settled(broken, "[x]({link})", namesake: "") == with_text
-  expect settled(broken, "[x](/a.md#oldbmd)", namesake: "# oldbmd") == with_text
+  expect settled(broken, "[x](../a.md#oldbmd)", namesake: "# oldbmd") == with_text
 }
 
 test "only the text that's to blame stays" {
   other = "# See [@](@)"
-  expect settled(broken + other.replace("@", "/old/b.md"), "[x](/x/a.md#NewBmd)")
-    == url_only + other.replace("@", "/new/b.md")
+  expect settled(broken + other.replace("@", "../old/b.md"), "[x](/x/a.md#NewBmd)")
+    == url_only + other.replace("@", "../new/b.md")
 }
 
 table Heading | text: Str {
-  echoed      | "# [/old/b.md](/old/b.md)"
-  other_echo  | "# [/b.md](/b.md)"
+  echoed      | "# [../old/b.md](../old/b.md)"
+  other_echo  | "# [../b.md](../b.md)"
   old_path    | "# old/b.md"
   new_path    | "# new/b.md"
   old_words   | "# Old b md"
@@ -66,7 +71,7 @@ table Heading | text: Str {
 table Aim | text: Str {
   first   | "/x/a.md"
   second  | "/y/a.md"
-  moved   | "/a.md"
+  moved   | "../a.md"
 }
 
 table Anchor   | text: Str {
@@ -88,5 +93,5 @@ test "a second run changes nothing, whatever the headings and the links to them"
 ) {
   linking = links.map(((aim, anchor)) => "[x]({aim.text}#{anchor.text})").join("\n")
   expect not settled(spell(first), linking, second.map(headings => spell(headings)))
-    .contains("(/old/b.md)")
+    .contains("(../old/b.md)")
 }

@@ -48,8 +48,11 @@ pub fn Judge.is_sure(self, failure: Failure, offered: [Replacement]) -> Bool {
   mended = local_url.parse(text) else return false
   named = broken.place(failure.holder)
   found = mended.place(failure.holder)
-  are_the_same(broken.fragment, mended.fragment)
-    and (found == named or (not @site.entries.has(named) and @is_only_namesake(named, found)))
+  if not are_the_same(broken.fragment, mended.fragment) { return false }
+  if found == named { return true }
+
+  // The real top may be above the folder that's checked, and the link may work from there.
+  not written.starts_with("/") and not @site.entries.has(named) and @is_only_namesake(named, found)
 }
 
 fn Judge.is_only_namesake(self, missing: Route, found: Route) -> Bool {

@@ -14,7 +14,7 @@ fn is_sure_among(url: Str, paths: [Str]) -> Bool {
 }
 
 test "a file or a folder that moved is sure, unless it has a rival" {
-  expect is_sure_among(each("setup.md", "/old/setup.md#first-steps"), ["guide/setup.md"])
+  expect is_sure_among(each("setup.md", "old/setup.md#first-steps"), ["guide/setup.md"])
   expect is_sure_among("setup.md?plain=1#L3", ["guide/setup.md"])
   expect is_sure_among("logo.png", ["img/logo.png"])
   expect is_sure_among("ops/", ["team/ops/rota.md"])
@@ -41,6 +41,14 @@ test "an anchor that's reworded or dropped is a guess" {
 
 test "a namesake is a guess while the file that I named is there" {
   expect not is_sure_among("a.md#first-steps", ["guide/a.md"])
+}
+
+test "a link from the top is sure only of its own file" {
+  expect not is_sure_among(
+    each("/setup.md", "/Guide/setup.md", `\/setup.md`, "/../setup.md", "/old/guide/"),
+    ["guide/setup.md"],
+  )
+  expect is_sure_among(each("/guide/setup.md#First_Steps", "/guide/setup.md/"), ["guide/setup.md"])
 }
 
 test "an index page's folder has to have the same name too" {
