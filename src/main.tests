@@ -375,6 +375,35 @@ test "an HTML heading has its anchor, wherever its tags stand" with scenarios {
   with_files([("a.md", "{heading}\n\n[a](#title)")], () => { expect run_command(".").stdout == "" })
 }
 
+test "a tag that isn't closed hides nothing in its block of HTML" with scenarios {
+  with_files(
+    [
+      (
+        "docs/a.md",
+        "<div>\n<iframe src=\"zebra.html\" />\n<a href=\"gone.md\">Transcript</a>\n</div>\n",
+      ),
+      (
+        "docs/b.md",
+        "<table>\n<tr><td>Sets the <title> tag</td></tr>\n<tr id=\"lang\"><td><a href=\"gone.md\">Languages</a></td></tr>\n</table>\n\n[x](#lang)\n",
+      ),
+      (
+        "docs/c.md",
+        "<div>\n<script>show('<a href=\"sample.md\">')</script>\nType in the <textarea> box.\n<a href=\"gone.md\">Help</a>\n</div>\n",
+      ),
+    ],
+    () => {
+      result = run_command("docs")
+      expect result.exit_code == 1
+      expect result.stdout.lines() == [
+        "docs/a.md:2:1: no such file: zebra.html",
+        "docs/a.md:3:1: no such file: gone.md",
+        "docs/b.md:3:19: no such file: gone.md",
+        "docs/c.md:4:1: no such file: gone.md",
+      ]
+    },
+  )
+}
+
 test "front matter is ignored though a key has a colon, and prose is still checked" with scenarios {
   expect_report(
     [
