@@ -30,6 +30,7 @@
 16. Unless I chose it, a link is never sent to one of several namesakes, and one that starts with `/` is
     never sent to another file.
 17. A suggestion or a fix that leads to a file that isn't a page keeps my fragment.
+18. A missing closing tag never hides an HTML link or `id`.
 
 ## Other rules
 Pages
@@ -38,6 +39,10 @@ Pages
 - Hidden folders, `node_modules` and symbolic links to folders aren't searched for pages, though links
   into them are followed. To check one, name it on the command line.
 - A page that's a symbolic link is checked where the link stands. One that leads nowhere isn't a page.
+- In a block of HTML, what's inside a closed `<script>`, `<style>`, `<title>`, `<textarea>`, `<iframe>`,
+  `<xmp>`, `<noembed>` or `<noframes>` is text. A closing tag belongs to the nearest open tag of its name in
+  that block. Those in comments don't count, nor does a script in another's strings, which is one that
+  directly follows a quote or is closed by `<\/script>`.
 - YAML front matter is ignored, if each of its lines is a setting, part of one or a comment. A
   setting's key may have colons, as `og:title` does.
 

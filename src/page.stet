@@ -5,6 +5,7 @@ import ./anchors
 import ./markdown/blocks { Block, Document }
 import ./markdown/echo
 import ./markdown/fragment
+import ./markdown/html_tokens
 import ./markdown/inlines { Span, Spot }
 import ./markdown/syntax { Extent, as_text }
 import ./markdown/titles { Titles }
@@ -195,12 +196,9 @@ fn Findings.read_span(edit self, text: [u8], span: Span) {
 
 // Reads the HTML from `start` to the end of `text`.
 fn Findings.read_html(edit self, text: [u8], start: Int) {
-  var tokenizer = html.tokenizer(as_text(text[start..]))
-  loop {
-    at = start + tokenizer.position
-    token = tokenizer.next() else break
+  html_tokens.for_each(text, start, (at, token) => {
     if token is :start(tag) { @read_tag(text, tag, at) }
-  }
+  })
 }
 
 fn Findings.read_tag(edit self, text: [u8], tag: html.Tag, at: Int) {

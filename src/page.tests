@@ -305,15 +305,18 @@ test "in a block of HTML, only a comment or a closed pair hides a link or an anc
 test "a pair may hold its own name, or the start of a comment" {
   pair = each(
     "<script>write('<script src=bait><\\/script>')</script>",
+    "<script>write('<p><script src=bait><\\/script>')</script>",
+    "<script>write('<script src=bait></scr' + 'ipt>')</script>",
     "<script><!-- <script src=bait></script> --></script>",
     "<script>write('<!-- <a href=bait>')</script>",
     "<textarea><textarea><a href=bait></textarea></textarea>",
   )
-  expect spellings("<div>{pair}<a href=1><!-- a -->") == ["1"]
+  expect spellings("<div>{each("", "<script>")}<a href=1>{pair}<a href=2><!-- a -->") == ["1", "2"]
 }
 
-test "a closing tag counts only in its own block, and a picture's title hides nothing" {
+test "a closing tag counts only for its own tag and block, and a picture's title hides nothing" {
   expect spellings("<div><title><a href=1>\n\n<div></title>") == ["1"]
+  expect spellings("<div><title><a href=1>\"<title>a</title>\"") == ["1"]
   expect spellings("<script src=1>\n\n<a href=2>") == ["1", "2"]
   expect spellings("<div><svg><title/><script><a href=1></script></svg>") == ["1"]
 }

@@ -11,6 +11,8 @@ PAGES = {
     "unclosed destinations": "[a](" * N,
     "unclosed angle brackets": "[a](<" * N,
     "unclosed comments": "a" + "<!--" * N,
+    "unclosed elements": "<div>" + "<title><script>" * N + "</title>",
+    "comments in scripts": "<div>" + "<script><!--</script>" * N,
     "unclosed code spans": "\\``" * N,
     "nested quotes": ">" * N + "a",
     "nested lists": "- " * N + "a -" + "\n" * N,

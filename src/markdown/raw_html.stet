@@ -2,7 +2,7 @@
 import ./line { blanks }
 import ./syntax { spaces }
 
-const tag_name = ascii_set_where(c => c.is_letter() or c.is_digit() or c == '-')
+pub const tag_name = ascii_set_where(c => c.is_letter() or c.is_digit() or c == '-')
 
 const attribute_name =
   ascii_set_where(c => c.is_letter() or c.is_digit() or c is '_' | '.' | ':' | '-')

@@ -1,6 +1,7 @@
 // Collects the titles of a page's headings, in order. The two tags of an HTML heading may stand
 // among a block's text, or in different blocks.
 import html
+import ./html_tokens
 import ./inlines { Span }
 import ./plain_text
 import ./syntax { as_text }
@@ -32,14 +33,14 @@ pub fn Titles.read_prose(edit self, text: [u8], start: Int, spans: [Span]) {
 }
 
 pub fn Titles.read_html(edit self, text: [u8], start: Int) {
-  for token in html.tokenizer(as_text(text[start..])) {
+  html_tokens.for_each(text, start, (_, token) => {
     match token {
       :start(tag) => if is_heading(tag.name) { @open = "" }
       :text(words) => if edit @open is some(title) { title.add(words) }
       :end(name) => if is_heading(name) and @open.take() is some(title) { @finished.push(title) }
       :comment(_) => {}
     }
-  }
+  })
 }
 
 fn Titles.add_words(edit self, text: [u8], start: Int, spans: [Span]) {
