@@ -31,6 +31,10 @@ test "HTML has links too, except in comments" {
     == ["1:3 1&", "4:2 2"]
 }
 
+test "a link may follow an empty closing tag" {
+  expect links("<div></></><a href=1>") == ["1:12 1"]
+}
+
 test "all kinds of heading are numbered together, and HTML can name other places" {
   expect anchors_of("# A\n\n<h2 id=b><i>A</i></h2>\n\n> *a*\n> ---\n\n<a name='C'></a>")
     == "a a-1 a-2 b C"
