@@ -200,6 +200,12 @@ table Token | text: Str {
   comment   | "<!--"
   title     | "<h2>"
   title_end | "</h2>"
+  block     | "<p>"
+  end_start | "</"
+  empty_end | "</>"
+  text_tag  | "<title>"
+  text_end  | "</title>"
+  note_end  | "-->"
 }
 
 test "in any jumble of syntax, each link is placed at a bracket" (tokens: List<Token>) {
