@@ -18,7 +18,8 @@ pub fn for_each(text: [u8], start: Int, handle: fn(Int, html.Token)) {
   closed = closed_tags(source)
   var from = 0, tokenizer = html.tokenizer(source)
   loop {
-    at = from + tokenizer.position
+    var at = from + tokenizer.position
+    while source[at..].starts_with("</>") { at += "</>".size }  // The tokenizer steps over these.
     token = tokenizer.next() else break
     handle(start + at, token)
 
