@@ -335,6 +335,38 @@ test "I'm told of a text that stays for the sake of a link to its heading" with 
   )
 }
 
+test "a comment in a block of HTML goes on past a blank line, if it's closed" with scenarios {
+  source = """
+    <table>
+    <!--
+    <tr><td>Old</td></tr>
+
+    <tr id="prices"><td><a href="setup.md">Setup</a></td></tr>
+    -->
+    <tr id="now"><td><a href="@">Setup</a></td></tr>
+    </table>
+
+    [Prices](#prices) and [now](#now)
+    """
+  with_files(
+    [
+      ("docs/b.md", "<div>\n<!-- never closed\n</div>\n\n[z](zebra.md)\n"),
+      ("docs/guide/setup.md", ""),
+    ],
+    () => {
+      write_file("docs/a.md", source.replace("@", "setup.md"))
+      result = run_command("--fix docs")
+      expect result.exit_code == 1 and result.stderr.contains("fixed 1 link in 1 page")
+      expect result.stdout == lines([
+        "docs/a.md:7:18: fixed: setup.md -> guide/setup.md",
+        "docs/a.md:10:1: no such anchor: #prices",
+        "docs/b.md:5:1: no such file: zebra.md",
+      ])
+      expect read_file("docs/a.md") == source.replace("@", "guide/setup.md")
+    },
+  )
+}
+
 test "a read-only page is left, and the others are still fixed" with scenarios {
   with_files([("d/a.md", "[x](B.md)"), ("d/b.md", "[x](A.md)")], () => {
     main_host().edit_disk((edit disk) => {
