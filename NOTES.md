@@ -30,7 +30,8 @@
 16. Unless I chose it, a link is never sent to one of several namesakes, and one that starts with `/` is
     never sent to another file.
 17. A suggestion or a fix that leads to a file that isn't a page keeps my fragment.
-18. A missing closing tag never hides an HTML link or `id`.
+18. A missing closing tag never hides an HTML link or `id`, and nothing in a closed comment counts as a link
+    or an anchor.
 
 ## Other rules
 Pages
@@ -43,6 +44,9 @@ Pages
   `<xmp>`, `<noembed>` or `<noframes>` is text. A closing tag belongs to the nearest open tag of its name in
   that block. Those in comments don't count, nor does a script in another's strings, which is one that
   directly follows a quote or is closed by `<\/script>`.
+- A block of HTML goes on through a comment that's closed, even past the end of its quote or list item. Where
+  the block would have ended, a `-->` in a code span or between two fences doesn't close the comment. Any other
+  does, even a later comment's. In a paragraph, `<!--` is still just text unless it's closed there.
 - YAML front matter is ignored, if each of its lines is a setting, part of one or a comment. A
   setting's key may have colons, as `og:title` does.
 

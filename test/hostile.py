@@ -13,6 +13,9 @@ PAGES = {
     "unclosed comments": "a" + "<!--" * N,
     "unclosed elements": "<div>" + "<title><script>" * N + "</title>",
     "comments in scripts": "<div>" + "<script><!--</script>" * N,
+    "comments in blocks that are never closed": "<div><!--\n\n" * N + "`-->`",
+    "comments that hold one block open": "<div>" + "<!--\n\n-->" * N,
+    "stray fences in comments": "<div><!--\n\n```a\n-->\n\n" * N,
     "unclosed code spans": "\\``" * N,
     "nested quotes": ">" * N + "a",
     "nested lists": "- " * N + "a -" + "\n" * N,

@@ -2,7 +2,9 @@
 // are dropped here, so no later step sees what's in them.
 part blocks_proof
 
+import ./comment_ends { CommentEnds }
 import ./front_matter
+import ./html_tokens
 import ./line { Fence, Line, code_indent }
 import ./raw_html { BlockEnd }
 import ./syntax { Definition, spaces }
@@ -51,6 +53,8 @@ type Parser {
   quote_depths: List<Int> = [],      // the positions of the quotes among them
   open: Open = :nothing,
   is_item_empty: Bool = false,  // whether the line before ended with a list item's marker
+  comment_ends: CommentEnds = CommentEnds(),
+  comment_end: Int = 0,  // after the latest comment that has kept its block from ending
 }
 
 // The page's lines have to end in LF alone.
@@ -102,7 +106,7 @@ fn Parser.read_line(edit self, take line: Line) {
 
   var depth = @continue_containers(edit line)
   @is_item_empty = false
-  if depth == @containers.size and @continue_verbatim(line) { return }
+  if (depth == @containers.size or @is_held_by_comment()) and @continue_verbatim(line) { return }
 
   while not line.is_blank() and not line.is_indented() {
     invariant @is_sound(line.start()) and line.end == (old line).end
@@ -204,8 +208,28 @@ fn Parser.hide_markers(edit self, from: Int, line: Line) {
 
 // Adds a line to the block of HTML that begins at `start`.
 fn Parser.read_html(edit self, line: Line, start: Int, ending: BlockEnd) {
-  @open = :html(Block { kind: :html, start, end: line.end }, ending)
-  if ending.is_in(line.rest) { @close(@containers.size) }
+  block = Block { kind: :html, start, end: line.end }
+  @open = :html(block, ending)
+  if not ending.is_in(line.rest) { return }
+  if not @is_held_by_comment() { return @close(@containers.size) }
+
+  // There will be another blank line to end it, but any other ending is used up.
+  if ending != :blank_line { @open = :html(block, :terminator(:comment)) }
+}
+
+// A block of HTML can't end inside a comment that's closed further down. The rest of such a comment
+// is blanked out, since it may have a `-->` in code.
+fn Parser.is_held_by_comment(edit self) -> Bool {
+  :html(block, _) = @open else return false
+  if @comment_end > block.end { return true }
+  if not html_tokens.ends_in_comment(@document.text[max(block.start, @comment_end)..block.end]) {
+    return false
+  }
+
+  closer = @comment_ends.find(@document.text, block.end) else return false
+  @document.text[block.end..closer].fill(' ')
+  @comment_end = closer + comment_ends.closer.size
+  true
 }
 
 // Returns whether the line was used up by a block that holds no other blocks.

@@ -34,6 +34,17 @@ pub fn for_each(text: [u8], start: Int, handle: fn(Int, html.Token)) {
   }
 }
 
+// Whether the text ends inside a comment.
+pub fn ends_in_comment(text: [u8]) -> Bool {
+  if not text.contains("<!--") or text.ends_with("-->") or text.ends_with("--!>") { return false }
+  var is_comment = false
+  for_each(text, 0, (at, token) => {
+    is_comment = token is :comment(_) and text[at..].starts_with("<!--")
+  })
+
+  is_comment
+}
+
 // Returns the offsets of the text elements that are closed. A closing tag belongs to the nearest
 // tag of its name that's still open, and none in a comment counts.
 fn closed_tags(source: [u8]) -> Set<Int> {
