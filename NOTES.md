@@ -1,10 +1,9 @@
 # Notes
 
 ## Open questions about the spec
-- **What if a link's text is in a heading whose anchor a link uses?** A new text would change the anchor,
-  against rule 10. So the URL is fixed, the text stays, and standard error says why.
-- **What if a heading's new anchor would give a broken link a sure suggestion?** A second `--fix` would
-  write it, against rule 12. So that text stays too. This is judged as if every page will be saved.
+- **Does a `-->` in code close a comment that has outlasted a blank line?** If it did, a comment that's never
+  closed could end at a diagram's arrow, and the rest of that code would be read for links, against rule 3. So
+  one in a code span or between two fences doesn't, as on GitHub. Any other does, even if it's indented.
 
 ## Rules that must always hold
 1. Every broken link is reported, at its file, line and column, and a link that works never is.
@@ -44,9 +43,8 @@ Pages
   `<xmp>`, `<noembed>` or `<noframes>` is text. A closing tag belongs to the nearest open tag of its name in
   that block. Those in comments don't count, nor does a script in another's strings, which is one that
   directly follows a quote or is closed by `<\/script>`.
-- A block of HTML goes on through a comment that's closed, even past the end of its quote or list item. Where
-  the block would have ended, a `-->` in a code span or between two fences doesn't close the comment. Any other
-  does, even a later comment's. In a paragraph, `<!--` is still just text unless it's closed there.
+- A block of HTML goes on through a comment that's closed, even past the end of its quote or list item.
+  Comments don't nest, so a later one's `-->` closes it. In a paragraph, `<!--` is text unless it's closed there.
 - YAML front matter is ignored, if each of its lines is a setting, part of one or a comment. A
   setting's key may have colons, as `og:title` does.
 
@@ -122,6 +120,7 @@ Fixing
 - A label's uses share a question whatever their case, unless they're offered different labels.
 - A text isn't its link's URL if a space, an escape or a second leading `./` is all that differs.
 - A text never decides whether a URL or a label is fixed. If its change would do harm, just the text stays.
+- Whether a text would give a second `--fix` more to do is judged as if every page will be saved.
 - Spaces around a label, or around a URL in HTML's quotes, stay.
 - A link no longer leads where it did if its anchor passes to another heading, or if it names a source
   line of a page that loses a line. The links that are kept safe are those of the pages that are checked,

@@ -24,7 +24,8 @@ picture, and a missing picture is sent only to a picture.
 
 It checks inline links, reference links, images, and HTML's `<a href>` and `src`. Repeated headings are
 numbered, as in `#setup`, `#setup-1` and `#setup-2`. GitHub's `#user-content-setup` and `setup.md?plain=1#L3`
-work too. Links with a scheme or a host are left alone. NOTES.md has the finer rules.
+work too. Links with a scheme or a host are left alone, and so is all that's in a closed HTML comment.
+NOTES.md has the finer rules.
 
 Links that leave the folder, such as `../README.md`, are followed. So a report can reveal files outside
 the folder: which ones exist, the names of those beside them, and the headings of pages. Bear that in
@@ -41,8 +42,10 @@ mind before you show a report to the author of a page that you don't trust.
 
 "The same" ignores case, and takes `-`, `_` and a space for each other. A label is never sure.
 
-**A deleted page's namesake in another folder passes for sure.** If you delete `app/faq.md`, its links are
-sent to `db/faq.md` without a question. So commit first, and read the changes that are listed.
+**A lone namesake may still be the wrong file.** If you delete `app/faq.md`, its links are sent to the only
+other `faq.md` without a question. So commit first, and read the changes that are listed.
+
+A link to a file that isn't a page keeps its fragment as you wrote it, as in `files/manual.pdf#page=12`.
 
 `linkcheck --ask FOLDER` does the same, and asks about every other broken link that has suggestions:
 
@@ -84,8 +87,21 @@ says why.
 ## Limits
 
 - A lone `[label]`, `see[text][label]`, unused definitions, hidden folders and `srcset` aren't checked.
-- HTML's `<pre>` and `<code>` aren't code blocks, so links in them are checked. Nor is math, unless it's
-  written in a fence or with backticks.
+- Some mistakes make no local link, and so pass: `[a](my file.md)`, `![a](b.png =100x200)`, `[a](b.md:12)` and
+  `[a](C:\b.md)`. So do links in `.mdx` pages, in text indented under `!!! note` and in what looks like front
+  matter. A folder with no pages passes too.
+- Some links are reported that may work for a reader: `#:~:text=` links, GitHub's `../../issues`, `guide/#x` if
+  the page is `ReadMe.md` or `README.markdown`, and links to `{ #id }`, `{: #id }` or `{#id .class}`.
+- Prose such as `[1][2]` or `[a-z][0-9]` is reported as an undefined reference.
+- HTML's `<pre>` and `<code>` aren't code blocks, so links in them are checked, and `--fix` rewrites them. Nor
+  are math, `+++` front matter and `{% highlight %}`, unless they're in a fence or in backticks.
+- A `<script>` or a `<textarea>` whose closing tag is in a later block has its contents read as HTML.
+- A lone namesake passes for sure even if the file that you meant is in a hidden folder, a submodule that wasn't
+  fetched or another project. So `../other/LICENSE`, `www.example.com/setup.md`, `{{site.baseurl}}/setup.md` and
+  `../../issues` may be sent to a namesake of yours, and the folder `build/` to a file called `build`.
+- Among several namesakes, the likely one may be wrong: `img/Logo.png` gets `old/Logo.png`, not `img/logo.png`.
+- Suggesting can take minutes among thousands of `index.md` pages. Thousands of texts that have to stay in one
+  page's headings can slow `--fix` too.
 - A heading's anchor may differ from GitHub's if it has a footnote's mark, if it's an HTML heading with
   spaces before a closing tag in a later block, or if it's a Markdown heading with heading tags inside it.
 - In a suggestion, the order of numbers doesn't count: `2026-09-03-retro.md` has all the words of
@@ -102,8 +118,10 @@ says why.
 - `#Install` and `#install` don't share a question. Case is ignored only in the rule for what's sure.
 - A line break inside a label is part of it, so fixing a label that's wrapped joins its lines.
 - Fixing keeps safe only the links of pages that are checked. A new label or text in a heading changes
-  its anchor, which a page outside the folder may have linked to. `--fix` changes a text without asking.
-- A new text isn't escaped, so outside backticks, `pkg/__init__.py` is shown with "init" in bold.
+  its anchor, which a page that's outside the folder, in `.github` or unreadable may have linked to. `--fix`
+  changes a text without asking.
+- A new text is just the URL, so a space is shown as `%20`, and outside backticks, `pkg/__init__.py` is shown
+  with "init" in bold.
 - If a page can't be saved, a second `--fix` may find more to do, even in other pages.
 - An edit of yours is noticed until just before its page is replaced. One in that last instant is lost.
 - A run that's killed lists nothing, and may leave a hidden temporary file beside a page.
@@ -131,6 +149,8 @@ link is said below to pass, resolve or work, only the file is known to be there 
   bare address's brackets from a reference, working out which place a URL names, turning a heading's words
   into an anchor, and telling you if the report couldn't be written. Random folders are checked against
   a simple model.
+- Only tested: that an unclosed tag hides nothing, and that nothing in a closed comment counts. Generated
+  blocks of HTML mix links and anchors with both.
 
 **Code is ignored**
 - Proved: no text or definition is taken from a line that's recognized as code. Those are an opening
@@ -147,6 +167,8 @@ link is said below to pass, resolve or work, only the file is known to be there 
   suggested label is defined in that page, and not by a broken local link.
 - Proved: no URL that's suggested for a missing page leads to a picture, and each one for a missing picture
   does. Which names are those of pages and pictures is only tested.
+- Proved: a URL that's suggested for a file that isn't a page has the link's fragment, with no `%` escape added
+  or removed. That it's printed and saved with your own Markdown or HTML escapes, such as `&amp;`, is only tested.
 - Checked on every run as well: a suggestion that didn't resolve would be left out, and the report would
   go on.
 - Only tested: that a suggestion is printed unchanged, and is the same link once it's pasted into
@@ -166,7 +188,9 @@ link is said below to pass, resolve or work, only the file is known to be there 
 **Fixing**
 - Proved: without `--fix` or `--ask`, the program only reads files, and takes no input. Without `--ask` it
   asks nothing, and tries only suggestions that pass for sure and have no rival.
-- Proved: a label never passes for sure, and nor does a URL that takes a link away from a file that's there.
+- Proved: a label never passes for sure. A URL that sends a link to another file doesn't if the link starts
+  with `/`, if its own file is there, or if another namesake that was loaded could be suggested. Which names
+  are the same is only tested, and so is judging sure fixes again after `--ask`'s questions.
 - Proved: given where a link's text and URL are written, the text is taken for the URL exactly when the two
   match as described above.
 - Proved: a fix's edits are only at the places recorded for its link's URL or label, and for such a text.
