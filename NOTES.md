@@ -1,10 +1,5 @@
 # Notes
 
-## Open questions about the spec
-- **Does a `-->` in code close a comment that has outlasted a blank line?** If it did, a comment that's never
-  closed could end at a diagram's arrow, and the rest of that code would be read for links, against rule 3. So
-  one in a code span or between two fences doesn't, as on GitHub. Any other does, even if it's indented.
-
 ## Rules that must always hold
 1. Every broken link is reported, at its file, line and column, and a link that works never is.
 2. The run succeeds only if every page was read and no link is broken.

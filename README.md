@@ -96,6 +96,11 @@ says why.
 - HTML's `<pre>` and `<code>` aren't code blocks, so links in them are checked, and `--fix` rewrites them. Nor
   are math, `+++` front matter and `{% highlight %}`, unless they're in a fence or in backticks.
 - A `<script>` or a `<textarea>` whose closing tag is in a later block has its contents read as HTML.
+- A comment that outlasts its block of HTML isn't closed by a `-->` in a code span or between two fences.
+  Any other `-->` closes it, even one in another comment or in indented code. If you left the comment open,
+  links up to there aren't checked, and the rest of that indented code is read as HTML.
+- After an unclosed `<title>` or the like, a comment that holds its closing tag and then a blank line isn't
+  taken for a comment. Links after that closing tag are checked.
 - A lone namesake passes for sure even if the file that you meant is in a hidden folder, a submodule that wasn't
   fetched or another project. So `../other/LICENSE`, `www.example.com/setup.md`, `{{site.baseurl}}/setup.md` and
   `../../issues` may be sent to a namesake of yours, and the folder `build/` to a file called `build`.

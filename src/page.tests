@@ -398,6 +398,18 @@ test "an arrow in code closes no comment" {
   expect spellings("{source}-->\n\n[a](3)") == ["3"]
 }
 
+test "a comment that's left open ends at a later comment's arrow, or at one in indented code" {
+  left_open = "<div>\n<!--\n</div>\n\n[a](unchecked)\n\n"
+  expect spellings("{left_open}<!-- a -->\n\n[a](1)") == ["1"]
+  expect spellings("{left_open}    a --> b\n    <a href=1>\n\n[a](2)") == ["1", "2"]
+}
+
+test "a comment isn't one if it holds an open element's closing tag, and then a blank line" {
+  source = "<div><title>\n<!-- </title> <a href=1>\n@[a](2)\n-->"
+  expect spellings(source.replace("@", "\n")) == ["1", "2"]
+  expect spellings(source.replace("@", "")) == []
+}
+
 test "only a comment that's in a block of HTML outlasts a blank line" {
   opening =
     each("<div title='<!--'>", "<div><script>'<!--'</script>", "<div><!-->", "a <!--", "`<!--`")
