@@ -1,12 +1,13 @@
 // Reads all that the checker needs from one page: its links and its anchors.
 import html
-import html/scan
 import ./anchors
+import ./markdown/attributes
 import ./markdown/blocks { Block, Document }
 import ./markdown/echo
 import ./markdown/fragment
 import ./markdown/html_tokens
 import ./markdown/inlines { Span, Spot }
+import ./markdown/source_map { SourceMap }
 import ./markdown/syntax { Extent, as_text }
 import ./markdown/titles { Titles }
 
@@ -62,7 +63,7 @@ pub spec fn is_before(a: Link, b: Link) -> Bool {
 
 type Findings {
   source: Str,
-  dropped: Dropped,
+  source_map: SourceMap,
   targets: Map<Int, Target> = Map(),    // by their offsets
   extents: Map<Int, Extent> = Map(),    // the same
   echoes: Map<Int, Extent> = Map(),     // the same
@@ -75,9 +76,9 @@ type Findings {
 }
 
 pub fn parse(source: Str) -> Page {
-  text = source.trim_prefix("\u{feff}").replace("\r\n", "\n").replace("\r", "\n")
+  text = source_map.normalize(source)
   document = blocks.parse(text)
-  var findings = Findings { source, dropped: Dropped(source) }
+  var findings = Findings { source, source_map: SourceMap(source) }
   for block in document.blocks { findings.read_block(document, block) }
 
   slugs = findings.titles.finished.map(title => anchors.slug(title))
@@ -98,29 +99,6 @@ pub fn parse(source: Str) -> Page {
   }
 }
 
-// What the source has, and the text that's parsed lacks: a byte-order mark, and the CR of each CR
-// LF.
-type Dropped { mark_size: Int, returns: List<Int> }  // The returns are offsets in the parsed text.
-
-fn Dropped.new(source: Str) -> Dropped {
-  text = source.trim_prefix("\u{feff}").bytes
-  var returns = List<Int>(), at = 0
-  while text[at..].find_bytes("\r\n") is some(gap) {
-    returns.push(at + gap - returns.size)
-    at += gap + 2
-  }
-
-  Dropped { mark_size: source.size - text.size, returns }
-}
-
-fn Dropped.in_source(self, offset: Int) -> Int {
-  offset + @mark_size + @returns.partition_point(at => at < offset)
-}
-
-fn Dropped.extent_in_source(self, extent: Extent) -> Extent {
-  Extent { start: @in_source(extent.start), end: @in_source(extent.end) }
-}
-
 // Records a link that starts at `start`, and is placed at `offset`.
 fn Findings.add(
   edit self,
@@ -130,7 +108,7 @@ fn Findings.add(
   extent: Extent,
   is_html: Bool = false,
 ) {
-  written = @dropped.extent_in_source(extent)
+  written = @source_map.extent_in_source(extent)
   if target is :url(url)
       and url.has('#')
       and fragment.spelling(@source, written, is_html) is some(spelled) {
@@ -139,7 +117,7 @@ fn Findings.add(
 
   @targets[offset] = target
   @extents[offset] = written
-  @uses.push((@dropped.in_source(start), offset))
+  @uses.push((@source_map.offset_in_source(start), offset))
 }
 
 fn Findings.read_block(edit self, document: Document, block: Block) {
@@ -178,7 +156,7 @@ fn Findings.read_span(edit self, text: [u8], span: Span) {
   if span.follows_unfinished { @unfinished_before.add(span.start) }
   if span.kind is :link(:url(_, url), text_end)
       and echo.find(text, Extent { start: span.start + 1, end: text_end }, url) is some(found) {
-    @echoes[span.start] = @dropped.extent_in_source(found)
+    @echoes[span.start] = @source_map.extent_in_source(found)
   }
 
   match span.kind {
@@ -202,24 +180,11 @@ fn Findings.read_html(edit self, text: [u8], start: Int) {
 }
 
 fn Findings.read_tag(edit self, text: [u8], tag: html.Tag, at: Int) {
-  is_link = tag.name == "a"
-  attribute = if is_link { "href" } else { "src" }
-  if tag.get(attribute) is some(url) {
-    @add(at, at, :url(url.trim()), value_in_tag(text, at, attribute), is_html: true)
+  if attributes.url(text, tag, at) is some((url, extent)) {
+    @add(at, at, :url(url), extent, is_html: true)
   }
 
-  if tag.get("id") is some(id) { @explicit_ids.push(id) }
-  if is_link and tag.get("name") is some(name) { @explicit_ids.push(name) }
-}
-
-// Finds the value of an attribute that the tag at `at` is known to have.
-fn value_in_tag(text: [u8], at: Int, name: Str) -> Extent {
-  var attributes = List<scan.Attribute>()
-  _ = scan.tag(text, at + 1, edit attributes)
-  found = attributes.first_where(
-    each => text[each.name_start..each.name_end].equals_no_case_ascii(name)
-  ) else panic("a tag lost an attribute when it was read again")
-  Extent { start: found.value_start, end: found.value_end }.trimmed(text)
+  @explicit_ids += attributes.anchors(tag)
 }
 
 const plain_bytes = ascii_set_where(c => c.is_letter() or c.is_digit() or "-._~/#%".has(c))

@@ -41,6 +41,11 @@ test "all kinds of heading are numbered together, and HTML can name other places
   expect anchors_of("```\n# a\n```\n\n    # b\n\n`<a id=c>`") == ""
 }
 
+test "a name is an anchor only on an <a>, and only an <a> links by its href" {
+  source = "<p name=a id=b href=1><a name=c id=d src=2>"
+  expect anchors_of(source) == "b d c" and links(source) == []
+}
+
 test "a heading that ends in an id has that anchor as well as GitHub's" {
   expect anchors_of("# Setup \{#Install}\n# `\{#a}`\n# \{#b} c") == "setup-install a b-c Install"
 }
