@@ -1,6 +1,6 @@
 // Checks every link of a site, and decides how the run ends.
 import ./local_url
-import ./page { Link, is_before }
+import ./page { Link }
 import ./route { Route }
 import ./site { Problem, Site, is_page_name }
 
@@ -40,7 +40,7 @@ spec fn has_all_of(site: Site, holder: Route, found: [Failure]) -> Bool {
 spec fn are_in_order(found: [Failure]) -> Bool {
   every j in 0..found.size {
     every i in 0..j {
-      found[i].holder != found[j].holder or is_before(found[i].link, found[j].link)
+      found[i].holder != found[j].holder or found[i].link.position.is_before(found[j].link.position)
     }
   }
 }

@@ -66,6 +66,24 @@ test "each failure is printed by file, line and column" with scenarios {
   })
 }
 
+test "a column counts characters, whatever ends the lines and whatever is left unfinished"
+    with scenarios {
+  expect_report(
+    [
+      (
+        "docs/a.md",
+        "\u{feff}é日\t[a](zebra.md)\r\n> - [b](zebra.md)\r\r<ab:[c](?<#intro)>\n\n[d](my file.md) [e](#intro)\n\n# 1 Intro\n",
+      ),
+    ],
+    [
+      "docs/a.md:1:4: no such file: zebra.md",
+      "docs/a.md:2:5: no such file: zebra.md",
+      "docs/a.md:4:5: no such anchor: ?<#intro",
+      "docs/a.md:6:17: no such anchor: #intro (likely: #1-intro)",
+    ],
+  )
+}
+
 test "a page can't send control characters to the terminal" with scenarios {
   with_files([("a.md", "[a](x&#27;&#10;y)")], () => {
     expect run_command(".").stdout == "a.md:1:1: no such file: x\u{fffd}\u{fffd}y\n"

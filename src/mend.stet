@@ -79,9 +79,10 @@ fn sort_out(site: Site) -> (List<Fix>, List<Offer>) {
 }
 
 fn in_order(fixes: [Fix]) -> List<Fix> {
-  fixes.sorted_by(
-    each => (each.failure.holder.names[..], each.failure.link.line, each.failure.link.column)
-  )
+  fixes.sorted_by(each => {
+    position = each.failure.link.position
+    (each.failure.holder.names[..], position.line, position.column)
+  })
 }
 
 // The fixes were found in `checked`, and have to be safe in `latest`.

@@ -1,8 +1,8 @@
 // Returns each link as "LINE:COLUMN URL". A `?` marks an undefined label.
 fn links(source: Str) -> List<Text> {
   parse(source).links.map(link => match link.target {
-    :url(url) => "{link.line}:{link.column} {url}"
-    :undefined_label(label, _) => "{link.line}:{link.column} ?{label}"
+    :url(url) => "{link.position.line}:{link.position.column} {url}"
+    :undefined_label(label, _) => "{link.position.line}:{link.position.column} ?{label}"
   })
 }
 
@@ -217,7 +217,7 @@ test "in any jumble of syntax, each link is placed at a bracket" (tokens: List<T
   source = tokens.map(token => token.text).join("")
   lines = source.split('\n').list()
   for link in parse(source).links {
-    expect lines[link.line - 1].char_list()[link.column - 1] is '[' | '!' | '<'
+    expect lines[link.position.line - 1].char_list()[link.position.column - 1] is '[' | '!' | '<'
   }
 }
 

@@ -12,7 +12,7 @@ fn questions_in(files: [(Str, Str)]) -> List<Question> {
 fn coverage(files: [(Str, Str)]) -> List<Text> {
   questions_in(files).map(question => {
     question.offers
-      .map(offer => "{offer.failure.holder.text()}:{offer.failure.link.line}")
+      .map(offer => "{offer.failure.holder.text()}:{offer.failure.link.position.line}")
       .join(" ")
   })
 }

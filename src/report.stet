@@ -56,10 +56,10 @@ fn advice(choices: [Text]) -> Text {
 }
 
 fn position(top: Str, failure: Failure) -> Text {
-  claim result.ends_with(":{failure.link.line}:{failure.link.column}")
+  claim result.ends_with(":{failure.link.position.line}:{failure.link.position.column}")
 
   path = printf.replace_control_chars(path_text(top, failure.holder))
-  "{path}:{failure.link.line}:{failure.link.column}"
+  "{path}:{failure.link.position.line}:{failure.link.position.column}"
 }
 
 pub fn failure_line(top: Str, failure: Failure, replacements: [Replacement]) -> Text {
