@@ -422,6 +422,26 @@ test "a tag that isn't closed hides nothing in its block of HTML" with scenarios
   )
 }
 
+test "a comment that's closed outlasts its block, and an arrow in code closes none" with scenarios {
+  expect_report(
+    [
+      (
+        "docs/a.md",
+        "<div>\n<!--\n</div>\n\n[a](zebra.md)\n\n```\nA --> B\n[b](bait.md)\n```\n\nType `-->`.\n",
+      ),
+      (
+        "docs/b.md",
+        "<table>\n    <!--\n    <tr><td>Old</td></tr>\n\n    <tr id=\"old\"><td><a href=\"bait.md\">x</a></td></tr>\n    -->\n    <tr><td></><a href=\"zebra.md\">y</a></td></tr>\n</table>\n\n[c](#old)\n",
+      ),
+    ],
+    [
+      "docs/a.md:5:1: no such file: zebra.md",
+      "docs/b.md:7:16: no such file: zebra.md",
+      "docs/b.md:10:1: no such anchor: #old",
+    ],
+  )
+}
+
 test "front matter is ignored though a key has a colon, and prose is still checked" with scenarios {
   expect_report(
     [

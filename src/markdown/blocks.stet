@@ -2,9 +2,8 @@
 // are dropped here, so no later step sees what's in them.
 part blocks_proof
 
-import ./comment_ends { CommentEnds }
+import ./comments { CloserSearch }
 import ./front_matter
-import ./html_tokens
 import ./line { Fence, Line, code_indent }
 import ./raw_html { BlockEnd }
 import ./syntax { Definition, spaces }
@@ -15,8 +14,11 @@ pub type Kind = prose | heading | html
 // The bytes from `start` to `end` of a Document's text.
 pub data Block { kind: Kind, start: Int, end: Int, is_cell: Bool = false }
 
-// `text` is the page with a blank in place of each block quote's `>`. That makes a quoted paragraph
-// one unbroken range, in which every byte still has the offset that it has in the page.
+// `text` is the page with three things blanked out, so that each block is one unbroken range, in
+// which every byte still has the offset that it has in the page:
+// - each block quote's `>` is a space;
+// - in a block of HTML, all that its containers claim of a later line is tabs;
+// - a comment that outlasts its block is spaces from there to its `-->`, line breaks included.
 pub data Document {
   text: List<u8>,
   blocks: List<Block> = [],
@@ -53,7 +55,7 @@ type Parser {
   quote_depths: List<Int> = [],      // the positions of the quotes among them
   open: Open = :nothing,
   is_item_empty: Bool = false,  // whether the line before ended with a list item's marker
-  comment_ends: CommentEnds = CommentEnds(),
+  closers: CloserSearch = CloserSearch(),
   comment_end: Int = 0,  // after the latest comment that has kept its block from ending
 }
 
@@ -106,6 +108,7 @@ fn Parser.read_line(edit self, take line: Line) {
 
   var depth = @continue_containers(edit line)
   @is_item_empty = false
+  if depth < @containers.size { @blank_rest_of_comment() }
   if (depth == @containers.size or @is_held_by_comment()) and @continue_verbatim(line) { return }
 
   while not line.is_blank() and not line.is_indented() {
@@ -211,26 +214,28 @@ fn Parser.read_html(edit self, line: Line, start: Int, ending: BlockEnd) {
   block = Block { kind: :html, start, end: line.end }
   @open = :html(block, ending)
   if not ending.is_in(line.rest) { return }
+  @blank_rest_of_comment()
   if not @is_held_by_comment() { return @close(@containers.size) }
 
   // There will be another blank line to end it, but any other ending is used up.
   if ending != :blank_line { @open = :html(block, :terminator(:comment)) }
 }
 
-// A block of HTML can't end inside a comment that's closed further down. The rest of such a comment
-// is blanked out, since it may have a `-->` in code.
-fn Parser.is_held_by_comment(edit self) -> Bool {
-  :html(block, _) = @open else return false
-  if @comment_end > block.end { return true }
-  if not html_tokens.ends_in_comment(@document.text[max(block.start, @comment_end)..block.end]) {
-    return false
-  }
+// This is called where a block of HTML would end. If that's inside a comment that's closed further
+// down, it records the comment's end, and blanks out the rest of it, which may have a `-->` in
+// code.
+fn Parser.blank_rest_of_comment(edit self) {
+  :html(block, _) = @open else return
+  if @is_held_by_comment() { return }
+  if not comments.is_left_open(@document.text[max(block.start, @comment_end)..block.end]) { return }
 
-  closer = @comment_ends.find(@document.text, block.end) else return false
+  closer = @closers.find(@document.text, block.end) else return
   @document.text[block.end..closer].fill(' ')
-  @comment_end = closer + comment_ends.closer.size
-  true
+  @comment_end = closer + comments.closer.size
 }
+
+// Whether a block of HTML is open, and has yet to reach the end of a comment that was blanked out.
+fn Parser.is_held_by_comment(self) -> Bool { @open is :html(block, _) and block.end < @comment_end }
 
 // Returns whether the line was used up by a block that holds no other blocks.
 fn Parser.start_leaf(edit self, line: Line, depth: Int) -> Bool {

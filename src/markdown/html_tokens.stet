@@ -2,6 +2,7 @@
 // of its own hides nothing.
 import html
 import html/scan
+import ./comments
 import ./raw_html { tag_name }
 import ./syntax { as_text }
 
@@ -34,24 +35,13 @@ pub fn for_each(text: [u8], start: Int, handle: fn(Int, html.Token)) {
   }
 }
 
-// Whether the text ends inside a comment.
-pub fn ends_in_comment(text: [u8]) -> Bool {
-  if not text.contains("<!--") or text.ends_with("-->") or text.ends_with("--!>") { return false }
-  var is_comment = false
-  for_each(text, 0, (at, token) => {
-    is_comment = token is :comment(_) and text[at..].starts_with("<!--")
-  })
-
-  is_comment
-}
-
 // Returns the offsets of the text elements that are closed. A closing tag belongs to the nearest
 // tag of its name that's still open, and none in a comment counts.
 fn closed_tags(source: [u8]) -> Set<Int> {
   var closed = Set<Int>(), open = Map<Text, List<Int>>(), next = 0
   while source[next..].find('<') is some(gap) {
     at = next + gap
-    next = at + (comment_size(source[at..]) else 1)
+    next = at + (comments.size_if_plainly_closed(source[at..]) else 1)
     sign = source[at + 1..].span(slashes)
     spelled = source[at + 1 + sign.size..].span(tag_name)
     name = text_elements.first_where(each => spelled.equals_no_case_ascii(each)) else continue
@@ -74,11 +64,4 @@ fn closed_tags(source: [u8]) -> Set<Int> {
   }
 
   closed
-}
-
-// A `<!--` in a script starts no comment, so it doesn't take the `-->` of a later one.
-fn comment_size(text: [u8]) -> Int? {
-  rest = try text.strip_prefix("<!--")
-  before_next = text[.."<!--".size + (rest.find_bytes("<!--") else rest.size)]
-  "-->".size + try before_next.find_bytes("-->")
 }

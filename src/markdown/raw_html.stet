@@ -1,4 +1,5 @@
 // Recognizes the HTML that Markdown passes through untouched.
+import ./comments
 import ./line { blanks }
 import ./syntax { spaces }
 
@@ -23,15 +24,16 @@ const block_elements = Set.of(
 )
 
 // What starts with `<` and isn't a tag. Each runs until its terminator, whatever is in between.
+// That's Markdown's rule, and comments.stet has the others for where a comment ends.
 pub table Aside | terminator: Str {
-  comment       | "-->"
+  comment       | comments.closer
   instruction   | "?>"
   cdata         | "]]>"
   declaration   | ">"
 }
 
 pub fn aside_at(text: [u8]) -> Aside? {
-  if text.starts_with("<!--") { return :comment }
+  if text.starts_with(comments.opener) { return :comment }
   if text.starts_with("<?") { return :instruction }
   if text.starts_with("<![CDATA[") { return :cdata }
   if text.starts_with("<!") and (try text.get(2)).is_letter() { :declaration } else { none }
