@@ -1,9 +1,8 @@
 // Writes suggestions into a page's source, and checks that they're read there as they were meant.
 import ./check { Failure }
 import ./markdown/syntax { Extent }
-import ./markdown/tables
 import ./page { Page, Target }
-import ./suggest { Replacement }
+import ./replacement { Replacement }
 
 // `with_echo` says whether the link's text is replaced too.
 pub data Fix { failure: Failure, replacement: Replacement, with_echo: Bool = false }
@@ -16,20 +15,10 @@ pub fn Fix.and_echo(self) -> Fix? {
 
 fn Fix.extent(self) -> Extent { @failure.link.extent }
 
-// Returns what's written over the link's extent.
-fn Fix.text(self) -> Text {
-  match @replacement {
-    :url(_, spelled) => spelled
-    :label(label) if @failure.link.target is :undefined_label(_, spot) and spot.in_table =>
-      tables.escape(label)
-    :label(label) => label
-  }
-}
-
 // Returns the URL that the link has once it's fixed. `holder` is the page that it's in.
 pub fn Fix.url(self, holder: Page) -> Text {
-  match @replacement {
-    :url(url, _) => url
+  match @replacement.meaning {
+    :url(url) => url
     :label(label) => holder.definitions[label]
   }
 }
@@ -43,9 +32,9 @@ fn Fix.edits(self) -> List<Edit> {
     any made in result { @failure.link.echo == made.extent }
   }
 
-  var edits: List<Edit> = [Edit { extent: @extent(), text: @text() }]
+  var edits: List<Edit> = [Edit { extent: @extent(), text: @replacement.spelling }]
   if @with_echo and @failure.link.echo is some(extent) {
-    edits.push(Edit { extent, text: @text() })
+    edits.push(Edit { extent, text: @replacement.spelling })
   }
 
   edits
@@ -53,7 +42,7 @@ fn Fix.edits(self) -> List<Edit> {
 
 // The edit puts the fix's URL or label in place of its link's, or of its echo if it says so.
 spec fn Fix.calls_for(self, made: Edit) -> Bool {
-  (if @replacement is :url(_, spelled) { made.text == spelled })
+  made.text == @replacement.spelling
     and (made.extent == @failure.link.extent or (@with_echo and @failure.link.echo == made.extent))
 }
 

@@ -7,9 +7,9 @@ import ./route { Route, goes_up_first, is_name }
 import ./spelling { is_letter_or_mark }
 
 pub data LocalUrl {
-  path: UrlPath?,    // none for the page that holds the link
-  query: Text = "",  // It's kept as it's written, and has no bearing on which place is named.
-  fragment: Text = "",
+  path: UrlPath?,       // none for the page that holds the link
+  query: Text = "",     // It isn't decoded, and has no bearing on which place is named.
+  fragment: Text = "",  // It's decoded, as the path's names are, and so can be an anchor.
 }
 
 pub data UrlPath {
@@ -118,7 +118,7 @@ pub fn LocalUrl.text(self) -> Text {
   if @fragment.is_empty() { @text_with(none) } else { @text_with(encode(@fragment)) }
 }
 
-// Writes the path and the query, and then this fragment just as it is, in place of the URL's own.
+// Writes the path and the query, and then this fragment with no encoding, in place of its own.
 pub fn LocalUrl.text_with(self, fragment: Str?) -> Text {
   claim result.cut('#').1 == fragment
   claim if @can_be_written() { parse(result) is some(read) and @leads_as(read) }

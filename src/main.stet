@@ -6,9 +6,10 @@ import system { Stdout }
 import ./check { Failure }
 import ./load
 import ./mend { Results }
+import ./replacement { Replacement }
 import ./report
 import ./site { Site }
-import ./suggest { Replacement, Suggester }
+import ./suggest { Suggester }
 
 // Checks the local links and heading anchors in a folder of Markdown. Exits with 1 if a link is
 // broken, and with 2 if something couldn't be read or saved.

@@ -276,6 +276,16 @@ test "in a table, a label's pipe is escaped, and then it works" with scenarios {
   )
 }
 
+test "labels that tie are listed in one order, in a table or outside" with scenarios {
+  expect_report(
+    [("docs/a.md", "[a][in out]\n\n|[a][in out]|\n|-|\n\n[in|out]: a.md\n[in_out]: a.md")],
+    [
+      "docs/a.md:1:1: undefined reference: [in out] (equally likely: [in_out], [in|out])",
+      `docs/a.md:3:2: undefined reference: [in out] (equally likely: [in_out], [in\|out])`,
+    ],
+  )
+}
+
 test "a badge that has lost its definition is reported, though it touches the one before"
     with scenarios {
   expect_report(

@@ -271,6 +271,24 @@ test "a file that isn't a page keeps my fragment" with scenarios {
   })
 }
 
+test "a fragment that's kept has my own escapes, though the old URL is printed without them"
+    with scenarios {
+  source = "[a](@#page=2&amp;zoom=50) [z](zebra.md)\nSee <a href=\"@#a&amp;b\">b</a>\n[c](@#)\n[d](@#x\\))\n"
+  with_files([("docs/files/manual.pdf", "")], () => {
+    write_file("docs/a.md", source.replace("@", "manual.pdf"))
+    result = run_command("--fix docs")
+    expect result.exit_code == 1
+    expect result.stdout == lines([
+      "docs/a.md:1:1: fixed: manual.pdf#page=2&zoom=50 -> files/manual.pdf#page=2&amp;zoom=50",
+      "docs/a.md:2:5: fixed: manual.pdf#a&b -> files/manual.pdf#a&amp;b",
+      "docs/a.md:3:1: fixed: manual.pdf# -> files/manual.pdf#",
+      `docs/a.md:4:1: fixed: manual.pdf#x) -> files/manual.pdf#x\)`,
+      "docs/a.md:1:42: no such file: zebra.md",
+    ])
+    expect read_file("docs/a.md") == source.replace("@", "files/manual.pdf")
+  })
+}
+
 test "any other text stays, and so does that of a link that works" with scenarios {
   source = "[see setup.md](@)\n[setup.md](@#install)\n[Setup.md](@)\n[**setup.md**](@)\n[setup.md](guide/setup.md)\n"
   check_fixing(source.replace("@", "setup.md"), source.replace("@", "guide/setup.md"), [
@@ -454,6 +472,21 @@ test "a question covers the links that share it, and is asked until it's answere
 
       expect read_file("docs/a.md")
         == "[a](guide/setup.md#install-on-mac)\n[b](0007-use-postgres.md)\n[c](guide/rota.md)\n[d](zebra.md)\n[e][handbook] and [handbook][]\n\n[handbook]: a.md\n"
+    },
+  )
+}
+
+test "one answer gives each use of a label its own spelling, in a table or outside" with scenarios {
+  with_files(
+    [("docs/a.md", "[a][inout]\n\n|[b][inout]|[z](zebra.md)|\n|-|-|\n\n[in|out]: a.md\n")],
+    () => {
+      result = run_command("--ask docs", input: "1\n")
+      expect result.exit_code == 1
+      expect result.stdout == lines([
+        "docs/a.md:1:1: fixed: [inout] -> [in|out]",
+        `docs/a.md:3:2: fixed: [inout] -> [in\|out]`,
+        "docs/a.md:3:15: no such file: zebra.md",
+      ])
     },
   )
 }

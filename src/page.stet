@@ -45,16 +45,22 @@ pub fn Page.landing(self, fragment: Str) -> Landing {
 pub data Link {
   position: Position,
   target: Target,
-  extent: Extent,    // where the target is written, as offsets in the page's file
-  echo: Extent?,     // where an inline link's text repeats its URL, if it does
-  fragment: Text?,   // what follows its URL's `#`, with the page's own escapes
+  extent: Extent,  // where the target is written, as offsets in the page's file
+  echo: Extent?,  // where an inline link's text repeats its URL, if it does
+  spelled_fragment: Text?,  // what follows its URL's `#`, with the page's own escapes
   is_fragile: Bool,  // whether replacing the target could make it part of what comes before it
+}
+
+// Returns what follows its URL's `#`, without the page's escapes but with any that use `%`.
+pub fn Link.encoded_fragment(self) -> Str? {
+  if @target is :url(url) { url.cut('#').1 } else { none }
 }
 
 // A link as it stands in the text. `start` is an offset in the page's file, and `link` is an index
 // into the page's links, which references with one definition share.
 pub data Use { start: Int, link: Int }
 
+// A URL has had the page's escapes taken out. A label is as it's reported, with any `\|`.
 pub type Target = url(Text) | undefined_label(Text, Spot)
 
 // All of a Link but its position, which is counted once the whole page has been read.
@@ -62,7 +68,7 @@ data FoundLink {
   target: Target,
   extent: Extent,
   echo: Extent? = none,
-  fragment: Text? = none,
+  spelled_fragment: Text? = none,
   is_fragile: Bool,
 }
 
@@ -117,7 +123,11 @@ fn Findings.url_link(
     target: :url(url),
     extent: written,
     echo: echo_extent.map(found => @source_map.extent_in_source(found)),
-    fragment: if url.has('#') { fragment.spelling(@source, written, is_html) } else { none },
+    spelled_fragment: if url.has('#') {
+      fragment.spelling(@source, written, is_html)
+    } else {
+      none
+    },
     is_fragile: follows_unfinished and not is_plain_url(url),
   }
 }
@@ -218,8 +228,8 @@ fn place_links(text: Str, found: Map<Int, FoundLink>) -> List<Link> {
       links[i].position == located[i] and found.get(offsets[i])?.target == links[i].target
     }
 
-    FoundLink { target, extent, echo, fragment, is_fragile } = found[offset]
-    links.push(Link { position: located[done], target, extent, echo, fragment, is_fragile })
+    FoundLink { target, extent, echo, spelled_fragment, is_fragile } = found[offset]
+    links.push(Link { position: located[done], target, extent, echo, spelled_fragment, is_fragile })
   }
 
   links

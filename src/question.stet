@@ -3,9 +3,8 @@ import ./check { Failure }
 import ./fix { Fix }
 import ./local_url
 import ./markdown/syntax
-import ./markdown/tables
+import ./replacement { Meaning, Replacement }
 import ./route { Route }
-import ./suggest { Replacement }
 
 // A broken link, with its suggestions in the report's order.
 pub data Offer { failure: Failure, replacements: List<Replacement> }
@@ -16,9 +15,9 @@ pub data Question { offers: List<Offer> }
 // What a link names, however it's spelled: a file and an anchor, or a page and one of its labels.
 data Aim { place: Route, name: Text, is_label: Bool }
 
-fn Aim.of(holder: Route, spelled: Replacement) -> Aim {
-  match spelled {
-    :url(text, _) => {
+fn Aim.of(holder: Route, meaning: Meaning) -> Aim {
+  match meaning {
+    :url(text) => {
       url = local_url.parse(text) else panic("a link that isn't local was called broken")
       Aim { place: url.place(holder), name: url.fragment, is_label: false }
     }
@@ -26,19 +25,11 @@ fn Aim.of(holder: Route, spelled: Replacement) -> Aim {
   }
 }
 
-fn Offer.named(self) -> Aim {
-  written: Replacement = match @failure.link.target {
-    :url(url) => :url(url, url)
-    :undefined_label(label, spot) if spot.in_table => :label(tables.unescape(label))
-    :undefined_label(label, _) => :label(label)
-  }
-
-  Aim.of(@failure.holder, written)
-}
+fn Offer.named(self) -> Aim { Aim.of(@failure.holder, Meaning.of(@failure.link.target)) }
 
 // Each page spells the targets in its own way, and so may list them in another order.
 fn Offer.aims(self) -> List<Aim> {
-  @replacements.map(replacement => Aim.of(@failure.holder, replacement))
+  @replacements.map(replacement => Aim.of(@failure.holder, replacement.meaning))
 }
 
 fn Offer.subject(self) -> (Aim, List<Aim>) {

@@ -43,9 +43,9 @@ test "each link gets the chosen target in its own spelling, though its list has 
     ("db/Z/faq.md", ""),
     ("app/c.md", "[x](../faq.md)"),
   ]) else panic("there isn't one question")
-  expect question.choose(0).map(fix => fix.replacement)
+  expect question.choose(0).map(fix => (fix.replacement.meaning, fix.replacement.spelling))
     == ["app/faq.md", "../app/faq.md?x", "/app/faq.md", "faq.md"].map(
-      url => Replacement.url(url, url)
+      url => (Meaning.url(url), "{url}")
     )
 }
 

@@ -2,14 +2,13 @@
 import printf
 import ./check { Failure }
 import ./fix { Fix }
-import ./markdown/tables
 import ./mend { Results }
 import ./page { Target }
 import ./question { Question }
+import ./replacement { Replacement }
 import ./revise { Refusal }
 import ./route { Route }
 import ./site { Site }
-import ./suggest { Replacement }
 
 // Returns a path that works from where the command was run, so that an editor can open it.
 fn path_text(top: Str, place: Route) -> Text {
@@ -24,18 +23,16 @@ fn target_text(target: Target) -> Text {
   }
 }
 
-fn choice_text(target: Target, replacement: Replacement) -> Text {
+fn choice_text(replacement: Replacement) -> Text {
   // A URL is printed just as it would be written.
-  claim if replacement is :url(_, url)
-      and not url.chars.remaining().any(char => char.is_unsafe_to_print()) {
-    result == url
+  claim if replacement.meaning is :url(_)
+      and not replacement.spelling.chars.remaining().any(char => char.is_unsafe_to_print()) {
+    result == replacement.spelling
   }
 
-  printf.replace_control_chars(match replacement {
-    :url(_, spelled) => spelled
-    :label(label) if target is :undefined_label(_, spot) and spot.in_table =>
-      "[{tables.escape(label)}]"
-    :label(label) => "[{label}]"
+  printf.replace_control_chars(match replacement.meaning {
+    :url(_) => replacement.spelling
+    :label(_) => "[{replacement.spelling}]"
   })
 }
 
@@ -65,7 +62,7 @@ fn position(top: Str, failure: Failure) -> Text {
 pub fn failure_line(top: Str, failure: Failure, replacements: [Replacement]) -> Text {
   // The line starts with the link's position, and ends with every one of the replacements.
   claim result.starts_with(position(top, failure))
-  spec ending = advice_for(replacements.map(each => choice_text(failure.link.target, each)))
+  spec ending = advice_for(replacements.map(each => choice_text(each)))
   claim appears_at(result, ending, result.size - ending.size)
 
   link = failure.link
@@ -77,7 +74,7 @@ pub fn failure_line(top: Str, failure: Failure, replacements: [Replacement]) -> 
   }
 
   message = printf.replace_control_chars("{complaint}: {target_text(link.target)}")
-  choices = replacements.map(replacement => choice_text(link.target, replacement))
+  choices = replacements.map(replacement => choice_text(replacement))
   "{position(top, failure)}: {message}{advice(choices)}"
 }
 
@@ -98,7 +95,7 @@ pub fn question_text(top: Str, question: Question) -> Text {
   var text =
     "{failure_line(top, shown.failure, [])} ({question.offers.size.with_noun("link", "links")})\n"
   for index, replacement in shown.replacements {
-    text.add("  {index + 1}. {choice_text(shown.failure.link.target, replacement)}\n")
+    text.add("  {index + 1}. {choice_text(replacement)}\n")
   }
 
   text + "Type a number, nothing to skip this, or q to skip the rest."
@@ -106,7 +103,7 @@ pub fn question_text(top: Str, question: Question) -> Text {
 
 fn change_text(fix: Fix) -> Text {
   target = fix.failure.link.target
-  "{printf.replace_control_chars(target_text(target))} -> {choice_text(target, fix.replacement)}"
+  "{printf.replace_control_chars(target_text(target))} -> {choice_text(fix.replacement)}"
 }
 
 pub fn fixed_line(top: Str, fix: Fix) -> Text {

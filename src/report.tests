@@ -51,7 +51,7 @@ fn check_pasting(form: Form, in_table: Bool, before: Str, inside: Str, after: St
   for failure in check.failures(site) {
     if failure.problem is :missing_file { continue }  // The marks made a link of their own.
     pasted = suggester.replacements(failure)
-      .map(replacement => source.replace("@", choice_text(failure.link.target, replacement)))
+      .map(replacement => source.replace("@", choice_text(replacement)))
     expect pasted.filter(mended => not leads_to_intro(mended)) == []
   }
 }
@@ -165,7 +165,7 @@ test "a fragment on a file that isn't a page is suggested and fixed just as I wr
   source = holder.text.replace("@", each("a.pdf", "&#97;.pdf", `old\_a/A.PDF`) + fragment)
   handbook = handbook_of([("b.md", source[..]), ("files/a.pdf", "")])
   [fix] = fixes_in(handbook.site) else panic("there isn't one fix")
-  expect choice_text(fix.failure.link.target, fix.replacement) == "files/a.pdf{fragment}"
+  expect choice_text(fix.replacement) == "files/a.pdf{fragment}"
   expect sure.Judge(handbook.site).is_sure(fix.failure, [fix.replacement])
   expect Reviser(handbook, [fix]).revise(place("b.md"), [fix]).text
     == holder.text.replace("@", "files/a.pdf{fragment}")

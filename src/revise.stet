@@ -173,7 +173,7 @@ fn Reviser.refusal_of(self, proposed: Fix) -> Refusal? {
 // A link that's broken in its own page may work where a symbolic link to that page stands.
 fn misleads(site: Site, alias: Route, proposed: Fix) -> Bool {
   :url(written) = proposed.failure.link.target else return false
-  :url(offered, _) = proposed.replacement else return false
+  :url(offered) = proposed.replacement.meaning else return false
   was = working_url(site, alias, written) else return false
   now = working_url(site, alias, offered) else return true
   now.place(alias) != was.place(alias) or now.fragment != was.fragment

@@ -48,7 +48,7 @@ fn pin_newly_sure(edit reviser: Reviser, handbook: Handbook, after: Site) -> Boo
     offered = later.replacements(failure)
     if not judge.is_sure(failure, offered) { continue }
     for replacement in offered + now.replacements(failure) {
-      if replacement is :url(url, _) and reviser.pin(failure.holder, url) { has_pinned = true }
+      if replacement.meaning is :url(url) and reviser.pin(failure.holder, url) { has_pinned = true }
     }
   }
 

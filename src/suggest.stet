@@ -8,18 +8,9 @@ import ./likeness { Guess, have_same_items, pick, same_winners, stands_for, winn
 import ./local_url { LocalUrl, UrlPath }
 import ./markdown/inlines { Spot }
 import ./name_search { NameSearch, all_alike }
+import ./replacement { Replacement }
 import ./route { Route }
 import ./site { Site, is_page_name, is_picture_name, is_top_of_page, split_name }
-
-// What to write in place of a link's URL, or of its label. `spelled` is the URL with any escapes
-// that the page needs, which only a fragment that's kept can have.
-pub type Replacement = url(Text, spelled: Text) | label(Text)
-
-fn Replacement.spelling(self) -> Str {
-  match self {
-    :url(_, text) | :label(text) => text
-  }
-}
 
 // An anchor that more pages than this have, such as #overview, says nothing about where a link led.
 const max_pages_for_a_clue = 3
@@ -103,8 +94,8 @@ fn is_usable_label(site: Site, holder: Route, label: Str) -> Bool {
 }
 
 pub fn works(site: Site, holder: Route, replacement: Replacement) -> Bool {
-  match replacement {
-    :url(url, _) => resolves(site, holder, url)
+  match replacement.meaning {
+    :url(url) => resolves(site, holder, url)
     :label(label) => is_usable_label(site, holder, label)
   }
 }
@@ -114,7 +105,7 @@ spec fn keeps_pictures_apart(site: Site, failure: Failure, replacement: Replacem
   if failure.problem is :missing_file
       and failure.link.target is :url(written)
       and local_url.parse(written) is some(broken)
-      and replacement is :url(text, _)
+      and replacement.meaning is :url(text)
       and local_url.parse(text) is some(offered) {
     site.keeps_pictures_apart(broken.place(failure.holder), offered.place(failure.holder))
   }
@@ -123,7 +114,7 @@ spec fn keeps_pictures_apart(site: Site, failure: Failure, replacement: Replacem
 // What a fragment means to a file that isn't a page is unknown, so any change could spoil it.
 spec fn keeps_fragment(site: Site, failure: Failure, replacement: Replacement) -> Bool {
   if failure.link.target is :url(written)
-      and replacement is :url(text, _)
+      and replacement.meaning is :url(text)
       and local_url.parse(text) is some(offered)
       and site.entries.get(offered.place(failure.holder)) is some(:file) {
     text.cut('#').1 == written.cut('#').1
@@ -140,7 +131,7 @@ pub fn Suggester.replacements(edit self, failure: Failure) -> List<Replacement> 
     are_the_best(result, @site, failure)
   }
 
-  claim every i in 1..result.size { result[i - 1].spelling() <= result[i].spelling() }
+  claim every i in 1..result.size { result[i - 1].sort_key() <= result[i].sort_key() }
 
   // No picture is offered for a missing page, and only a picture for a missing picture.
   claim if @site.is_like_a_disk() and check.is_real(@site, failure) {
@@ -173,9 +164,9 @@ fn keep_working(site: Site, holder: Route, found: [Replacement]) -> List<Replace
 
 fn alphabetical(found: [Replacement]) -> List<Replacement> {
   claim have_same_items(result, found)
-  claim every i in 1..result.size { result[i - 1].spelling() <= result[i].spelling() }
+  claim every i in 1..result.size { result[i - 1].sort_key() <= result[i].sort_key() }
 
-  found.sorted_by(replacement => replacement.spelling())
+  found.sorted_by(replacement => replacement.sort_key())
 }
 
 fn Suggester.best(edit self, failure: Failure) -> List<Replacement> {
@@ -185,7 +176,7 @@ fn Suggester.best(edit self, failure: Failure) -> List<Replacement> {
   match failure.link.target {
     :url(written) => @urls(failure, written)
     :undefined_label(label, spot) =>
-      @labels(failure.holder, label, spot).map(text => Replacement.label(text))
+      @labels(failure.holder, label, spot).filter_map(text => label_at(spot, text))
   }
 }
 
@@ -361,17 +352,22 @@ fn by_folders(site: Site, wanted: Route, destination: Destination) -> Guess<Dest
   Guess { value: destination, cost, wording }
 }
 
-// The result is optional for the same reason.
+// The results of the next two are optional for the same reason.
+fn label_at(spot: Spot, label: Str) -> Replacement? {
+  claim result is some(replacement) and replacement.meaning is :label(meant) and meant == label
+
+  Replacement.of_label(label, spot)
+}
+
 fn url_to(site: Site, failure: Failure, url: LocalUrl, to: Destination) -> Replacement? {
-  claim result is some(:url(_, _))
+  claim result is some(replacement) and replacement.meaning is :url(_)
 
   mended = mend(failure, url, to)
-  if site.entries.get(to.place) is some(:file) and failure.link.target is :url(written) {
-    return :url(mended.text_with(written.cut('#').1), mended.text_with(failure.link.fragment))
+  if site.entries.get(to.place) is some(:file) {
+    Replacement.keeping_fragment(mended, failure.link)
+  } else {
+    Replacement.of_url(mended)
   }
-
-  text = mended.text()
-  :url(text, text)
 }
 
 // If only the anchor was wrong, the path stays as it was written.

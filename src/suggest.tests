@@ -8,8 +8,8 @@ fn suggested(files: [(Str, Str)]) -> Text {
   expect failures.size == 1
   var suggester = Suggester(sample)
   suggester.replacements(failures[0])
-    .map(replacement => match replacement {
-      :url(_, spelled) => spelled
+    .map(replacement => match replacement.meaning {
+      :url(_) => replacement.spelling
       :label(label) => "[{label}]"
     })
     .join(" ")
@@ -67,7 +67,8 @@ test "a name that no URL can reach isn't suggested, and the others still are" {
   sample.entries[impossible] = :file
   sample.own.add(impossible)
   var suggester = Suggester(sample)
-  expect suggester.replacements(check.failures(sample)[0]) == [:url("b/setup.md", "b/setup.md")]
+  [only] = suggester.replacements(check.failures(sample)[0]) else panic("there isn't just one")
+  expect only.meaning == :url("b/setup.md") and only.spelling == "b/setup.md"
 }
 
 test "a number isn't another form of one that begins like it" {
@@ -286,7 +287,7 @@ test "pasting any suggestion mends its link, and the order of files never matter
     expect Set.of(replacements).size == replacements.size
 
     for replacement in replacements {
-      :url(url, _) = replacement else panic("there are no labels")
+      :url(url) = replacement.meaning else panic("there are no labels")
       holder = failure.holder.text()
       mended = "{sources[holder]}\n[x]({url})"
       var pasted = copy sample

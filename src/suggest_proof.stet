@@ -103,7 +103,8 @@ proof fn best_keep_fragments(site: Site, failure: Failure) {
 
 proof fn url_leads_there(site: Site, failure: Failure, url: LocalUrl, to: Destination) {
   require site.is_like_a_disk(), site.can_reach(to.place), url.can_be_written()
-  claim if url_to(site, failure, url, to) is some(:url(text, _))
+  claim if url_to(site, failure, url, to) is some(replacement)
+      and replacement.meaning is :url(text)
       and local_url.parse(text) is some(read) {
     read.place(failure.holder) == to.place
   }

@@ -12,7 +12,7 @@ pub spec fn best_replacements(site: Site, failure: Failure) -> [Replacement] {
   match failure.link.target {
     :url(written) => best_urls(site, failure, written)
     :undefined_label(label, spot) =>
-      best_labels(site, failure.holder, label, spot).map(text => Replacement.label(text))
+      best_labels(site, failure.holder, label, spot).filter_map(text => label_at(spot, text))
   }
 }
 

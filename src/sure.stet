@@ -3,9 +3,9 @@ import unicode
 import ./check { Failure }
 import ./file_search { can_suggest }
 import ./local_url
+import ./replacement { Replacement }
 import ./route { Route }
 import ./site { Site, is_page_name, split_name }
-import ./suggest { Replacement }
 
 // The places of a site by their names, prepared once for all of its broken links.
 pub type Judge { pub readonly site: read Site, namesakes: Map<FullName, List<Route>> }
@@ -22,14 +22,14 @@ pub fn Judge.new(site: Site) -> Judge {
 // `offered` has all of the failure's suggestions.
 pub fn Judge.is_sure(self, failure: Failure, offered: [Replacement]) -> Bool {
   // Neither a label nor one of a tie is sure.
-  claim if result { offered.size == 1 and offered[0] is :url(_, _) }
+  claim if result { offered.size == 1 and offered[0].meaning is :url(_) }
 
   // A link goes to another file only if it doesn't start with a slash, its own is missing, and that
   // has no other namesake.
   claim if result
       and failure.link.target is :url(was)
       and local_url.parse(was) is some(from)
-      and offered[0] is :url(now, _)
+      and offered[0].meaning is :url(now)
       and local_url.parse(now) is some(to)
       and to.place(failure.holder) != from.place(failure.holder) {
     not was.starts_with("/")
@@ -42,7 +42,8 @@ pub fn Judge.is_sure(self, failure: Failure, offered: [Replacement]) -> Bool {
       }
   }
 
-  [:url(text, _)] = offered else return false
+  [only] = offered else return false
+  :url(text) = only.meaning else return false
   :url(written) = failure.link.target else return false
   broken = local_url.parse(written) else return false
   mended = local_url.parse(text) else return false

@@ -1,4 +1,4 @@
-import ./samples { site_of }
+import ./samples { fixes_in, site_of }
 import ./suggest { Suggester }
 
 // Whether it's sure what was meant by a link in a.md, which has to have a suggestion. Each other
@@ -92,7 +92,7 @@ test "a missing file's namesake is sure exactly when it's the only one" (
   offered = suggester.replacements(failure)
 
   // The other ending isn't the same name, but it's as likely.
-  is_rivaled = offered.any(each => each is :url(url, _) and url.contains(".markdown"))
+  is_rivaled = offered.any(each => each.meaning is :url(url) and url.contains(".markdown"))
   expect Judge(sample).is_sure(failure, offered)
     == (namesakes is [only] and (anchor.is_empty() or files[only]) and not is_rivaled)
 }
@@ -108,5 +108,7 @@ test "a namesake is no rival if it can't be suggested, or is the index page of a
 
 test "a label is never sure" {
   sample = site_of([("a.md", "[x][hand_book]\n\n[hand-book]: a.md")])
-  expect not Judge(sample).is_sure(check.failures(sample)[0], [:label("hand-book")])
+  [fix] = fixes_in(sample) else panic("there isn't one fix")
+  expect fix.replacement.meaning == :label("hand-book")
+  expect not Judge(sample).is_sure(fix.failure, [fix.replacement])
 }
