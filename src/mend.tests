@@ -4,13 +4,7 @@ import server/scenarios {
   CommandResult, main_host, read_file, run_command, start_command, write_file,
 }
 import sim
-import ./main
-
-fn with_files(files: [(Str, [u8])], scene: fn()) {
-  scenarios.run(main.main, autostart: false, files: files, scene)
-}
-
-fn lines(all: [Str]) -> Text { all.map(line => "{line}\n").join("") }
+import ./end_to_end/machine { lines, with_files }
 
 fn forms_of(setup: Str, logo: Str) -> Text {
   "[a]({setup}#install) & [b](#team)\r\n`[c](setup.md)` ![d](<{logo}> \"Logo\") or <a href='{setup}'>e</a>\r\n[f][src] and [g][src]\r\n## Team rota\r\n\r\n[src]: {setup}?plain=1#L3 'Source'\r\n"
@@ -349,38 +343,6 @@ test "I'm told of a text that stays for the sake of a link to its heading" with 
       }
 
       expect read_file("d/a.md") == "# [c/b.md](b.md)\n[b.md](b.md)"
-    },
-  )
-}
-
-test "a comment in a block of HTML goes on past a blank line, if it's closed" with scenarios {
-  source = """
-    <table>
-    <!--
-    <tr><td>Old</td></tr>
-
-    <tr id="prices"><td><a href="setup.md">Setup</a></td></tr>
-    -->
-    <tr id="now"><td><a href="@">Setup</a></td></tr>
-    </table>
-
-    [Prices](#prices) and [now](#now)
-    """
-  with_files(
-    [
-      ("docs/b.md", "<div>\n<!-- never closed\n</div>\n\n[z](zebra.md)\n"),
-      ("docs/guide/setup.md", ""),
-    ],
-    () => {
-      write_file("docs/a.md", source.replace("@", "setup.md"))
-      result = run_command("--fix docs")
-      expect result.exit_code == 1 and result.stderr.contains("fixed 1 link in 1 page")
-      expect result.stdout == lines([
-        "docs/a.md:7:18: fixed: setup.md -> guide/setup.md",
-        "docs/a.md:10:1: no such anchor: #prices",
-        "docs/b.md:5:1: no such file: zebra.md",
-      ])
-      expect read_file("docs/a.md") == source.replace("@", "guide/setup.md")
     },
   )
 }
