@@ -2,8 +2,8 @@
 import server/scenarios { read_file, run_command, write_file }
 import ./machine { with_files }
 
-// The drawn pages below are d/a.md and d/b.md. Each URL names something in the first, or in
-// d/guide/setup.md. `sure` is what --fix has to write for it.
+// The drawn pages are d/a.md, and b.md in d or in d/sub. Each URL names something in the first, or
+// in d/guide/setup.md. `sure` is what --fix has to write for it in a page that's directly in d.
 table Url   | text: Str                 | sure: Str? {
   working   | "/guide/setup.md#teams"   | none
   old_title | "/a.md#see-ithandbok"     | none
@@ -45,6 +45,13 @@ type Part { form: Form, url: Url }
 
 fn Part.written(self) -> Str {
   if @form.is_label { "handbok" } else { @url.text }
+}
+
+// Returns what --fix has to write for the part, if it's in the page at `path`.
+fn Part.sure(self, path: Str) -> Text? {
+  if @form.is_label { return none }
+  url = try @url.sure
+  if path.starts_with("d/sub/") and not url.starts_with("/") { "../{url}" } else { url }
 }
 
 type DrawnPage { parts: List<Part>, ending: Ending, has_mark: Bool }
@@ -101,7 +108,7 @@ test "just what's listed is changed, it works, and no other link is broken" (
   second: DrawnPage,
   replies: List<Reply>?,
 ) with scenarios {
-  pages = [("d/a.md", first), ("d/b.md", second)]
+  pages = [("d/a.md", first), (each("d/b.md", "d/sub/b.md"), second)]
   links_to_url_title =
     (first.parts + second.parts).any(part => part.written() == Url.url_title.text)
   with_files([("d/guide/setup.md", "# Teams")], () => {
@@ -121,8 +128,8 @@ test "just what's listed is changed, it works, and no other link is broken" (
         == Set.of(said_of(path, before.lines()).keys().filter(line => not changes.has(line)))
       for at, line in page.link_lines() {
         part = page.parts[at]
-        sure = if part.form.is_label { none } else { part.url.sure }
-        if sure is some(url) { expect changes.get(line)?.written == "{url}" }
+        sure = part.sure(path)
+        if sure is some(url) { expect changes.get(line)?.written == url }
         if sure is none and not input.contains("1") { expect not changes.has(line) }
         if part.form == :nested { expect not changes.has(line) }
 
