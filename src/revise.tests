@@ -1,4 +1,5 @@
-import ./samples { fixes_in, handbook_of, place }
+import ./marks { Form, Mark, spell }
+import ./samples { fix_surely, fixes_in, handbook_of, place, site_of }
 
 // Tries the first suggestion for each broken link, and says what became of those in a.md.
 fn outcomes(handbook: Handbook) -> Text {
@@ -108,4 +109,44 @@ test "a fix is dropped if its target has gone, or its link works after all" {
     )
   )
   expect Reviser(now, fixes).revise(place("a.md"), fixes).refused == [(fixes[0], :out_of_date)]
+}
+
+fn fixed_page(source: Str) -> Text { fix_surely([("a.md", source)])[0].1 }
+
+test "in any jumble of marks, fixing breaks nothing, and doing it again changes nothing" (
+  row: List<(List<Mark>, Form, List<Mark>)>,
+  in_table: Bool,
+) {
+  links = row.map(
+    ((before, form, inside)) => spell(before) + form.link.replace("@", "?{spell(inside)}#Intro")
+  )
+  source = "{links.join("")}{if in_table { "\n|-|" } else { "" }}\n\n[a](#intro)\n# Intro"
+  fixed = fixed_page(source)
+  expect fixed_page(fixed) == fixed
+  expect page.parse(fixed).links.size == page.parse(source).links.size
+  failures = [source, fixed].map(text => check.failures(site_of([("a.md", text[..])])).size)
+  expect failures[1] == failures[0] - (source.count("#Intro") - fixed.count("#Intro"))
+}
+
+test "in any jumble of marks, a text that's fixed with its URL breaks nothing" (
+  row: List<(List<Mark>, Bool, List<Mark>)>,
+  in_table: Bool,
+) {
+  links = row.map(((before, is_code, inside)) => {
+    url = "?{spell(inside)}#Intro"
+    "{spell(before)}[{if is_code { "`{url}`" } else { url }}]({url})"
+  })
+
+  source = "{links.join("")}{if in_table { "\n|-|" } else { "" }}\n\n[a](#intro)\n# Intro"
+  fixed = fixed_page(source)
+  expect fixed_page(fixed) == fixed
+  (was, now) = (page.parse(source).links, page.parse(fixed).links)
+  expect now.size == was.size
+  for at, link in now {
+    expect link.target == was[at].target
+      or (link.target is :url(url) and url.ends_with("#intro"))
+      or (link.target is :undefined_label(label, _)
+        and was[at].target is :undefined_label(other, _)
+        and label == other)
+  }
 }

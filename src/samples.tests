@@ -1,11 +1,13 @@
-// Builds sites for other modules' tests.
+// Builds and fixes sites for other modules' tests.
 import ./check
 import ./fix { Fix }
 import ./handbook { FileId, Handbook, Source }
 import ./page
 import ./route { Route }
+import ./settle
 import ./site { Site }
 import ./suggest { Suggester }
+import ./sure { Judge }
 
 pub fn place(path: Str) -> Route { Route.of_steps(path.split('/').map(step => "{step}")) }
 
@@ -44,4 +46,19 @@ pub fn fixes_in(sample: Site) -> List<Fix> {
     failure,
     replacement: try suggester.replacements(failure).first(),
   })
+}
+
+// Returns each file's path and contents as --fix would leave them.
+pub fn fix_surely(files: [(Text, Text)]) -> List<(Text, Text)> {
+  handbook = handbook_of(files.map(((path, text)) => (path[..], text[..])))
+  judge = Judge(handbook.site)
+  var suggester = Suggester(handbook.site), fixes = List<Fix>()
+  for failure in check.failures(handbook.site) {
+    offered = suggester.replacements(failure)
+    if judge.is_sure(failure, offered) { fixes.push(Fix { failure, replacement: offered[0] }) }
+  }
+
+  by_page = fixes.group_by(each => each.failure.holder).map((holder, own) => (holder, own))
+  revisions = Map.of_pairs(settle.revise_all(handbook, by_page))
+  files.map(((path, text)) => (path, revisions.get(place(path))?.text else text))
 }

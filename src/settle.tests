@@ -1,32 +1,12 @@
-import ./samples { handbook_of, place }
-
-// Does what --fix would to the files.
-fn fix_surely(edit files: List<(Text, Text)>) {
-  handbook = handbook_of(files.map(((path, text)) => (path[..], text[..])))
-  var suggester = Suggester(handbook.site), fixes = List<Fix>()
-  for failure in check.failures(handbook.site) {
-    offered = suggester.replacements(failure)
-    if Judge(handbook.site).is_sure(failure, offered) {
-      fixes.push(Fix { failure, replacement: offered[0] })
-    }
-  }
-
-  by_page = fixes.group_by(each => each.failure.holder).map((holder, own) => (holder, own))
-  revisions = Map.of_pairs(revise_all(handbook, by_page))
-  for edit file in files {
-    if revisions.get(place(file.0)) is some(revision) { file.1 = revision.text }
-  }
-}
+import ./samples { fix_surely }
 
 // Returns x/a.md once it's fixed, and expects a second run to change nothing.
 fn settled(source: Str, links: Str, namesake: Str? = none) -> Text {
   var files: List<(Text, Text)> = [("x/a.md", source), ("new/b.md", links)]
   if namesake is some(text) { files.push(("y/a.md", text)) }
-  fix_surely(edit files)
-  once = copy files
-  fix_surely(edit files)
-  expect files == once
-  files[0].1
+  fixed = fix_surely(files)
+  expect fix_surely(fixed) == fixed
+  fixed[0].1
 }
 
 const broken = "# [../old/b.md](../old/b.md)\n"
