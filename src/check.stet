@@ -1,8 +1,9 @@
 // Checks every link of a site, and decides how the run ends.
+import ./file_names { is_page_name }
 import ./local_url
 import ./page { Link }
 import ./route { Route }
-import ./site { Problem, Site, is_page_name }
+import ./site { Problem, Site }
 
 pub data Failure { holder: Route, link: Link, problem: Problem }
 

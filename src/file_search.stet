@@ -1,7 +1,8 @@
 // Finds the files and folders whose names are like that of a missing one.
+import ./file_names { is_page_name, is_picture_name, page_alias, split_name }
 import ./likeness { Guess, Name, Wording, have_same_items, pick, winners }
 import ./route { Route }
-import ./site { Entry, Site, is_page_name, is_picture_name, split_name }
+import ./site { Entry, Site }
 
 type FileName {
   stem: Name,
@@ -12,7 +13,7 @@ type FileName {
 fn FileName.new(name: Str) -> FileName {
   (stem, extension) = split_name(name)
   if not is_page_name(name) { return FileName { stem: Name(stem), alias: none, extension } }
-  alias = if stem.equals_no_case_ascii("readme") { some(Box.of(Name("index"))) } else { none }
+  alias = page_alias(stem).map(other => Box.of(Name(other)))
   FileName { stem: Name(stem), alias, extension: "md" }
 }
 

@@ -1,5 +1,6 @@
 // Reads a folder into a Site.
 import io
+import ./file_names { front_page_names, is_page_name }
 import ./handbook { FileId, Handbook, Source }
 import ./local_url
 import ./page
@@ -37,7 +38,7 @@ fn Loader.load_all(edit self) {
   for holder in own { @follow_links(holder) }
   own.sort_by(place => place.names[..])
   @site.own = Set.of(own)
-  if not @searched.is_empty() { @load_index_pages() }
+  if not @searched.is_empty() { @load_front_pages() }
 }
 
 // These hold tools' files and other people's pages.
@@ -92,8 +93,8 @@ fn Loader.follow_links(edit self, holder: Route) {
   }
 }
 
-// A folder that could be suggested for a missing file is judged by the anchors of its index page.
-fn Loader.load_index_pages(edit self) {
+// A folder that could be suggested for a missing file is judged by the anchors of its front page.
+fn Loader.load_front_pages(edit self) {
   for place in @site.entries.keys() {
     if @site.entries[place] is not :folder or @listed.has(place) { continue }
     if not @site.own.has(place) and not @searched.has(place.parent()) { continue }
@@ -101,7 +102,7 @@ fn Loader.load_index_pages(edit self) {
     // No link needs this folder, so it's no failure if it can't be read.
     listing = io.list(@path_of(place)) catch _ { continue }
     for listed in listing {
-      if site.index_names.has(listed.name) { @add(place, listed) }
+      if front_page_names.has(listed.name) { @add(place, listed) }
     }
   }
 }
@@ -150,7 +151,7 @@ fn Loader.read_entry(edit self, place: Route, listed: io.Entry) -> Entry? {
   }
 
   if stat.kind == :folder { return :folder }
-  if stat.kind != :file or not site.is_page_name(listed.name) { return :file }
+  if stat.kind != :file or not is_page_name(listed.name) { return :file }
   source = io.read_text(path) catch e { return :unreadable_page("{e.reason}") }
   if @keeps_sources {
     file = FileId { device: stat.device, inode: stat.inode }

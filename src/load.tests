@@ -59,7 +59,7 @@ test "what can't be read is recorded, and the rest is loaded" {
   expect site.entries[place("locked")] is :unreadable_folder(_)
 }
 
-test "a folder that could be suggested has its index read, and needn't be readable" {
+test "a folder that could be suggested has its front page read, and needn't be readable" {
   write([("d/a.md", "[a](../gone#a)"), ("d/.locked/b.md", ""), ("e/index.md", ""), ("e/f.md", "")])
   file_details.chmod("d/.locked", 0)
   site = load("d")

@@ -71,7 +71,7 @@ fn working_url(site: Site, holder: Route, text: Str) -> LocalUrl? {
 }
 
 fn Reviser.file_shown_at(self, place: Route) -> FileId? {
-  @handbook.sources.get(@handbook.site.index_of(place) else place)?.file
+  @handbook.sources.get(@handbook.site.front_page_of(place) else place)?.file
 }
 
 fn Reviser.protect(edit self, holder: Route, text: Str) {

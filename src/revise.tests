@@ -45,7 +45,7 @@ test "an anchor is kept for a link that's about to be fixed" {
   expect outcomes_in("## See [it][intr]\n[intro]: #see-itintr") == "breaks_link"
 }
 
-test "a folder's link keeps an anchor of its index page" {
+test "a folder's link keeps an anchor of its front page" {
   var handbook = handbook_of([
     ("a.md", "# [A][handbok]\n[handbook]: b.md"),
     ("b.md", "[x](c#ahandbok)"),

@@ -1,5 +1,6 @@
 // Builds and fixes sites for other modules' tests.
 import ./check
+import ./file_names { is_page_name }
 import ./fix { Fix }
 import ./handbook { FileId, Handbook, Source }
 import ./page
@@ -20,7 +21,7 @@ pub fn site_of(files: [(Str, Str)]) -> Site {
       sample.entries[Route { ups: file.ups, names: file.names[..depth] }] = :folder
     }
 
-    sample.entries[file] = if site.is_page_name(path) { :page(page.parse(contents)) } else { :file }
+    sample.entries[file] = if is_page_name(path) { :page(page.parse(contents)) } else { :file }
   }
 
   sample.own = Set.of(sample.entries.keys().filter(known => known.ups == 0))
@@ -31,7 +32,7 @@ pub fn site_of(files: [(Str, Str)]) -> Site {
 pub fn handbook_of(files: [(Str, Str)]) -> Handbook {
   var sources = Map<Route, Source>()
   for inode, (path, text) in files {
-    if site.is_page_name(path) {
+    if is_page_name(path) {
       sources[place(path)] = Source { text, file: FileId { device: 0, inode }, is_link: false }
     }
   }

@@ -1,4 +1,5 @@
 // What's known of the folder that's checked, and the rule for whether a link in it works.
+import ./file_names { front_page_names, is_page_name, is_picture_name }
 import ./local_url { LocalUrl }
 import ./page { Page }
 import ./route { Route }
@@ -12,7 +13,7 @@ pub type Entry =
   | unreachable(reason: Text)  // a symbolic link that can't be followed
 
 // `own` has the places that are being checked, in order. `entries` has those, and also what's in
-// each other folder that one of their links passes through, and the index page of any folder that
+// each other folder that one of their links passes through, and the front page of any folder that
 // could be suggested with an anchor.
 pub data Site { entries: Map<Route, Entry> = Map(), own: Set<Route> = Set() }
 
@@ -31,23 +32,7 @@ spec fn Site.must_be_folder(self, place: Route) -> Bool {
 
 pub type Problem = missing_file | missing_anchor | undefined_label | unreadable(reason: Text)
 
-// Splits "guide.md" into "guide" and "md". The extension is in lower case, and may be empty. It
-// starts with a letter, so "v1.2" has none.
-pub fn split_name(name: Str) -> (Str, Text) {
-  (stem, some(ending)) = name.cut_last('.') else return (name, "")
-  is_extension = not stem.is_empty() and ending.get(0) is some(first) and first.is_letter()
-  if is_extension { (stem, ending.lower_ascii()) } else { (name, "") }
-}
-
-pub fn is_page_name(name: Str) -> Bool { split_name(name).1 is "md" | "markdown" }
-
-const picture_endings: List<Text> = [".png", ".jpg", ".jpeg", ".gif", ".svg", ".webp"]
-
-pub fn is_picture_name(name: Str) -> Bool {
-  picture_endings.any(ending => name.bytes.ends_with_no_case_ascii(ending))
-}
-
-// A folder isn't one, whatever it's called.
+// A folder isn't a picture, whatever it's called.
 pub fn Site.is_picture(self, place: Route) -> Bool {
   @entries.get(place) is some(:file) and is_picture_name(place.name())
 }
@@ -66,14 +51,12 @@ pub fn is_top_of_page(fragment: Str) -> Bool {
 }
 
 // Whether a fragment such as #L3 or #L3-L5 names lines of a page's source. They aren't counted, so
-// the page needn't be read. A folder has no source, even if it has an index page.
+// the page needn't be read. A folder has no source, even if it has an front page.
 pub fn Site.has_line(self, place: Route, fragment: Str, in_source: Bool) -> Bool {
   in_source
     and fragment.bytes is ['L', '0'..='9', ..]
     and @entries.get(place) is some(:page(_) | :unreadable_page(_))
 }
-
-pub const index_names: List<Text> = ["README.md", "readme.md", "Readme.md", "index.md"]
 
 spec fn Site.entry_in(self, folder: Route, name: Str) -> Entry? { @entries.get(folder.child(name)) }
 
@@ -88,20 +71,20 @@ pub spec fn Site.page_for(self, place: Route) -> Entry? {
     else entry
 }
 
-// Returns the place of a folder's index page.
-pub fn Site.index_of(self, folder: Route) -> Route? {
-  folder.child(try index_names.first_where(name => @entries.has(folder.child(name))))
+// Returns the place of a folder's front page.
+pub fn Site.front_page_of(self, folder: Route) -> Route? {
+  folder.child(try front_page_names.first_where(name => @entries.has(folder.child(name))))
 }
 
-// Returns the entry that a reader sees at a place. For a folder, that's its index page if it has
+// Returns the entry that a reader sees at a place. For a folder, that's its front page if it has
 // one.
 pub fn Site.shown_at(self, place: Route) -> read Entry? {
   claim identical(result, @page_for(place))
 
   entry = try @entries.get(place)
   if entry is not :folder { return entry }
-  index = @index_of(place) else return entry
-  @entries.get(index)
+  front_page = @front_page_of(place) else return entry
+  @entries.get(front_page)
 }
 
 pub spec fn Site.can_reach(self, place: Route) -> Bool {

@@ -25,7 +25,7 @@ test "a fragment has to be exactly one of the page's anchors" {
     == :missing_anchor
 }
 
-test "a folder has the anchors of its index page" {
+test "a folder has the anchors of its front page" {
   expect problem_with("../#welcome") is none
   expect problem_with(each("../#install", "./#install")) == :missing_anchor
 }

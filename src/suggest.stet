@@ -3,6 +3,7 @@ part suggest_proof, suggest_rules
 
 import ./anchors
 import ./check { Failure }
+import ./file_names { is_page_name, is_picture_name, split_name }
 import ./file_search { FileSearch }
 import ./likeness { Guess, have_same_items, pick, same_winners, stands_for, winners }
 import ./local_url { LocalUrl, UrlPath }
@@ -10,7 +11,7 @@ import ./markdown/inlines { Spot }
 import ./name_search { NameSearch, all_alike }
 import ./replacement { Replacement }
 import ./route { Route }
-import ./site { Site, is_page_name, is_picture_name, is_top_of_page, split_name }
+import ./site { Site, is_top_of_page }
 
 // An anchor that more pages than this have, such as #overview, says nothing about where a link led.
 const max_pages_for_a_clue = 3

@@ -1,11 +1,12 @@
 // Decides which suggestions may be written without asking.
 import unicode
 import ./check { Failure }
+import ./file_names { is_generic_page_name }
 import ./file_search { can_suggest }
 import ./local_url
 import ./replacement { Replacement }
 import ./route { Route }
-import ./site { Site, is_page_name, split_name }
+import ./site { Site }
 
 // The places of a site by their names, prepared once for all of its broken links.
 pub type Judge { pub readonly site: read Site, namesakes: Map<FullName, List<Route>> }
@@ -62,13 +63,12 @@ fn Judge.is_only_namesake(self, missing: Route, found: Route) -> Bool {
     and namesakes.all(place => place == found or not can_suggest(@site, missing, place))
 }
 
-// What namesakes have in common. Most folders have an index page, so its own name says little, and
-// its folder's counts too.
+// What namesakes have in common. For a page with a generic name, the folder's name counts too.
 data FullName { name: Text, folder: Text = "" }
 
 fn FullName.of(place: Route) -> FullName {
   name = plain_spelling(place.name())
-  if not is_index_page(place.name()) { return FullName { name } }
+  if not is_generic_page_name(place.name()) { return FullName { name } }
 
   // The top folder and those above it have no names, and are only like themselves.
   parent = place.parent()
@@ -76,10 +76,6 @@ fn FullName.of(place: Route) -> FullName {
     name,
     folder: if parent.names.is_empty() { parent.text() } else { plain_spelling(parent.name()) },
   }
-}
-
-fn is_index_page(name: Str) -> Bool {
-  is_page_name(name) and plain_spelling(split_name(name).0) is "readme" | "index"
 }
 
 fn are_the_same(a: Str, b: Str) -> Bool { plain_spelling(a) == plain_spelling(b) }

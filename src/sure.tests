@@ -51,7 +51,7 @@ test "a link from the top is sure only of its own file" {
   expect is_sure_among(each("/guide/setup.md#First_Steps", "/guide/setup.md/"), ["guide/setup.md"])
 }
 
-test "an index page's folder has to have the same name too" {
+test "a README or index page's folder has to have the same name too" {
   name = each("README.md", "index.md", "Readme.markdown")
   expect is_sure_among("On_Call/{name}", ["team/on-call/{name}"])
   expect is_sure_among(name.upper_ascii(), [name])
@@ -97,7 +97,7 @@ test "a missing file's namesake is sure exactly when it's the only one" (
     == (namesakes is [only] and (anchor.is_empty() or files[only]) and not is_rivaled)
 }
 
-test "a namesake is no rival if it can't be suggested, or is the index page of another folder" {
+test "a namesake is no rival if it can't be suggested, or is another folder's README or index" {
   expect is_sure_among("logo.png", ["img/logo.png", "old/logo.png/a.txt"])
   expect is_sure_among("ops/README.md", [
     "team/ops/README.md", "db/README.md", "README.md", "db/index.md",
