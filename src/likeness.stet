@@ -12,7 +12,7 @@ const max_counted_words = 3
 const several_typos = extended + max_counted_words  // Each typo adds 1.
 const max_typos = 3
 const reworded = several_typos + max_typos + 1  // Most words are shared, and each other adds 1.
-pub const unlike = Int.max_value()              // for a guess that's a last resort
+pub const unlike = Int.max_value()              // for a guess whose name isn't alike at all
 
 const letters_per_typo = 3
 const min_stem = 4

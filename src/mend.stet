@@ -11,7 +11,7 @@ import ./save
 import ./settle
 import ./site { Site }
 import ./suggest { Suggester }
-import ./sure { Judge }
+import ./sure { SureRule }
 
 pub data Results {
   written: List<Fix> = [],  // in the report's order
@@ -39,10 +39,10 @@ pub fn mend(top: Path, shown_top: Str, asks: Bool) -> Results {
 
   // Any page may have been edited while a question waited, and any file may have got a namesake.
   latest = load.load_with_sources(top)
-  judge = Judge(latest.site)
+  rule = SureRule(latest.site)
   var still_sure = List<Fix>(), doubted = List<(Fix, Refusal)>()
   for each in fixes {
-    if judge.is_sure(each.failure, [each.replacement]) {
+    if rule.is_sure(each.failure, [each.replacement]) {
       still_sure.push(each)
     } else {
       doubted.push((each, :out_of_date))
@@ -56,7 +56,7 @@ pub fn mend(top: Path, shown_top: Str, asks: Bool) -> Results {
 
 // The fix is the only suggestion that its link has, and passes for sure.
 spec fn is_sure_fix(site: Site, each: Fix) -> Bool {
-  Judge(site).is_sure(each.failure, [each.replacement])
+  SureRule(site).is_sure(each.failure, [each.replacement])
     and if site.is_like_a_disk() { suggest.are_the_best([each.replacement], site, each.failure) }
 }
 
@@ -64,11 +64,11 @@ spec fn is_sure_fix(site: Site, each: Fix) -> Bool {
 fn sort_out(site: Site) -> (List<Fix>, List<Offer>) {
   claim every each in result.0 { is_sure_fix(site, each) }
 
-  judge = Judge(site)
+  rule = SureRule(site)
   var suggester = Suggester(site), fixes = List<Fix>(), guesses = List<Offer>()
   for failure in check.failures(site) {
     replacements = suggester.replacements(failure)
-    if judge.is_sure(failure, replacements) {
+    if rule.is_sure(failure, replacements) {
       fixes.push(Fix { failure, replacement: replacements[0] })
     } else if not replacements.is_empty() {
       guesses.push(Offer { failure, replacements })

@@ -8,7 +8,7 @@ import ./route { Route }
 import ./settle
 import ./site { Site }
 import ./suggest { Suggester }
-import ./sure { Judge }
+import ./sure { SureRule }
 
 pub fn place(path: Str) -> Route { Route.of_steps(path.split('/').map(step => "{step}")) }
 
@@ -52,11 +52,11 @@ pub fn fixes_in(sample: Site) -> List<Fix> {
 // Returns each file's path and contents as --fix would leave them.
 pub fn fix_surely(files: [(Text, Text)]) -> List<(Text, Text)> {
   handbook = handbook_of(files.map(((path, text)) => (path[..], text[..])))
-  judge = Judge(handbook.site)
+  rule = SureRule(handbook.site)
   var suggester = Suggester(handbook.site), fixes = List<Fix>()
   for failure in check.failures(handbook.site) {
     offered = suggester.replacements(failure)
-    if judge.is_sure(failure, offered) { fixes.push(Fix { failure, replacement: offered[0] }) }
+    if rule.is_sure(failure, offered) { fixes.push(Fix { failure, replacement: offered[0] }) }
   }
 
   by_page = fixes.group_by(each => each.failure.holder).map((holder, own) => (holder, own))

@@ -8,7 +8,7 @@ import ./revise { Reviser, Revision }
 import ./route { Route }
 import ./site { Site }
 import ./suggest { Suggester }
-import ./sure { Judge }
+import ./sure { SureRule }
 
 // Returns a revision for each page, in order. Each round but the last pins another anchor.
 pub fn revise_all(handbook: Handbook, by_page: [(Route, List<Fix>)]) -> List<(Route, Revision)> {
@@ -40,13 +40,13 @@ fn site_after(handbook: Handbook, revisions: [(Route, Revision)]) -> Site {
 // For each link that a second --fix would change, pins the anchor that it would get, and those
 // that it's offered now. Returns whether any of them wasn't pinned yet.
 fn pin_newly_sure(edit reviser: Reviser, handbook: Handbook, after: Site) -> Bool {
-  judge = Judge(after)
+  rule = SureRule(after)
   var now = Suggester(handbook.site), later = Suggester(after), has_pinned = false
   for failure in check.failures(after) {
     has_anchor = failure.link.target is :url(written) and written.has('#')
     if not has_anchor or handbook.sources[failure.holder].is_link { continue }
     offered = later.replacements(failure)
-    if not judge.is_sure(failure, offered) { continue }
+    if not rule.is_sure(failure, offered) { continue }
     for replacement in offered + now.replacements(failure) {
       if replacement.meaning is :url(url) and reviser.pin(failure.holder, url) { has_pinned = true }
     }

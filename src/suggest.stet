@@ -284,9 +284,9 @@ fn Suggester.fragments_for(
     return [unchanged(place, fragment)]
   }
 
-  if @site.shown_at(place) is some(:file) { return [last_resort(place, fragment)] }
+  if @site.shown_at(place) is some(:file) { return [unmatched(place, fragment)] }
   alike = @anchors_like(place, fragment)
-  if alike.is_empty() { [last_resort(place, "")] } else { alike }
+  if alike.is_empty() { [unmatched(place, "")] } else { alike }
 }
 
 fn Suggester.anchors_like(edit self, place: Route, fragment: Str) -> List<Guess<Destination>> {
@@ -341,7 +341,8 @@ fn moved(place: Route, fragment: Str) -> Guess<Destination> {
   Guess { value: Destination { place, fragment }, cost: likeness.unlike, wording: :kept }
 }
 
-fn last_resort(place: Route, fragment: Str) -> Guess<Destination> {
+// The place has nothing like the link's anchor, so this loses to any guess that does.
+fn unmatched(place: Route, fragment: Str) -> Guess<Destination> {
   Guess { value: Destination { place, fragment }, cost: likeness.unlike, wording: :changed }
 }
 
@@ -363,22 +364,25 @@ fn label_at(spot: Spot, label: Str) -> Replacement? {
 fn url_to(site: Site, failure: Failure, url: LocalUrl, to: Destination) -> Replacement? {
   claim result is some(replacement) and replacement.meaning is :url(_)
 
-  mended = mend(failure, url, to)
+  corrected = corrected_url(failure, url, to)
   if site.entries.get(to.place) is some(:file) {
-    Replacement.keeping_fragment(mended, failure.link)
+    Replacement.keeping_fragment(corrected, failure.link)
   } else {
-    Replacement.of_url(mended)
+    Replacement.of_url(corrected)
   }
 }
 
 // If only the anchor was wrong, the path stays as it was written.
-fn mend(failure: Failure, url: LocalUrl, to: Destination) -> LocalUrl {
+fn corrected_url(failure: Failure, url: LocalUrl, to: Destination) -> LocalUrl {
   claim result.place(failure.holder) == to.place and result.fragment == to.fragment
   claim result.query == url.query
 
-  mended = LocalUrl { ..url, fragment: to.fragment }
-  if failure.problem is :missing_anchor and to.place == url.place(failure.holder) { return mended }
-  redirect(mended, failure.holder, to.place)
+  corrected = LocalUrl { ..url, fragment: to.fragment }
+  if failure.problem is :missing_anchor and to.place == url.place(failure.holder) {
+    return corrected
+  }
+
+  redirect(corrected, failure.holder, to.place)
 }
 
 // Points a URL at another place. It still starts with a slash if it did before.

@@ -44,8 +44,8 @@ proof fn url_works(site: Site, failure: Failure, url: LocalUrl, to: Destination)
   }
 
   if url_to(site, failure, url, to) is not none {
-    mended = mend(failure, url, to)
-    text_resolves(site, failure.holder, mended)
+    corrected = corrected_url(failure, url, to)
+    text_resolves(site, failure.holder, corrected)
   }
 }
 

@@ -149,9 +149,9 @@ spec fn fragment_rivals(
     return [unchanged(place, fragment)]
   }
 
-  if site.page_for(place) is some(:file) { return [last_resort(place, fragment)] }
+  if site.page_for(place) is some(:file) { return [unmatched(place, fragment)] }
   alike = anchor_rivals(site, place, fragment)
-  if alike.is_empty() { [last_resort(place, "")] } else { alike }
+  if alike.is_empty() { [unmatched(place, "")] } else { alike }
 }
 
 spec fn folder_rivals(site: Site, wanted: Route, finalists: [Destination]) -> [Guess<Destination>] {

@@ -8,20 +8,20 @@ import ./replacement { Replacement }
 import ./route { Route }
 import ./site { Site }
 
-// The places of a site by their names, prepared once for all of its broken links.
-pub type Judge { pub readonly site: read Site, namesakes: Map<FullName, List<Route>> }
+// The rule for one site. It has the places by their names, prepared once for all broken links.
+pub type SureRule { pub readonly site: read Site, namesakes: Map<FullName, List<Route>> }
   claim every place, _ in @site.entries {
     @namesakes.get(FullName.of(place)) is some(listed) and listed.has(place)
   }
 
-pub fn Judge.new(site: Site) -> Judge {
+pub fn SureRule.new(site: Site) -> SureRule {
   claim identical(result.site, site)
 
-  Judge { site, namesakes: site.entries.keys().group_by(place => FullName.of(place)) }
+  SureRule { site, namesakes: site.entries.keys().group_by(place => FullName.of(place)) }
 }
 
 // `offered` has all of the failure's suggestions.
-pub fn Judge.is_sure(self, failure: Failure, offered: [Replacement]) -> Bool {
+pub fn SureRule.is_sure(self, failure: Failure, offered: [Replacement]) -> Bool {
   // Neither a label nor one of a tie is sure.
   claim if result { offered.size == 1 and offered[0].meaning is :url(_) }
 
@@ -47,17 +47,17 @@ pub fn Judge.is_sure(self, failure: Failure, offered: [Replacement]) -> Bool {
   :url(text) = only.meaning else return false
   :url(written) = failure.link.target else return false
   broken = local_url.parse(written) else return false
-  mended = local_url.parse(text) else return false
+  corrected = local_url.parse(text) else return false
   named = broken.place(failure.holder)
-  found = mended.place(failure.holder)
-  if not are_the_same(broken.fragment, mended.fragment) { return false }
+  found = corrected.place(failure.holder)
+  if not are_the_same(broken.fragment, corrected.fragment) { return false }
   if found == named { return true }
 
   // The real top may be above the folder that's checked, and the link may work from there.
   not written.starts_with("/") and not @site.entries.has(named) and @is_only_namesake(named, found)
 }
 
-fn Judge.is_only_namesake(self, missing: Route, found: Route) -> Bool {
+fn SureRule.is_only_namesake(self, missing: Route, found: Route) -> Bool {
   namesakes = @namesakes.get(FullName.of(missing)) else return false
   namesakes.has(found)
     and namesakes.all(place => place == found or not can_suggest(@site, missing, place))

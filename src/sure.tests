@@ -10,7 +10,7 @@ fn is_sure_among(url: Str, paths: [Str]) -> Bool {
   var suggester = Suggester(sample)
   offered = suggester.replacements(failure)
   expect not offered.is_empty()
-  Judge(sample).is_sure(failure, offered)
+  SureRule(sample).is_sure(failure, offered)
 }
 
 test "a file or a folder that moved is sure, unless it has a rival" {
@@ -93,7 +93,7 @@ test "a missing file's namesake is sure exactly when it's the only one" (
 
   // The other ending isn't the same name, but it's as likely.
   is_rivaled = offered.any(each => each.meaning is :url(url) and url.contains(".markdown"))
-  expect Judge(sample).is_sure(failure, offered)
+  expect SureRule(sample).is_sure(failure, offered)
     == (namesakes is [only] and (anchor.is_empty() or files[only]) and not is_rivaled)
 }
 
@@ -110,5 +110,5 @@ test "a label is never sure" {
   sample = site_of([("a.md", "[x][hand_book]\n\n[hand-book]: a.md")])
   [fix] = fixes_in(sample) else panic("there isn't one fix")
   expect fix.replacement.meaning == :label("hand-book")
-  expect not Judge(sample).is_sure(fix.failure, [fix.replacement])
+  expect not SureRule(sample).is_sure(fix.failure, [fix.replacement])
 }
