@@ -96,12 +96,17 @@ pub table Outcome | exit_code: u8 {
   incomplete      | 2
 }
 
-pub fn outcome(site: Site, found: [Failure]) -> Outcome {
-  // The run succeeds exactly when nothing failed and everything was read.
+// `has_unsaved` says whether fixing failed to save a page.
+pub fn outcome(site: Site, found: [Failure], has_unsaved: Bool) -> Outcome {
+  // The run succeeds exactly when nothing failed, and everything was read and saved.
   claim (result.exit_code == 0)
-    == (found.is_empty() and every place in site.own { why_unchecked(site, place) is none })
+    == (found.is_empty()
+      and not has_unsaved
+      and every place in site.own { why_unchecked(site, place) is none })
+  claim if has_unsaved { result.exit_code == 2 }
 
-  is_incomplete = site.own.any(place => why_unchecked(site, place) is not none)
+  is_incomplete = has_unsaved
+    or site.own.any(place => why_unchecked(site, place) is not none)
     or found.any(failure => failure.problem is :unreadable(_))
   if is_incomplete { :incomplete } else if found.is_empty() { :passed } else { :broken }
 }

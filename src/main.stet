@@ -76,11 +76,11 @@ fn main() -> u8 {
 
   claim every load.load(_) returned site {
     result
-      == if any mend.mend(_, _, _) returned results { not results.unsaved.is_empty() } {
-        2
-      } else {
-        check.outcome(site, check.failures(site)).exit_code
-      }
+      == check.outcome(
+        site,
+        check.failures(site),
+        has_unsaved: any mend.mend(_, _, _) returned results { not results.unsaved.is_empty() },
+      ).exit_code
   }
 
   options = cli.read<Options>("linkcheck") catch e { return cli.report(e) }
@@ -100,5 +100,5 @@ fn main() -> u8 {
   if Stdout.flush() is :failed(reason) { log("can't write the report: {reason}") }
   for line in report.unchecked_lines(top, site) { log(line) }
   log(report.summary(site, failures))
-  (if has_unsaved { check.Outcome.incomplete } else { check.outcome(site, failures) }).exit_code
+  check.outcome(site, failures, has_unsaved).exit_code
 }
