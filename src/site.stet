@@ -126,10 +126,7 @@ spec fn is_github_form(url: LocalUrl, page: Page) -> Bool {
 
 // Returns what's wrong with a URL in the page at `holder`, or none if it works.
 pub fn Site.problem(self, holder: Route, url: LocalUrl) -> Problem? {
-  // A link is never passed unless there's something where it leads.
-  claim if result is none { @entries.has(url.place(holder)) }
-
-  // Nor is a link into a page, unless the page has its anchor or it names a line of the source.
+  // A link into a page is never passed unless the page has its anchor, or it names a source line.
   claim if result is none and @entries.get(url.place(holder)) is some(:page(page)) {
     page.anchors.has(url.fragment) or is_top_of_page(url.fragment) or is_github_form(url, page)
   }

@@ -122,32 +122,29 @@ spec fn keeps_fragment(site: Site, failure: Failure, replacement: Replacement) -
   }
 }
 
+// Whether the site is one that a disk could hold, and the failure is one of its own.
+spec fn is_from_a_disk(site: Site, failure: Failure) -> Bool {
+  site.is_like_a_disk() and check.is_real(site, failure)
+}
+
 // Returns the likeliest replacements in alphabetical order. If there are several, they're equally
 // likely.
 pub fn Suggester.replacements(edit self, failure: Failure) -> List<Replacement> {
   claim every replacement in result { works(@site, failure.holder, replacement) }
-
-  // All of the best are listed, and nothing else is. Only their spelling decides their order.
-  claim if @site.is_like_a_disk() and check.is_real(@site, failure) {
-    are_the_best(result, @site, failure)
-  }
-
   claim every i in 1..result.size { result[i - 1].sort_key() <= result[i].sort_key() }
 
-  // No picture is offered for a missing page, and only a picture for a missing picture.
-  claim if @site.is_like_a_disk() and check.is_real(@site, failure) {
-    every replacement in result { keeps_pictures_apart(@site, failure, replacement) }
-  }
-
-  // A link that's sent to a file that isn't a page keeps its fragment, byte for byte.
-  claim if @site.is_like_a_disk() and check.is_real(@site, failure) {
-    every replacement in result { keeps_fragment(@site, failure, replacement) }
+  // All of the best are listed, and nothing else is. No picture is offered for a missing page, and
+  // only a picture for a missing picture. A link that's sent to a file that isn't a page keeps its
+  // fragment, byte for byte.
+  claim if is_from_a_disk(@site, failure) {
+    are_the_best(result, @site, failure) and every replacement in result {
+      keeps_pictures_apart(@site, failure, replacement)
+        and keeps_fragment(@site, failure, replacement)
+    }
   }
 
   found = @best(failure)
-  proof best_keep_pictures_apart(@site, failure)
-  proof best_keep_fragments(@site, failure)
-  proof best_replacements_work(@site, failure)
+  proof best_are_sound(@site, failure)
   kept = keep_working(@site, failure.holder, found)
   alphabetical(kept)
 }

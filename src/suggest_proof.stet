@@ -11,25 +11,29 @@ proof fn same_finalists(site: Site, wanted: Route, a: [Destination], b: [Destina
   same_winners(folder_rivals(site, wanted, a), folder_rivals(site, wanted, b))
 }
 
-// Each of the best replacements works by the way that it's made, and not because it's checked.
-pub proof fn best_replacements_work(site: Site, failure: Failure) {
-  claim if site.is_like_a_disk() and check.is_real(site, failure) {
-    every replacement in best_replacements(site, failure) {
-      if works(site, failure.holder, replacement) returns answer { answer }
-    }
+// The three things that are promised of each replacement, besides being among the best.
+spec fn is_sound(site: Site, failure: Failure, replacement: Replacement) -> Bool {
+  (if works(site, failure.holder, replacement) returns answer { answer })
+    and (if keeps_pictures_apart(site, failure, replacement) returns answer { answer })
+    and if keeps_fragment(site, failure, replacement) returns answer { answer }
+}
+
+// Each of the best replacements is sound by the way that it's made, and not because it's checked.
+pub proof fn best_are_sound(site: Site, failure: Failure) {
+  claim if is_from_a_disk(site, failure) {
+    every replacement in best_replacements(site, failure) { is_sound(site, failure, replacement) }
   }
 
-  if site.is_like_a_disk()
-      and check.is_real(site, failure)
+  if is_from_a_disk(site, failure)
       and failure.link.target is :url(written)
       and local_url.parse(written) is some(url) {
     prove every to in best_destinations(site, failure, url) {
-      if url_to(site, failure, url, to) is some(replacement)
-          and works(site, failure.holder, replacement) returns answer {
-        answer
+      if url_to(site, failure, url, to) is some(replacement) {
+        is_sound(site, failure, replacement)
       }
     } by {
       url_works(site, failure, url, to)
+      url_leads_there(site, failure, url, to)
     }
   }
 }
@@ -54,51 +58,6 @@ proof fn text_resolves(site: Site, holder: Route, url: LocalUrl) {
   require site.has_target(url.place(holder), url),
     site.has_fragment(url.place(holder), url.fragment, url.shows_source())
   claim if url.text() returns text and resolves(site, holder, text) returns answer { answer }
-}
-
-proof fn best_keep_pictures_apart(site: Site, failure: Failure) {
-  claim if site.is_like_a_disk() and check.is_real(site, failure) {
-    every replacement in best_replacements(site, failure) {
-      if keeps_pictures_apart(site, failure, replacement) returns answer { answer }
-    }
-  }
-
-  if site.is_like_a_disk()
-      and check.is_real(site, failure)
-      and failure.problem is :missing_file
-      and failure.link.target is :url(written)
-      and local_url.parse(written) is some(url) {
-    prove every to in best_destinations(site, failure, url) {
-      if url_to(site, failure, url, to) is some(replacement)
-          and keeps_pictures_apart(site, failure, replacement) returns answer {
-        answer
-      }
-    } by {
-      url_leads_there(site, failure, url, to)
-    }
-  }
-}
-
-proof fn best_keep_fragments(site: Site, failure: Failure) {
-  claim if site.is_like_a_disk() and check.is_real(site, failure) {
-    every replacement in best_replacements(site, failure) {
-      if keeps_fragment(site, failure, replacement) returns answer { answer }
-    }
-  }
-
-  if site.is_like_a_disk()
-      and check.is_real(site, failure)
-      and failure.link.target is :url(written)
-      and local_url.parse(written) is some(url) {
-    prove every to in best_destinations(site, failure, url) {
-      if url_to(site, failure, url, to) is some(replacement)
-          and keeps_fragment(site, failure, replacement) returns answer {
-        answer
-      }
-    } by {
-      url_leads_there(site, failure, url, to)
-    }
-  }
 }
 
 proof fn url_leads_there(site: Site, failure: Failure, url: LocalUrl, to: Destination) {
