@@ -160,11 +160,12 @@ fn keep_working(site: Site, holder: Route, found: [Replacement]) -> List<Replace
   found.filter(replacement => works(site, holder, replacement))
 }
 
-fn alphabetical(found: [Replacement]) -> List<Replacement> {
-  claim have_same_items(result, found)
+fn alphabetical(take found: List<Replacement>) -> List<Replacement> {
+  claim have_same_items(result, old found)
   claim every i in 1..result.size { result[i - 1].sort_key() <= result[i].sort_key() }
 
-  found.sorted_by(replacement => replacement.sort_key())
+  found.sort_by(replacement => replacement.sort_key())
+  found
 }
 
 fn Suggester.best(edit self, failure: Failure) -> List<Replacement> {
