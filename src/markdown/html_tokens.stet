@@ -17,7 +17,7 @@ pub fn for_each(text: [u8], start: Int, handle: fn(Int, html.Token)) {
 
     // A new tokenizer doesn't know that it's inside the element.
     if token is :start(tag)
-        and text_elements.names.has(tag.name)
+        and text_elements.holds_text(tag.name)
         and not tag.foreign
         and not closed.has(at) {
       from += tokenizer.position

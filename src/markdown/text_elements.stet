@@ -4,25 +4,30 @@ import html/scan
 import ./comments
 import ./raw_html { tag_name }
 
-pub const names: List<Text> = [
-  "iframe", "noembed", "noframes", "plaintext", "script", "style", "textarea", "title", "xmp",
-]
+type TextElement = iframe | noembed | noframes | plaintext | script | style | textarea | title | xmp
+
+// The name has to be in lower case.
+pub fn holds_text(name: Str) -> Bool { TextElement.from_name(name) is not none }
 
 // Returns the offsets of the start tags that are closed. A closing tag belongs to the nearest tag
 // of its name that's still open, and none in a comment counts.
 pub fn closed_tags(source: [u8]) -> Set<Int> {
-  var closed = Set<Int>(), open = Map<Text, List<Int>>(), next = 0
+  var closed = Set<Int>(), open = Map<TextElement, List<Int>>(), next = 0
   while source[next..].find('<') is some(gap) {
     at = next + gap
     next = at + (comments.size_if_plainly_closed(source[at..]) else 1)
-    (name, kind) = read_tag(source, at) else continue
-    edit waiting = open.get_or_insert(name, [])
-    waiting.truncate(waiting.size - count_in_strings(source, name, kind, waiting))
-    match kind {
-      :start => waiting.push(at)
-      // A browser reads on past </plaintext>.
-      :end => if waiting.pop() is some(opener) and name != "plaintext" { closed.add(opener) }
-      :escaped_end => {}
+    (element, kind) = read_tag(source, at) else continue
+    edit waiting = open.get_or_insert(element, [])
+    if kind == :start {
+      waiting.push(at)
+      continue
+    }
+
+    drop_tags_in_strings(edit waiting, source, element, kind)
+
+    // A browser reads on past </plaintext>.
+    if kind == :end and waiting.pop() is some(opener) and element != :plaintext {
+      closed.add(opener)
     }
   }
 
@@ -35,28 +40,27 @@ type TagKind = start | end | escaped_end
 const slashes = ascii_set(`/\`)
 
 // Returns none unless the `<` at `at` begins a tag of one of these elements.
-fn read_tag(source: [u8], at: Int) -> (Str, TagKind)? {
+fn read_tag(source: [u8], at: Int) -> (TextElement, TagKind)? {
   sign = source[at + 1..].span(slashes)
   spelled = source[at + 1 + sign.size..].span(tag_name)
-  name = try names.first_where(each => spelled.equals_no_case_ascii(each))
-  if sign.is_empty() { return (name, :start) }
-  if sign.starts_with(`\`) { return (name, :escaped_end) }
-  if scan.is_end_tag(source, at, name) { (name, :end) } else { none }
+  element = try TextElement.all.first_where(each => spelled.equals_no_case_ascii(each.name))
+  if sign.is_empty() { return (element, :start) }
+  if sign.starts_with(`\`) { return (element, :escaped_end) }
+  if scan.is_end_tag(source, at, element.name) { (element, :end) } else { none }
 }
 
-// A script's strings may hold other scripts, as in `write('<script src=a><\/script>')`. Returns how
-// many of the latest `waiting` start tags a new tag shows to be in strings, which the outermost
-// can't be. It's a guess, by a backslash in the closing tag or else a quote before the start tag.
-fn count_in_strings(source: [u8], name: Str, kind: TagKind, waiting: [Int]) -> Int {
-  if waiting.size < 2 { return 0 }
-  match kind {
-    :escaped_end => 1
-    :end if name == "script" => {
-      last_bare = waiting.find_last_where(at => not follows_quote(source, at)) else 0
-      waiting.size - 1 - last_bare
-    }
-    :start | :end => 0
+// A script's strings may hold other scripts, as in `write('<script src=a><\/script>')`. At a
+// closing tag, this drops the waiting start tags that seem to be in strings, but not the outermost.
+// It's a guess, by a backslash in the closing tag or else by a quote before the start tag.
+fn drop_tags_in_strings(
+  edit waiting: List<Int>,
+  source: [u8],
+  element: TextElement,
+  closing: TagKind,
+) {
+  if closing == :escaped_end {
+    if waiting.size > 1 { _ = waiting.pop() }
+  } else if element == :script {
+    while waiting is [_, .., last] and source[last - 1] is '"' | '\'' | '`' { _ = waiting.pop() }
   }
 }
-
-fn follows_quote(source: [u8], at: Int) -> Bool { source.get(at - 1) is some('"' | '\'' | '`') }
