@@ -1,10 +1,16 @@
 # linkcheck
 
-Follows every local link and heading anchor in a folder of Markdown, and suggests where a broken one
-was probably meant to go. It reads pages as GitHub does, never uses the network, and changes no file
-unless you give it `--fix` or `--ask`.
+The links in a handbook break whenever someone renames a page or rewords a heading. linkcheck follows every
+local link in a folder of Markdown, lists the broken ones, and suggests where each was probably meant to go.
+It reads pages as GitHub does, never uses the network, and changes no file unless you ask it to.
 
-Build it with `stet release -o out/linkcheck`, and give it a folder:
+Build it with Stet, from the top of this project. The examples below are run from there too.
+
+    $ stet build -o out/linkcheck
+
+## Checking a folder
+
+Give it the folder to check. The one in example/ has three broken links.
 
     $ out/linkcheck example
     example/README.md:3:15: no such file: setup.md (likely: guide/setup.md)
@@ -12,77 +18,89 @@ Build it with `stet release -o out/linkcheck`, and give it a folder:
     example/guide/setup.md:9:9: undefined reference: [handbok] (likely: [handbook])
     linkcheck: checked 2 pages, found 3 broken links
 
-Each failure is a line on standard output, which starts with its file, line and column. A suggestion
-is written to be pasted over the link's URL or label. The exit code is 0 if all is well, 1 if a link
-is broken, and 2 if something couldn't be read or saved, or the command line is wrong.
+Each broken link gets a line on standard output, which starts with its file, line and column. The exit code
+is 0 if all is well and 1 if a link is broken. It's 2 if something couldn't be read or saved, or if the
+command line is wrong.
 
-A suggestion is a guess from names. It always resolves, but it may be a neighbor of a page that was
-deleted, such as `0008-use-postgres.md` for `0007-use-postgres.md`, so look before you paste it. A name
-that kept all of your words beats one that lacks one of your numbers, and one that adds words to a
-look-alike: `#tier-2` leads to "Tier 2 support" and not to "Tier 1". A missing page is never sent to a
-picture, and a missing picture is sent only to a picture.
+It checks inline links, reference links, images, and HTML's `<a href>` and `src`. It leaves alone links that
+have a scheme or a host, and anything in code or in a closed HTML comment. A link's anchor, which follows its
+`#`, has to be in the page that it leads to. Repeated headings are numbered, as in `#setup`, `#setup-1` and
+`#setup-2`, and GitHub's `#user-content-setup` and `setup.md?plain=1#L3` work too.
 
-It checks inline links, reference links, images, and HTML's `<a href>` and `src`. Repeated headings are
-numbered, as in `#setup`, `#setup-1` and `#setup-2`. GitHub's `#user-content-setup` and `setup.md?plain=1#L3`
-work too. Links with a scheme or a host are left alone, and so is all that's in a closed HTML comment.
-NOTES.md has the finer rules.
+You can paste a suggestion over the link's URL or label. It will work, but it's only a guess from names, so
+look first. If `0007-use-postgres.md` was deleted, you may be offered `0008-use-postgres.md`. A name that kept
+all of your words beats one that lacks one of your numbers, so `#tier-2` leads to "Tier 2 support" and not to
+"Tier 1". A missing page is never sent to a picture, and a missing picture is sent only to a picture.
 
 Links that leave the folder, such as `../README.md`, are followed. So a report can reveal files outside
 the folder: which ones exist, the names of those beside them, and the headings of pages. Bear that in
 mind before you show a report to the author of a page that you don't trust.
 
-## Fixing links
+## Fixing a folder
 
-`linkcheck --fix FOLDER` writes each sure suggestion into its page. A suggested URL is sure if:
-- it's the only one;
-- it leads to the file or folder that the link names or, if that's missing, to the only one with the same
-  name that could be suggested. A README or index page's folder has to have the same name too;
-- it has the same anchor as the link, or neither has one;
-- and if the link starts with `/`, its file is there. Your top may be above the folder that's checked.
+With `--fix`, it writes each suggestion that it's sure of. **A sure suggestion can still be wrong,** so commit
+your pages first, and read the changes that it lists. This example works on a copy, and leaves example/ as
+it is.
 
-"The same" ignores case, and takes `-`, `_` and a space for each other. A label is never sure.
+    $ cp -R example out/
+    $ out/linkcheck --fix out/example
+    out/example/README.md:3:15: fixed: setup.md -> guide/setup.md
+    linkcheck: fixed 1 link in 1 page
+    out/example/README.md:4:5: no such anchor: guide/setup.md#install (equally likely: guide/setup.md#install-on-linux, guide/setup.md#install-on-mac)
+    out/example/guide/setup.md:9:9: undefined reference: [handbok] (likely: [handbook])
+    linkcheck: checked 2 pages, found 2 broken links
 
-**A lone namesake may still be the wrong file.** If you delete `app/faq.md`, its links are sent to the only
-other `faq.md` without a question. So commit first, and read the changes that are listed.
+It lists each change at the position that the link had before, and then prints the report that a plain check
+would now give. A suggestion that a fix brings to light waits for the next run.
 
-A link to a file that isn't a page keeps its fragment as you wrote it, as in `files/manual.pdf#page=12`.
+A suggested label is never sure. A suggested URL is sure if all of these hold:
+- It's the link's only suggestion.
+- It leads to the file or folder that the link names. If that's missing, it leads to the only *namesake*, or
+  file or folder with the same name, that could be suggested. For a README or index page, the folder's name
+  has to be the same too.
+- It has the same anchor as the link, or neither has one.
+- If the link starts with `/`, its file is there, since your top may be above the folder that's checked.
 
-`linkcheck --ask FOLDER` does the same, and asks about every other broken link that has suggestions:
+"The same" ignores case, and takes `-`, `_` and a space for each other.
 
-    example/README.md:4:5: no such anchor: guide/setup.md#install (1 link)
+With `--ask`, it fixes the sure links too, and asks about every other one that has suggestions. You would
+type the answers, which `printf` gives here.
+
+    $ printf '2\n1\n' | out/linkcheck --ask out/example
+    out/example/README.md:4:5: no such anchor: guide/setup.md#install (1 link)
       1. guide/setup.md#install-on-linux
       2. guide/setup.md#install-on-mac
     Type a number, nothing to skip this, or q to skip the rest.
+    out/example/guide/setup.md:9:9: undefined reference: [handbok] (1 link)
+      1. [handbook]
+    Type a number, nothing to skip this, or q to skip the rest.
+    out/example/README.md:4:5: fixed: guide/setup.md#install -> guide/setup.md#install-on-mac
+    out/example/guide/setup.md:9:9: fixed: [handbok] -> [handbook]
+    linkcheck: fixed 2 links in 2 pages
+    linkcheck: checked 2 pages, found 0 broken links
 
-Links that name the same file and anchor, and are offered the same targets, share a question, and so do a
-label's uses in one page. After `q` or the end of input, sure fixes and earlier answers are still written.
+Links that name the same file and anchor, and are offered the same targets, share a question. So do a label's
+uses in one page. After `q` or the end of input, sure fixes and earlier answers are still written.
 
-Standard output lists each change that was written, at the link's position before any change, and then
-has the report that a plain check would now print. A suggestion that a fix brings to light waits for the
-next run.
+### What a fix changes
 
-    example/README.md:3:15: fixed: setup.md -> guide/setup.md
+A fix replaces a link's URL or label, and a reference's URL is fixed in its definition. A link to a file that
+isn't a page keeps what follows its `#` as you wrote it, as in `files/manual.pdf#page=12`.
 
-If an inline link's whole text is its URL, the text becomes the new URL too. That counts as one link:
-
-    [ops/setup.md](ops/setup.md)    becomes    [guide/setup.md](guide/setup.md)
-    [`run.sh`](./run.sh)            becomes    [`tools/run.sh`](tools/run.sh)
-
-    docs/a.md:1:6: fixed: ops/setup.md -> guide/setup.md (and its text)
-
-The two are compared as they're written, with any query or anchor. Case counts, a leading `./` doesn't, and
-the text may be in one pair of single backticks. Any other text stays, as does that of an image, a reference
-or an HTML link.
+If an inline link's whole text is its URL, the text becomes the new URL too. That counts as one link, and the
+line that lists it ends with "(and its text)". So `[ops/setup.md](ops/setup.md)` becomes
+`[guide/setup.md](guide/setup.md)`. The two are compared as they're written, with any query or anchor. Case
+counts, a leading `./` doesn't, and the text may be in one pair of single backticks. Any other text stays, as
+does that of an image, a reference or an HTML link.
 
 A text in a heading is part of the heading's anchor. If changing a text would break a working link, change
 how other links are read, or give a second `--fix` more to do, just the URL is fixed. Standard error then
 says `text not changed`, and why.
 
-Nothing but the URL, such a text or the label is replaced, and a reference's URL is fixed in its definition.
 A page is replaced whole or not at all, and keeps its permissions. Nothing outside the folder is written,
 nor is a page that's a symbolic link, nor a change that would break a working link. A page that's read-only,
-can't be written or has changed since it was read is left as it is, and the exit code is 2. Standard error
-says why.
+can't be written or has changed since it was read is left as it is. Standard error then says why, and the
+exit code is 2.
 
 ## Limits
 
