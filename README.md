@@ -104,50 +104,67 @@ exit code is 2.
 
 ## Limits
 
+### A fix can write a wrong link, or change what isn't a link
+- A lone namesake may be the wrong file. If you delete `app/faq.md`, its links are sent to the only other
+  `faq.md` without a question. That happens even if the file that you meant is in a hidden folder, a submodule
+  that wasn't fetched or another project. So `../other/LICENSE`, `www.example.com/setup.md`,
+  `{{site.baseurl}}/setup.md` and `../../issues` may be sent to a namesake of yours, and the folder `build/` to a
+  file called `build`.
+- A new label or text in a heading changes its anchor, and `--fix` changes a text without asking. That can break
+  a link in a page that isn't checked, because it's outside the folder, in `.github` or unreadable.
+- A new text is just the URL. So a space is shown as `%20`, and outside backticks, `pkg/__init__.py` is shown
+  with "init" in bold.
+- Links in HTML's `<pre>` and `<code>` are checked and fixed, since those aren't code blocks. So are links in
+  math, `+++` front matter and `{% highlight %}`, unless they're in a fence or in backticks.
+- A `<script>` or a `<textarea>` whose closing tag is in a later block has its contents read as HTML, so links
+  in it are checked and fixed.
+- A comment that outlasts its block of HTML isn't closed by a `-->` in a code span or between two fences, but is
+  closed by any other. Two cases are misread, and a link that's checked in them can be fixed too:
+  - A comment that's left open in a block of HTML ends at a later `-->`, even one in another comment or in
+    indented code. Links up to there aren't checked, and the rest of that indented code is read as HTML.
+  - After an unclosed `<title>` or the like, a comment that holds its closing tag and then a blank line isn't
+    taken for a comment. Links after that closing tag are checked.
+
+### A broken link can pass
 - A lone `[label]`, `see[text][label]`, unused definitions, hidden folders and `srcset` aren't checked.
 - Some mistakes make no local link, and so pass: `[a](my file.md)`, `![a](b.png =100x200)`, `[a](b.md:12)` and
   `[a](C:\b.md)`. So do links in `.mdx` pages, in text indented under `!!! note` and in what looks like front
   matter. A folder with no pages passes too.
-- Some links are reported that may work for a reader: `#:~:text=` links, GitHub's `../../issues`, `guide/#x` if
-  the page is `ReadMe.md` or `README.markdown`, and links to `{ #id }`, `{: #id }` or `{#id .class}`.
-- Prose such as `[1][2]` or `[a-z][0-9]` is reported as an undefined reference.
-- HTML's `<pre>` and `<code>` aren't code blocks, so links in them are checked, and `--fix` rewrites them. Nor
-  are math, `+++` front matter and `{% highlight %}`, unless they're in a fence or in backticks.
-- A `<script>` or a `<textarea>` whose closing tag is in a later block has its contents read as HTML.
-- A comment that outlasts its block of HTML isn't closed by a `-->` in a code span or between two fences.
-  Any other `-->` closes it, even one in another comment or in indented code. If you left the comment open,
-  links up to there aren't checked, and the rest of that indented code is read as HTML.
-- After an unclosed `<title>` or the like, a comment that holds its closing tag and then a blank line isn't
-  taken for a comment. Links after that closing tag are checked.
-- A lone namesake passes for sure even if the file that you meant is in a hidden folder, a submodule that wasn't
-  fetched or another project. So `../other/LICENSE`, `www.example.com/setup.md`, `{{site.baseurl}}/setup.md` and
-  `../../issues` may be sent to a namesake of yours, and the folder `build/` to a file called `build`.
-- Among several namesakes, the likely one may be wrong: `img/Logo.png` gets `old/Logo.png`, not `img/logo.png`.
-- Suggesting can take minutes among thousands of `index.md` pages. Thousands of texts that have to stay in one
-  page's headings can slow `--fix` too.
+- What follows a `#` isn't checked on a file that isn't a page, as in `manual.pdf#page=12`. Nor is a line number
+  after a page's `?plain=1`.
+
+### A link that works, or some prose, can be reported
+- These are reported though they may work for a reader: `#:~:text=` links, GitHub's `../../issues`, `guide/#x`
+  if the page is `ReadMe.md` or `README.markdown`, and links to `{ #id }`, `{: #id }` or `{#id .class}`.
+- A folder has no source lines, even with a README.md, so `guide/?plain=1#L3` is reported.
 - A heading's anchor may differ from GitHub's if it has a footnote's mark, if it's an HTML heading with
   spaces before a closing tag in a later block, or if it's a Markdown heading with heading tags inside it.
-- In a suggestion, the order of numbers doesn't count: `2026-09-03-retro.md` has all the words of
-  `2026-03-09.md`.
+- Prose such as `[1][2]` or `[a-z][0-9]` is reported as an undefined reference.
+- Front matter is read as Markdown if an unquoted key has a colon and a space, as in `og:image alt: ...`, or
+  begins with a colon, as in `:title: ...`. Otherwise prose would pass for settings.
+
+### A suggestion can be a poor one
+- Among several namesakes, the likely one may be wrong: `img/Logo.png` gets `old/Logo.png`, not `img/logo.png`.
+- The order of numbers doesn't count, so `2026-09-03-retro.md` has all the words of `2026-03-09.md`.
 - A heading isn't a page's name when names compete for keeping your words (rule 8 in NOTES.md), so
   `tier-2.md` is sent to `tier-1.md` even if `support.md` has the heading "Tier 2".
-- A tie is listed whole, however large.
-- In front matter, a key with a colon has to be quoted if it has a space or begins with the colon, or else
-  prose would pass for settings. So `og:image alt: ...` or `:title: ...` makes it Markdown.
-- A folder has no source lines, even with a README.md, so `guide/?plain=1#L3` is reported.
-- A missing name with no extension isn't a page, so `logo` may be sent to `logo.png`.
-- The checked folder's own name doesn't count for a README, since `linkcheck .` gives it none. So in
-  `docs`, a link to a missing `docs/README.md` isn't surely meant for the top `README.md`.
-- `#Install` and `#install` don't share a question. Case is ignored only in the rule for what's sure.
-- A line break inside a label is part of it, so fixing a label that's wrapped joins its lines.
-- Fixing keeps safe only the links of pages that are checked. A new label or text in a heading changes
-  its anchor, which a page that's outside the folder, in `.github` or unreadable may have linked to. `--fix`
-  changes a text without asking.
-- A new text is just the URL, so a space is shown as `%20`, and outside backticks, `pkg/__init__.py` is shown
-  with "init" in bold.
-- If a page can't be saved, a second `--fix` may find more to do, even in other pages.
+- A missing name with no extension isn't taken for a page, so `logo` may be sent to `logo.png`.
+- A tie is listed whole, however large it is.
+
+### Fixing can surprise you in other ways
 - An edit of yours is noticed until just before its page is replaced. One in that last instant is lost.
 - A run that's killed lists nothing, and may leave a hidden temporary file beside a page.
+- If a page can't be saved, a second `--fix` may find more to do, even in other pages.
+- A line break inside a label is part of it, so fixing a label that's wrapped joins its lines.
+- The checked folder's own name doesn't count for a README, since `linkcheck .` gives it none. So in
+  `docs`, a link to a missing `docs/README.md` isn't surely meant for the top `README.md`.
+- Links to `#Install` and `#install` don't share a question. Case is ignored only in the rule for what's sure.
+
+### A run can be slow
+- Each broken link is compared with every name, so suggesting can take minutes among thousands of `index.md`
+  pages.
+- Fixing checks the folder at least twice. It's slower still if thousands of texts have to stay in one page's
+  headings.
 
 ## How far to trust it
 
