@@ -168,87 +168,51 @@ exit code is 2.
 
 ## How far to trust it
 
-The proofs are about runs that finish. They start from the pages and files that were loaded. Those about
-suggestions suppose that these are as on a real disk: each name is one that a file can have, and only folders
-hold things.
+*Proved* means that Stet's compiler has shown a rule to hold for every input, in any run that finishes.
+*Only tested* means that it has held on examples, many of them generated. The proofs start from the files as
+they were read, and suppose that a real disk could hold them. They don't cover the two things after a `#` that
+are never checked: anything on a file that isn't a page, and a line number.
 
-**Some of what follows a `#` is never checked,** in a link, a suggestion or a fix. On a file that isn't a
-page, anything passes, as in `manual.pdf#page=12`. After a page's `?plain=1`, so does any line number. Where a
-link is said below to pass, resolve or work, only the file is known to be there in those two cases.
+**Checking**
+- It's proved that a local link that was found passes exactly when its file and its anchor are there, and that
+  the report has one line for each link that fails. Given where a link starts, its line and column are right.
+  The exit code is 0 exactly when no link failed and nothing was recorded as unreadable or unsaved.
+- It's proved that a page's headings get different anchors, and that a repeat gets the lowest free number.
+- It's proved that a line or a span that's recognized as code is left out of what's searched for links.
+  Recognizing code is only partly proved. For instance, where lists, quotes and HTML end is only tested.
+- Reading the folder, finding the links and headings, skipping comments and front matter, working out which
+  file a URL names, and turning a heading's words into an anchor are only tested.
 
-**Which links are reported**
-- Proved: a local link that was found is passed exactly when its target and its anchor are there. A
-  folder's anchors are those of its index page. An anchor's `user-content-` form counts, and so do `#`
-  and `#top`. Each link that isn't passed gets one line in the report, and nothing else does. Given where
-  a link starts, its line and column are counted correctly.
-- Proved: once a folder is checked, the exit code is 0 exactly when no link failed, no page or folder
-  was recorded as unreadable, and no page was recorded as unsaved.
-- Proved: numbering gives each of a page's headings a different anchor. A heading is numbered only if an
-  earlier one has taken its plain anchor, and then it gets the lowest free number from 1.
-- Only tested: reading the folder, skipping front matter, finding the links and the headings, telling a
-  bare address's brackets from a reference, working out which place a URL names, turning a heading's words
-  into an anchor, and telling you if the report couldn't be written. Random folders are checked against
-  a simple model.
-- Only tested: that an unclosed tag hides nothing, and that nothing in a closed comment counts. Generated
-  blocks of HTML mix links and anchors with both.
-
-**Code is ignored**
-- Proved: no text or definition is taken from a line that's recognized as code. Those are an opening
-  fence, each line from there to the closing one, and an indented line that continues no paragraph.
-- Proved: within a block, each code span is found, nothing else is taken for one, and no link or HTML tag
-  starts inside one. Backticks in a tag, an autolink, an image or a link's destination don't count.
-- Only tested: where lists, quotes, footnotes, paragraphs, table cells and HTML begin and end, which
-  decides what's indented and can end a fence. So are finding a code span that directly follows a
-  backslash or an escaped backtick, and the steps that join blocks and spans into a page's links.
-  Generated pages mix links with code inside nested lists, quotes and footnotes.
-
-**A suggestion resolves**
-- Proved: each suggested URL, read back from its text, resolves from the page that holds the link. A
-  suggested label is defined in that page, and not by a broken local link.
-- Proved: no URL that's suggested for a missing page leads to a picture, and each one for a missing picture
-  does. Which names are those of pages and pictures is only tested.
-- Proved: a URL that's suggested for a file that isn't a page has the link's fragment, with no `%` escape added
-  or removed. That it's printed and saved with your own Markdown or HTML escapes, such as `&amp;`, is only tested.
-- Checked on every run as well: a suggestion that didn't resolve would be left out, and the report would
-  go on.
-- Only tested: that a suggestion is printed unchanged, and is the same link once it's pasted into
-  Markdown or HTML. Suggestions are pasted over their links among random backticks, tags and titles.
-
-**Ties, and names that kept your words**
-- Proved: a link's suggestions are all of the best targets and no others, by the ranking in
-  src/suggest_rules.stet. So no tie is broken. "Likely" is said only of a lone suggestion.
-- Proved: comparing two names tells correctly whether one kept all of your words, or is one of the two kinds
-  of look-alike in rule 8 of NOTES.md. Among names that compete, a look-alike never wins or ties if another
-  kept your words.
-- Only tested: splitting a name into words, which words look alike, when a name counts as adding words,
-  the scores, which files are considered, that each of them was loaded, and how a file's extension and
-  folders are judged. So is when a suggestion is held back because pasting it could spoil the link.
-  Generated renamings compete as anchors, labels, files, folders and moved sections.
+**Suggesting**
+- It's proved that a suggested URL works from the page that holds the link, and that a suggested label is
+  defined there, and not by a broken local link. That it's still that link once it's pasted is only tested.
+- It's proved that all of the best-ranked targets are listed and no others, so no tie is broken. Among names
+  that compete, one that kept your words never loses to a look-alike of rule 8 in NOTES.md, or ties with one.
+  Splitting names into words, scoring them, and choosing which files compete are only tested.
+- It's proved that pages and pictures are kept apart, and that a link to a file that isn't a page keeps what
+  follows its `#`. Telling pages and pictures by their names, and keeping escapes such as `&amp;`, are only
+  tested.
 
 **Fixing**
-- Proved: without `--fix` or `--ask`, the program only reads files, and takes no input. Without `--ask` it
-  asks nothing, and tries only suggestions that pass for sure and have no rival.
-- Proved: a label never passes for sure. A URL that sends a link to another file doesn't if the link starts
-  with `/`, if its own file is there, or if another namesake that was loaded could be suggested. Which names
-  are the same is only tested, and so is judging sure fixes again after `--ask`'s questions.
-- Proved: given where a link's text and URL are written, the text is taken for the URL exactly when the two
-  match as described above.
-- Proved: a fix's edits are only at the places recorded for its link's URL or label, and for such a text.
-  A text that's edited gets the new URL, and its fix's line ends with "(and its text)". Applying edits to a
-  page keeps every byte outside them.
-- Only tested: finding and recording those places, and leaving out the texts of other kinds of link. So is
-  that the saved page has all of the listed changes and no others.
-- Checked on every run: each new page is parsed before it's saved. A change is left out unless its link
-  then has the suggested target, which works, and the other links and the anchors that they use are intact.
-  This doesn't protect links in pages that are outside the folder, in a skipped folder such as `.github`, or
-  unreadable.
-- Only tested: that check itself, the rest of the rule for what's sure, sharing questions, reading
-  answers, and which texts have to stay. Random pages are fixed and compared byte for byte,
-  and then fixed again. Saving is tried with kills, power cuts, a failing disk and two runs at once.
+- It's proved that a plain check writes no file and asks nothing, and that `--fix` alone tries only suggestions
+  that pass for sure. A label never passes. Nor does another file, if the link starts with `/`, its own file is
+  there, or a second namesake could be suggested. Which names are the same, and the rest of the rule for what's
+  sure, are only tested.
+- It's proved that a fix's edits change nothing but the places that were found for its URL, label or text, that
+  a text is taken for the URL only as described above, and that a changed text is listed as one. Finding those
+  places is only tested, as is that the saved page has just the listed changes.
+- Each new page is read again before it's saved, and a change is left out unless its link then works and the
+  other checked links are intact. That check runs on every fix, but is itself only tested.
+- The program has no permission to write outside the folder. Asking and saving are only tested, and saving is
+  tried with kills, power cuts, a failing disk and two runs at once.
 
-**Files and speed**
-- Its limits in package.stet keep it from writing outside the folder, and only src/save.stet writes.
-- Only tested: speed, on 5,000 pages, on pages that are built to be slow to parse, and on very long URLs.
-  Suggesting is slower: each broken link is compared with every name, and two names word by word.
-  Fixing checks the folder twice, or more if texts change headings' anchors, and may parse a page again for
-  each change in it that has to be left out.
+Speed is only tested, on 5,000 pages and on pages that are built to be slow to read.
+
+## Working on it
+
+`stet prove --thorough` checks the proofs, and `stet test --thorough --scripts` runs the tests. NOTES.md has the
+rules that must always hold, and the finer ones that this page leaves out.
+
+The command starts in src/main.stet, and each module begins by saying what it's for. A module's tests are beside
+it. Those in src/end_to_end/ run the whole command on a simulated disk, and the scripts in test/ run it on a
+real one.
