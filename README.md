@@ -176,7 +176,8 @@ are never checked: anything on a file that isn't a page, and a line number.
 **Checking**
 - It's proved that a local link that was found passes exactly when its file and its anchor are there, and that
   the report has one line for each link that fails. Given where a link starts, its line and column are right.
-  The exit code is 0 exactly when no link failed and nothing was recorded as unreadable or unsaved.
+  Once a folder is checked, the exit code is 0 exactly when no link failed and nothing was recorded as
+  unreadable or unsaved.
 - It's proved that a page's headings get different anchors, and that a repeat gets the lowest free number.
 - It's proved that a line or a span that's recognized as code is left out of what's searched for links.
   Recognizing code is only partly proved. For instance, where lists, quotes and HTML end is only tested.
