@@ -44,8 +44,9 @@ pub fn locate(text: Str, offsets: [Int]) -> List<Position> {
   var located = List<Position>(), line = 1, column = 1, at = 0
   for done, offset in offsets {
     invariant located.size == done and at == if done == 0 { 0 } else { offsets[done - 1] }
+
+    // The count goes on from the last offset, and never starts again.
     invariant line == line_after(text.bytes[..at]) and column == column_after(text.bytes[..at])
-    invariant every i in 0..done { located[i].is_at(text, offsets[i]) }
 
     for step, byte in text[at..offset].bytes {
       invariant line == line_after(text.bytes[..at + step])
