@@ -7,7 +7,7 @@ import ./text_elements
 // Passes on each token from `start` to the end of `text`, with its offset.
 pub fn for_each(text: [u8], start: Int, handle: fn(Int, html.Token)) {
   source = as_text(text[start..])
-  closed = text_elements.closed_tags(source)
+  var closed: Set<Int>? = none  // Most HTML has no text element, and needs no pairing.
   var from = 0, tokenizer = html.tokenizer(source)
   loop {
     var at = from + tokenizer.position
@@ -15,11 +15,12 @@ pub fn for_each(text: [u8], start: Int, handle: fn(Int, html.Token)) {
     token = tokenizer.next() else break
     handle(start + at, token)
 
+    :start(tag) = token else continue
+    if not text_elements.holds_text(tag.name) or tag.foreign { continue }
+    if closed is none { closed = text_elements.closed_tags(source) }
+
     // A new tokenizer doesn't know that it's inside the element.
-    if token is :start(tag)
-        and text_elements.holds_text(tag.name)
-        and not tag.foreign
-        and not closed.has(at) {
+    if closed is some(paired) and not paired.has(at) {
       from += tokenizer.position
       tokenizer = html.tokenizer(source[from..])
     }
