@@ -1,6 +1,5 @@
 // Pairs the tags of the elements whose contents a browser takes for text, as far as a closing tag
 // or else to the end.
-import arrays
 import html/scan
 import ./comments
 import ./raw_html { tag_name }
@@ -13,7 +12,7 @@ pub fn holds_text(name: Str) -> Bool { TextElement.from_name(name) is not none }
 // Returns the offsets of the start tags that are closed. A closing tag belongs to the nearest tag
 // of its name that's still open, and none in a comment counts.
 pub fn closed_tags(source: [u8]) -> Set<Int> {
-  var closed = Set<Int>(), open = arrays.map(TextElement.all, _ => List<Int>()), next = 0
+  var closed = Set<Int>(), open = TextElement.all.map(_ => List<Int>()), next = 0
   while source[next..].find('<') is some(gap) {
     at = next + gap
     next = at + (comments.size_if_plainly_closed(source[at..]) else 1)
